@@ -1,0 +1,23 @@
+# Notes
+
+## Open questions about the spec
+- **What is "the warming needed"?** Taken as the least warming of the starting air, with its
+  moisture and its surroundings unchanged, that removes every blocking layer.
+- **Which top counts when a parcel is buoyant in several layers?** The highest. So a cap above a
+  shallow buoyant layer is still listed as blocking, and the inhibition can be larger than in tools
+  that stop counting at the first buoyant level.
+- **Are two equal pressures out of order?** Yes, since they give two temperatures for one height.
+- **Which starting heights are tried?** Every level in the lowest 300 hPa, as is usual among
+  forecasters. The caller can choose another depth.
+- **What tolerance?** Energies match the plain version's within 1 J/kg plus 0.05%.
+
+## Rules that must always hold
+1. A profile whose pressures are out of order is refused, and I'm told the exact level. A sound
+   profile is never refused.
+2. If a parcel is still buoyant at the last level, I'm told that its top is unknown, and am never
+   given a made-up one.
+3. No starting height that was tried has more energy than the one that was chosen.
+4. The fast answers match the plain version's within tolerance.
+5. The warming that I'm told is enough to clear every blocking layer, and noticeably less isn't.
+6. I never get a NaN, an infinity or a negative energy, whatever the profile.
+7. A parcel's answer doesn't depend on which other parcels or profiles were lifted with it.
