@@ -1,0 +1,82 @@
+// The measurements that callers pass in, and the reasons for refusing them.
+
+// One measurement. A profile is a list of these, from the ground up.
+pub data Level {
+  pressure: F64,     // hPa
+  temperature: F64,  // °C
+  humidity: F64,     // Relative humidity over liquid water, in percent.
+}
+
+// The ranges are wider than any weather, and narrow enough to catch pascals, kelvins and markers
+// for missing data, such as -999.
+pub const min_pressure = 0.001
+pub const max_pressure = 1200.0
+pub const min_temperature = -150.0
+pub const max_temperature = 100.0
+
+pub table Fault   | reason: Str {
+  out_of_order    | "its pressure isn't lower than that of the level before it"
+  bad_pressure    | "its pressure isn't between 0.001 and 1200 hPa"
+  bad_temperature | "its temperature isn't between -150 and 100 °C"
+  bad_humidity    | "its humidity isn't between 0 and 100%"
+  missing         | "it's missing, and a profile needs at least two levels"
+}
+
+// `level` is an index into the profile, so the ground is level 0.
+pub data Refusal { level: Int, fault: Fault }
+
+Refusal is Shown {
+  fn text(self) -> Text { "level {@level} is refused: {@fault.reason}" }
+}
+
+// Fails at the lowest level that has a fault.
+pub fn check(levels: [Level]) fails Refusal {
+  claim succeeds == (levels.size >= 2 and is_sound_below(levels, levels.size))
+  claim if fails Refusal { level, fault } {
+    is_sound_below(levels, level) and has_fault(levels, level, fault)
+  }
+
+  // Whatever else is wrong with it, a profile whose pressure rises anywhere never gets through.
+  claim if succeeds {
+    every at in 1..levels.size { levels[at].pressure < levels[at - 1].pressure }
+  }
+
+  for at, level in levels {
+    if level.fault() is some(fault) { fail Refusal { level: at, fault } }
+    if at > 0 and level.pressure >= levels[at - 1].pressure {
+      fail Refusal { level: at, fault: :out_of_order }
+    }
+  }
+
+  if levels.size < 2 { fail Refusal { level: levels.size, fault: :missing } }
+}
+
+// Each test is written so that a NaN fails it.
+fn Level.fault(self) -> Fault? {
+  if not (min_pressure <= @pressure <= max_pressure) { return :bad_pressure }
+  if not (min_temperature <= @temperature <= max_temperature) { return :bad_temperature }
+  if not (0.0 <= @humidity <= 100.0) { return :bad_humidity }
+  none
+}
+
+// The claims are written in these terms, which repeat the ranges so that a slip in one shows.
+
+pub spec fn has_fault(levels: [Level], at: Int, fault: Fault) -> Bool {
+  level = levels.get(at) else return at == levels.size and at < 2 and fault == :missing
+  match fault {
+    :out_of_order => at > 0 and level.pressure >= levels[at - 1].pressure
+    :bad_pressure => not (0.001 <= level.pressure <= 1200.0)
+    :bad_temperature => not (-150.0 <= level.temperature <= 100.0)
+    :bad_humidity => not (0.0 <= level.humidity <= 100.0)
+    :missing => false
+  }
+}
+
+pub spec fn is_sound_below(levels: [Level], end: Int) -> Bool {
+  0 <= end <= levels.size and every at in 0..end {
+    not has_fault(levels, at, :out_of_order)
+      and not has_fault(levels, at, :bad_pressure)
+      and not has_fault(levels, at, :bad_temperature)
+      and not has_fault(levels, at, :bad_humidity)
+  }
+}

@@ -1,0 +1,50 @@
+fn at_pressures(pressures: [F64]) -> List<Level> {
+  pressures.map(pressure => Level { pressure, temperature: 10.0, humidity: 50.0 })
+}
+
+test "falling pressures are accepted, up to the ends of their range" {
+  expect check(at_pressures([1200.0, 850.0, 849.999999, 0.001])) succeeds
+}
+
+test "the first level that's out of order is named" {
+  levels = at_pressures([1000.0, 850.0, 700.0, 750.0, 500.0, 600.0])
+  expect check(levels) fails Refusal { level: 3, fault: :out_of_order }
+}
+
+test "a repeated pressure is out of order" {
+  levels = at_pressures([1000.0, 850.0, 850.0])
+  expect check(levels) fails Refusal { level: 2, fault: :out_of_order }
+}
+
+test "a profile that's upside down is refused" {
+  levels = at_pressures([500.0, 850.0, 1000.0])
+  expect check(levels) fails Refusal { level: 1, fault: :out_of_order }
+}
+
+test "a bad pressure is blamed, and not the level after it" {
+  bad = each(-999.0, 0.0, 85_000.0, F64.nan(), F64.infinity())
+  expect check(at_pressures([1000.0, bad, 700.0])) fails Refusal { level: 1, fault: :bad_pressure }
+}
+
+test "a temperature out of range is refused" {
+  var levels = at_pressures([1000.0, 850.0])
+  levels[1].temperature = each(-150.1, 100.1, 288.15, F64.nan())
+  expect check(levels) fails Refusal { level: 1, fault: :bad_temperature }
+}
+
+test "a humidity out of range is refused" {
+  var levels = at_pressures([1000.0, 850.0])
+  levels[0].humidity = each(-0.1, 100.1, F64.nan())
+  expect check(levels) fails Refusal { level: 0, fault: :bad_humidity }
+}
+
+test "a profile needs two levels" {
+  expect check([]) fails Refusal { level: 0, fault: :missing }
+  expect check(at_pressures([1000.0])) fails Refusal { level: 1, fault: :missing }
+}
+
+test "a refusal reads as a sentence" {
+  refusal = Refusal { level: 3, fault: :out_of_order }
+  expect "{refusal}"
+    == "level 3 is refused: its pressure isn't lower than that of the level before it"
+}
