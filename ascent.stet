@@ -1,0 +1,40 @@
+// What happens to one parcel on its way up.
+
+pub data Altitude {
+  // In hPa.
+  pressure: F64,
+  // In meters above the profile's first level.
+  height: F64,
+}
+
+pub type Top =
+  // The highest place where the cloud stops being buoyant.
+  | at(Altitude)
+  // The parcel is still buoyant at the last level.
+  | unknown
+  // The parcel is never buoyant inside a cloud.
+  | never_free
+
+// A layer in which the parcel is heavier than its surroundings. `energy` is the work that it takes
+// to push the parcel through, in J/kg.
+pub data Layer { bottom: Altitude, top: Altitude, energy: F64 }
+
+pub data Ascent {
+  // The index of the level that the parcel starts from, and where that is.
+  level: Size,
+  start: Altitude,
+  // This is none if no cloud has formed by the last level.
+  cloud_base: Altitude?,
+  top: Top,
+  // The work that buoyancy does on the parcel above its cloud base (CAPE), in J/kg.
+  energy: F64,
+  // The layers between the start and the top, lowest first. A parcel that's never free has none.
+  blocking: List<Layer>,
+}
+
+// The work that it takes to push the parcel through all its blocking layers (CIN), in J/kg.
+pub fn Ascent.inhibition(self) -> F64 {
+  var total = 0.0
+  for layer in @blocking { total += layer.energy }
+  total
+}

@@ -1,0 +1,192 @@
+// The plain version, which the package is tested against. It lifts one parcel at a time in F64,
+// and solves every equation by bisection. It shares the package's types, but none of its code or
+// constants. Temperatures are in kelvins here.
+
+import ../ascent { Altitude, Ascent, Layer, Top }
+import ../profile { Level }
+
+const gas_constant = 287.04
+const gravity = 9.80665
+const kappa = 0.2854
+const epsilon = 0.622
+
+// The parcel at one pressure. Its buoyancy is linear in log pressure from one point to the next.
+pub data Point { pressure: F64, buoyancy: F64 }
+
+pub data Parcel { pressure: F64, temperature: F64, vapor_pressure: F64 }
+
+pub fn parcel_at(level: Level) -> Parcel {
+  temperature = level.temperature + 273.15
+  vapor_pressure = level.humidity / 100.0 * saturation_pressure(temperature)
+  Parcel { pressure: level.pressure, temperature, vapor_pressure }
+}
+
+// Emanuel (1994), equation 4.4.13.
+pub fn saturation_pressure(temperature: F64) -> F64 {
+  (53.67957 - 6743.769 / temperature - 4.8451 * temperature.ln()).exp()
+}
+
+pub fn Parcel.mixing_ratio(self) -> F64 {
+  epsilon * @vapor_pressure / (@pressure - @vapor_pressure)
+}
+
+fn Parcel.virtual_temperature(self) -> F64 {
+  @temperature * (1.0 + @mixing_ratio() / epsilon) / (1.0 + @mixing_ratio())
+}
+
+// The equivalent potential temperature of saturated air: Bolton (1980), equation 39.
+fn Parcel.equivalent_temperature(self) -> F64 {
+  ratio = @mixing_ratio()
+  dry = @temperature * (1000.0 / (@pressure - @vapor_pressure)).pow(kappa)
+  dry * ((3036.0 / @temperature - 1.78) * ratio * (1.0 + 0.448 * ratio)).exp()
+}
+
+fn Parcel.lifted_dry(self, pressure: F64) -> Parcel {
+  ratio = pressure / @pressure
+  Parcel {
+    pressure,
+    temperature: @temperature * ratio.pow(kappa),
+    vapor_pressure: @vapor_pressure * ratio,
+  }
+}
+
+fn Parcel.is_saturated(self) -> Bool {
+  @vapor_pressure > 0.0 and @vapor_pressure >= saturation_pressure(@temperature)
+}
+
+// The pressure at which cloud forms, or none if that's less than `lowest`.
+pub fn Parcel.cloud_base(self, lowest: F64) -> F64? {
+  if @is_saturated() { return @pressure }
+  if not @lifted_dry(lowest).is_saturated() { return none }
+  bisect(lowest, @pressure, pressure => not @lifted_dry(pressure).is_saturated())
+}
+
+// Lifts a saturated parcel, whose water falls out as soon as it condenses.
+pub fn Parcel.lifted_moist(self, pressure: F64) -> Parcel {
+  target = @equivalent_temperature()
+  temperature = bisect(1.0, @temperature, guess => {
+    air = saturated(pressure, guess)
+    air.vapor_pressure >= pressure or air.equivalent_temperature() >= target
+  })
+
+  saturated(pressure, temperature)
+}
+
+pub fn saturated(pressure: F64, temperature: F64) -> Parcel {
+  Parcel { pressure, temperature, vapor_pressure: saturation_pressure(temperature) }
+}
+
+// Finds the number at which `is_enough` turns true.
+fn bisect(low: F64, high: F64, is_enough: fn(F64) -> Bool) -> F64 {
+  var below = low, above = high
+  for _ in 0..40 {
+    middle = (below + above) / 2.0
+    if is_enough(middle) { above = middle } else { below = middle }
+  }
+
+  above
+}
+
+// The virtual temperature of the air around the parcel.
+fn surroundings(levels: [Level], pressure: F64) -> F64 {
+  at = levels[1..].find_where(level => level.pressure <= pressure) else panic("above the profile")
+  (lower, upper) = (parcel_at(levels[at]), parcel_at(levels[at + 1]))
+  part = (lower.pressure / pressure).ln() / (lower.pressure / upper.pressure).ln()
+  lower.virtual_temperature() * (1.0 - part) + upper.virtual_temperature() * part
+}
+
+pub fn altitude(levels: [Level], pressure: F64) -> Altitude {
+  var height = 0.0
+  for at in 1..levels.size {
+    (bottom, top) = (levels[at - 1].pressure, max(levels[at].pressure, pressure))
+    if top >= bottom { break }
+    mean = (surroundings(levels, bottom) + surroundings(levels, top)) / 2.0
+    height += gas_constant / gravity * mean * (bottom / top).ln()
+  }
+
+  Altitude { pressure, height }
+}
+
+// The parcel's buoyancy at its start, at each level above that, and at its cloud base.
+pub fn path(levels: [Level], parcel: Parcel) -> List<Point> {
+  base = parcel.cloud_base(levels[levels.size - 1].pressure)
+  var pressures = levels.map(level => level.pressure).filter(p => p <= parcel.pressure)
+  if base is some(pressure) { pressures.push_unique(pressure) }
+
+  pressures.sorted_by(pressure => -pressure).map(pressure => {
+    lifted = if base is some(cloudy) and pressure < cloudy {
+      parcel.lifted_dry(cloudy).lifted_moist(pressure)
+    } else {
+      parcel.lifted_dry(pressure)
+    }
+
+    excess = lifted.virtual_temperature() - surroundings(levels, pressure)
+    Point { pressure, buoyancy: if excess.abs() < 0.001 { 0.0 } else { excess } }
+  })
+}
+
+// A stretch of the path in which the buoyancy keeps one sign.
+data Piece { bottom: F64, top: F64, energy: F64 }
+
+fn piece(lower: Point, upper: Point) -> Piece {
+  mean = (lower.buoyancy + upper.buoyancy) / 2.0
+  energy = gas_constant * mean * (lower.pressure / upper.pressure).ln()
+  Piece { bottom: lower.pressure, top: upper.pressure, energy }
+}
+
+fn pieces(points: [Point]) -> List<Piece> {
+  var found = List<Piece>()
+  for at in 1..points.size {
+    (lower, upper) = (points[at - 1], points[at])
+    if lower.buoyancy * upper.buoyancy < 0.0 {
+      part = lower.buoyancy / (lower.buoyancy - upper.buoyancy)
+      pressure = lower.pressure * (upper.pressure / lower.pressure).pow(part)
+      neutral = Point { pressure, buoyancy: 0.0 }
+      found.extend([piece(lower, neutral), piece(neutral, upper)])
+    } else {
+      found.push(piece(lower, upper))
+    }
+  }
+
+  found
+}
+
+pub fn lift(levels: [Level], level: Size) -> Ascent {
+  parcel = parcel_at(levels[level])
+  base = parcel.cloud_base(levels[levels.size - 1].pressure)
+  points = path(levels, parcel)
+  all = pieces(points)
+  free = all.filter(each => each.energy > 0.0 and base is some(cloudy) and each.bottom <= cloudy)
+
+  var energy = 0.0
+  for each in free { energy += each.energy }
+
+  var top = Top.never_free, ceiling = parcel.pressure
+  if points[points.size - 1].buoyancy > 0.0 {
+    (top, ceiling) = (:unknown, 0.0)
+  } else if free.last() is some(highest) {
+    (top, ceiling) = (:at(altitude(levels, highest.top)), highest.top)
+  }
+
+  Ascent {
+    level,
+    start: altitude(levels, parcel.pressure),
+    cloud_base: base.map(pressure => altitude(levels, pressure)),
+    top,
+    energy,
+    blocking: blocking_layers(levels, all.filter(each => each.top >= ceiling)),
+  }
+}
+
+fn blocking_layers(levels: [Level], below_top: [Piece]) -> List<Layer> {
+  var layers = List<Layer>()
+  for run in below_top.chunks_by(each => each.energy < 0.0) {
+    if run[0].energy >= 0.0 { continue }
+    var energy = 0.0
+    for each in run { energy -= each.energy }
+    bottom = altitude(levels, run[0].bottom)
+    layers.push(Layer { bottom, top: altitude(levels, run[run.size - 1].top), energy })
+  }
+
+  layers
+}
