@@ -19,6 +19,7 @@ pub table Fault   | reason: Str {
   bad_pressure    | "its pressure isn't between 0.001 and 1200 hPa"
   bad_temperature | "its temperature isn't between -150 and 100 °C"
   bad_humidity    | "its humidity isn't between 0 and 100%"
+  too_much_vapor  | "its water vapor would be over a tenth of its pressure"
   missing         | "it's missing, and a profile needs at least two levels"
 }
 
@@ -29,7 +30,8 @@ Refusal is Shown {
   fn text(self) -> Text { "level {@level} is refused: {@fault.reason}" }
 }
 
-// Fails at the lowest level that has a fault.
+// Fails at the lowest level that has a fault. `too_much_vapor` is left to Column.new, which works
+// out the vapor anyway.
 pub fn check(levels: [Level]) fails Refusal {
   claim succeeds == (levels.size >= 2 and is_sound_below(levels, levels.size))
   claim if fails Refusal { level, fault } {
@@ -68,7 +70,7 @@ pub spec fn has_fault(levels: [Level], at: Int, fault: Fault) -> Bool {
     :bad_pressure => not (0.001 <= level.pressure <= 1200.0)
     :bad_temperature => not (-150.0 <= level.temperature <= 100.0)
     :bad_humidity => not (0.0 <= level.humidity <= 100.0)
-    :missing => false
+    :too_much_vapor | :missing => false
   }
 }
 
