@@ -6,7 +6,7 @@
 // - `log_vapor` is ln(vapor pressure / 1000 hPa).
 // - `share` is the vapor's part of the whole pressure, which is exp(log_vapor + log_height).
 
-import ./lane_math { ln }
+import ./lane_math { exp, ln }
 
 pub const freezing = 273.15
 pub const gravity = 9.80665
@@ -42,3 +42,67 @@ inline fn log_saturation_from(reciprocal: F32, log_temperature: F32) -> F32 {
 // The density of moist air over that of dry air at the same temperature and pressure. A temperature
 // that's divided by this is a virtual temperature, and the air with the higher one is the lighter.
 pub inline fn relative_density(share: F32) -> F32 { share.mul_add(weight_ratio - 1.0, 1.0) }
+
+// Returns how many times colder a parcel has to get, by being lifted, before cloud forms in it.
+pub inline fn cooling_to_saturate(temperature: F32, log_vapor: F32) -> F32 {
+  // The answer x solves a (x - 1) - c ln x = dryness. That's convex and nearly straight, so three
+  // steps of Newton's method are enough for any humidity.
+  dryness = log_saturation(temperature) - log_vapor
+  a = F32(saturation_b) / temperature
+  c = F32(saturation_c) + 1.0 / dry_lapse
+  var x = 1.0 + dryness / (a - c)
+  for _ in 0..3 { x -= (a * (x - 1.0) - c * ln(x) - dryness) * x / (a * x - c) }
+  x
+}
+
+// Saturated air at one temperature and pressure.
+pub data Cloud {
+  reciprocal_temperature: F32,
+  share: F32,
+  // The derivative of ln(share) by log_temperature.
+  share_growth: F32,
+  // ln(equivalent potential temperature / freezing), which stays the same as a cloudy parcel rises
+  // and its rain falls out (Bolton 1980, equation 39).
+  entropy: F32,
+  // How far log_temperature has to rise to add 1 to the entropy, at this pressure.
+  sensitivity: F32,
+  // How fast log_temperature falls with log_height, at this entropy.
+  lapse: F32,
+}
+
+pub inline fn Cloud.new(log_temperature: F32, log_height: F32) -> Cloud {
+  reciprocal = exp(-log_temperature) * F32(1.0 / freezing)
+  share = exp(log_saturation_from(reciprocal, log_temperature) + log_height)
+  share_growth = reciprocal.mul_add(F32(saturation_b), -F32(saturation_c))
+
+  // The share is at most about 0.1, so short series give 1 / (1 - share) and -ln(1 - share).
+  square = share * share
+  over_dry = (1.0 + share) * square.mul_add(square, 1.0 + square)
+  log_over_dry = square.mul_add(square.mul_add(0.25, share.mul_add(1.0 / 3.0, 0.5)), share)
+
+  mixing_ratio = weight_ratio * share * over_dry
+  latent_heat = reciprocal.mul_add(3036.0, -1.78)
+  vapor = mixing_ratio * mixing_ratio.mul_add(0.448, 1.0)
+  dry_entropy = dry_lapse.mul_add(log_height + log_over_dry, log_temperature)
+
+  // The entropy's derivatives by ln(share), and then by log_temperature.
+  vapor_growth = mixing_ratio * mixing_ratio.mul_add(2.0 * 0.448, 1.0)
+  by_share = latent_heat.mul_add(vapor_growth, dry_lapse * share) * over_dry
+  sensitivity = 1.0 / by_share.mul_add(share_growth, vapor.mul_add(-3036.0 * reciprocal, 1.0))
+
+  Cloud {
+    reciprocal_temperature: reciprocal,
+    share,
+    share_growth,
+    entropy: latent_heat.mul_add(vapor, dry_entropy),
+    sensitivity,
+    lapse: (dry_lapse + by_share) * sensitivity,
+  }
+}
+
+// The virtual temperature after a very small change to log_temperature, and the condensation or
+// evaporation that keeps the air saturated.
+pub inline fn Cloud.virtual_temperature_after(self, change: F32) -> F32 {
+  share = @share * @share_growth.mul_add(change, 1.0)
+  (1.0 + change) / (@reciprocal_temperature * relative_density(share))
+}
