@@ -14,13 +14,14 @@ pub const max_pressure = 1200.0
 pub const min_temperature = -150.0
 pub const max_temperature = 100.0
 
+// A level is `missing` if the profile has fewer than two, or fewer than the caller asked for.
 pub table Fault   | reason: Str {
   out_of_order    | "its pressure isn't lower than that of the level before it"
   bad_pressure    | "its pressure isn't between 0.001 and 1200 hPa"
   bad_temperature | "its temperature isn't between -150 and 100 °C"
   bad_humidity    | "its humidity isn't between 0 and 100%"
   too_much_vapor  | "its water vapor would be over a tenth of its pressure"
-  missing         | "it's missing, and a profile needs at least two levels"
+  missing         | "the profile ends before it"
 }
 
 // `level` is an index into the profile, so the ground is level 0.

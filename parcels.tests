@@ -1,0 +1,81 @@
+// Profiles whose answers a forecaster could tell at a glance. tests/generated.tests has the rest.
+
+fn levels_of(rows: [(F64, F64, F64)]) -> List<Level> {
+  rows.map(((pressure, temperature, humidity)) => Level { pressure, temperature, humidity })
+}
+
+// Warm, moist air under a cap at 800 hPa, with cold air above.
+fn capped() -> List<Level> {
+  levels_of([
+    (1000.0, 29.0, 60.0),
+    (925.0, 22.0, 80.0),
+    (850.0, 16.0, 85.0),
+    (800.0, 20.0, 25.0),
+    (700.0, 10.0, 25.0),
+    (500.0, -12.0, 30.0),
+    (400.0, -24.0, 30.0),
+    (300.0, -40.0, 30.0),
+    (200.0, -57.0, 20.0),
+    (150.0, -60.0, 10.0),
+    (100.0, -62.0, 5.0),
+  ])
+}
+
+test "a capped storm has a base, a top, energy and a blocking layer around the cap" {
+  ascent = lift(capped(), 0)
+  expect ascent.start == Altitude { pressure: 1000.0, height: 0.0 }
+  expect ascent.cloud_base is some(base) and 1000.0 < base.height < 1150.0
+  expect ascent.top is :at(top) and 150.0 < top.pressure < 200.0
+  expect 2000.0 < ascent.energy < 3500.0
+  expect ascent.blocking is [cap] and cap.bottom.pressure > 800.0 > cap.top.pressure
+  expect 10.0 < ascent.inhibition() < 100.0
+}
+
+test "a parcel that's still buoyant at the last level has an unknown top" {
+  ascent = lift(capped()[..each(6..=9)], 0)
+  expect ascent.top == :unknown and ascent.energy > 0.0 and ascent.blocking.size == 1
+}
+
+test "the top is unknown even if a lower one was passed" {
+  expect lift(capped()[..4], 0).top is :at(top) and top.pressure > 800.0
+  expect lift(capped()[..6], 0).top == :unknown
+}
+
+test "the top is unknown even if no cloud has formed yet" {
+  ascent = lift(capped()[..2], 0)
+  expect ascent.top == :unknown and ascent.cloud_base is none and ascent.energy == 0.0
+}
+
+test "fog under an inversion has its base at the ground, and is never free" {
+  ascent = lift(levels_of([(1020.0, each(-30.0, 0.0, 4.3), 100.0), (900.0, 8.0, 40.0)]), 0)
+  expect ascent.cloud_base == ascent.start
+  expect ascent.top == :never_free and ascent.energy == 0.0 and ascent.blocking.is_empty()
+}
+
+test "perfectly dry air makes no cloud, however far it's lifted" {
+  ascent = lift(levels_of([(1200.0, each(-150.0, 100.0), 0.0), (0.001, -150.0, 0.0)]), 0)
+  expect ascent.cloud_base is none and ascent.top == :never_free
+}
+
+test "rounding makes no layers in air that's perfectly mixed" {
+  var levels = List.filled_by(100, at => {
+    pressure = 1000.0 - 3.0 * F64(at)
+    Level { pressure, temperature: 310.0 * (pressure / 1000.0).pow(0.2854) - 273.15, humidity: 0.0 }
+  })
+
+  expect lift(levels, 0).top == :never_free
+  levels[99].temperature -= 1.0
+  expect lift(levels, 0).top == :unknown and lift(levels, 0).blocking.is_empty()
+}
+
+test "the last level's own air goes nowhere" { expect lift(capped(), 10).top == :never_free }
+
+test "lifting a level that isn't there is refused" {
+  expect lift(capped(), 11) fails Refusal { level: 11, fault: :missing }
+}
+
+test "lifting checks the whole profile, even below the start" {
+  var levels = capped()
+  levels.swap(1, 2)
+  expect lift(levels, 5) fails Refusal { level: 2, fault: :out_of_order }
+}
