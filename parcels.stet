@@ -4,7 +4,8 @@ pub module
 
 import ./ascent
 import ./column { Column }
-import ./flight { Parcels, fly }
+import ./flight { Flight, Parcels, fly }
+import ./lane_math { lanes }
 import ./path
 import ./profile
 
@@ -16,10 +17,60 @@ pub type Ascent = ascent.Ascent
 pub type Layer = ascent.Layer
 pub type Top = ascent.Top
 
+// How far above the first level a parcel may start, in hPa. Infinity tries every level.
+pub type Depth = F64 where it >= 0.0
+
+pub const usual_depth: Depth = 300.0
+
+pub data Analysis {
+  // The parcel from the first level.
+  surface: Ascent,
+  // The parcel with the most energy. Of several that tie, it's the lowest.
+  most_unstable: Ascent,
+  // The energy of each parcel that was tried, in J/kg, by the level that it starts from.
+  energies: List<F64>,
+}
+
+// Lifts the air of every level within `depth` of the first, to find the most unstable.
+pub fn analyze(levels: [Level], depth: Depth = usual_depth) -> Analysis fails Refusal {
+  column = Column.new(levels)
+  tried = count_within(levels, depth)
+  var best = fly_row(column, 0, tried), chosen: Size = 0, energies = List<F64>()
+  surface = path.describe(column, best, 0)
+  record(best, tried, edit energies, edit chosen)
+
+  // Only the best flight is kept, since all of them would take memory by the square of the levels.
+  while energies.size < tried {
+    flight = fly_row(column, energies.size, tried)
+    record(flight, tried, edit energies, edit chosen)
+    if chosen >= flight.first { best = flight }
+  }
+
+  most_unstable = if chosen == 0 { surface } else { path.describe(column, best, chosen) }
+  Analysis { surface, most_unstable, energies }
+}
+
+fn count_within(levels: [Level], depth: Depth) -> Size {
+  lowest = levels[0].pressure - depth
+  1 + (levels[1..].find_where(level => level.pressure < lowest) else levels.size - 1)
+}
+
+// Lifts the air of as many levels in `first..end` as there are lanes.
+fn fly_row(column: Column, first: Size, end: Size) -> Flight {
+  fly(column, Parcels.from_levels(column, first, end - 1), first, column.levels.size - 1)
+}
+
+// Adds a flight's energies to those of the levels below it, and keeps `chosen` at the greatest.
+fn record(flight: Flight, tried: Size, edit energies: List<F64>, edit chosen: Size) {
+  for level in flight.first..min(flight.first + lanes, tried) {
+    energies.push(F64(flight.energy[level - flight.first]))
+    if energies[level] > energies[chosen] { chosen = level }
+  }
+}
+
 // Lifts the air of one level, given by its index in `levels`.
 pub fn lift(levels: [Level], level: Size) -> Ascent fails Refusal {
   column = Column.new(levels)
   if level >= levels.size { fail Refusal { level, fault: :missing } }
-  flight = fly(column, Parcels.from_levels(column, level, level), level, levels.size - 1)
-  path.describe(column, flight, level)
+  path.describe(column, fly_row(column, level, level + 1), level)
 }

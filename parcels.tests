@@ -79,3 +79,51 @@ test "lifting checks the whole profile, even below the start" {
   levels.swap(1, 2)
   expect lift(levels, 5) fails Refusal { level: 2, fault: :out_of_order }
 }
+
+test "by day, the most unstable air is at the ground" {
+  analysis = analyze(capped())
+  expect analysis.surface == lift(capped(), 0) and analysis.most_unstable == analysis.surface
+}
+
+test "at night, the most unstable air is above the cold ground" {
+  var levels = capped()
+  levels[0].temperature = 12.0
+  analysis = analyze(levels)
+  expect analysis.surface.energy == 0.0
+  expect analysis.most_unstable.level == 1 and analysis.most_unstable.energy > 1000.0
+  expect analysis.most_unstable.start.pressure == 925.0
+}
+
+test "if no air has any energy, the lowest is chosen" {
+  levels =
+    List.filled_by(70, at => Level { pressure: 1000.0 - F64(at), temperature: 0.0, humidity: 50.0 })
+  analysis = analyze(levels)
+  expect analysis.energies == List.filled(70, 0.0) and analysis.most_unstable.level == 0
+}
+
+test "the most unstable air is found in any lane of any row" {
+  moist = each(1, 31, 32, 33, 63, 64, 69)
+  var levels = List.filled_by(70, at => Level {
+    pressure: 1000.0 - F64(at),
+    temperature: 25.0,
+    humidity: 60.0,
+  })
+
+  levels[moist].humidity = 90.0
+  levels.extend(capped()[2..])
+  expect analyze(levels).most_unstable == lift(levels, moist)
+}
+
+test "the depth says which levels are tried, and includes its own end" {
+  expect analyze(capped()).energies.size == 5
+  expect analyze(capped(), 299.9).energies.size == 4
+  expect analyze(capped(), 0.0).energies.size == 1
+  expect analyze(capped(), F64.infinity()).energies.size == 11
+}
+
+test "an analysis checks the whole profile, even above the depth" {
+  var levels = capped()
+  levels.swap(9, 10)
+  expect analyze(levels) fails Refusal { level: 10, fault: :out_of_order }
+  expect analyze([]) fails Refusal { level: 0, fault: :missing }
+}

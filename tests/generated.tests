@@ -17,15 +17,27 @@ fn expect_energy(found: F64, expected: F64) {
   expect found.is_near(expected, 1.0 + 0.0005 * expected)
 }
 
-// A place where the buoyancy changes sign can't be pinned down if the buoyancy is close to zero at
-// a point of the path. There, a thousandth of a degree can make or unmake a whole layer.
+// How far the package's buoyancy may be from the plain version's, in kelvins.
+const buoyancy_tolerance = 0.002
+
+// If the buoyancy at a point of the path is within the tolerance of being neutral, rounding can
+// make or unmake a whole layer.
 fn is_marginal(points: [plain.Point]) -> Bool {
-  points.any(point => point.pressure < points[0].pressure and point.buoyancy.abs() < 0.02)
+  points[1..].any(point => point.buoyancy.abs() < 0.001 + buoyancy_tolerance)
 }
 
-fn expect_altitude(found: Altitude, expected: Altitude) {
-  expect found.pressure.is_near(expected.pressure, 0.001 * expected.pressure)
-  expect found.height.is_near(expected.height, 10.0)
+// `leeway` is in log pressure, one unit of which is never more than 12 km.
+fn expect_altitude(found: Altitude, expected: Altitude, leeway: F64 = 0.0) {
+  expect (found.pressure / expected.pressure).ln().abs() <= 2e-5 + leeway
+  expect found.height.is_near(expected.height, 0.25 + 12_000.0 * leeway)
+}
+
+// The more gently the buoyancy changes sign, the further the tolerance can move that place.
+fn expect_neutral_place(points: [plain.Point], found: Altitude, expected: Altitude) {
+  at = points[1..].find_where(point => point.pressure <= expected.pressure) else panic("too high")
+  (lower, upper) = (points[at], points[at + 1])
+  slope = (upper.buoyancy - lower.buoyancy) / (lower.pressure / upper.pressure).ln()
+  expect_altitude(found, expected, buoyancy_tolerance / slope.abs())
 }
 
 fn expect_plain(levels: [Level], found: Ascent) {
@@ -35,17 +47,18 @@ fn expect_plain(levels: [Level], found: Ascent) {
   expect (found.cloud_base is none) == (expected.cloud_base is none)
   if (found.cloud_base, expected.cloud_base) is (some(a), some(b)) { expect_altitude(a, b) }
 
-  if is_marginal(plain.path(levels, plain.parcel_at(levels[found.level]))) { return }
+  points = plain.path(levels, plain.parcel_at(levels[found.level]))
+  if is_marginal(points) { return }
   if (found.top, expected.top) is (:at(a), :at(b)) {
-    expect_altitude(a, b)
+    expect_neutral_place(points, a, b)
   } else {
     expect found.top == expected.top
   }
 
   expect found.blocking.size == expected.blocking.size
   for at, layer in found.blocking {
-    expect_altitude(layer.bottom, expected.blocking[at].bottom)
-    expect_altitude(layer.top, expected.blocking[at].top)
+    expect_neutral_place(points, layer.bottom, expected.blocking[at].bottom)
+    expect_neutral_place(points, layer.top, expected.blocking[at].top)
     expect_energy(layer.energy, expected.blocking[at].energy)
   }
 }
@@ -88,4 +101,40 @@ test "wherever a profile ends, the top is unknown just if the parcel is buoyant 
     if point.buoyancy.abs() < 0.002 { continue }
     expect (parcels.lift(levels[..last + 1], 0).top == :unknown) == (point.buoyancy > 0.0)
   }
+}
+
+test "the chosen start has the greatest energy, here and in the plain version" (
+  kind: Kind,
+  seed: u32,
+) {
+  levels = generate(kind, seed)
+  analysis = parcels.analyze(levels)
+  expected = plain.energies(levels, 300.0)
+  expect analysis.energies.size == expected.size
+  for level, energy in expected { expect_energy(analysis.energies[level], energy) }
+
+  chosen = analysis.most_unstable
+  expect analysis.energies.max() == chosen.energy
+  expect analysis.energies.find(chosen.energy) == chosen.level
+  expect_energy(expected[chosen.level], expected.max() else panic("nothing was tried"))
+  expect_plain(levels, chosen)
+}
+
+test "a parcel's answer doesn't depend on the others in its row" (kind: Kind, seed: u32) {
+  levels = generate(kind, seed)
+  analysis = parcels.analyze(levels, F64.infinity())
+  expect analysis.energies.size == levels.size
+  for level, energy in analysis.energies {
+    alone = parcels.lift(levels, level)
+    expect_sensible(levels, alone)
+    expect alone.energy == energy
+    if level == 0 { expect alone == analysis.surface }
+    if level == analysis.most_unstable.level { expect alone == analysis.most_unstable }
+  }
+}
+
+// The buoyancy changes by only 0.2 K across a layer that's 18 km thick.
+test "a very gentle change of sign is placed as well as the tolerance allows" {
+  levels = soundings.nonsense(967_214_741)
+  expect_plain(levels, parcels.analyze(levels).most_unstable)
 }

@@ -151,15 +151,32 @@ fn pieces(points: [Point]) -> List<Piece> {
   found
 }
 
+// The pieces in which the parcel is cloudy and buoyant.
+fn free_pieces(all: [Piece], base: F64?) -> List<Piece> {
+  all.filter(each => each.energy > 0.0 and base is some(cloudy) and each.bottom <= cloudy)
+}
+
+fn total_energy(some_pieces: [Piece]) -> F64 {
+  var total = 0.0
+  for each in some_pieces { total += each.energy }
+  total
+}
+
+// The energy of the parcel from each level within `depth` of the first.
+pub fn energies(levels: [Level], depth: F64) -> List<F64> {
+  levels.filter(level => level.pressure >= levels[0].pressure - depth).map(level => {
+    parcel = parcel_at(level)
+    base = parcel.cloud_base(levels[levels.size - 1].pressure)
+    total_energy(free_pieces(pieces(path(levels, parcel)), base))
+  })
+}
+
 pub fn lift(levels: [Level], level: Size) -> Ascent {
   parcel = parcel_at(levels[level])
   base = parcel.cloud_base(levels[levels.size - 1].pressure)
   points = path(levels, parcel)
   all = pieces(points)
-  free = all.filter(each => each.energy > 0.0 and base is some(cloudy) and each.bottom <= cloudy)
-
-  var energy = 0.0
-  for each in free { energy += each.energy }
+  free = free_pieces(all, base)
 
   var top = Top.never_free, ceiling = parcel.pressure
   if points[points.size - 1].buoyancy > 0.0 {
@@ -173,7 +190,7 @@ pub fn lift(levels: [Level], level: Size) -> Ascent {
     start: altitude(levels, parcel.pressure),
     cloud_base: base.map(pressure => altitude(levels, pressure)),
     top,
-    energy,
+    energy: total_energy(free),
     blocking: blocking_layers(levels, all.filter(each => each.top >= ceiling)),
   }
 }
@@ -182,8 +199,7 @@ fn blocking_layers(levels: [Level], below_top: [Piece]) -> List<Layer> {
   var layers = List<Layer>()
   for run in below_top.chunks_by(each => each.energy < 0.0) {
     if run[0].energy >= 0.0 { continue }
-    var energy = 0.0
-    for each in run { energy -= each.energy }
+    energy = -total_energy(run)
     bottom = altitude(levels, run[0].bottom)
     layers.push(Layer { bottom, top: altitude(levels, run[run.size - 1].top), energy })
   }
