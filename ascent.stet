@@ -19,6 +19,16 @@ pub type Top =
 // to push the parcel through, in J/kg.
 pub data Layer { bottom: Altitude, top: Altitude, energy: F64 }
 
+// How much warmer the parcel would have to start, with the same moisture and surroundings, to rise
+// through all its blocking layers without a push.
+pub type Warming =
+  // In °C, rounded up to a hundredth. It's 0 if nothing blocks the parcel.
+  | degrees(F64)
+  // The parcel is never free, so it has no energy to release.
+  | nothing_to_release
+  // The parcel would have to start hotter than a level may be, which is 100 °C.
+  | out_of_reach
+
 pub data Ascent {
   // The index of the level that the parcel starts from, and where that is.
   level: Size,
@@ -30,6 +40,7 @@ pub data Ascent {
   energy: F64,
   // The layers between the start and the top, lowest first. A parcel that's never free has none.
   blocking: List<Layer>,
+  warming: Warming,
 }
 
 // The work that it takes to push the parcel through all its blocking layers (CIN), in J/kg.

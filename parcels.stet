@@ -16,6 +16,7 @@ pub type Altitude = ascent.Altitude
 pub type Ascent = ascent.Ascent
 pub type Layer = ascent.Layer
 pub type Top = ascent.Top
+pub type Warming = ascent.Warming
 
 // How far above the first level a parcel may start, in hPa. Infinity tries every level.
 pub type Depth = F64 where it >= 0.0

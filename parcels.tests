@@ -1,5 +1,7 @@
 // Profiles whose answers a forecaster could tell at a glance. tests/generated.tests has the rest.
 
+import ./tests/plain { saturation_pressure }
+
 fn levels_of(rows: [(F64, F64, F64)]) -> List<Level> {
   rows.map(((pressure, temperature, humidity)) => Level { pressure, temperature, humidity })
 }
@@ -126,4 +128,41 @@ test "an analysis checks the whole profile, even above the depth" {
   levels.swap(9, 10)
   expect analyze(levels) fails Refusal { level: 10, fault: :out_of_order }
   expect analyze([]) fails Refusal { level: 0, fault: :missing }
+}
+
+test "heating the ground by the warming breaks the cap, and heating it less doesn't" {
+  :degrees(needed) = lift(capped(), 0).warming else panic("no warming")
+
+  // By hand, it takes 8.3 °C to reach the cap, and the cloud base is then a little above that.
+  expect 8.3 < needed < 8.5
+  expect lift(heated(capped(), needed), 0).warming == :degrees(0.0)
+  expect lift(heated(capped(), needed - 0.01), 0).blocking.size == 1
+}
+
+// Warms the first level, and keeps its moisture.
+fn heated(take levels: List<Level>, degrees: F64) -> List<Level> {
+  kelvins = levels[0].temperature + 273.15
+  levels[0].temperature += degrees
+  levels[0].humidity *= saturation_pressure(kelvins) / saturation_pressure(kelvins + degrees)
+  levels
+}
+
+// The parcel stays dry, and so cools by a known ratio on its way to a cap at 900 hPa.
+fn dry_air_capped_by(degrees: F64) -> List<Level> {
+  cap = (273.15 + degrees) * 0.9.pow(0.2854) - 273.15
+  levels_of([(1000.0, 0.0, 0.0), (900.0, cap, 0.0), (800.0, -60.0, 0.0)])
+}
+
+test "the warming is exact to a hundredth, on either side of each row of the search" {
+  hundredths = each(1, 31, 32, 33, 1023, 1024, 1025, 2048, 2049, 9999)
+  levels = dry_air_capped_by((F64(hundredths) - 0.5) / 100.0)
+  expect lift(levels, 0).warming == :degrees(F64(hundredths) / 100.0)
+}
+
+test "a warming that would take the parcel past 100 °C is out of reach" {
+  expect lift(dry_air_capped_by(each(100.1, 110.0)), 0).warming == :out_of_reach
+}
+
+test "air that's never free has nothing to release" {
+  expect lift(capped(), 4).warming == :nothing_to_release
 }

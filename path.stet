@@ -4,12 +4,13 @@ import ./ascent { Altitude, Ascent, Layer, Top }
 import ./column { Column }
 import ./flight { Flight, positive_mean }
 import ./moist_air { gas_constant }
+import ./warming { Climb, least_warming }
 
-// A path is a list of these, joined by straight lines.
-data Point { log_height: F32, buoyancy: F32 }
+// A path is a list of these, joined by straight lines. `level` is the one at or below the point.
+data Point { level: Size, log_height: F32, buoyancy: F32 }
 
-// A blocking layer, whose ends are log_heights.
-data Barrier { bottom: F32, top: F32, energy: F64 }
+// A blocking layer, whose ends are log_heights. Its top is in the layer above `last_level`.
+data Barrier { bottom: F32, top: F32, last_level: Size, energy: F64 }
 
 // Describes the parcel from `level`, in a flight that has one lane for each level from its first.
 pub fn describe(column: Column, flight: Flight, level: Size) -> Ascent {
@@ -41,19 +42,27 @@ pub fn describe(column: Column, flight: Flight, level: Size) -> Ascent {
       top: place(column, barrier.top),
       energy: barrier.energy,
     }),
+    warming: match barriers.last() {
+      some(highest) =>
+        least_warming(column, Climb { first: level, last: highest.last_level, top: highest.top })
+      none => if top == :never_free { :nothing_to_release } else { :degrees(0.0) }
+    },
   }
 }
 
 // The parcel's buoyancy at each level from its start, and at its cloud base.
 fn path_of(column: Column, flight: Flight, level: Size) -> List<Point> {
   lane = level - flight.first
-  base = Point { log_height: flight.base[lane], buoyancy: flight.base_buoyancy[lane] }
+  base = flight.base[lane]
   var path = List<Point>(), below = F32.infinity()
   path.reserve(flight.buoyancy.size + 1)
-  for row in lane..flight.buoyancy.size {
-    log_height = column.levels[flight.first + row].log_height
-    if below <= base.log_height < log_height { path.push(base) }
-    path.push(Point { log_height, buoyancy: flight.buoyancy[row][lane] })
+  for at in level..flight.first + flight.buoyancy.size {
+    log_height = column.levels[at].log_height
+    if below <= base < log_height {
+      path.push(Point { level: at - 1, log_height: base, buoyancy: flight.base_buoyancy[lane] })
+    }
+
+    path.push(Point { level: at, log_height, buoyancy: flight.buoyancy[at - flight.first][lane] })
     below = log_height
   }
 
@@ -71,7 +80,8 @@ fn barriers_along(path: [Point]) -> List<Barrier> {
     thickness = upper.log_height - lower.log_height
     energy += gas_constant * F64(thickness * positive_mean(-lower.buoyancy, -upper.buoyancy))
     if upper.buoyancy >= 0.0 {
-      barriers.push(Barrier { bottom, top: neutral_point(lower, upper), energy })
+      top = neutral_point(lower, upper)
+      barriers.push(Barrier { bottom, top, last_level: lower.level, energy })
     }
   }
 

@@ -61,6 +61,14 @@ fn expect_plain(levels: [Level], found: Ascent) {
     expect_neutral_place(points, layer.top, expected.blocking[at].top)
     expect_energy(layer.energy, expected.blocking[at].energy)
   }
+
+  match (found.warming, expected.warming) {
+    (:degrees(a), :degrees(b)) => expect a.is_near(b, 0.02)
+    // The same tolerance can put the two on different sides of the limit.
+    (:degrees(a), :out_of_reach) | (:out_of_reach, :degrees(a)) =>
+      expect (levels[found.level].temperature + a).is_near(100.0, 0.02)
+    else => expect found.warming == expected.warming
+  }
 }
 
 // Each comparison here fails for a NaN.
@@ -82,6 +90,10 @@ fn expect_sensible(levels: [Level], ascent: Ascent) {
   for at in 1..heights.size { expect heights[at - 1] <= heights[at] }
   if ascent.cloud_base is some(base) { expect ascent.start.height <= base.height }
   if ascent.top == :never_free { expect ascent.energy == 0.0 and ascent.blocking.is_empty() }
+  expect (ascent.warming == :nothing_to_release) == (ascent.top == :never_free)
+  if ascent.warming is :degrees(degrees) {
+    expect 0.0 <= degrees <= 250.0 and (degrees == 0.0) == ascent.blocking.is_empty()
+  }
 }
 
 test "a lifted parcel matches the plain version" (kind: Kind, seed: u32, start: u8) {
@@ -137,4 +149,24 @@ test "a parcel's answer doesn't depend on the others in its row" (kind: Kind, se
 test "a very gentle change of sign is placed as well as the tolerance allows" {
   levels = soundings.nonsense(967_214_741)
   expect_plain(levels, parcels.analyze(levels).most_unstable)
+}
+
+test "the warming is enough, and 0.02 °C less isn't" (kind: Kind, seed: u32) {
+  levels = generate(kind, seed)
+  analysis = parcels.analyze(levels)
+  for ascent in [analysis.surface, analysis.most_unstable] {
+    :degrees(degrees) = ascent.warming else continue
+    highest = plain.lift(levels, ascent.level).blocking.last() else continue
+    parcel = plain.parcel_at(levels[ascent.level])
+    if is_marginal(plain.path(levels, parcel)) { continue }
+    expect plain.worst_buoyancy(levels, parcel, degrees, highest) >= -buoyancy_tolerance
+    expect plain.worst_buoyancy(levels, parcel, degrees - 0.02, highest) < 0.0
+  }
+}
+
+test "a warming that's rounded up past 100 °C is out of reach" {
+  levels = soundings.nonsense(4_026_205_831)
+  ascent = parcels.lift(levels, 198 % levels.size)
+  expect ascent.warming == :out_of_reach
+  expect_plain(levels, ascent)
 }

@@ -2,7 +2,7 @@
 // and solves every equation by bisection. It shares the package's types, but none of its code or
 // constants. Temperatures are in kelvins here.
 
-import ../ascent { Altitude, Ascent, Layer, Top }
+import ../ascent { Altitude, Ascent, Layer, Top, Warming }
 import ../profile { Level }
 
 const gas_constant = 287.04
@@ -185,14 +185,35 @@ pub fn lift(levels: [Level], level: Size) -> Ascent {
     (top, ceiling) = (:at(altitude(levels, highest.top)), highest.top)
   }
 
+  blocking = blocking_layers(levels, all.filter(each => each.top >= ceiling))
   Ascent {
     level,
     start: altitude(levels, parcel.pressure),
     cloud_base: base.map(pressure => altitude(levels, pressure)),
     top,
     energy: total_energy(free),
-    blocking: blocking_layers(levels, all.filter(each => each.top >= ceiling)),
+    blocking,
+    warming: if top == :never_free {
+      :nothing_to_release
+    } else {
+      warming(levels, parcel, blocking)
+    },
   }
+}
+
+fn warming(levels: [Level], parcel: Parcel, blocking: [Layer]) -> Warming {
+  highest = blocking.last() else return :degrees(0.0)
+  most = 373.15 - parcel.temperature
+  if worst_buoyancy(levels, parcel, most, highest) < 0.0 { return :out_of_reach }
+  :degrees(bisect(0.0, most, degrees => worst_buoyancy(levels, parcel, degrees, highest) >= 0.0))
+}
+
+// The lowest buoyancy of a warmed parcel, from its start to the top of a layer.
+pub fn worst_buoyancy(levels: [Level], parcel: Parcel, degrees: F64, layer: Layer) -> F64 {
+  warmed = Parcel { ..parcel, temperature: parcel.temperature + degrees }
+  end = levels.count(level => level.pressure >= layer.top.pressure) + 1
+  climb = path(levels.first_items(end), warmed).filter(point => point.pressure > layer.top.pressure)
+  climb.map(point => point.buoyancy).min() else panic("the start is below the layer's top")
 }
 
 fn blocking_layers(levels: [Level], below_top: [Piece]) -> List<Layer> {
