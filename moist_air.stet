@@ -25,6 +25,13 @@ const saturation_a = 53.67957
 const saturation_b = 6743.769
 const saturation_c = 4.8451
 
+// The saturation pressure at `dewpoint` over that at `temperature`. It's written in terms of their
+// difference, so that rounding can't take it over 1.
+pub fn saturation_ratio(temperature: F64, dewpoint: F64) -> F64 {
+  gap = (dewpoint - temperature) / temperature
+  (saturation_b * gap / dewpoint - saturation_c * gap.log1p()).exp()
+}
+
 pub inline fn log_temperature(temperature: F32) -> F32 { ln(temperature / F32(freezing)) }
 
 // The log_vapor of saturated air.

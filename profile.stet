@@ -1,10 +1,24 @@
 // The measurements that callers pass in, and the reasons for refusing them.
 
+import ./moist_air { freezing, saturation_ratio }
+
 // One measurement. A profile is a list of these, from the ground up.
 pub data Level {
   pressure: F64,     // hPa
   temperature: F64,  // °C
   humidity: F64,     // Relative humidity over liquid water, in percent.
+}
+
+// Makes a level from a dew point in °C. A profile is refused for the level's humidity if the dew
+// point is above the temperature or below absolute zero.
+pub fn Level.from_dewpoint(pressure: F64, temperature: F64, dewpoint: F64) -> Level {
+  // The formula falls again for huge numbers, so a marker such as 99999 would pass for dry air.
+  if dewpoint > temperature {
+    return Level { pressure, temperature, humidity: F64.infinity() }
+  }
+
+  ratio = saturation_ratio(temperature + freezing, dewpoint + freezing)
+  Level { pressure, temperature, humidity: 100.0 * ratio }
 }
 
 // The ranges are wider than any weather, and narrow enough to catch pascals, kelvins and markers

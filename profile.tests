@@ -48,3 +48,20 @@ test "a refusal reads as a sentence" {
   expect "{refusal}"
     == "level 3 is refused: its pressure isn't lower than that of the level before it"
 }
+
+test "a dew point gives the humidity in the tables" {
+  expect Level.from_dewpoint(1000.0, 20.0, 10.0).humidity.is_near(52.5, 0.1)
+  expect Level.from_dewpoint(1000.0, 30.0, 25.0).humidity.is_near(74.7, 0.1)
+}
+
+test "a dew point at or just under the temperature is never over 100%" (tenths: u16, gap: u8) {
+  temperature = F64(tenths % 2500) / 10.0 - 150.0
+  expect Level.from_dewpoint(1000.0, temperature, temperature).humidity == 100.0
+  expect Level.from_dewpoint(1000.0, temperature, temperature - F64(gap) * 1e-14).humidity <= 100.0
+}
+
+test "an impossible dew point is refused" {
+  var levels = at_pressures([1000.0, 850.0])
+  levels[1] = Level.from_dewpoint(850.0, 10.0, each(10.1, 99_999.0, 1e37, -999.0, F64.nan()))
+  expect check(levels) fails Refusal { level: 1, fault: :bad_humidity }
+}
