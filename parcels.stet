@@ -2,6 +2,7 @@
 
 pub module
 
+import parallel
 import ./ascent
 import ./column { Column }
 import ./flight { Flight, Parcels, fly }
@@ -49,6 +50,20 @@ pub fn analyze(levels: [Level], depth: Depth = usual_depth) -> Analysis fails Re
 
   most_unstable = if chosen == 0 { surface } else { path.describe(column, best, chosen) }
   Analysis { surface, most_unstable, energies }
+}
+
+pub type Outcome = analyzed(Analysis) | refused(Refusal)
+
+// Analyzes many profiles on all cores, and returns an outcome for each, in order. A profile that's
+// refused doesn't affect the others.
+pub fn analyze_all(profiles: [List<Level>], depth: Depth = usual_depth) -> List<Outcome> {
+  claim result.size == profiles.size
+
+  parallel.map(profiles, levels => outcome_of(levels, depth))
+}
+
+fn outcome_of(levels: [Level], depth: Depth) -> Outcome {
+  :analyzed(analyze(levels, depth) catch refusal { return :refused(refusal) })
 }
 
 fn count_within(levels: [Level], depth: Depth) -> Size {

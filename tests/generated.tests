@@ -1,6 +1,6 @@
 // Tries the package's rules on generated profiles.
 
-import parcels { Altitude, Ascent, Level }
+import parcels { Altitude, Ascent, Level, Refusal }
 import ./plain
 import ./soundings
 
@@ -169,4 +169,25 @@ test "a warming that's rounded up past 100 °C is out of reach" {
   ascent = parcels.lift(levels, 198 % levels.size)
   expect ascent.warming == :out_of_reach
   expect_plain(levels, ascent)
+}
+
+test "a batch gives each profile its own answer, whichever others are refused" (
+  seed: u32,
+  swaps: List<u8?>,
+) {
+  var profiles = List<List<Level>>()
+  for at, swap in swaps {
+    var levels = soundings.weather(Int(seed) + at, 20)
+    if swap is some(lower) { levels.swap(lower % 19, lower % 19 + 1) }
+    profiles.push(levels)
+  }
+
+  outcomes = parcels.analyze_all(profiles, 150.0)
+  expect outcomes.size == profiles.size
+  for at, outcome in outcomes {
+    expect outcome == match swaps[at] {
+      some(lower) => :refused(Refusal { level: lower % 19 + 1, fault: :out_of_order })
+      none => :analyzed(parcels.analyze(profiles[at], 150.0))
+    }
+  }
 }
