@@ -2,7 +2,7 @@
 
 import cpu/simd512
 import ./ascent { Altitude }
-import ./lane_math { Row, exp, lanes, ln }
+import ./lane_math { Row, exp, lanes, ln, zeros }
 import ./moist_air { dry_lapse, freezing, gas_constant, gravity, log_saturation, relative_density }
 import ./profile { Level, Refusal }
 
@@ -48,8 +48,8 @@ simd fn convert(levels: [Level]) -> List<Air> fails Refusal {
 
   // Lanes beyond the last level keep an earlier value, and are ignored.
   var pressure: Row = [1.0; lanes], temperature: Row = [1.0; lanes], humidity: Row = [1.0; lanes]
-  var log_height: Row = [0.0; lanes], log_vapor: Row = [0.0; lanes], share: Row = [0.0; lanes]
-  var virtual_temperature: Row = [0.0; lanes], dry_cooling: Row = [0.0; lanes]
+  var log_height = zeros, log_vapor = zeros, share = zeros
+  var virtual_temperature = zeros, dry_cooling = zeros
   while column.size < levels.size {
     block = levels[column.size..].first_items(lanes)
     for lane, level in block {

@@ -2,7 +2,7 @@
 
 import cpu/simd512
 import ./column { Air, Column }
-import ./lane_math { Row, exp, lanes, larger, ln }
+import ./lane_math { Row, exp, lanes, larger, ln, zeros }
 import ./moist_air { Cloud, dry_lapse, gas_constant }
 
 // The parcels as they start. moist_air.stet gives the units.
@@ -55,8 +55,6 @@ data Rising {
   cloud_temperature: Row,
 }
 
-const zeros: Row = [0.0; lanes]
-
 // After a step in log_height of at most this, one round of Newton's method is within 0.001 K.
 const max_step: F32 = 0.06
 
@@ -69,8 +67,9 @@ pub simd fn fly(column: Column, parcels: Parcels, first: Size, last: Size) -> Fl
   claim result.first == first
 
   simd512.enable()
-  var flight = Flight { first, buoyancy: [], base: zeros, base_buoyancy: zeros, energy: zeros }
-  var rising = find_bases(parcels, edit flight.base)
+  var rising = Rising(parcels)
+  base = rising.log_height
+  var flight = Flight { first, buoyancy: [], base, base_buoyancy: zeros, energy: zeros }
   flight.buoyancy.reserve(last - first + 1)
 
   var below = zeros
@@ -81,7 +80,7 @@ pub simd fn fly(column: Column, parcels: Parcels, first: Size, last: Size) -> Fl
 
     var above = zeros, has_hope = u32(0)
     for lane in 0..lanes {
-      is_cloudy = flight.base[lane] < upper.log_height
+      is_cloudy = base[lane] < upper.log_height
       dry = rising.potential_temperature[lane] * upper.dry_cooling
       temperature = if is_cloudy { rising.cloud_temperature[lane] } else { dry }
       above[lane] = buoyancy(temperature, upper.virtual_temperature)
@@ -99,35 +98,40 @@ pub simd fn fly(column: Column, parcels: Parcels, first: Size, last: Size) -> Fl
   flight
 }
 
-inline fn find_bases(parcels: Parcels, edit base: Row) -> Rising {
-  var rising = Rising {
-    potential_temperature: zeros,
-    base_temperature: zeros,
-    entropy: zeros,
-    log_height: zeros,
-    log_temperature: zeros,
-    lapse: zeros,
-    cloud_temperature: zeros,
-  }
-
+// Finds each parcel's cloud base, and leaves the solver there. The loops stay vectorized only
+// while they're short and write to plain rows.
+inline fn Rising.new(parcels: Parcels) -> Rising {
+  cooling = moist_air.cooling_to_saturate(parcels.temperature, parcels.log_vapor)
+  var base = zeros, log_temperature = zeros
   for lane in 0..lanes {
-    (start, temperature) = (parcels.log_height[lane], parcels.temperature[lane])
-    share = exp(parcels.log_vapor[lane] + start)
-    virtual_temperature = temperature / moist_air.relative_density(share)
-    cooling = moist_air.cooling_to_saturate(temperature, parcels.log_vapor[lane])
-    base[lane] = start + larger(ln(cooling), 0.0) / dry_lapse
-
-    rising.potential_temperature[lane] = virtual_temperature * exp(dry_lapse * start)
-    rising.base_temperature[lane] = virtual_temperature / cooling
-    rising.log_height[lane] = base[lane]
-    rising.log_temperature[lane] = moist_air.log_temperature(temperature / cooling)
-
-    cloud = Cloud(rising.log_temperature[lane], base[lane])
-    rising.entropy[lane] = cloud.entropy
-    rising.lapse[lane] = cloud.lapse
+    base[lane] = parcels.log_height[lane] + larger(ln(cooling[lane]), 0.0) / dry_lapse
+    log_temperature[lane] = moist_air.log_temperature(parcels.temperature[lane] / cooling[lane])
   }
 
-  rising
+  var potential_temperature = zeros, base_temperature = zeros
+  for lane in 0..lanes {
+    share = exp(parcels.log_vapor[lane] + parcels.log_height[lane])
+    virtual_temperature = parcels.temperature[lane] / moist_air.relative_density(share)
+    potential_temperature[lane] = virtual_temperature * exp(dry_lapse * parcels.log_height[lane])
+    base_temperature[lane] = virtual_temperature / cooling[lane]
+  }
+
+  var entropy = zeros, lapse = zeros
+  for lane in 0..lanes {
+    cloud = Cloud(log_temperature[lane], base[lane])
+    entropy[lane] = cloud.entropy
+    lapse[lane] = cloud.lapse
+  }
+
+  Rising {
+    potential_temperature,
+    base_temperature,
+    entropy,
+    log_height: base,
+    log_temperature,
+    lapse,
+    cloud_temperature: base_temperature,
+  }
 }
 
 // The steps depend on the layer alone, so a parcel's answer doesn't depend on the other lanes.

@@ -7,6 +7,8 @@ pub const lanes = 32
 
 pub type Row = [F32; lanes]
 
+pub const zeros: Row = [0.0; lanes]
+
 const ln_2: F32 = 0.6931472
 
 // Unlike `max`, this is one instruction, since it has no rule for NaNs or for -0.

@@ -1,4 +1,4 @@
-// The physics of moist air, for one SIMD lane.
+// The physics of moist air, written to be inlined into loops over SIMD lanes.
 //
 // Temperatures are in kelvins, and the logarithms are chosen to stay small, since these are F32s:
 // - `log_height` is ln(1000 hPa / pressure), so it grows on the way up.
@@ -6,7 +6,7 @@
 // - `log_vapor` is ln(vapor pressure / 1000 hPa).
 // - `share` is the vapor's part of the whole pressure, which is exp(log_vapor + log_height).
 
-import ./lane_math { exp, ln }
+import ./lane_math { Row, exp, lanes, ln, zeros }
 
 pub const freezing = 273.15
 pub const gravity = 9.80665
@@ -50,16 +50,27 @@ inline fn log_saturation_from(reciprocal: F32, log_temperature: F32) -> F32 {
 // that's divided by this is a virtual temperature, and the air with the higher one is the lighter.
 pub inline fn relative_density(share: F32) -> F32 { share.mul_add(weight_ratio - 1.0, 1.0) }
 
-// Returns how many times colder a parcel has to get, by being lifted, before cloud forms in it.
-pub inline fn cooling_to_saturate(temperature: F32, log_vapor: F32) -> F32 {
+// Returns how many times colder each parcel has to get, by being lifted, before cloud forms in it.
+pub inline fn cooling_to_saturate(temperature: Row, log_vapor: Row) -> Row {
   // The answer x solves a (x - 1) - c ln x = dryness. That's convex and nearly straight, so three
   // steps of Newton's method are enough for any humidity.
-  dryness = log_saturation(temperature) - log_vapor
-  a = F32(saturation_b) / temperature
   c = F32(saturation_c) + 1.0 / dry_lapse
-  var x = 1.0 + dryness / (a - c)
-  for _ in 0..3 { x -= (a * (x - 1.0) - c * ln(x) - dryness) * x / (a * x - c) }
-  x
+  var a = zeros, dryness = zeros, cooling = zeros
+  for lane in 0..lanes {
+    a[lane] = F32(saturation_b) / temperature[lane]
+    dryness[lane] = log_saturation(temperature[lane]) - log_vapor[lane]
+    cooling[lane] = 1.0 + dryness[lane] / (a[lane] - c)
+  }
+
+  for _ in 0..3 {
+    for lane in 0..lanes {
+      x = cooling[lane]
+      error = a[lane] * (x - 1.0) - c * ln(x) - dryness[lane]
+      cooling[lane] = x - error * x / (a[lane] * x - c)
+    }
+  }
+
+  cooling
 }
 
 // Saturated air at one temperature and pressure.
