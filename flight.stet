@@ -72,11 +72,17 @@ pub simd fn fly(column: Column, parcels: Parcels, first: Size, last: Size) -> Fl
   var flight = Flight { first, buoyancy: [], base, base_buoyancy: zeros, energy: zeros }
   flight.buoyancy.reserve(last - first + 1)
 
+  // The solver has nothing to do below this, and a warmed row is often dry all the way.
+  var lowest_base = base[0]
+  for each in base {
+    lowest_base = if each < lowest_base { each } else { lowest_base }
+  }
+
   var below = zeros
   for at in first..=last {
     upper = column.levels[at]
     lower = column.levels[max(at - 1, first)]
-    rising.cross_layer(lower.log_height, upper.log_height)
+    if upper.log_height > lowest_base { rising.cross_layer(lower.log_height, upper.log_height) }
 
     var above = zeros, has_hope = u32(0)
     for lane in 0..lanes {
