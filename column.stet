@@ -4,7 +4,7 @@ import cpu/simd512
 import ./ascent { Altitude }
 import ./lane_math { Row, exp, lanes, ln, zeros }
 import ./moist_air { dry_lapse, freezing, gas_constant, gravity, log_saturation, relative_density }
-import ./profile { Level, Refusal }
+import ./profile { Level, Refusal, is_fair_refusal, is_sound }
 
 // The air at one level. moist_air.stet gives the units.
 pub data Air {
@@ -30,7 +30,8 @@ const max_share: F32 = 0.1
 const log_of_no_humidity: F32 = -10_000.0
 
 pub fn Column.new(levels: [Level]) -> Column fails Refusal {
-  claim if succeeds { result.levels.size == levels.size }
+  claim if succeeds { result.levels.size == levels.size and is_sound(levels) }
+  claim if fails Refusal { level, fault } { is_fair_refusal(levels, level, fault) }
 
   profile.check(levels)
   var column = convert(levels)
@@ -40,7 +41,11 @@ pub fn Column.new(levels: [Level]) -> Column fails Refusal {
 
 // Fills in the fields that depend on one level alone, a level to a lane.
 simd fn convert(levels: [Level]) -> List<Air> fails Refusal {
-  claim if succeeds { result.size == levels.size }
+  claim if succeeds {
+    result.size == levels.size
+  } else {
+    fails Refusal { fault: :too_much_vapor, .. }
+  }
 
   simd512.enable()
   var column = List<Air>()

@@ -8,7 +8,7 @@ import ./column { Column }
 import ./flight { Flight, Parcels, fly }
 import ./lane_math { lanes }
 import ./path
-import ./profile
+import ./profile { is_fair_refusal, is_sound }
 
 pub type Level = profile.Level
 pub type Refusal = profile.Refusal
@@ -35,6 +35,16 @@ pub data Analysis {
 
 // Lifts the air of every level within `depth` of the first, to find the most unstable.
 pub fn analyze(levels: [Level], depth: Depth = usual_depth) -> Analysis fails Refusal {
+  claim if succeeds { is_sound(levels) }
+  claim if fails Refusal { level, fault } { is_fair_refusal(levels, level, fault) }
+  claim if succeeds {
+    is_first_greatest(result.energies, result.most_unstable.level)
+  }
+
+  claim if succeeds {
+    identical(result.most_unstable.energy, result.energies[result.most_unstable.level])
+  }
+
   column = Column.new(levels)
   tried = count_within(levels, depth)
   var best = fly_row(column, 0, tried), chosen: Size = 0, energies = List<F64>()
@@ -43,6 +53,11 @@ pub fn analyze(levels: [Level], depth: Depth = usual_depth) -> Analysis fails Re
 
   // Only the best flight is kept, since all of them would take memory by the square of the levels.
   while energies.size < tried {
+    invariant is_first_greatest(energies, chosen)
+    invariant identical(energies[0], surface.energy)
+    invariant best.first <= chosen < best.first + lanes
+    invariant identical(energies[chosen], F64(best.energy[chosen - best.first]))
+
     flight = fly_row(column, energies.size, tried)
     record(flight, tried, edit energies, edit chosen)
     if chosen >= flight.first { best = flight }
@@ -78,7 +93,19 @@ fn fly_row(column: Column, first: Size, end: Size) -> Flight {
 
 // Adds a flight's energies to those of the levels below it, and keeps `chosen` at the greatest.
 fn record(flight: Flight, tried: Size, edit energies: List<F64>, edit chosen: Size) {
+  proved require energies.size == flight.first < tried
+  proved require if energies.is_empty() { chosen == 0 } else { is_first_greatest(energies, chosen) }
+  claim energies.size == min(flight.first + lanes, tried)
+  claim identical(energies[..flight.first], old energies)
+  claim every level in flight.first..energies.size {
+    identical(energies[level], F64(flight.energy[level - flight.first]))
+  }
+
+  claim is_first_greatest(energies, chosen) and (chosen == old chosen or chosen >= flight.first)
+
   for level in flight.first..min(flight.first + lanes, tried) {
+    invariant if level == 0 { chosen == 0 } else { is_first_greatest(energies, chosen) }
+
     energies.push(F64(flight.energy[level - flight.first]))
     if energies[level] > energies[chosen] { chosen = level }
   }
@@ -86,7 +113,19 @@ fn record(flight: Flight, tried: Size, edit energies: List<F64>, edit chosen: Si
 
 // Lifts the air of one level, given by its index in `levels`.
 pub fn lift(levels: [Level], level: Size) -> Ascent fails Refusal {
+  claim if succeeds { is_sound(levels) }
+  claim if fails Refusal { level: at, fault } {
+    is_fair_refusal(levels, at, fault)
+      or (fault == :missing and at == level and level >= levels.size)
+  }
+
   column = Column.new(levels)
   if level >= levels.size { fail Refusal { level, fault: :missing } }
   path.describe(column, fly_row(column, level, level + 1), level)
+}
+
+spec fn is_first_greatest(energies: [F64], chosen: Int) -> Bool {
+  0 <= chosen < energies.size and every level, energy in energies {
+    not (energy > energies[chosen]) and (level >= chosen or energy != energies[chosen])
+  }
 }

@@ -48,7 +48,7 @@ Refusal is Shown {
 // Fails at the lowest level that has a fault. `too_much_vapor` is left to Column.new, which works
 // out the vapor anyway.
 pub fn check(levels: [Level]) fails Refusal {
-  claim succeeds == (levels.size >= 2 and is_sound_below(levels, levels.size))
+  claim succeeds == is_sound(levels)
   claim if fails Refusal { level, fault } {
     is_sound_below(levels, level) and has_fault(levels, level, fault)
   }
@@ -78,7 +78,18 @@ fn Level.fault(self) -> Fault? {
 
 // The claims are written in these terms, which repeat the ranges so that a slip in one shows.
 
-pub spec fn has_fault(levels: [Level], at: Int, fault: Fault) -> Bool {
+pub spec fn is_sound(levels: [Level]) -> Bool {
+  levels.size >= 2 and is_sound_below(levels, levels.size)
+}
+
+// Only a profile with no other fault is refused for its vapor. Otherwise the refusal names the
+// lowest faulty level, and a fault that it really has.
+pub spec fn is_fair_refusal(levels: [Level], at: Int, fault: Fault) -> Bool {
+  if fault == :too_much_vapor { return is_sound(levels) }
+  is_sound_below(levels, at) and has_fault(levels, at, fault)
+}
+
+spec fn has_fault(levels: [Level], at: Int, fault: Fault) -> Bool {
   level = levels.get(at) else return at == levels.size and at < 2 and fault == :missing
   match fault {
     :out_of_order => at > 0 and level.pressure >= levels[at - 1].pressure
@@ -89,7 +100,7 @@ pub spec fn has_fault(levels: [Level], at: Int, fault: Fault) -> Bool {
   }
 }
 
-pub spec fn is_sound_below(levels: [Level], end: Int) -> Bool {
+spec fn is_sound_below(levels: [Level], end: Int) -> Bool {
   0 <= end <= levels.size and every at in 0..end {
     not has_fault(levels, at, :out_of_order)
       and not has_fault(levels, at, :bad_pressure)
