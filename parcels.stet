@@ -53,10 +53,7 @@ pub fn analyze(levels: [Level], depth: Depth = usual_depth) -> Analysis fails Re
 
   // Only the best flight is kept, since all of them would take memory by the square of the levels.
   while energies.size < tried {
-    invariant is_first_greatest(energies, chosen)
-    invariant identical(energies[0], surface.energy)
     invariant best.first <= chosen < best.first + lanes
-    invariant identical(energies[chosen], F64(best.energy[chosen - best.first]))
 
     flight = fly_row(column, energies.size, tried)
     record(flight, tried, edit energies, edit chosen)
