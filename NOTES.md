@@ -2,7 +2,9 @@
 
 ## Open questions about the spec
 - **What is "the warming needed"?** Taken as the least warming of the starting air, with its
-  moisture and its surroundings unchanged, that removes every blocking layer.
+  moisture and its surroundings unchanged, at which it's nowhere heavier than the air around it,
+  up to the top of its highest blocking layer. Air with no energy has nothing to release, even if
+  enough warming would give it some.
 - **Which top counts when a parcel is buoyant in several layers?** The highest. So a cap above a
   shallow buoyant layer is still listed as blocking, and the inhibition can be larger than in tools
   that stop counting at the first buoyant level.
@@ -21,3 +23,13 @@
 5. The warming that I'm told is enough to clear every blocking layer, and noticeably less isn't.
 6. I never get a NaN, an infinity or a negative energy, whatever the profile.
 7. A parcel's answer doesn't depend on which other parcels or profiles were lifted with it.
+
+## Other rules
+- A parcel within 0.001 K of its surroundings is neither buoyant nor blocked.
+- Buoyancy below the cloud base adds no energy, and doesn't offset a blocking layer. It does make
+  the top unknown if the profile ends there.
+- If no parcel has any energy, the most unstable one is the surface's.
+- Humidity is over liquid water, even below freezing. Supersaturated air is refused, and so is a dew
+  point above the temperature.
+- A humidity too small for an F32 (about 1e-36%) counts as perfectly dry, and makes no cloud.
+- Too much vapor is only reported for a profile that has no other fault.
