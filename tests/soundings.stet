@@ -39,6 +39,87 @@ pub fn weather(seed: Int, count: Size) -> List<Level> {
   levels
 }
 
+// A forecast model's profile, from the ground to about 20 hPa, with its levels closest near the
+// ground. About half are stable, and the rest are stormy, most of those under a cap.
+pub fn model(seed: Int, count: Size) -> List<Level> {
+  require count >= 2
+
+  var rng = random.new(seed)
+  day = Day.any(edit rng)
+  span = (day.ground / between(edit rng, 19.0, 21.0)).ln()
+  var levels = List<Level>()
+  levels.reserve_exact(count)
+  for at in 0..count {
+    part = F64(at) / F64(count - 1)
+    levels.push(day.level(span * part * (0.06 + 0.94 * part), 0.05, edit rng))
+  }
+
+  levels
+}
+
+// The same weather as a balloon measures it, with a noisy level every 5 m or so.
+pub fn balloon(seed: Int) -> List<Level> {
+  var rng = random.new(seed), rise = 0.0
+  day = Day.any(edit rng)
+  var levels = List<Level>()
+  for _ in 0..rng.between(3000, 6000) {
+    levels.push(day.level(rise, 0.15, edit rng))
+    rise += between(edit rng, 0.004, 0.006) / scale_height
+  }
+
+  levels
+}
+
+// In kilometers, as are a Day's heights.
+const scale_height = 7.6
+
+data Day {
+  ground: F64,
+  warmth: F64,
+  humidity: F64,
+  mixed_depth: F64,
+  mixed_lapse_rate: F64,
+  cap: F64,
+  lapse_rate: F64,
+  tropopause: F64,
+}
+
+fn Day.any(edit rng: random.Rng) -> Day {
+  is_stormy = rng.chance(0.5)
+  Day {
+    ground: between(edit rng, 900.0, 1030.0),
+    warmth: if is_stormy { between(edit rng, 22.0, 34.0) } else { between(edit rng, -10.0, 20.0) },
+    humidity: between(edit rng, if is_stormy { 50.0 } else { 35.0 }, 75.0),
+    mixed_depth: between(edit rng, 0.5, 1.5),
+    mixed_lapse_rate: if is_stormy {
+      between(edit rng, 8.0, 9.7)
+    } else {
+      between(edit rng, 0.0, 6.5)
+    },
+    cap: if rng.chance(0.8) { between(edit rng, 2.0, 6.0) } else { 0.0 },
+    lapse_rate: if is_stormy { between(edit rng, 6.5, 7.8) } else { between(edit rng, 4.0, 6.0) },
+    tropopause: between(edit rng, 10.0, 13.5),
+  }
+}
+
+// The air at `rise` in log pressure above the ground. `noise` is in °C.
+fn Day.level(self, rise: F64, noise: F64, edit rng: random.Rng) -> Level {
+  km = scale_height * rise
+  above = max(min(km, @tropopause) - @mixed_depth, 0.0)
+  through_cap = min(above / 0.3, 1.0)
+  temperature = @warmth
+    - @mixed_lapse_rate * min(km, @mixed_depth)
+    - @lapse_rate * above
+    + @cap * through_cap
+    + max(km - @tropopause, 0.0)
+    + noise * rng.normal()
+
+  below_cap = @humidity + 14.0 * min(km, @mixed_depth)
+  aloft = if km < @tropopause { 35.0 } else { 3.0 }
+  humidity = below_cap + (aloft - below_cap) * through_cap + 8.0 * noise * rng.normal()
+  Level { pressure: @ground * (-rise).exp(), temperature, humidity: humidity.clamp(0.0, 100.0) }
+}
+
 // A profile that's allowed but absurd. It favors the ends of each range, and its layers run from
 // thinner than an F32 can tell to thicker than the whole troposphere.
 pub fn nonsense(seed: Int) -> List<Level> {
