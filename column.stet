@@ -1,116 +1,178 @@
 // A profile in the form that lifting needs. It's worked out once, and shared by all the parcels.
 
+import hint
 import cpu/simd512
 import ./ascent { Altitude }
-import ./lane_math { Row, exp, lanes, ln, zeros }
-import ./moist_air { dry_lapse, freezing, gas_constant, gravity, log_saturation, relative_density }
+import ./lane_math { exp, ln }
+import ./moist_air { freezing, gas_constant, gravity, lightness }
 import ./profile { Level, Refusal, is_fair_refusal, is_sound }
+import ./rows { Row, lanes, larger, mask_of, row_of, shifted_up, smaller, zeros }
 
-// The air at one level. moist_air.stet gives the units.
-pub data Air {
-  altitude: Altitude,
-  // This never falls from one level to the next, but very close levels can have the same one.
-  log_height: F32,
-  temperature: F32,
-  virtual_temperature: F32,
-  log_vapor: F32,
-  // Lifting a parcel from 1000 hPa to here without cloud multiplies its temperature by this.
-  dry_cooling: F32,
+// The air at a run of levels, one in each lane. moist_air.stet gives the units.
+pub data Block {
+  // These two never fall from one level to the next, but very close levels can have the same ones.
+  log_height: Row,
+  height: Row,
+  virtual_temperature: Row,
   // The lowest virtual temperature here or at any level above.
-  coldest_ahead: F32,
+  coldest_ahead: Row,
 }
 
-pub type Column { pub readonly levels: List<Air> }
+// Spare lanes of the last block repeat the last level.
+pub type Column { pub readonly levels: [Level], pub readonly blocks: List<Block> }
 
 // The formulas for a cloud assume that vapor is a small part of the air. The most humid weather on
 // record had a share under 0.06.
 const max_share: F32 = 0.1
 
-// Stands for the logarithm of a humidity of zero. It puts the cloud base above any profile.
-const log_of_no_humidity: F32 = -10_000.0
+// By the hypsometric equation, a layer's thickness in meters is this, times the sum of the virtual
+// temperatures at its ends, times its rise in log_height.
+const thickness_scale = F32(gas_constant / gravity / 2.0)
 
-pub fn Column.new(levels: [Level]) -> Column fails Refusal {
-  claim if succeeds { result.levels.size == levels.size and is_sound(levels) }
-  claim if fails Refusal { level, fault } { is_fair_refusal(levels, level, fault) }
-
-  profile.check(levels)
-  var column = convert(levels)
-  stack(edit column)
-  Column { levels: column }
-}
-
-// Fills in the fields that depend on one level alone, a level to a lane.
-simd fn convert(levels: [Level]) -> List<Air> fails Refusal {
-  claim if succeeds {
-    result.size == levels.size
-  } else {
-    fails Refusal { fault: :too_much_vapor, .. }
-  }
+pub simd fn Column.new(levels: [Level]) -> Column fails Refusal {
+  tested claim if succeeds { result.levels.size == levels.size and is_sound(levels) }
+  tested claim if fails Refusal { level, fault } { is_fair_refusal(levels, level, fault) }
 
   simd512.enable()
-  var column = List<Air>()
-  column.reserve(levels.size)
+  if not has_sound_ends(levels) { profile.check(levels) }
 
-  // Lanes beyond the last level keep an earlier value, and are ignored.
-  var pressure: Row = [1.0; lanes], temperature: Row = [1.0; lanes], humidity: Row = [1.0; lanes]
-  var log_height = zeros, log_vapor = zeros, share = zeros
-  var virtual_temperature = zeros, dry_cooling = zeros
-  while column.size < levels.size {
-    block = levels[column.size..].first_items(lanes)
-    for lane, level in block {
-      pressure[lane] = F32(level.pressure)
-      temperature[lane] = F32(level.temperature + freezing)
-      humidity[lane] = F32(level.humidity * 0.01)
+  var blocks = List<Block>(), last_height = 0.0
+  var previous_log_height = zeros, previous_temperature = zeros
+  blocks.reserve_exact(levels.size.ceil_div(lanes))
+  for first in 0..levels.size by lanes {
+    readings = read_block(levels, first)
+    var log_height = row_of(lane => -ln(readings.pressure[lane] * 0.001))
+    coldness = row_of(lane => F32(freezing) / readings.temperature[lane])
+    log_temperature = row_of(lane => moist_air.log_temperature_at(coldness[lane]))
+    saturated_share = row_of(lane => {
+      moist_air.saturated_share(coldness[lane], log_temperature[lane], log_height[lane])
+    })
+
+    share = row_of(lane => saturated_share[lane] * readings.humidity[lane])
+    too_moist = mask_of(lane => share[lane] > max_share)
+    if too_moist != 0 {
+      hint.cold_path()
+      profile.check(levels)
+      fail Refusal { level: first + too_moist.trailing_zeros(), fault: :too_much_vapor }
     }
 
-    for lane in 0..lanes {
-      is_dry = humidity[lane] < F32.smallest_normal()
-      log_humidity = if is_dry { log_of_no_humidity } else { ln(humidity[lane]) }
-      log_height[lane] = ln(1000.0 / pressure[lane])
-      log_vapor[lane] = log_saturation(temperature[lane]) + log_humidity
-      share[lane] = exp(log_vapor[lane] + log_height[lane])
-      virtual_temperature[lane] = temperature[lane] / relative_density(share[lane])
-      dry_cooling[lane] = exp(-dry_lapse * log_height[lane])
+    if first == 0 { previous_log_height = [log_height[0]; lanes] }
+    var lower_log_height = shifted_up(previous_log_height, log_height)
+    if mask_of(lane => log_height[lane] < lower_log_height[lane]) != 0 {
+      hint.cold_path()
+      log_height = put_in_order(previous_log_height[lanes - 1], log_height)
+      lower_log_height = shifted_up(previous_log_height, log_height)
     }
 
-    for lane, level in block {
-      if share[lane] > max_share { fail Refusal { level: column.size, fault: :too_much_vapor } }
-      column.push(Air {
-        altitude: Altitude { pressure: level.pressure, height: 0.0 },
-        log_height: log_height[lane],
-        temperature: temperature[lane],
-        virtual_temperature: virtual_temperature[lane],
-        log_vapor: log_vapor[lane],
-        dry_cooling: dry_cooling[lane],
-        coldest_ahead: virtual_temperature[lane],
-      })
-    }
+    virtual_temperature = row_of(lane => readings.temperature[lane] * lightness(share[lane]))
+    lower_temperature = shifted_up(previous_temperature, virtual_temperature)
+    climbed = rows.running_totals(row_of(lane => {
+      (lower_temperature[lane] + virtual_temperature[lane])
+        * (log_height[lane] - lower_log_height[lane])
+    }))
+
+    // The blocks are added up in an F64, since a sounding has hundreds of them.
+    start = F32(last_height)
+    last_height += F64(thickness_scale * climbed[lanes - 1])
+    end = F32(last_height)
+    height = row_of(lane => smaller(climbed[lane].mul_add(thickness_scale, start), end))
+
+    blocks.push(Block { log_height, height, virtual_temperature, coldest_ahead: zeros })
+    (previous_log_height, previous_temperature) = (log_height, virtual_temperature)
   }
 
-  column
+  var coldest = F32.infinity()
+  for edit block in reverse blocks {
+    least = rows.least_from(block.virtual_temperature)
+    block.coldest_ahead = row_of(lane => smaller(least[lane], coldest))
+    coldest = block.coldest_ahead[0]
+  }
+
+  Column { levels, blocks }
 }
 
-// Fills in the fields that depend on the levels below or above.
-fn stack(edit column: [Air]) {
-  var lower = column[0]
-  for edit air in column[1..] {
-    // Rounding could otherwise put two very close levels in the wrong order.
-    if air.log_height < lower.log_height { air.log_height = lower.log_height }
-    air.altitude.height = lower.height_at(air.log_height, air.virtual_temperature)
-    lower = air
-  }
+// If the pressures fall all the way, this puts every one of them in range.
+inline fn has_sound_ends(levels: [Level]) -> Bool {
+  levels.size >= lanes
+    and levels[0].pressure <= profile.max_pressure
+    and levels[levels.size - 1].pressure >= profile.min_pressure
+}
 
-  var coldest = lower.virtual_temperature
-  for edit air in reverse column {
-    if air.virtual_temperature < coldest { coldest = air.virtual_temperature }
-    air.coldest_ahead = coldest
+// A block's levels, in hPa, kelvins and parts of 1.
+data Readings { pressure: Row, temperature: Row, humidity: Row }
+
+// A profile that doesn't fill one block has to have been checked already.
+inline fn read_block(levels: [Level], first: Size) -> Readings fails Refusal {
+  last = levels.size - 1
+  if first + lanes <= levels.size { return read_and_check(levels, first) }
+  if first == 0 { return Readings.of(lane => levels[min(lane, last)]) }
+
+  // It's quicker to read some levels a second time, and then move the new ones down.
+  whole = read_and_check(levels, levels.size - lanes)
+  repeated = u32(first + lanes - levels.size)
+  Readings {
+    pressure: rows.skipping(whole.pressure, repeated),
+    temperature: rows.skipping(whole.temperature, repeated),
+    humidity: rows.skipping(whole.humidity, repeated),
   }
 }
 
-// The height of a place in the layer above this level, by the hypsometric equation.
-fn Air.height_at(self, log_height: F32, virtual_temperature: F32) -> F64 {
-  mean = F64(@virtual_temperature + virtual_temperature) / 2.0
-  @altitude.height + gas_constant / gravity * mean * F64(log_height - @log_height)
+inline fn read_and_check(levels: [Level], first: Size) -> Readings fails Refusal {
+  block = levels[first..first + lanes]
+  below = if first == 0 { F64.infinity() } else { levels[first - 1].pressure }
+  var pressures = [0.0; lanes]
+  for lane in 0..lanes { pressures[lane] = block[lane].pressure }
+
+  // Each test is written so that a NaN fails it. The plain check then says what's wrong.
+  sound = mask_of(lane => {
+    level = block[lane]
+    (pressures[lane] < (if lane == 0 { below } else { pressures[lane - 1] }))
+      & (level.temperature >= profile.min_temperature)
+      & (level.temperature <= profile.max_temperature)
+      & (level.humidity >= 0.0)
+      & (level.humidity <= 100.0)
+  })
+
+  readings = Readings.of(lane => block[lane])
+  if sound != rows.all_lanes {
+    hint.cold_path()
+    profile.check(levels)
+    panic("the plain check refuses whatever this one does")
+  }
+
+  readings
+}
+
+inline fn Readings.of(level: fn(rows.Lane) -> Level) -> Readings {
+  Readings {
+    pressure: row_of(lane => F32(level(lane).pressure)),
+    temperature: row_of(lane => F32(level(lane).temperature) + F32(freezing)),
+    humidity: row_of(lane => F32(level(lane).humidity) * 0.01),
+  }
+}
+
+// Rounding can put two very close levels in the wrong order.
+inline fn put_in_order(below: F32, log_height: Row) -> Row {
+  var ordered = zeros, highest = below
+  for lane in 0..lanes {
+    highest = larger(highest, log_height[lane])
+    ordered[lane] = highest
+  }
+
+  ordered
+}
+
+// One lane of a Block.
+pub data Air { log_height: F32, height: F32, virtual_temperature: F32, coldest_ahead: F32 }
+
+pub inline fn Column.air(self, level: Size) -> Air {
+  (block, lane) = (level / lanes, level % lanes)
+  Air {
+    log_height: @blocks[block].log_height[lane],
+    height: @blocks[block].height[lane],
+    virtual_temperature: @blocks[block].virtual_temperature[lane],
+    coldest_ahead: @blocks[block].coldest_ahead[lane],
+  }
 }
 
 // How fast the virtual temperature changes with log_height, in the layer above this level.
@@ -118,18 +180,32 @@ pub inline fn Air.slope_to(self, upper: Air) -> F32 {
   (upper.virtual_temperature - @virtual_temperature) / (upper.log_height - @log_height)
 }
 
+pub inline fn Column.altitude_of(self, level: Size) -> Altitude {
+  Altitude { pressure: @levels[level].pressure, height: F64(@air(level).height) }
+}
+
+// Returns the highest level that's at or below a place.
+pub inline fn Column.level_under(self, log_height: F32) -> Size {
+  at = @blocks[1..].partition_point(block => block.log_height[0] <= log_height)
+  below = mask_of(lane => @blocks[at].log_height[lane] <= log_height).count_ones()
+  min(at * lanes + below, @levels.size) - 1
+}
+
 // Returns none for a place above the last level.
-pub fn Column.altitude(self, log_height: F32) -> Altitude? {
-  require log_height >= @levels[0].log_height
+pub simd fn Column.altitude(self, log_height: F32) -> Altitude? {
+  require log_height >= @air(0).log_height
 
-  next = @levels.partition_point(air => air.log_height <= log_height)
-  lower = @levels[next - 1]
-  if log_height == lower.log_height { return lower.altitude }
+  simd512.enable()
+  level = @level_under(log_height)
+  lower = @air(level)
+  if log_height == lower.log_height { return @altitude_of(level) }
+  if level + 1 == @levels.size { return none }
 
-  upper = try @levels.get(next)
+  upper = @air(level + 1)
   rise = log_height - lower.log_height
+  ends = lower.slope_to(upper).mul_add(rise, 2.0 * lower.virtual_temperature)
   Altitude {
-    pressure: lower.altitude.pressure * F64(exp(-rise)),
-    height: lower.height_at(log_height, lower.virtual_temperature + lower.slope_to(upper) * rise),
+    pressure: @levels[level].pressure * F64(exp(-rise)),
+    height: F64(smaller((thickness_scale * rise).mul_add(ends, lower.height), upper.height)),
   }
 }

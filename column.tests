@@ -8,10 +8,11 @@ test "each level has the plain version's height" (seed: u32, extra: u8) {
     soundings.nonsense(seed)
   }
 
-  for at, air in Column.new(levels).levels {
-    expected = plain.altitude(levels, levels[at].pressure)
-    expect air.altitude.pressure == expected.pressure
-    expect air.altitude.height.is_near(expected.height, 0.1)
+  column = Column.new(levels)
+  for at, level in levels {
+    expected = plain.altitude(levels, level.pressure)
+    expect column.altitude_of(at).pressure == expected.pressure
+    expect column.altitude_of(at).height.is_near(expected.height, 0.1)
   }
 }
 
@@ -23,9 +24,10 @@ test "a place between levels has the plain version's altitude" (seed: u32) {
 }
 
 test "the last level is in the column, and nothing above it is" {
-  column = Column.new(soundings.weather(1, 8))
-  last = column.levels[7]
-  expect column.altitude(last.log_height) == last.altitude
+  levels = soundings.weather(1, each(8, 16, 17, 32))
+  column = Column.new(levels)
+  last = column.air(levels.size - 1)
+  expect column.altitude(last.log_height) == column.altitude_of(levels.size - 1)
   expect column.altitude(last.log_height + 0.001) is none
 }
 
@@ -39,4 +41,44 @@ test "air that's more than a tenth vapor is refused at its level" {
 
   levels[at].humidity = 0.1001 * saturating
   expect Column.new(levels) fails Refusal { level: at, fault: :too_much_vapor }
+}
+
+test "a fault is found in any lane of any block, as the plain check finds it" {
+  var levels = soundings.weather(1, each(15, 16, 17, 35))
+  at = each(0, 1, 14, 15, 16, 18, 19, 31, 32, 34) % levels.size
+  match each(0..4) {
+    0 => levels[at].pressure = each(1200.1, 0.0009, -5.0, F64.nan())
+    1 => levels[at].temperature =
+      each((-150.0).nextafter(-200.0), 100.0.nextafter(200.0), F64.nan())
+    2 => levels[at].humidity = each(-1e-300, 100.0.nextafter(200.0), F64.nan())
+    else => levels[max(at, 1)].pressure = levels[max(at, 1) - 1].pressure
+  }
+
+  profile.check(levels) catch refusal {
+    expect Column.new(levels) fails Refusal { level: refusal.level, fault: refusal.fault }
+    return
+  }
+
+  panic("the profile should have a fault")
+}
+
+test "too much vapor gives way to any other fault, even in a later block" {
+  var levels = soundings.weather(1, 40)
+  levels[3] = Level { ..levels[3], temperature: 90.0, humidity: 100.0 }
+  levels[39].humidity = 101.0
+  expect Column.new(levels) fails Refusal { level: 39, fault: :bad_humidity }
+}
+
+test "levels that are closer than an F32 can tell stay in order" {
+  levels = List.filled_by(100, at => Level {
+    pressure: 707.108 - 2e-5 * F64(at),
+    temperature: 0.0,
+    humidity: 0.0,
+  })
+
+  column = Column.new(levels)
+  for at in 1..levels.size {
+    expect column.air(at - 1).log_height <= column.air(at).log_height
+    expect column.altitude_of(at - 1).height <= column.altitude_of(at).height
+  }
 }

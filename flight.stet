@@ -2,22 +2,33 @@
 
 import cpu/simd512
 import ./column { Air, Column }
-import ./lane_math { Row, exp, lanes, larger, ln, zeros }
+import ./lane_math { exp, ln, rough_exp }
+import ./rows { Row, lanes, larger, zeros }
 import ./moist_air { Cloud, dry_lapse, gas_constant }
 
 // The parcels as they start. moist_air.stet gives the units.
 pub data Parcels { log_height: Row, temperature: Row, log_vapor: Row }
 
+// Stands for the logarithm of a humidity of zero. It puts the cloud base above any profile.
+const log_of_no_humidity: F32 = -10_000.0
+
 // The air of each level from `first` up, a level to a lane. Spare lanes repeat level `last`.
-pub fn Parcels.from_levels(column: Column, first: Size, last: Size) -> Parcels {
+pub inline fn Parcels.from_levels(column: Column, first: Size, last: Size) -> Parcels {
   require first <= last < column.levels.size
 
   var parcels = Parcels { log_height: zeros, temperature: zeros, log_vapor: zeros }
   for lane in 0..lanes {
-    air = column.levels[min(first + lane, last)]
-    parcels.log_height[lane] = air.log_height
-    parcels.temperature[lane] = air.temperature
-    parcels.log_vapor[lane] = air.log_vapor
+    level = min(first + lane, last)
+    parcels.log_height[lane] = column.air(level).log_height
+    parcels.temperature[lane] = F32(column.levels[level].temperature + moist_air.freezing)
+    parcels.log_vapor[lane] = F32(column.levels[level].humidity * 0.01)
+  }
+
+  for lane in 0..lanes {
+    humidity = parcels.log_vapor[lane]
+    is_dry = humidity < F32.smallest_normal()
+    log_humidity = if is_dry { log_of_no_humidity } else { ln(humidity) }
+    parcels.log_vapor[lane] = moist_air.log_saturation(parcels.temperature[lane]) + log_humidity
   }
 
   parcels
@@ -80,14 +91,15 @@ pub simd fn fly(column: Column, parcels: Parcels, first: Size, last: Size) -> Fl
 
   var below = zeros
   for at in first..=last {
-    upper = column.levels[at]
-    lower = column.levels[max(at - 1, first)]
+    upper = column.air(at)
+    lower = column.air(max(at - 1, first))
+    dry_cooling = exp(-dry_lapse * upper.log_height)
     if upper.log_height > lowest_base { rising.cross_layer(lower.log_height, upper.log_height) }
 
     var above = zeros, has_hope = u32(0)
     for lane in 0..lanes {
       is_cloudy = base[lane] < upper.log_height
-      dry = rising.potential_temperature[lane] * upper.dry_cooling
+      dry = rising.potential_temperature[lane] * dry_cooling
       temperature = if is_cloudy { rising.cloud_temperature[lane] } else { dry }
       above[lane] = buoyancy(temperature, upper.virtual_temperature)
       has_hope |= u32(temperature >= upper.coldest_ahead)
@@ -116,7 +128,7 @@ inline fn Rising.new(parcels: Parcels) -> Rising {
 
   var potential_temperature = zeros, base_temperature = zeros
   for lane in 0..lanes {
-    share = exp(parcels.log_vapor[lane] + parcels.log_height[lane])
+    share = rough_exp(parcels.log_vapor[lane] + parcels.log_height[lane])
     virtual_temperature = parcels.temperature[lane] / moist_air.relative_density(share)
     potential_temperature[lane] = virtual_temperature * exp(dry_lapse * parcels.log_height[lane])
     base_temperature[lane] = virtual_temperature / cooling[lane]

@@ -1,36 +1,39 @@
 // Arithmetic for one SIMD lane. These functions have no branches, calls or tables, so a loop over
 // a Row that uses them becomes vector instructions. F32's own `exp` and `ln` would keep it scalar.
+//
+// The polynomials in this package have the least greatest error over the range that each names.
 
-// Each step of a parcel waits for the one before it, so it takes several vectors side by side to
-// keep a core busy. With AVX-512, 32 lanes take hardly longer than 16.
-pub const lanes = 32
-
-pub type Row = [F32; lanes]
-
-pub const zeros: Row = [0.0; lanes]
+import ./rows { larger }
 
 const ln_2: F32 = 0.6931472
 
-// Unlike `max`, this is one instruction, since it has no rule for NaNs or for -0.
-pub inline fn larger(a: F32, b: F32) -> F32 {
-  if a > b { a } else { b }
+// The terms start with the constant one.
+pub inline fn polynomial<count>(x: F32, terms: [F32; count]) -> F32 {
+  var sum = terms[count - 1]
+  for at in reverse 0..count - 1 { sum = sum.mul_add(x, terms[at]) }
+  sum
 }
 
-// Returns e^x, for x up to 80. Anything under -40 counts as -40. That's as good as no vapor at all,
-// and its square still isn't a subnormal number, which some processors are very slow at.
+// Returns e^x, for x from -80 to 80.
 pub inline fn exp(x: F32) -> F32 {
+  (power, rest) = split_exponent(x)
+  power * polynomial(rest, [1.0, 0.9999997, 0.49999149, 0.16667637, 0.041898064, 0.00829032])
+}
+
+// The same within 4 parts in a million, for any x up to 80. Anything under -40 counts as -40.
+// That's as good as no vapor at all, and its square still isn't a subnormal number, which some
+// processors are very slow at.
+pub inline fn rough_exp(x: F32) -> F32 {
+  (power, rest) = split_exponent(larger(x, -40.0))
+  power * polynomial(rest, [1.0, 0.9999668, 0.50003016, 0.16787544, 0.04151392])
+}
+
+// Splits e^x into a power of two and e^rest, where rest is within ln(2) / 2 of zero.
+inline fn split_exponent(x: F32) -> (F32, F32) {
   // Adding 1.5 × 2^23 rounds to a whole number in the low bits, and 127 is the exponent's bias.
   rounder: F32 = 12_582_912.0 + 127.0
-  limited = larger(x, -40.0)
-  rounded = limited.mul_add(1.0 / ln_2, rounder)
-  rest = (rounded - rounder).mul_add(-ln_2, limited)
-
-  // Taylor's series, in pairs of terms that don't wait for each other.
-  square = rest * rest
-  middle = rest.mul_add(1.0 / 6.0, 0.5)
-  high = square.mul_add(1.0 / 720.0, rest.mul_add(1.0 / 120.0, 1.0 / 24.0))
-  series = square.mul_add(square.mul_add(high, middle), 1.0 + rest)
-  series * F32.from_bits(rounded.bits() <<% 23)
+  rounded = x.mul_add(1.0 / ln_2, rounder)
+  (F32.from_bits(rounded.bits() <<% 23), (rounded - rounder).mul_add(-ln_2, x))
 }
 
 // Returns the natural logarithm of a number that's positive, finite and not subnormal.

@@ -3,10 +3,12 @@
 // Temperatures are in kelvins, and the logarithms are chosen to stay small, since these are F32s:
 // - `log_height` is ln(1000 hPa / pressure), so it grows on the way up.
 // - `log_temperature` is ln(temperature / freezing).
+// - `coldness` is freezing / temperature.
 // - `log_vapor` is ln(vapor pressure / 1000 hPa).
 // - `share` is the vapor's part of the whole pressure, which is exp(log_vapor + log_height).
 
-import ./lane_math { Row, exp, lanes, ln, zeros }
+import ./lane_math { exp, ln, polynomial, rough_exp }
+import ./rows { Row, lanes, zeros }
 
 pub const freezing = 273.15
 pub const gravity = 9.80665
@@ -44,6 +46,27 @@ const saturation_offset = F32(saturation_a - saturation_c * freezing.ln() - 1000
 inline fn log_saturation_from(reciprocal: F32, log_temperature: F32) -> F32 {
   rest = log_temperature.mul_add(-F32(saturation_c), saturation_offset)
   reciprocal.mul_add(-F32(saturation_b), rest)
+}
+
+// The log_temperature of a level, which is from -150 to 100 °C.
+pub inline fn log_temperature_at(coldness: F32) -> F32 {
+  x = coldness - 1.0
+  square = x * x
+  low = polynomial(x, [-1.0000016, 0.499956, -0.33319656, 0.25121375])
+  high = polynomial(x, [-0.20465255, 0.16431685, -0.10641265, 0.043599094, -0.007970045])
+  x * high.mul_add(square * square, low)
+}
+
+// The share of saturated air. It's far over 1 for air that would boil.
+pub inline fn saturated_share(coldness: F32, log_temperature: F32, log_height: F32) -> F32 {
+  rest = log_temperature.mul_add(-F32(saturation_c), log_height + saturation_offset)
+  rough_exp(coldness.mul_add(-F32(saturation_b / freezing), rest))
+}
+
+// A temperature times this is a virtual temperature, and of two bodies of air at one pressure, that
+// with the higher one is the lighter. It's 1 / (1 - 0.378 share), for a share up to 0.1.
+pub inline fn lightness(share: F32) -> F32 {
+  polynomial(share, [1.0, 0.37800408, 0.14263943, 0.05814962])
 }
 
 // The density of moist air over that of dry air at the same temperature and pressure. A temperature
@@ -90,7 +113,7 @@ pub data Cloud {
 
 pub inline fn Cloud.new(log_temperature: F32, log_height: F32) -> Cloud {
   reciprocal = exp(-log_temperature) * F32(1.0 / freezing)
-  share = exp(log_saturation_from(reciprocal, log_temperature) + log_height)
+  share = rough_exp(log_saturation_from(reciprocal, log_temperature) + log_height)
   share_growth = reciprocal.mul_add(F32(saturation_b), -F32(saturation_c))
 
   // The share is at most about 0.1, so short series give 1 / (1 - share) and -ln(1 - share).

@@ -3,10 +3,11 @@
 pub module
 
 import parallel
+import cpu/simd512
 import ./ascent
 import ./column { Column }
 import ./flight { Flight, Parcels, fly }
-import ./lane_math { lanes }
+import ./rows { lanes }
 import ./path
 import ./profile { is_fair_refusal, is_sound }
 
@@ -35,8 +36,8 @@ pub data Analysis {
 
 // Lifts the air of every level within `depth` of the first, to find the most unstable.
 pub fn analyze(levels: [Level], depth: Depth = usual_depth) -> Analysis fails Refusal {
-  claim if succeeds { is_sound(levels) }
-  claim if fails Refusal { level, fault } { is_fair_refusal(levels, level, fault) }
+  tested claim if succeeds { is_sound(levels) }
+  tested claim if fails Refusal { level, fault } { is_fair_refusal(levels, level, fault) }
   claim if succeeds {
     is_first_greatest(result.energies, result.most_unstable.level)
   }
@@ -84,7 +85,8 @@ fn count_within(levels: [Level], depth: Depth) -> Size {
 }
 
 // Lifts the air of as many levels in `first..end` as there are lanes.
-fn fly_row(column: Column, first: Size, end: Size) -> Flight {
+simd fn fly_row(column: Column, first: Size, end: Size) -> Flight {
+  simd512.enable()
   fly(column, Parcels.from_levels(column, first, end - 1), first, column.levels.size - 1)
 }
 
@@ -110,8 +112,8 @@ fn record(flight: Flight, tried: Size, edit energies: List<F64>, edit chosen: Si
 
 // Lifts the air of one level, given by its index in `levels`.
 pub fn lift(levels: [Level], level: Size) -> Ascent fails Refusal {
-  claim if succeeds { is_sound(levels) }
-  claim if fails Refusal { level: at, fault } {
+  tested claim if succeeds { is_sound(levels) }
+  tested claim if fails Refusal { level: at, fault } {
     is_fair_refusal(levels, at, fault)
       or (fault == :missing and at == level and level >= levels.size)
   }

@@ -33,7 +33,7 @@ pub fn describe(column: Column, flight: Flight, level: Size) -> Ascent {
 
   Ascent {
     level,
-    start: column.levels[level].altitude,
+    start: column.altitude_of(level),
     cloud_base: column.altitude(base),
     top,
     energy: F64(flight.energy[lane]),
@@ -57,7 +57,7 @@ fn path_of(column: Column, flight: Flight, level: Size) -> List<Point> {
   var path = List<Point>(), below = F32.infinity()
   path.reserve(flight.buoyancy.size + 1)
   for at in level..flight.first + flight.buoyancy.size {
-    log_height = column.levels[at].log_height
+    log_height = column.air(at).log_height
     if below <= base < log_height {
       path.push(Point { level: at - 1, log_height: base, buoyancy: flight.base_buoyancy[lane] })
     }

@@ -5,8 +5,7 @@ import cpu/simd512
 import ./ascent { Warming }
 import ./column { Column }
 import ./flight { Parcels, fly }
-import ./lane_math { lanes }
-import ./moist_air
+import ./rows { lanes }
 import ./profile
 
 // The stretch that a parcel has to get through. It starts at level `first`, and ends at the
@@ -17,7 +16,7 @@ pub data Climb { first: Size, last: Size, top: F32 }
 const steps_per_degree = 100.0
 
 pub fn least_warming(column: Column, climb: Climb) -> Warming {
-  celsius = F64(column.levels[climb.first].temperature) - moist_air.freezing
+  celsius = column.levels[climb.first].temperature
   most = (profile.max_temperature - celsius) * steps_per_degree
 
   // One row brackets the answer, and another searches the bracket a step at a time.

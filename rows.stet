@@ -1,0 +1,62 @@
+// Rows of SIMD lanes, and the operations that cross from one lane to another.
+
+import masks
+
+// One vector with AVX-512, or two with AVX2.
+pub const lanes = 16
+
+pub type Lane = Int where 0 <= it < lanes
+pub type Row = [F32; lanes]
+
+// A bit for each lane.
+pub type Mask = u16
+
+pub const all_lanes: Mask = 0xffff
+pub const zeros: Row = [0.0; lanes]
+
+// Unlike `max` and `min`, these are one instruction, since they have no rule for NaNs or for -0.
+pub inline fn larger(a: F32, b: F32) -> F32 {
+  if a > b { a } else { b }
+}
+
+pub inline fn smaller(a: F32, b: F32) -> F32 {
+  if a < b { a } else { b }
+}
+
+pub inline fn row_of(value: fn(Lane) -> F32) -> Row {
+  var row = zeros
+  for lane in 0..lanes { row[lane] = value(lane) }
+  row
+}
+
+pub inline fn mask_of(test: fn(Lane) -> Bool) -> Mask { masks.bitmask_x16(test) }
+
+// Gives each lane the value of the one before it, and the first lane the last of `previous`.
+pub inline fn shifted_up(previous: Row, row: Row) -> Row {
+  row_of(lane => if lane == 0 { previous[lanes - 1] } else { row[lane - 1] })
+}
+
+// Drops the first `count` lanes, and repeats the last one to fill the row.
+pub inline fn skipping(row: Row, count: u32) -> Row {
+  require count < lanes
+
+  row_of(lane => row[Int(min(u32(lane) + count, lanes - 1))])
+}
+
+// Gives each lane the least of itself and the lanes after it.
+pub inline fn least_from(row: Row) -> Row {
+  two = row_of(lane => smaller(row[lane], row[lane | 1]))
+  four = row_of(lane => smaller(two[lane], two[if lane & 2 == 0 { (lane & 12) | 2 } else { lane }]))
+  eight =
+    row_of(lane => smaller(four[lane], four[if lane & 4 == 0 { (lane & 8) | 4 } else { lane }]))
+  row_of(lane => smaller(eight[lane], eight[max(lane, 8)]))
+}
+
+// Gives each lane the sum of itself and the lanes before it. They're all added up by the same tree,
+// so if none is negative, rounding can't make a sum less than the one before it.
+pub inline fn running_totals(row: Row) -> Row {
+  two = row_of(lane => row[lane] + (if lane & 1 == 0 { 0.0 } else { row[lane & 14] }))
+  four = row_of(lane => two[lane] + (if lane & 2 == 0 { 0.0 } else { two[(lane & 12) | 1] }))
+  eight = row_of(lane => four[lane] + (if lane & 4 == 0 { 0.0 } else { four[(lane & 8) | 3] }))
+  row_of(lane => eight[lane] + (if lane & 8 == 0 { 0.0 } else { eight[7] }))
+}

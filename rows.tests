@@ -1,0 +1,21 @@
+fn row_from(numbers: [u8; lanes]) -> Row { row_of(lane => F32(numbers[lane])) }
+
+test "each lane gets the least from it onward, and the total up to it" (numbers: [u8; lanes]) {
+  row = row_from(numbers)
+  var total: F32 = 0.0
+  for lane in 0..lanes {
+    total += row[lane]
+    expect running_totals(row)[lane] == total
+    expect least_from(row)[lane] == row[lane..].min()
+  }
+}
+
+test "rounding never makes a running total fall" (powers: [u8; lanes]) {
+  totals = running_totals(row_of(lane => F32(0.7).powi(powers[lane] % 64)))
+  for lane in 1..lanes { expect totals[lane - 1] <= totals[lane] }
+}
+
+test "a shift carries one lane over from the row before" (a: [u8; lanes], b: [u8; lanes]) {
+  shifted = shifted_up(row_from(a), row_from(b))
+  expect shifted[0] == F32(a[lanes - 1]) and shifted[1..] == row_from(b)[..lanes - 1]
+}
