@@ -14,9 +14,16 @@ pub data Block {
   log_height: Row,
   height: Row,
   virtual_temperature: Row,
+  coldness: Row,
+  log_temperature: Row,
+  saturated_share: Row,
+  // In parts of 1.
+  humidity: Row,
   // The lowest virtual temperature here or at any level above.
   coldest_ahead: Row,
 }
+
+pub inline fn Block.share(self, lane: rows.Lane) -> F32 { @saturated_share[lane] * @humidity[lane] }
 
 // Spare lanes of the last block repeat the last level.
 pub type Column { pub readonly levels: [Level], pub readonly blocks: List<Block> }
@@ -77,7 +84,17 @@ pub simd fn Column.new(levels: [Level]) -> Column fails Refusal {
     end = F32(last_height)
     height = row_of(lane => smaller(climbed[lane].mul_add(thickness_scale, start), end))
 
-    blocks.push(Block { log_height, height, virtual_temperature, coldest_ahead: zeros })
+    blocks.push(Block {
+      log_height,
+      height,
+      virtual_temperature,
+      coldness,
+      log_temperature,
+      saturated_share,
+      humidity: readings.humidity,
+      coldest_ahead: zeros,
+    })
+
     (previous_log_height, previous_temperature) = (log_height, virtual_temperature)
   }
 
@@ -178,6 +195,11 @@ pub inline fn Column.air(self, level: Size) -> Air {
 // How fast the virtual temperature changes with log_height, in the layer above this level.
 pub inline fn Air.slope_to(self, upper: Air) -> F32 {
   (upper.virtual_temperature - @virtual_temperature) / (upper.log_height - @log_height)
+}
+
+// The virtual temperature at a place in that layer.
+pub inline fn Air.temperature_at(self, slope: F32, log_height: F32) -> F32 {
+  slope.mul_add(log_height - @log_height, @virtual_temperature)
 }
 
 pub inline fn Column.altitude_of(self, level: Size) -> Altitude {

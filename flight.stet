@@ -4,7 +4,7 @@ import cpu/simd512
 import ./column { Air, Column }
 import ./lane_math { exp, ln, rough_exp }
 import ./rows { Row, lanes, larger, zeros }
-import ./moist_air { Cloud, dry_lapse, gas_constant }
+import ./moist_air { Cloud, dry_lapse, gas_constant, neutral_buoyancy }
 
 // The parcels as they start. moist_air.stet gives the units.
 pub data Parcels { log_height: Row, temperature: Row, log_vapor: Row }
@@ -69,9 +69,6 @@ data Rising {
 // After a step in log_height of at most this, one round of Newton's method is within 0.001 K.
 const max_step: F32 = 0.06
 
-// A smaller buoyancy counts as none, so that rounding doesn't make layers in well-mixed air.
-const neutral_buoyancy: F32 = 0.001
-
 // Lifts parcels that start at level `first` or above, as far as level `last`.
 pub simd fn fly(column: Column, parcels: Parcels, first: Size, last: Size) -> Flight {
   require first <= last < column.levels.size
@@ -83,7 +80,7 @@ pub simd fn fly(column: Column, parcels: Parcels, first: Size, last: Size) -> Fl
   var flight = Flight { first, buoyancy: [], base, base_buoyancy: zeros, energy: zeros }
   flight.buoyancy.reserve(last - first + 1)
 
-  // The solver has nothing to do below this, and a warmed row is often dry all the way.
+  // The solver has nothing to do below this.
   var lowest_base = base[0]
   for each in base {
     lowest_base = if each < lowest_base { each } else { lowest_base }

@@ -28,6 +28,9 @@ pub inline fn rough_exp(x: F32) -> F32 {
   power * polynomial(rest, [1.0, 0.9999668, 0.50003016, 0.16787544, 0.04151392])
 }
 
+// Returns e^x within 3 parts in ten million, for x from -0.05 to 0.05.
+pub inline fn small_exp(x: F32) -> F32 { polynomial(x, [1.0, 1.0, 0.50009, 1.0 / 6.0]) }
+
 // Splits e^x into a power of two and e^rest, where rest is within ln(2) / 2 of zero.
 inline fn split_exponent(x: F32) -> (F32, F32) {
   // Adding 1.5 × 2^23 rounds to a whole number in the low bits, and 127 is the exponent's bias.

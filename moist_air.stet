@@ -22,10 +22,17 @@ pub const dry_lapse: F32 = 0.2854
 // The weight of a molecule of water over that of one of dry air.
 const weight_ratio: F32 = 0.622
 
+// A share of vapor makes air lighter by this many times that share.
+pub const vapor_lightness = 1.0 - weight_ratio
+
+// A smaller buoyancy counts as none, so that rounding doesn't make layers in well-mixed air.
+pub const neutral_buoyancy: F32 = 0.001
+
 // Over liquid water, ln(saturation pressure / hPa) = a - b / T - c ln T (Emanuel 1994, 4.4.13).
 const saturation_a = 53.67957
 const saturation_b = 6743.769
-const saturation_c = 4.8451
+pub const saturation_c = 4.8451
+pub const saturation_b_over_freezing = F32(saturation_b / freezing)
 
 // The saturation pressure at `dewpoint` over that at `temperature`. It's written in terms of their
 // difference, so that rounding can't take it over 1.
@@ -60,7 +67,7 @@ pub inline fn log_temperature_at(coldness: F32) -> F32 {
 // The share of saturated air. It's far over 1 for air that would boil.
 pub inline fn saturated_share(coldness: F32, log_temperature: F32, log_height: F32) -> F32 {
   rest = log_temperature.mul_add(-F32(saturation_c), log_height + saturation_offset)
-  rough_exp(coldness.mul_add(-F32(saturation_b / freezing), rest))
+  rough_exp(coldness.mul_add(-saturation_b_over_freezing, rest))
 }
 
 // A temperature times this is a virtual temperature, and of two bodies of air at one pressure, that
@@ -96,6 +103,47 @@ pub inline fn cooling_to_saturate(temperature: Row, log_vapor: Row) -> Row {
   cooling
 }
 
+// The derivative of ln(saturated share) by log_temperature.
+pub inline fn share_growth(coldness: F32) -> F32 {
+  coldness.mul_add(saturation_b_over_freezing, -F32(saturation_c))
+}
+
+// A cloud's `entropy` is ln(equivalent potential temperature / freezing), which stays the same as
+// it rises and its rain falls out. By Bolton (1980), equation 39, that's
+//
+//   log_temperature + dry_lapse (log_height - ln(1 - share)) + (3036 / T - 1.78) m (1 + 0.448 m),
+//
+// where m is the mixing ratio, 0.622 share / (1 - share). This returns the terms that depend on the
+// share, by polynomials for a share up to 0.11.
+pub inline fn latent_entropy(coldness: F32, share: F32) -> F32 {
+  rest = share * polynomial(share, [-0.8220433, -1.2500541, -2.0551117])
+  coldness.mul_add(latent_heat(share), rest)
+}
+
+// The part of latent_entropy that's multiplied by the coldness.
+pub inline fn latent_heat(share: F32) -> F32 {
+  share * polynomial(share, [6.913307, 8.850373, 10.40962, 16.950241])
+}
+
+// Saturated air at one temperature and pressure. A growth is a derivative by log_temperature.
+pub data Cloudy { share: F32, share_growth: F32, entropy: F32, entropy_growth: F32 }
+
+pub inline fn Cloudy.new(coldness: F32, log_temperature: F32, log_height: F32) -> Cloudy {
+  share = saturated_share(coldness, log_temperature, log_height)
+  growth = share_growth(coldness)
+  heat_by_share = polynomial(share, [6.9212216, 17.051304, 43.81365])
+  by_share = coldness.mul_add(heat_by_share, polynomial(share, [-0.8030604, -3.3018244]))
+  Cloudy {
+    share,
+    share_growth: growth,
+    entropy: dry_lapse.mul_add(log_height, log_temperature) + latent_entropy(coldness, share),
+    entropy_growth: (share * growth).mul_add(
+      by_share,
+      (-coldness).mul_add(latent_heat(share), 1.0),
+    ),
+  }
+}
+
 // Saturated air at one temperature and pressure.
 pub data Cloud {
   reciprocal_temperature: F32,
@@ -114,7 +162,7 @@ pub data Cloud {
 pub inline fn Cloud.new(log_temperature: F32, log_height: F32) -> Cloud {
   reciprocal = exp(-log_temperature) * F32(1.0 / freezing)
   share = rough_exp(log_saturation_from(reciprocal, log_temperature) + log_height)
-  share_growth = reciprocal.mul_add(F32(saturation_b), -F32(saturation_c))
+  growth = reciprocal.mul_add(F32(saturation_b), -F32(saturation_c))
 
   // The share is at most about 0.1, so short series give 1 / (1 - share) and -ln(1 - share).
   square = share * share
@@ -129,12 +177,12 @@ pub inline fn Cloud.new(log_temperature: F32, log_height: F32) -> Cloud {
   // The entropy's derivatives by ln(share), and then by log_temperature.
   vapor_growth = mixing_ratio * mixing_ratio.mul_add(2.0 * 0.448, 1.0)
   by_share = latent_heat.mul_add(vapor_growth, dry_lapse * share) * over_dry
-  sensitivity = 1.0 / by_share.mul_add(share_growth, vapor.mul_add(-3036.0 * reciprocal, 1.0))
+  sensitivity = 1.0 / by_share.mul_add(growth, vapor.mul_add(-3036.0 * reciprocal, 1.0))
 
   Cloud {
     reciprocal_temperature: reciprocal,
     share,
-    share_growth,
+    share_growth: growth,
     entropy: latent_heat.mul_add(vapor, dry_entropy),
     sensitivity,
     lapse: (dry_lapse + by_share) * sensitivity,

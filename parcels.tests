@@ -153,7 +153,7 @@ fn dry_air_capped_by(degrees: F64) -> List<Level> {
   levels_of([(1000.0, 0.0, 0.0), (900.0, cap, 0.0), (800.0, -60.0, 0.0)])
 }
 
-test "the warming is exact to a hundredth, on either side of each row of the search" {
+test "the warming is exact to a hundredth, however large" {
   hundredths = each(1, 31, 32, 33, 1023, 1024, 1025, 2048, 2049, 9999)
   levels = dry_air_capped_by((F64(hundredths) - 0.5) / 100.0)
   expect lift(levels, 0).warming == :degrees(F64(hundredths) / 100.0)

@@ -1,10 +1,13 @@
 // Reads one parcel's cloud top and blocking layers out of a flight.
 
+import cpu/simd512
 import ./ascent { Altitude, Ascent, Layer, Top }
 import ./column { Column }
 import ./flight { Flight, positive_mean }
 import ./moist_air { gas_constant }
-import ./warming { Climb, least_warming }
+import ./warming { least_warming }
+import ./parcel { Parcel, Parcels }
+import ./rows { lanes }
 
 // A path is a list of these, joined by straight lines. `level` is the one at or below the point.
 data Point { level: Size, log_height: F32, buoyancy: F32 }
@@ -44,10 +47,16 @@ pub fn describe(column: Column, flight: Flight, level: Size) -> Ascent {
     }),
     warming: match barriers.last() {
       some(highest) =>
-        least_warming(column, Climb { first: level, last: highest.last_level, top: highest.top })
+        least_warming(column, parcel_from(column, level), highest.last_level, highest.top)
       none => if top == :never_free { :nothing_to_release } else { :degrees(0.0) }
     },
   }
+}
+
+simd fn parcel_from(column: Column, level: Size) -> Parcel {
+  simd512.enable()
+  block = column.blocks[level / lanes]
+  Parcels(block).at(block, level)
 }
 
 // The parcel's buoyancy at each level from its start, and at its cloud base.

@@ -31,6 +31,22 @@ pub inline fn row_of(value: fn(Lane) -> F32) -> Row {
 
 pub inline fn mask_of(test: fn(Lane) -> Bool) -> Mask { masks.bitmask_x16(test) }
 
+pub inline fn has_lane(mask: Mask, lane: Lane) -> Bool { (mask >> lane) & 1 != 0 }
+
+// If a list is cut into rows, these are the lanes of row `at` that hold the items `first..end`.
+pub inline fn lanes_of(at: Size, first: Size, end: Size) -> Mask {
+  start = at * lanes
+  Mask.wrap((1 << (end - start).clamp(0, lanes)) - 1)
+    & ~Mask.wrap((1 << (first - start).clamp(0, lanes)) - 1)
+}
+
+pub inline fn greatest(row: Row) -> F32 {
+  eight = row_of(lane => larger(row[lane], row[lane ^ 8]))
+  four = row_of(lane => larger(eight[lane], eight[lane ^ 4]))
+  two = row_of(lane => larger(four[lane], four[lane ^ 2]))
+  row_of(lane => larger(two[lane], two[lane ^ 1]))[0]
+}
+
 // Gives each lane the value of the one before it, and the first lane the last of `previous`.
 pub inline fn shifted_up(previous: Row, row: Row) -> Row {
   row_of(lane => if lane == 0 { previous[lanes - 1] } else { row[lane - 1] })

@@ -2,6 +2,8 @@ fn row_from(numbers: [u8; lanes]) -> Row { row_of(lane => F32(numbers[lane])) }
 
 test "each lane gets the least from it onward, and the total up to it" (numbers: [u8; lanes]) {
   row = row_from(numbers)
+  expect greatest(row) == row.max()
+
   var total: F32 = 0.0
   for lane in 0..lanes {
     total += row[lane]
@@ -19,3 +21,9 @@ test "a shift carries one lane over from the row before" (a: [u8; lanes], b: [u8
   shifted = shifted_up(row_from(a), row_from(b))
   expect shifted[0] == F32(a[lanes - 1]) and shifted[1..] == row_from(b)[..lanes - 1]
 }
+
+expect lanes_of(0, 2, 5) == 0b11100
+  and lanes_of(1, 2, 18) == 0b11
+  and lanes_of(1, 0, 99) == all_lanes
+
+expect lanes_of(0, 16, 20) == 0 and lanes_of(2, 0, 32) == 0

@@ -1,61 +1,176 @@
-// Finds how much warmer a parcel has to start to get past its blocking layers, by lifting a
-// differently warmed copy of it in each lane.
+// Finds how much warmer a parcel has to start to get past its blocking layers.
+//
+// Warming a parcel raises its cloud base along its dew line, which is the temperature at which its
+// share of vapor is saturated at each height. So the warmed parcel meets a level that's warmer than
+// that line without cloud, and any other level as a cloud. Either way the level's own need can be
+// solved for, and the answer is the greatest of those and the need of the cloud base itself.
 
 import cpu/simd512
 import ./ascent { Warming }
-import ./column { Column }
-import ./flight { Parcels, fly }
-import ./rows { lanes }
+import ./column { Block, Column }
+import ./lane_math { exp, polynomial }
+import ./moist_air { Cloudy, dry_lapse, freezing, neutral_buoyancy, saturation_c, vapor_lightness }
+import ./parcel { Parcel }
 import ./profile
-
-// The stretch that a parcel has to get through. It starts at level `first`, and ends at the
-// log_height `top`, which is in the layer above level `last`.
-pub data Climb { first: Size, last: Size, top: F32 }
+import ./rows { Mask, Row, greatest, has_lane, lanes, larger, mask_of, row_of, smaller }
 
 // Warming is counted in hundredths of a degree.
 const steps_per_degree = 100.0
 
-pub fn least_warming(column: Column, climb: Climb) -> Warming {
-  celsius = column.levels[climb.first].temperature
-  most = (profile.max_temperature - celsius) * steps_per_degree
+// The parcel has to get to the log_height `top`, which is in the layer above level `last`.
+pub simd fn least_warming(column: Column, parcel: Parcel, last: Size, top: F32) -> Warming {
+  simd512.enable()
+  line = DewLine(parcel)
+  var dry_needs: Row = [1.0; lanes], entropy_needs: Row = [parcel.entropy; lanes]
+  var highest_dry = parcel.level
+  for at in parcel.level / lanes..=last / lanes {
+    block = column.blocks[at]
+    climbed = rows.lanes_of(at, parcel.level, last + 1)
+    cloudy = climbed & mask_of(lane => {
+      (block.log_height[lane] > parcel.base)
+        & (line.gap(block.log_height[lane], block.virtual_temperature[lane]) < 0.0)
+    })
 
-  // One row brackets the answer, and another searches the bracket a step at a time.
-  var too_little = 0
-  while F64(too_little) < most {
-    if first_to_clear(column, climb, too_little, lanes) is some(enough) {
-      least = first_to_clear(column, climb, enough - lanes, 1) else panic("its last lane clears")
-      return if F64(least) <= most {
-        :degrees(F64(least) / steps_per_degree)
-      } else {
-        :out_of_reach
-      }
+    dry = climbed & ~cloudy
+    if dry != 0 { highest_dry = at * lanes + dry.bit_width() - 1 }
+    dry_needs = row_of(lane => {
+      needed = block.virtual_temperature[lane] - neutral_buoyancy
+      ratio = needed * exp(dry_lapse * (block.log_height[lane] - parcel.log_height))
+      need = ratio * (1.0 / parcel.virtual_temperature)
+      if has_lane(dry, lane) { larger(dry_needs[lane], need) } else { dry_needs[lane] }
+    })
+
+    if cloudy != 0 {
+      neutral = neutral_entropy(block, cloudy)
+      entropy_needs = row_of(lane => {
+        need = entropy_needs[lane]
+        if has_lane(cloudy, lane) { larger(need, neutral[lane]) } else { need }
+      })
     }
-
-    too_little += lanes * lanes
   }
 
-  :out_of_reach
+  for_cloud = line.log_warming_to_gain(greatest(entropy_needs) - parcel.entropy)
+  for_base = line.log_warming_to_reach(lowest_free_base(column, line, highest_dry, top))
+  ratio = larger(greatest(dry_needs), exp(larger(for_cloud, for_base)))
+
+  // The parcel is known to be blocked as it is, even if rounding here says otherwise.
+  celsius = column.levels[parcel.level].temperature
+  steps = (F64(ratio - 1.0) * (celsius + freezing) * steps_per_degree).ceil().max_ignoring_nan(1.0)
+  if steps > (profile.max_temperature - celsius) * steps_per_degree { return :out_of_reach }
+  :degrees(steps / steps_per_degree)
 }
 
-// Tries `from + stride`, `from + 2 * stride` and so on, and returns the first warming at which the
-// parcel is never heavier than its surroundings on the climb.
-simd fn first_to_clear(column: Column, climb: Climb, from: Int, stride: Int) -> Int? {
-  simd512.enable()
-  var parcels = Parcels.from_levels(column, climb.first, climb.first)
-  for lane in 0..lanes {
-    steps = F32(from) + F32(stride) * F32(lane + 1)
-    parcels.temperature[lane] += steps / F32(steps_per_degree)
+// Solves for the entropy of a cloud that's only just not blocked at each of the `wanted` levels.
+inline fn neutral_entropy(block: Block, wanted: Mask) -> Row {
+  // The unknown is how far the cloud's log_temperature is from the level's. The first round of
+  // Newton's method starts from the level's own saturated share.
+  var change = row_of(lane => {
+    share = block.saturated_share[lane]
+    growth = moist_air.share_growth(block.coldness[lane])
+    (block.share(lane) - share) / share.mul_add(growth, 1.0 / vapor_lightness)
+  })
+
+  var entropy = rows.zeros
+  for _ in 0..max_rounds {
+    var unsettled = rows.zeros
+    for lane in 0..lanes {
+      coldness = block.coldness[lane] * lane_math.small_exp(-change[lane])
+      cloud = Cloudy(coldness, block.log_temperature[lane] + change[lane], block.log_height[lane])
+      needed = block.virtual_temperature[lane] - neutral_buoyancy
+      scale = coldness * needed * F32(1.0 / freezing)
+      density = moist_air.relative_density(cloud.share)
+      slope = (vapor_lightness * cloud.share).mul_add(cloud.share_growth, density)
+      correction = scale.mul_add(density, -1.0) / (scale * slope)
+
+      change[lane] += correction
+      entropy[lane] = cloud.entropy_growth.mul_add(correction, cloud.entropy)
+      unsettled[lane] = correction * correction * cloud.share
+    }
+
+    if mask_of(lane => unsettled[lane] > 1e-9) & wanted == 0 { break }
   }
 
-  flight = fly(column, parcels, climb.first, climb.last + 1)
-  var is_blocked = [u32(0); lanes]
-  for lane in 0..lanes {
-    is_blocked[lane] = u32((flight.base[lane] < climb.top) & (flight.base_buoyancy[lane] < 0.0))
+  entropy
+}
+
+// Both searches take one or two rounds in real weather, and a few more in the most absurd.
+const max_rounds = 20
+
+// Returns the least log_height to which the cloud base has to rise, so that the parcel isn't heavy
+// at the base itself. That's where the surroundings last cross the dew line, unless it's above
+// `top`.
+inline fn lowest_free_base(column: Column, line: DewLine, highest_dry: Size, top: F32) -> F32 {
+  (lower, upper) = (column.air(highest_dry), column.air(highest_dry + 1))
+  low = larger(lower.log_height, line.base)
+  high = smaller(smaller(upper.log_height, top), line.base + max_tightening * line.rise)
+  slope = lower.slope_to(upper)
+  if low >= high or line.gap(low, lower.temperature_at(slope, low)) <= 0.0 { return line.base }
+
+  // The gap is concave, so Newton's method closes in from above.
+  var base = high
+  for _ in 0..max_rounds {
+    surroundings = lower.temperature_at(slope, base)
+    gap = line.gap(base, surroundings)
+    if gap >= 0.0 { break }
+
+    ratio = 1.0 + line.tightening_at(base)
+    step = gap / slope.mul_add(ratio, surroundings * ratio / (line.a * ratio - F32(saturation_c)))
+    base = larger(base - step.abs(), low)
+    if step.abs() < 5e-4 { break }
   }
 
-  for row in flight.buoyancy.first_items(climb.last - climb.first + 1) {
-    for lane in 0..lanes { is_blocked[lane] |= u32(row[lane] < 0.0) }
-  }
+  base
+}
 
-  from + stride * (1 + try is_blocked.find(0))
+// If a cloud base's coldness grows by the part `tightening`, its log_height grows by
+// a tightening - c ln(1 + tightening), where c is saturation_c.
+data DewLine {
+  base: F32,
+  base_temperature: F32,
+  a: F32,
+  // The derivatives of the base's log_height and of the latent part of the entropy, by tightening.
+  rise: F32,
+  latent_gain: F32,
+}
+
+// It would take warming any parcel past 100 °C to tighten its base by this much.
+const max_tightening: F32 = 0.12
+
+inline fn DewLine.new(parcel: Parcel) -> DewLine {
+  a = moist_air.saturation_b_over_freezing * parcel.base_coldness
+  DewLine {
+    base: parcel.base,
+    base_temperature: parcel.base_temperature,
+    a,
+    rise: a - F32(saturation_c),
+    latent_gain: parcel.base_coldness * moist_air.latent_heat(parcel.share),
+  }
+}
+
+// Solves t + bend (t - ln(1 + t)) = linear, for a small t, by its series.
+inline fn unbend(linear: F32, bend: F32) -> F32 {
+  linear * polynomial(linear, [1.0, -0.5 * bend, bend * bend.mul_add(0.5, 1.0 / 3.0)])
+}
+
+inline fn DewLine.tightening_at(self, log_height: F32) -> F32 {
+  per_rise = 1.0 / @rise
+  unbend((log_height - @base) * per_rise, F32(saturation_c) * per_rise)
+}
+
+// This is positive if the surroundings would block a parcel that had its base at this place.
+inline fn DewLine.gap(self, log_height: F32, surroundings: F32) -> F32 {
+  (surroundings - neutral_buoyancy).mul_add(1.0 + @tightening_at(log_height), -@base_temperature)
+}
+
+// How far the parcel's log_temperature has to rise to put its base here.
+inline fn DewLine.log_warming_to_reach(self, log_height: F32) -> F32 {
+  t = @tightening_at(log_height)
+  dry_lapse * (log_height - @base) - t * polynomial(t, [1.0, -1.0 / 2.0, 1.0 / 3.0, -1.0 / 4.0])
+}
+
+// How far it has to rise to add this much entropy. A colder base gives some of that.
+inline fn DewLine.log_warming_to_gain(self, entropy: F32) -> F32 {
+  per_gain = 1.0 / (dry_lapse.mul_add(@rise, @latent_gain) - 1.0)
+  bend = dry_lapse.mul_add(F32(saturation_c), 1.0) * per_gain
+  entropy - @latent_gain * unbend(smaller(entropy * per_gain, max_tightening), bend)
 }
