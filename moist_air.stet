@@ -131,8 +131,9 @@ pub data Cloudy { share: F32, share_growth: F32, entropy: F32, entropy_growth: F
 pub inline fn Cloudy.new(coldness: F32, log_temperature: F32, log_height: F32) -> Cloudy {
   share = saturated_share(coldness, log_temperature, log_height)
   growth = share_growth(coldness)
-  heat_by_share = polynomial(share, [6.9212216, 17.051304, 43.81365])
-  by_share = coldness.mul_add(heat_by_share, polynomial(share, [-0.8030604, -3.3018244]))
+  heat_by_share = polynomial(share, [6.9158784, 17.315068, 41.621475])
+  by_share =
+    coldness.mul_add(heat_by_share, polynomial(share, [-0.82214603, -2.4894483, -6.330867]))
   Cloudy {
     share,
     share_growth: growth,

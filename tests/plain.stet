@@ -30,12 +30,12 @@ pub fn Parcel.mixing_ratio(self) -> F64 {
   epsilon * @vapor_pressure / (@pressure - @vapor_pressure)
 }
 
-fn Parcel.virtual_temperature(self) -> F64 {
+pub fn Parcel.virtual_temperature(self) -> F64 {
   @temperature * (1.0 + @mixing_ratio() / epsilon) / (1.0 + @mixing_ratio())
 }
 
 // The equivalent potential temperature of saturated air: Bolton (1980), equation 39.
-fn Parcel.equivalent_temperature(self) -> F64 {
+pub fn Parcel.equivalent_temperature(self) -> F64 {
   ratio = @mixing_ratio()
   dry = @temperature * (1000.0 / (@pressure - @vapor_pressure)).pow(kappa)
   dry * ((3036.0 / @temperature - 1.78) * ratio * (1.0 + 0.448 * ratio)).exp()
