@@ -4,7 +4,7 @@ import hint
 import cpu/simd512
 import ./ascent { Altitude }
 import ./lane_math { exp, ln }
-import ./moist_air { freezing, gas_constant, gravity, lightness }
+import ./moist_air { dry_lapse, freezing, gas_constant, gravity, lightness, max_share }
 import ./profile { Level, Refusal, is_fair_refusal, is_sound }
 import ./rows { Row, lanes, larger, mask_of, row_of, shifted_up, smaller, zeros }
 
@@ -19,8 +19,8 @@ pub data Block {
   saturated_share: Row,
   // In parts of 1.
   humidity: Row,
-  // The lowest virtual temperature here or at any level above.
-  coldest_ahead: Row,
+  // A cloud with no more entropy than this isn't buoyant anywhere in the layer under this level.
+  entropy_floor: Row,
 }
 
 pub inline fn Block.share(self, lane: rows.Lane) -> F32 { @saturated_share[lane] * @humidity[lane] }
@@ -28,9 +28,10 @@ pub inline fn Block.share(self, lane: rows.Lane) -> F32 { @saturated_share[lane]
 // Spare lanes of the last block repeat the last level.
 pub type Column { pub readonly levels: [Level], pub readonly blocks: List<Block> }
 
-// The formulas for a cloud assume that vapor is a small part of the air. The most humid weather on
-// record had a share under 0.06.
-const max_share: F32 = 0.1
+// A cloud's temperature is a curve, so it can be buoyant inside a layer and not at either end. Its
+// entropy is then short of neutral at one end by at most 0.06 times the square of the layer's rise
+// in log_height. This is twice that.
+const max_bulge: F32 = 0.125
 
 // By the hypsometric equation, a layer's thickness in meters is this, times the sum of the virtual
 // temperatures at its ends, times its rise in log_height.
@@ -44,7 +45,7 @@ pub simd fn Column.new(levels: [Level]) -> Column fails Refusal {
   if not has_sound_ends(levels) { profile.check(levels) }
 
   var blocks = List<Block>(), last_height = 0.0
-  var previous_log_height = zeros, previous_temperature = zeros
+  var previous_log_height = zeros, previous_temperature = zeros, previous_neutral = zeros
   blocks.reserve_exact(levels.size.ceil_div(lanes))
   for first in 0..levels.size by lanes {
     readings = read_block(levels, first)
@@ -63,7 +64,20 @@ pub simd fn Column.new(levels: [Level]) -> Column fails Refusal {
       fail Refusal { level: first + too_moist.trailing_zeros(), fault: :too_much_vapor }
     }
 
-    if first == 0 { previous_log_height = [log_height[0]; lanes] }
+    neutral = row_of(lane => {
+      dry_entropy = dry_lapse.mul_add(log_height[lane], log_temperature[lane])
+      moist_air.under_neutral_entropy(
+        dry_entropy,
+        coldness[lane],
+        saturated_share[lane],
+        share[lane],
+      )
+    })
+
+    if first == 0 {
+      (previous_log_height, previous_neutral) = ([log_height[0]; lanes], [neutral[0]; lanes])
+    }
+
     var lower_log_height = shifted_up(previous_log_height, log_height)
     if mask_of(lane => log_height[lane] < lower_log_height[lane]) != 0 {
       hint.cold_path()
@@ -73,16 +87,21 @@ pub simd fn Column.new(levels: [Level]) -> Column fails Refusal {
 
     virtual_temperature = row_of(lane => readings.temperature[lane] * lightness(share[lane]))
     lower_temperature = shifted_up(previous_temperature, virtual_temperature)
-    climbed = rows.running_totals(row_of(lane => {
-      (lower_temperature[lane] + virtual_temperature[lane])
-        * (log_height[lane] - lower_log_height[lane])
-    }))
+    rise = row_of(lane => log_height[lane] - lower_log_height[lane])
+    climbed = rows.running_totals(
+      row_of(lane => (lower_temperature[lane] + virtual_temperature[lane]) * rise[lane])
+    )
 
     // The blocks are added up in an F64, since a sounding has hundreds of them.
     start = F32(last_height)
     last_height += F64(thickness_scale * climbed[lanes - 1])
     end = F32(last_height)
     height = row_of(lane => smaller(climbed[lane].mul_add(thickness_scale, start), end))
+
+    lower_neutral = shifted_up(previous_neutral, neutral)
+    entropy_floor = row_of(lane => {
+      (rise[lane] * rise[lane]).mul_add(-max_bulge, smaller(lower_neutral[lane], neutral[lane]))
+    })
 
     blocks.push(Block {
       log_height,
@@ -92,17 +111,11 @@ pub simd fn Column.new(levels: [Level]) -> Column fails Refusal {
       log_temperature,
       saturated_share,
       humidity: readings.humidity,
-      coldest_ahead: zeros,
+      entropy_floor,
     })
 
     (previous_log_height, previous_temperature) = (log_height, virtual_temperature)
-  }
-
-  var coldest = F32.infinity()
-  for edit block in reverse blocks {
-    least = rows.least_from(block.virtual_temperature)
-    block.coldest_ahead = row_of(lane => smaller(least[lane], coldest))
-    coldest = block.coldest_ahead[0]
+    previous_neutral = neutral
   }
 
   Column { levels, blocks }
@@ -179,17 +192,12 @@ inline fn put_in_order(below: F32, log_height: Row) -> Row {
   ordered
 }
 
-// One lane of a Block.
-pub data Air { log_height: F32, height: F32, virtual_temperature: F32, coldest_ahead: F32 }
+// The air at one level.
+pub data Air { log_height: F32, virtual_temperature: F32 }
 
 pub inline fn Column.air(self, level: Size) -> Air {
-  (block, lane) = (level / lanes, level % lanes)
-  Air {
-    log_height: @blocks[block].log_height[lane],
-    height: @blocks[block].height[lane],
-    virtual_temperature: @blocks[block].virtual_temperature[lane],
-    coldest_ahead: @blocks[block].coldest_ahead[lane],
-  }
+  (block, lane) = (@blocks[level / lanes], level % lanes)
+  Air { log_height: block.log_height[lane], virtual_temperature: block.virtual_temperature[lane] }
 }
 
 // How fast the virtual temperature changes with log_height, in the layer above this level.
@@ -202,32 +210,45 @@ pub inline fn Air.temperature_at(self, slope: F32, log_height: F32) -> F32 {
   slope.mul_add(log_height - @log_height, @virtual_temperature)
 }
 
+inline fn Column.height(self, level: Size) -> F32 { @blocks[level / lanes].height[level % lanes] }
+
 pub inline fn Column.altitude_of(self, level: Size) -> Altitude {
-  Altitude { pressure: @levels[level].pressure, height: F64(@air(level).height) }
+  Altitude { pressure: @levels[level].pressure, height: F64(@height(level)) }
 }
 
-// Returns the highest level that's at or below a place.
-pub inline fn Column.level_under(self, log_height: F32) -> Size {
-  at = @blocks[1..].partition_point(block => block.log_height[0] <= log_height)
+// The altitude of a place that's at `level`, or in the layer above it.
+pub inline fn Column.altitude(self, level: Size, log_height: F32) -> Altitude {
+  lower = @air(level)
+  if log_height == lower.log_height { return @altitude_of(level) }
+
+  upper = @air(level + 1)
+  if log_height == upper.log_height { return @altitude_of(level + 1) }
+
+  rise = log_height - lower.log_height
+  ends = lower.slope_to(upper).mul_add(rise, 2.0 * lower.virtual_temperature)
+  height = (thickness_scale * rise).mul_add(ends, @height(level))
+  Altitude {
+    pressure: @levels[level].pressure * F64(exp(-rise)),
+    height: F64(smaller(height, @height(level + 1))),
+  }
+}
+
+// Returns the highest level that's at or below a place, which can't be below level `lowest`.
+pub inline fn Column.level_under(self, log_height: F32, lowest: Size) -> Size {
+  var at = lowest / lanes
+  while at + 1 < @blocks.size and @blocks[at + 1].log_height[0] <= log_height { at += 1 }
   below = mask_of(lane => @blocks[at].log_height[lane] <= log_height).count_ones()
   min(at * lanes + below, @levels.size) - 1
 }
 
-// Returns none for a place above the last level.
-pub simd fn Column.altitude(self, log_height: F32) -> Altitude? {
-  require log_height >= @air(0).log_height
-
-  simd512.enable()
-  level = @level_under(log_height)
-  lower = @air(level)
-  if log_height == lower.log_height { return @altitude_of(level) }
-  if level + 1 == @levels.size { return none }
-
-  upper = @air(level + 1)
-  rise = log_height - lower.log_height
-  ends = lower.slope_to(upper).mul_add(rise, 2.0 * lower.virtual_temperature)
-  Altitude {
-    pressure: @levels[level].pressure * F64(exp(-rise)),
-    height: F64(smaller((thickness_scale * rise).mul_add(ends, lower.height), upper.height)),
+// Returns a level above which a cloud with this entropy is buoyant nowhere.
+pub inline fn Column.reach(self, entropy: F32) -> Size {
+  for at, block in reverse @blocks {
+    hopeful = mask_of(lane => entropy > block.entropy_floor[lane])
+    if hopeful != 0 {
+      return min(at * lanes + hopeful.bit_width(), @levels.size) - 1
+    }
   }
+
+  0
 }

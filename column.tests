@@ -18,17 +18,20 @@ test "each level has the plain version's height" (seed: u32, extra: u8) {
 
 test "a place between levels has the plain version's altitude" (seed: u32) {
   levels = soundings.weather(seed, 8)
-  found = Column.new(levels).altitude(ln(1000.0 / 700.0)) else panic("700 hPa is in the profile")
+  column = Column.new(levels)
+  place = ln(1000.0 / 700.0)
+  found = column.altitude(column.level_under(place, 0), place)
   expect found.pressure.is_near(700.0, 0.001)
   expect found.height.is_near(plain.altitude(levels, 700.0).height, 0.01)
 }
 
-test "the last level is in the column, and nothing above it is" {
+test "the last level is in the column, and under anything above it" {
   levels = soundings.weather(1, each(8, 16, 17, 32))
   column = Column.new(levels)
-  last = column.air(levels.size - 1)
-  expect column.altitude(last.log_height) == column.altitude_of(levels.size - 1)
-  expect column.altitude(last.log_height + 0.001) is none
+  last = levels.size - 1
+  place = column.air(last).log_height
+  expect column.altitude(column.level_under(place, 0), place) == column.altitude_of(last)
+  expect column.level_under(place + 0.001, 0) == last
 }
 
 test "air that's more than a tenth vapor is refused at its level" {
@@ -80,5 +83,24 @@ test "levels that are closer than an F32 can tell stay in order" {
   for at in 1..levels.size {
     expect column.air(at - 1).log_height <= column.air(at).log_height
     expect column.altitude_of(at - 1).height <= column.altitude_of(at).height
+  }
+}
+
+test "a cloud that's buoyant anywhere in a layer has more entropy than its floor" (seed: u32) {
+  levels = if seed % 2 == 0 {
+    soundings.weather(seed, 2 + seed % 21)
+  } else {
+    soundings.nonsense(seed)
+  }
+
+  column = Column.new(levels)
+  for at in 1..levels.size {
+    floor = column.blocks[at / lanes].entropy_floor[at % lanes]
+    (bottom, top) = (levels[at - 1].pressure, levels[at].pressure)
+    for eighths in 0..=8 {
+      pressure = (bottom * (top / bottom).pow(F64(eighths) / 8.0)).clamp(top, bottom)
+      cloud = plain.neutral_cloud(levels, pressure) else continue
+      expect F64(floor) < (cloud.equivalent_temperature() / 273.15).ln()
+    }
   }
 }

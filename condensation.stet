@@ -30,6 +30,32 @@ pub inline fn Roots.buoyancy(self, lane: Lane, offset: F32) -> F32 {
   sum
 }
 
+// The bands are placed by the air near the ground, so a parcel's band doesn't depend on which other
+// parcels are tried. That air's band is kept, along with the last other one that was needed.
+pub type Solver { usual_middle: F32, usual: Band = Band {}, other: Band = Band {} }
+
+// The air within this much log_height of the ground is at the top of the usual band, which leaves a
+// little headroom for any that has more entropy.
+const near_ground: F32 = 0.15
+const headroom: F32 = 0.015
+
+// Takes the first block of a column, and the entropies of its parcels.
+pub inline fn Solver.new(lowest: Block, entropy: Row) -> Solver {
+  is_near = mask_of(lane => lowest.log_height[lane] <= lowest.log_height[0] + near_ground)
+  most = rows.greatest(rows.masked(is_near, entropy, F32.min_value()))
+  Solver { usual_middle: most + (headroom - band_width / 2.0) }
+}
+
+// The middle of the band that holds this entropy.
+pub inline fn Solver.middle_for(self, entropy: F32) -> F32 {
+  bands_up = ((entropy - @usual_middle) * (1.0 / band_width)).round_half_even()
+  bands_up.mul_add(band_width, @usual_middle)
+}
+
+pub inline fn Solver.band_around(self, middle: F32) -> edit Band {
+  if middle == @usual_middle { @usual } else { @other }
+}
+
 // The roots for one band, in the blocks from `first` up.
 pub type Band {
   middle: F32 = 0.0,

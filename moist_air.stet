@@ -4,11 +4,10 @@
 // - `log_height` is ln(1000 hPa / pressure), so it grows on the way up.
 // - `log_temperature` is ln(temperature / freezing).
 // - `coldness` is freezing / temperature.
-// - `log_vapor` is ln(vapor pressure / 1000 hPa).
-// - `share` is the vapor's part of the whole pressure, which is exp(log_vapor + log_height).
+// - `share` is the vapor's part of the whole pressure.
 
-import ./lane_math { exp, ln, polynomial, rough_exp }
-import ./rows { Row, lanes, zeros }
+import ./lane_math { polynomial, rough_exp }
+import ./rows { smaller }
 
 pub const freezing = 273.15
 pub const gravity = 9.80665
@@ -24,6 +23,10 @@ const weight_ratio: F32 = 0.622
 
 // A share of vapor makes air lighter by this many times that share.
 pub const vapor_lightness = 1.0 - weight_ratio
+
+// The formulas for a cloud assume that vapor is a small part of the air. The most humid weather on
+// record had a share under 0.06.
+pub const max_share: F32 = 0.1
 
 // A smaller buoyancy counts as none, so that rounding doesn't make layers in well-mixed air.
 pub const neutral_buoyancy: F32 = 0.001
@@ -41,19 +44,7 @@ pub fn saturation_ratio(temperature: F64, dewpoint: F64) -> F64 {
   (saturation_b * gap / dewpoint - saturation_c * gap.log1p()).exp()
 }
 
-pub inline fn log_temperature(temperature: F32) -> F32 { ln(temperature / F32(freezing)) }
-
-// The log_vapor of saturated air.
-pub inline fn log_saturation(temperature: F32) -> F32 {
-  log_saturation_from(1.0 / temperature, log_temperature(temperature))
-}
-
 const saturation_offset = F32(saturation_a - saturation_c * freezing.ln() - 1000.0.ln())
-
-inline fn log_saturation_from(reciprocal: F32, log_temperature: F32) -> F32 {
-  rest = log_temperature.mul_add(-F32(saturation_c), saturation_offset)
-  reciprocal.mul_add(-F32(saturation_b), rest)
-}
 
 // The log_temperature of a level, which is from -150 to 100 °C.
 pub inline fn log_temperature_at(coldness: F32) -> F32 {
@@ -76,32 +67,8 @@ pub inline fn lightness(share: F32) -> F32 {
   polynomial(share, [1.0, 0.37800408, 0.14263943, 0.05814962])
 }
 
-// The density of moist air over that of dry air at the same temperature and pressure. A temperature
-// that's divided by this is a virtual temperature, and the air with the higher one is the lighter.
+// The density of moist air over that of dry air at the same temperature and pressure.
 pub inline fn relative_density(share: F32) -> F32 { share.mul_add(weight_ratio - 1.0, 1.0) }
-
-// Returns how many times colder each parcel has to get, by being lifted, before cloud forms in it.
-pub inline fn cooling_to_saturate(temperature: Row, log_vapor: Row) -> Row {
-  // The answer x solves a (x - 1) - c ln x = dryness. That's convex and nearly straight, so three
-  // steps of Newton's method are enough for any humidity.
-  c = F32(saturation_c) + 1.0 / dry_lapse
-  var a = zeros, dryness = zeros, cooling = zeros
-  for lane in 0..lanes {
-    a[lane] = F32(saturation_b) / temperature[lane]
-    dryness[lane] = log_saturation(temperature[lane]) - log_vapor[lane]
-    cooling[lane] = 1.0 + dryness[lane] / (a[lane] - c)
-  }
-
-  for _ in 0..3 {
-    for lane in 0..lanes {
-      x = cooling[lane]
-      error = a[lane] * (x - 1.0) - c * ln(x) - dryness[lane]
-      cooling[lane] = x - error * x / (a[lane] * x - c)
-    }
-  }
-
-  cooling
-}
 
 // The derivative of ln(saturated share) by log_temperature.
 pub inline fn share_growth(coldness: F32) -> F32 {
@@ -145,54 +112,22 @@ pub inline fn Cloudy.new(coldness: F32, log_temperature: F32, log_height: F32) -
   }
 }
 
-// Saturated air at one temperature and pressure.
-pub data Cloud {
-  reciprocal_temperature: F32,
+// A little less than the entropy of a cloud that's just as light as the air at a level, which has
+// the share `share` and would have `saturated` if it were a cloud itself.
+pub inline fn under_neutral_entropy(
+  dry_entropy: F32,
+  coldness: F32,
+  saturated: F32,
   share: F32,
-  // The derivative of ln(share) by log_temperature.
-  share_growth: F32,
-  // ln(equivalent potential temperature / freezing), which stays the same as a cloudy parcel rises
-  // and its rain falls out (Bolton 1980, equation 39).
-  entropy: F32,
-  // How far log_temperature has to rise to add 1 to the entropy, at this pressure.
-  sensitivity: F32,
-  // How fast log_temperature falls with log_height, at this entropy.
-  lapse: F32,
+) -> F32 {
+  // The cloud makes up for its extra vapor by being colder, which leaves it less vapor. Each of
+  // these lines errs on the low side, and so does a cap at the most vapor that any parcel has.
+  capped = smaller(saturated, max_share)
+  extra = capped - share
+  left = capped * (coldness * extra).mul_add(-vapor_lightness * saturation_b_over_freezing, 1.0)
+  latent = coldness.mul_add(polynomial(left, [6.91, 6.7]), -0.83)
+  left.mul_add(latent, extra.mul_add(-vapor_lightness, dry_entropy - rounding_margin))
 }
 
-pub inline fn Cloud.new(log_temperature: F32, log_height: F32) -> Cloud {
-  reciprocal = exp(-log_temperature) * F32(1.0 / freezing)
-  share = rough_exp(log_saturation_from(reciprocal, log_temperature) + log_height)
-  growth = reciprocal.mul_add(F32(saturation_b), -F32(saturation_c))
-
-  // The share is at most about 0.1, so short series give 1 / (1 - share) and -ln(1 - share).
-  square = share * share
-  over_dry = (1.0 + share) * square.mul_add(square, 1.0 + square)
-  log_over_dry = square.mul_add(square.mul_add(0.25, share.mul_add(1.0 / 3.0, 0.5)), share)
-
-  mixing_ratio = weight_ratio * share * over_dry
-  latent_heat = reciprocal.mul_add(3036.0, -1.78)
-  vapor = mixing_ratio * mixing_ratio.mul_add(0.448, 1.0)
-  dry_entropy = dry_lapse.mul_add(log_height + log_over_dry, log_temperature)
-
-  // The entropy's derivatives by ln(share), and then by log_temperature.
-  vapor_growth = mixing_ratio * mixing_ratio.mul_add(2.0 * 0.448, 1.0)
-  by_share = latent_heat.mul_add(vapor_growth, dry_lapse * share) * over_dry
-  sensitivity = 1.0 / by_share.mul_add(growth, vapor.mul_add(-3036.0 * reciprocal, 1.0))
-
-  Cloud {
-    reciprocal_temperature: reciprocal,
-    share,
-    share_growth: growth,
-    entropy: latent_heat.mul_add(vapor, dry_entropy),
-    sensitivity,
-    lapse: (dry_lapse + by_share) * sensitivity,
-  }
-}
-
-// The virtual temperature after a very small change to log_temperature, and the condensation or
-// evaporation that keeps the air saturated.
-pub inline fn Cloud.virtual_temperature_after(self, change: F32) -> F32 {
-  share = @share * @share_growth.mul_add(change, 1.0)
-  (1.0 + change) / (@reciprocal_temperature * relative_density(share))
-}
+// A hundredth of a kelvin or less, but many times the error in an entropy.
+const rounding_margin: F32 = 2e-5

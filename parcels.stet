@@ -3,13 +3,16 @@
 pub module
 
 import parallel
+import parallel
 import cpu/simd512
 import ./ascent
 import ./column { Column }
-import ./flight { Flight, Parcels, fly }
-import ./rows { lanes }
+import ./condensation { Solver }
+import ./flight
+import ./parcel { Parcel, Parcels }
 import ./path
 import ./profile { is_fair_refusal, is_sound }
+import ./rows { lanes, mask_of }
 
 pub type Level = profile.Level
 pub type Refusal = profile.Refusal
@@ -38,30 +41,50 @@ pub data Analysis {
 pub fn analyze(levels: [Level], depth: Depth = usual_depth) -> Analysis fails Refusal {
   tested claim if succeeds { is_sound(levels) }
   tested claim if fails Refusal { level, fault } { is_fair_refusal(levels, level, fault) }
-  claim if succeeds {
+  tested claim if succeeds {
     is_first_greatest(result.energies, result.most_unstable.level)
   }
 
-  claim if succeeds {
+  tested claim if succeeds {
     identical(result.most_unstable.energy, result.energies[result.most_unstable.level])
   }
 
   column = Column.new(levels)
-  tried = count_within(levels, depth)
-  var best = fly_row(column, 0, tried), chosen: Size = 0, energies = List<F64>()
-  surface = path.describe(column, best, 0)
-  record(best, tried, edit energies, edit chosen)
+  survey(column, count_within(levels, depth))
+}
 
-  // Only the best flight is kept, since all of them would take memory by the square of the levels.
-  while energies.size < tried {
-    invariant best.first <= chosen < best.first + lanes
+// Lifts the air of the first `tried` levels, a block at a time.
+simd fn survey(column: Column, tried: Size) -> Analysis {
+  simd512.enable()
+  var parcels = Parcels(column.blocks[0])
+  var solver = Solver(column.blocks[0], parcels.entropy)
+  ground = parcels.at(column.blocks[0], 0)
 
-    flight = fly_row(column, energies.size, tried)
-    record(flight, tried, edit energies, edit chosen)
-    if chosen >= flight.first { best = flight }
+  var energies = List.filled(tried, 0.0), best = ground, most: F32 = 0.0
+  for at in 0..tried.ceil_div(lanes) {
+    if at > 0 { parcels = Parcels(column.blocks[at]) }
+    wanted = flight.hopeful(column, at, parcels) & rows.lanes_of(at, 0, tried)
+    if wanted == 0 { continue }
+
+    row = flight.fly(column, edit solver, at, parcels, wanted)
+    for lane, edit energy in energies[at * lanes..min(at * lanes + lanes, tried)] {
+      energy = F64(row[lane])
+    }
+
+    greatest = rows.greatest(row)
+    if greatest > most {
+      lane = mask_of(lane => row[lane] == greatest).trailing_zeros()
+      (best, most) = (parcels.at(column.blocks[at], at * lanes + lane), greatest)
+    }
   }
 
-  most_unstable = if chosen == 0 { surface } else { path.describe(column, best, chosen) }
+  surface = path.describe(column, edit solver, ground, energies[0])
+  most_unstable = if best.level == 0 {
+    surface
+  } else {
+    path.describe(column, edit solver, best, F64(most))
+  }
+
   Analysis { surface, most_unstable, energies }
 }
 
@@ -84,32 +107,6 @@ fn count_within(levels: [Level], depth: Depth) -> Size {
   1 + (levels[1..].find_where(level => level.pressure < lowest) else levels.size - 1)
 }
 
-// Lifts the air of as many levels in `first..end` as there are lanes.
-simd fn fly_row(column: Column, first: Size, end: Size) -> Flight {
-  simd512.enable()
-  fly(column, Parcels.from_levels(column, first, end - 1), first, column.levels.size - 1)
-}
-
-// Adds a flight's energies to those of the levels below it, and keeps `chosen` at the greatest.
-fn record(flight: Flight, tried: Size, edit energies: List<F64>, edit chosen: Size) {
-  proved require energies.size == flight.first < tried
-  proved require if energies.is_empty() { chosen == 0 } else { is_first_greatest(energies, chosen) }
-  claim energies.size == min(flight.first + lanes, tried)
-  claim identical(energies[..flight.first], old energies)
-  claim every level in flight.first..energies.size {
-    identical(energies[level], F64(flight.energy[level - flight.first]))
-  }
-
-  claim is_first_greatest(energies, chosen) and (chosen == old chosen or chosen >= flight.first)
-
-  for level in flight.first..min(flight.first + lanes, tried) {
-    invariant if level == 0 { chosen == 0 } else { is_first_greatest(energies, chosen) }
-
-    energies.push(F64(flight.energy[level - flight.first]))
-    if energies[level] > energies[chosen] { chosen = level }
-  }
-}
-
 // Lifts the air of one level, given by its index in `levels`.
 pub fn lift(levels: [Level], level: Size) -> Ascent fails Refusal {
   tested claim if succeeds { is_sound(levels) }
@@ -120,7 +117,17 @@ pub fn lift(levels: [Level], level: Size) -> Ascent fails Refusal {
 
   column = Column.new(levels)
   if level >= levels.size { fail Refusal { level, fault: :missing } }
-  path.describe(column, fly_row(column, level, level + 1), level)
+  lift_alone(column, level)
+}
+
+simd fn lift_alone(column: Column, level: Size) -> Ascent {
+  simd512.enable()
+  var solver = Solver(column.blocks[0], Parcels(column.blocks[0]).entropy)
+  at = level / lanes
+  parcels = Parcels(column.blocks[at])
+  wanted = flight.hopeful(column, at, parcels) & rows.lanes_of(at, level, level + 1)
+  energy = flight.fly(column, edit solver, at, parcels, wanted)[level % lanes]
+  path.describe(column, edit solver, parcels.at(column.blocks[at], level), F64(energy))
 }
 
 spec fn is_first_greatest(energies: [F64], chosen: Int) -> Bool {

@@ -47,6 +47,36 @@ pub inline fn greatest(row: Row) -> F32 {
   row_of(lane => larger(two[lane], two[lane ^ 1]))[0]
 }
 
+pub inline fn least(row: Row) -> F32 {
+  eight = row_of(lane => smaller(row[lane], row[lane ^ 8]))
+  four = row_of(lane => smaller(eight[lane], eight[lane ^ 4]))
+  two = row_of(lane => smaller(four[lane], four[lane ^ 2]))
+  row_of(lane => smaller(two[lane], two[lane ^ 1]))[0]
+}
+
+// Keeps the lanes in the mask, and fills the others.
+pub inline fn masked(mask: Mask, row: Row, filler: F32) -> Row {
+  row_of(lane => if has_lane(mask, lane) { row[lane] } else { filler })
+}
+
+// For each of the `values`, finds the last lane of `sorted` that's no greater, or else the first.
+pub inline fn last_at_most(sorted: Row, values: Row) -> [u32; lanes] {
+  var found = [u32(0); lanes]
+  for round in 0..4 {
+    for lane in 0..lanes {
+      next = found[lane] | (u32(8) >> round)
+      found[lane] = if sorted[Int(next & 15)] <= values[lane] { next } else { found[lane] }
+    }
+  }
+
+  found
+}
+
+// Gives each lane the value of the one after it, and the last lane the first of `next`.
+pub inline fn shifted_down(row: Row, next: Row) -> Row {
+  row_of(lane => if lane == lanes - 1 { next[0] } else { row[lane + 1] })
+}
+
 // Gives each lane the value of the one before it, and the first lane the last of `previous`.
 pub inline fn shifted_up(previous: Row, row: Row) -> Row {
   row_of(lane => if lane == 0 { previous[lanes - 1] } else { row[lane - 1] })

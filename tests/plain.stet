@@ -95,6 +95,17 @@ fn surroundings(levels: [Level], pressure: F64) -> F64 {
   lower.virtual_temperature() * (1.0 - part) + upper.virtual_temperature() * part
 }
 
+// The cloud that's just as light as the air around it, unless that would be over a tenth vapor.
+pub fn neutral_cloud(levels: [Level], pressure: F64) -> Parcel? {
+  target = surroundings(levels, pressure)
+  cloud = saturated(pressure, bisect(1.0, target, guess => {
+    air = saturated(pressure, guess)
+    air.vapor_pressure >= pressure or air.virtual_temperature() >= target
+  }))
+
+  if cloud.vapor_pressure <= 0.1 * pressure { cloud } else { none }
+}
+
 pub fn altitude(levels: [Level], pressure: F64) -> Altitude {
   var height = 0.0
   for at in 1..levels.size {
