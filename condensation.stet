@@ -58,7 +58,7 @@ pub inline fn Solver.band_around(self, middle: F32) -> edit Band {
 
 // The roots for one band, in the blocks from `first` up.
 pub type Band {
-  middle: F32 = 0.0,
+  pub readonly middle: F32 = 0.0,
   pub readonly first: Size = 0,
   pub readonly blocks: List<Roots> = [],
 }

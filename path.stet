@@ -1,131 +1,280 @@
-// Reads one parcel's cloud top and blocking layers out of its buoyancy at each level.
+// Finds one parcel's cloud top and blocking layers, with its buoyancy at a level in each lane.
 
 import cpu/simd512
 import ./ascent { Altitude, Ascent, Layer, Top }
 import ./column { Column }
-import ./condensation { Solver }
+import ./condensation { Band, Solver }
 import ./moist_air { gas_constant, neutral_buoyancy }
 import ./parcel { Parcel }
-import ./rows { lanes, larger }
+import ./rows { Lane, Mask, Row, lanes, lanes_of, larger, mask_of, row_of, shifted_up, smaller }
 import ./warming { least_warming }
 
-// A path is a list of these, joined by straight lines. `level` is the one at or below the point.
-data Point { level: Size, log_height: F32, buoyancy: F32 }
-
-// A blocking layer, whose ends are log_heights. Its top is in the layer above `last_level`.
-data Barrier { bottom: F32, top: F32, last_level: Size, energy: F64 }
-
-pub fn describe(column: Column, edit solver: Solver, parcel: Parcel, energy: F64) -> Ascent {
+pub simd fn describe(column: Column, edit solver: Solver, parcel: Parcel, energy: F64) -> Ascent {
   claim result.level == parcel.level and identical(result.energy, energy)
 
-  (level, base) = (parcel.level, parcel.base)
-  path = path_of(column, edit solver, parcel)
+  simd512.enable()
+  path = ParcelPath(column, parcel)
+  var top = Top.never_free, barriers = Barriers {}
 
-  var top = Top.never_free, barriers = List<Barrier>()
-  last = path[path.size - 1]
-  if last.buoyancy > 0.0 and last.level == column.levels.size - 1 {
-    top = :unknown
-    barriers = barriers_along(path)
-  } else if path.find_last_where(point => point.buoyancy > 0.0) is some(at)
-      and path[at].log_height >= base {
-    top = :at(place(column, neutral_point(path[at], path[at + 1])))
-    barriers = barriers_along(path[..at + 1])
+  reach = column.reach(parcel.entropy)
+  if reach > path.under_base {
+    middle = solver.middle_for(parcel.entropy)
+    edit band = solver.band_around(middle)
+    band.cover(column, middle, (path.under_base + 1) / lanes, reach / lanes)
+    top = follow_cloud(column, path, band, reach, edit barriers)
+  }
+
+  if top is :never_free { top = follow_without_cloud(column, path, edit barriers) }
+  warming = if barriers.highest is some(highest) {
+    least_warming(column, parcel, highest.level, highest.log_height)
+  } else if top is :never_free {
+    :nothing_to_release
+  } else {
+    :degrees(0.0)
   }
 
   Ascent {
-    level,
-    start: column.altitude_of(level),
-    cloud_base: if base > column.air(column.levels.size - 1).log_height {
-      none
-    } else {
-      place(column, base)
-    },
+    level: parcel.level,
+    start: column.altitude_of(parcel.level),
+    cloud_base: if path.has_cloud { column.altitude(path.under_base, parcel.base) } else { none },
     top,
     energy,
-    blocking: barriers.map(barrier => Layer {
-      bottom: place(column, barrier.bottom),
-      top: place(column, barrier.top),
-      energy: barrier.energy,
-    }),
-    warming: match barriers.last() {
-      some(highest) => least_warming(column, parcel, highest.last_level, highest.top)
-      none => if top == :never_free { :nothing_to_release } else { :degrees(0.0) }
-    },
+    blocking: take barriers.layers,
+    warming,
   }
 }
 
-// The parcel's buoyancy at each level from its start, and at its cloud base. It stops early if the
-// cloud can never be buoyant again.
-simd fn path_of(column: Column, edit solver: Solver, parcel: Parcel) -> List<Point> {
-  simd512.enable()
+// A path joins the parcel's buoyancy at each level and at its cloud base by straight lines. It has
+// a dry part that ends at the base, and a cloudy part that starts there.
+data ParcelPath {
+  parcel: Parcel,
+  // The highest level that's at or below the base.
+  under_base: Size,
+  has_cloud: Bool,
+  base_buoyancy: F32,
+}
+
+inline fn ParcelPath.new(column: Column, parcel: Parcel) -> ParcelPath {
   under_base = column.level_under(parcel.base, parcel.level)
-  is_dry = under_base == column.levels.size - 1
-  last = if is_dry { under_base } else { max(column.reach(parcel.entropy), parcel.level) }
-
-  var path = List<Point>()
-  path.reserve(last + 2 - parcel.level)
-  for level in parcel.level..=min(under_base, last) {
-    air = column.air(level)
-    excess = parcel.dry_temperature(air.log_height) - air.virtual_temperature
-    path.push(Point { level, log_height: air.log_height, buoyancy: buoyancy_of(excess) })
-  }
-
-  if last <= under_base { return path }
   lower = column.air(under_base)
-  surroundings = lower.temperature_at(lower.slope_to(column.air(under_base + 1)), parcel.base)
-  at_base = buoyancy_of(parcel.base_temperature - surroundings)
-  path.push(Point { level: under_base, log_height: parcel.base, buoyancy: at_base })
-
-  middle = solver.middle_for(parcel.entropy)
-  edit band = solver.band_around(middle)
-  band.cover(column, middle, (under_base + 1) / lanes, last / lanes)
-  for level in under_base + 1..=last {
-    roots = band.blocks[level / lanes - band.first]
-    buoyancy = buoyancy_of(roots.buoyancy(level % lanes, parcel.entropy - middle))
-    path.push(Point { level, log_height: roots.log_height[level % lanes], buoyancy })
+  if under_base == column.levels.size - 1 {
+    return ParcelPath {
+      parcel,
+      under_base,
+      has_cloud: parcel.base == lower.log_height,
+      base_buoyancy: 0.0,
+    }
   }
 
-  path
+  surroundings = lower.temperature_at(lower.slope_to(column.air(under_base + 1)), parcel.base)
+  base_buoyancy = buoyancy_of(parcel.base_temperature - surroundings)
+  ParcelPath { parcel, under_base, has_cloud: true, base_buoyancy }
 }
 
 inline fn buoyancy_of(excess: F32) -> F32 {
   if excess.abs() < neutral_buoyancy { 0.0 } else { excess }
 }
 
+// One part of a path, at the levels of a block. A level in the other part is replaced by the base.
+data Points { log_height: Row, buoyancy: Row }
+
+inline fn ParcelPath.dry_points(self, column: Column, at: Size) -> Points {
+  block = column.blocks[at]
+  Points {
+    log_height: row_of(lane => smaller(block.log_height[lane], @parcel.base)),
+    buoyancy: row_of(lane => {
+      log_height = block.log_height[lane]
+      dry = buoyancy_of(@parcel.dry_temperature(log_height) - block.virtual_temperature[lane])
+      if log_height <= @parcel.base { dry } else { @base_buoyancy }
+    }),
+  }
+}
+
+inline fn ParcelPath.cloudy_points(self, band: Band, at: Size) -> Points {
+  roots = band.blocks[at - band.first]
+  Points {
+    log_height: row_of(lane => larger(roots.log_height[lane], @parcel.base)),
+    buoyancy: row_of(lane => {
+      cloudy = buoyancy_of(roots.buoyancy(lane, @parcel.entropy - band.middle))
+      if roots.log_height[lane] > @parcel.base { cloudy } else { @base_buoyancy }
+    }),
+  }
+}
+
+data Point { log_height: F32, buoyancy: F32 }
+
+inline fn Points.at(self, lane: Lane) -> Point {
+  Point { log_height: @log_height[lane], buoyancy: @buoyancy[lane] }
+}
+
+inline fn ParcelPath.cloudy_point(self, band: Band, level: Size) -> Point {
+  if level == @under_base {
+    return Point { log_height: @parcel.base, buoyancy: @base_buoyancy }
+  }
+
+  roots = band.blocks[level / lanes - band.first]
+  Point {
+    log_height: roots.log_height[level % lanes],
+    buoyancy: buoyancy_of(roots.buoyancy(level % lanes, @parcel.entropy - band.middle)),
+  }
+}
+
+// Finds the top of a cloud that isn't buoyant above level `reach`, and the barriers under that.
+inline fn follow_cloud(
+  column: Column,
+  path: ParcelPath,
+  band: Band,
+  reach: Size,
+  edit barriers: Barriers,
+) -> Top {
+  cloudy = (path.under_base + 1, reach + 1)
+  last = last_where(cloudy, at => {
+    points = path.cloudy_points(band, at)
+    mask_of(lane => points.buoyancy[lane] > 0.0)
+  }) else if path.base_buoyancy > 0.0 { path.under_base } else { return :never_free }
+
+  start = Point { log_height: path.parcel.log_height, buoyancy: 0.0 }
+  barriers.follow(
+    column,
+    start,
+    path.parcel.level,
+    path.under_base + 1,
+    at => path.dry_points(column, at),
+  )
+  base = path.cloudy_point(band, path.under_base)
+  barriers.follow(column, base, path.under_base, last, at => path.cloudy_points(band, at))
+  if last == column.levels.size - 1 { return :unknown }
+
+  neutral = neutral_point(path.cloudy_point(band, last), path.cloudy_point(band, last + 1))
+  :at(column.altitude(last, neutral))
+}
+
+// A parcel that isn't buoyant above its base may still be at the last level, if it has no cloud by
+// then. Or it may be at a level that an F32 can't tell from its base.
+inline fn follow_without_cloud(column: Column, path: ParcelPath, edit barriers: Barriers) -> Top {
+  (parcel, final_level) = (path.parcel, column.levels.size - 1)
+  if path.under_base < final_level and column.air(path.under_base).log_height < parcel.base {
+    return :never_free
+  }
+
+  last = last_where((parcel.level, path.under_base + 1), at => {
+    points = path.dry_points(column, at)
+    mask_of(lane => points.buoyancy[lane] > 0.0)
+  }) else return :never_free
+
+  if last < final_level and column.air(last).log_height < parcel.base { return :never_free }
+  start = Point { log_height: parcel.log_height, buoyancy: 0.0 }
+  barriers.follow(column, start, parcel.level, last, at => path.dry_points(column, at))
+  if last == final_level { :unknown } else { :at(column.altitude_of(path.under_base)) }
+}
+
+// Returns the last of the levels `first..end` that's in its block's mask.
+inline fn last_where(levels: (Size, Size), mask_at: fn(Size) -> Mask) -> Size? {
+  (first, end) = levels
+  for at in reverse first / lanes..end.ceil_div(lanes) {
+    found = mask_at(at) & lanes_of(at, first, end)
+    if found != 0 { return at * lanes + found.bit_width() - 1 }
+  }
+
+  none
+}
+
+// A place that's at `level`, or in the layer above it.
+data Place { level: Size, log_height: F32 }
+
+// The blocking layers along a path, as far as it's been followed.
+data Barriers {
+  layers: List<Layer> = [],
+  // The top of the last of those.
+  highest: Place? = none,
+  // If the parcel is inside one now, these are its bottom and its energy so far.
+  bottom: Place = Place { level: 0, log_height: 0.0 },
+  energy: F64 = 0.0,
+}
+
+// Follows one part of a path, from `start` at level `first` up to level `last`.
+inline fn Barriers.follow(
+  edit self,
+  column: Column,
+  start: Point,
+  first: Size,
+  last: Size,
+  points_at: fn(Size) -> Points,
+) {
+  var previous = Points { log_height: [start.log_height; lanes], buoyancy: [start.buoyancy; lanes] }
+  for at in (first + 1) / lanes..=last / lanes {
+    upper = points_at(at)
+    lower = Points {
+      log_height: shifted_up(previous.log_height, upper.log_height),
+      buoyancy: shifted_up(previous.buoyancy, upper.buoyancy),
+    }
+
+    @cross(column, at, lanes_of(at, first + 1, last + 1), lower, upper)
+    previous = upper
+  }
+}
+
+// Crosses the layers under some of the levels of block `at`.
+inline fn Barriers.cross(
+  edit self,
+  column: Column,
+  at: Size,
+  layers: Mask,
+  lower: Points,
+  upper: Points,
+) {
+  heavy_below = layers & mask_of(lane => lower.buoyancy[lane] < 0.0)
+  heavy_above = layers & mask_of(lane => upper.buoyancy[lane] < 0.0)
+  if heavy_below | heavy_above == 0 { return }
+
+  work = row_of(lane => {
+    thickness = upper.log_height[lane] - lower.log_height[lane]
+    F32(gas_constant) * thickness * positive_mean(-lower.buoyancy[lane], -upper.buoyancy[lane])
+  })
+
+  // Only barriers take work, so each one's is all that's been done since the one before it.
+  totals = rows.running_totals(rows.masked(layers, work, 0.0))
+  var bottoms = heavy_above & ~heavy_below, tops = heavy_below & ~heavy_above, counted: F32 = 0.0
+  if @layers.is_empty() { @layers.reserve_exact(tops.count_ones()) }
+  while tops != 0 {
+    lane = tops.trailing_zeros()
+    if bottoms.trailing_zeros() < lane {
+      @bottom = crossing(at, bottoms.trailing_zeros(), lower, upper)
+      bottoms &= bottoms - 1
+    }
+
+    top = crossing(at, lane, lower, upper)
+    @layers.push(Layer {
+      bottom: column.altitude(@bottom.level, @bottom.log_height),
+      top: column.altitude(top.level, top.log_height),
+      energy: @energy + F64(totals[lane] - counted),
+    })
+
+    (@highest, @energy, counted) = (top, 0.0, totals[lane])
+    tops &= tops - 1
+  }
+
+  if bottoms != 0 {
+    @bottom = crossing(at, bottoms.trailing_zeros(), lower, upper)
+  }
+
+  @energy += F64(totals[lanes - 1] - counted)
+}
+
+inline fn crossing(at: Size, lane: Lane, lower: Points, upper: Points) -> Place {
+  Place { level: at * lanes + lane - 1, log_height: neutral_point(lower.at(lane), upper.at(lane)) }
+}
+
+// The log_height at which the buoyancy changes sign between two points.
+inline fn neutral_point(lower: Point, upper: Point) -> F32 {
+  part = lower.buoyancy / (lower.buoyancy - upper.buoyancy)
+
+  // Rounding mustn't carry it past the upper point, which may be the last level.
+  smaller(part.mul_add(upper.log_height - lower.log_height, lower.log_height), upper.log_height)
+}
+
 // The mean of max(y, 0), as y goes in a straight line from one buoyancy to another.
 inline fn positive_mean(from: F32, to: F32) -> F32 {
   positive = larger(from, 0.0) + larger(to, 0.0)
   0.5 * positive * positive / larger(from.abs() + to.abs(), neutral_buoyancy)
-}
-
-// The path has to end at a point that's buoyant, so that every barrier has a top.
-fn barriers_along(path: [Point]) -> List<Barrier> {
-  var barriers = List<Barrier>(), bottom = path[0].log_height, energy = 0.0
-  for at in 1..path.size {
-    (lower, upper) = (path[at - 1], path[at])
-    if lower.buoyancy >= 0.0 and upper.buoyancy >= 0.0 { continue }
-    if lower.buoyancy >= 0.0 { (bottom, energy) = (neutral_point(lower, upper), 0.0) }
-
-    thickness = upper.log_height - lower.log_height
-    energy += gas_constant * F64(thickness * positive_mean(-lower.buoyancy, -upper.buoyancy))
-    if upper.buoyancy >= 0.0 {
-      top = neutral_point(lower, upper)
-      barriers.push(Barrier { bottom, top, last_level: lower.level, energy })
-    }
-  }
-
-  barriers
-}
-
-// The log_height at which the buoyancy changes sign between two points.
-fn neutral_point(lower: Point, upper: Point) -> F32 {
-  part = lower.buoyancy / (lower.buoyancy - upper.buoyancy)
-
-  // Rounding mustn't carry it past the upper point, which may be the last level.
-  min(lower.log_height + part * (upper.log_height - lower.log_height), upper.log_height)
-}
-
-simd fn place(column: Column, log_height: F32) -> Altitude {
-  simd512.enable()
-  column.altitude(column.level_under(log_height, 0), log_height)
 }
