@@ -6,21 +6,22 @@ import ./ascent { Altitude }
 import ./lane_math { exp, ln }
 import ./moist_air { dry_lapse, freezing, gas_constant, gravity, lightness, max_share }
 import ./profile { Level, Refusal, is_fair_refusal, is_sound }
+import ./readings
 import ./rows { Row, lanes, larger, mask_of, row_of, shifted_up, smaller, zeros }
 
 // The air at a run of levels, one in each lane. moist_air.stet gives the units.
 pub data Block {
   // These two never fall from one level to the next, but very close levels can have the same ones.
   log_height: Row,
-  height: Row,
+  height: Row = zeros,
   virtual_temperature: Row,
   coldness: Row,
-  log_temperature: Row,
-  saturated_share: Row,
+  log_temperature: Row = zeros,
+  saturated_share: Row = zeros,
   // In parts of 1.
   humidity: Row,
   // A cloud with no more entropy than this isn't buoyant anywhere in the layer under this level.
-  entropy_floor: Row,
+  entropy_floor: Row = zeros,
 }
 
 pub inline fn Block.share(self, lane: rows.Lane) -> F32 { @saturated_share[lane] * @humidity[lane] }
@@ -42,148 +43,105 @@ pub simd fn Column.new(levels: [Level]) -> Column fails Refusal {
   tested claim if fails Refusal { level, fault } { is_fair_refusal(levels, level, fault) }
 
   simd512.enable()
-  if not has_sound_ends(levels) { profile.check(levels) }
 
-  var blocks = List<Block>(), last_height = 0.0
-  var previous_log_height = zeros, previous_temperature = zeros, previous_neutral = zeros
-  blocks.reserve_exact(levels.size.ceil_div(lanes))
-  for first in 0..levels.size by lanes {
-    readings = read_block(levels, first)
-    var log_height = row_of(lane => -ln(readings.pressure[lane] * 0.001))
-    coldness = row_of(lane => F32(freezing) / readings.temperature[lane])
-    log_temperature = row_of(lane => moist_air.log_temperature_at(coldness[lane]))
-    saturated_share = row_of(lane => {
-      moist_air.saturated_share(coldness[lane], log_temperature[lane], log_height[lane])
-    })
-
-    share = row_of(lane => saturated_share[lane] * readings.humidity[lane])
-    too_moist = mask_of(lane => share[lane] > max_share)
-    if too_moist != 0 {
-      hint.cold_path()
-      profile.check(levels)
-      fail Refusal { level: first + too_moist.trailing_zeros(), fault: :too_much_vapor }
-    }
-
-    neutral = row_of(lane => {
-      dry_entropy = dry_lapse.mul_add(log_height[lane], log_temperature[lane])
-      moist_air.under_neutral_entropy(
-        dry_entropy,
-        coldness[lane],
-        saturated_share[lane],
-        share[lane],
-      )
-    })
-
-    if first == 0 {
-      (previous_log_height, previous_neutral) = ([log_height[0]; lanes], [neutral[0]; lanes])
-    }
-
-    var lower_log_height = shifted_up(previous_log_height, log_height)
-    if mask_of(lane => log_height[lane] < lower_log_height[lane]) != 0 {
-      hint.cold_path()
-      log_height = put_in_order(previous_log_height[lanes - 1], log_height)
-      lower_log_height = shifted_up(previous_log_height, log_height)
-    }
-
-    virtual_temperature = row_of(lane => readings.temperature[lane] * lightness(share[lane]))
-    lower_temperature = shifted_up(previous_temperature, virtual_temperature)
-    rise = row_of(lane => log_height[lane] - lower_log_height[lane])
-    climbed = rows.running_totals(
-      row_of(lane => (lower_temperature[lane] + virtual_temperature[lane]) * rise[lane])
-    )
-
-    // The blocks are added up in an F64, since a sounding has hundreds of them.
-    start = F32(last_height)
-    last_height += F64(thickness_scale * climbed[lanes - 1])
-    end = F32(last_height)
-    height = row_of(lane => smaller(climbed[lane].mul_add(thickness_scale, start), end))
-
-    lower_neutral = shifted_up(previous_neutral, neutral)
-    entropy_floor = row_of(lane => {
-      (rise[lane] * rise[lane]).mul_add(-max_bulge, smaller(lower_neutral[lane], neutral[lane]))
-    })
-
-    blocks.push(Block {
-      log_height,
-      height,
-      virtual_temperature,
-      coldness,
-      log_temperature,
-      saturated_share,
-      humidity: readings.humidity,
-      entropy_floor,
-    })
-
-    (previous_log_height, previous_temperature) = (log_height, virtual_temperature)
-    previous_neutral = neutral
-  }
-
+  // In one long loop, each block would wait on its own chain of results. In short ones, the
+  // processor works on several blocks at once.
+  var blocks = read_blocks(levels)
+  add_saturation(edit blocks)
+  add_vapor(edit blocks)
+  add_layers(edit blocks)
   Column { levels, blocks }
 }
 
-// If the pressures fall all the way, this puts every one of them in range.
-inline fn has_sound_ends(levels: [Level]) -> Bool {
-  levels.size >= lanes
-    and levels[0].pressure <= profile.max_pressure
-    and levels[levels.size - 1].pressure >= profile.min_pressure
-}
-
-// A block's levels, in hPa, kelvins and parts of 1.
-data Readings { pressure: Row, temperature: Row, humidity: Row }
-
-// A profile that doesn't fill one block has to have been checked already.
-inline fn read_block(levels: [Level], first: Size) -> Readings fails Refusal {
-  last = levels.size - 1
-  if first + lanes <= levels.size { return read_and_check(levels, first) }
-  if first == 0 { return Readings.of(lane => levels[min(lane, last)]) }
-
-  // It's quicker to read some levels a second time, and then move the new ones down.
-  whole = read_and_check(levels, levels.size - lanes)
-  repeated = u32(first + lanes - levels.size)
-  Readings {
-    pressure: rows.skipping(whole.pressure, repeated),
-    temperature: rows.skipping(whole.temperature, repeated),
-    humidity: rows.skipping(whole.humidity, repeated),
-  }
-}
-
-inline fn read_and_check(levels: [Level], first: Size) -> Readings fails Refusal {
-  block = levels[first..first + lanes]
-  below = if first == 0 { F64.infinity() } else { levels[first - 1].pressure }
-  var pressures = [0.0; lanes]
-  for lane in 0..lanes { pressures[lane] = block[lane].pressure }
-
-  // Each test is written so that a NaN fails it. The plain check then says what's wrong.
-  sound = mask_of(lane => {
-    level = block[lane]
-    (pressures[lane] < (if lane == 0 { below } else { pressures[lane - 1] }))
-      & (level.temperature >= profile.min_temperature)
-      & (level.temperature <= profile.max_temperature)
-      & (level.humidity >= 0.0)
-      & (level.humidity <= 100.0)
+// Checks the levels, and returns their blocks as if the air were dry.
+inline fn read_blocks(levels: [Level]) -> List<Block> fails Refusal {
+  var blocks = List<Block>()
+  blocks.reserve_exact(levels.size.ceil_div(lanes))
+  readings.read(levels, read => {
+    blocks.push(Block {
+      log_height: row_of(lane => -ln(read.pressure[lane] * 0.001)),
+      virtual_temperature: read.temperature,
+      coldness: row_of(lane => F32(freezing) / read.temperature[lane]),
+      humidity: read.humidity,
+    })
   })
 
-  readings = Readings.of(lane => block[lane])
-  if sound != rows.all_lanes {
-    hint.cold_path()
-    profile.check(levels)
-    panic("the plain check refuses whatever this one does")
-  }
-
-  readings
+  blocks
 }
 
-inline fn Readings.of(level: fn(rows.Lane) -> Level) -> Readings {
-  Readings {
-    pressure: row_of(lane => F32(level(lane).pressure)),
-    temperature: row_of(lane => F32(level(lane).temperature) + F32(freezing)),
-    humidity: row_of(lane => F32(level(lane).humidity) * 0.01),
+inline fn add_saturation(edit blocks: [Block]) {
+  for edit block in blocks {
+    block.log_temperature = row_of(lane => moist_air.log_temperature_at(block.coldness[lane]))
+    block.saturated_share = row_of(lane => {
+      moist_air.saturated_share(
+        block.coldness[lane],
+        block.log_temperature[lane],
+        block.log_height[lane],
+      )
+    })
+  }
+}
+
+inline fn add_vapor(edit blocks: [Block]) fails Refusal {
+  for at, edit block in blocks {
+    share = row_of(lane => block.share(lane))
+    too_moist = mask_of(lane => share[lane] > max_share)
+    if too_moist != 0 {
+      hint.cold_path()
+      fail Refusal { level: at * lanes + too_moist.trailing_zeros(), fault: :too_much_vapor }
+    }
+
+    block.virtual_temperature =
+      row_of(lane => block.virtual_temperature[lane] * lightness(share[lane]))
+    block.entropy_floor = row_of(lane => {
+      moist_air.under_neutral_entropy(
+        dry_lapse.mul_add(block.log_height[lane], block.log_temperature[lane]),
+        block.coldness[lane],
+        block.saturated_share[lane],
+        share[lane],
+      )
+    })
+  }
+}
+
+// Fills in what depends on the level below. Until then, a floor only covers its own level.
+inline fn add_layers(edit blocks: [Block]) {
+  var previous_log_height: Row = [blocks[0].log_height[0]; lanes], previous_temperature = zeros
+  var previous_floor: Row = [blocks[0].entropy_floor[0]; lanes], last_height = 0.0
+  for edit block in blocks {
+    var log_height = block.log_height
+    var lower_log_height = shifted_up(previous_log_height, log_height)
+    if mask_of(lane => log_height[lane] < lower_log_height[lane]) != 0 {
+      hint.cold_path()
+      block.log_height = put_in_order(previous_log_height, log_height)
+      (log_height, lower_log_height) =
+        (block.log_height, shifted_up(previous_log_height, block.log_height))
+    }
+
+    rise = row_of(lane => log_height[lane] - lower_log_height[lane])
+    (temperature, floor) = (block.virtual_temperature, block.entropy_floor)
+    lower_temperature = shifted_up(previous_temperature, temperature)
+    lower_floor = shifted_up(previous_floor, floor)
+    (previous_log_height, previous_temperature, previous_floor) = (log_height, temperature, floor)
+
+    block.entropy_floor = row_of(lane => {
+      (rise[lane] * rise[lane]).mul_add(-max_bulge, smaller(lower_floor[lane], floor[lane]))
+    })
+
+    // The blocks are added up in an F64, since a sounding has hundreds of them.
+    climbed = rows.running_totals(
+      row_of(lane => (lower_temperature[lane] + temperature[lane]) * rise[lane])
+    )
+    start = F32(last_height)
+    last_height += F64(thickness_scale * climbed[lanes - 1])
+    end = F32(last_height)
+    block.height = row_of(lane => smaller(climbed[lane].mul_add(thickness_scale, start), end))
   }
 }
 
 // Rounding can put two very close levels in the wrong order.
-inline fn put_in_order(below: F32, log_height: Row) -> Row {
-  var ordered = zeros, highest = below
+inline fn put_in_order(previous: Row, log_height: Row) -> Row {
+  var ordered = zeros, highest = previous[lanes - 1]
   for lane in 0..lanes {
     highest = larger(highest, log_height[lane])
     ordered[lane] = highest

@@ -104,7 +104,7 @@ fn outcome_of(levels: [Level], depth: Depth) -> Outcome {
 
 fn count_within(levels: [Level], depth: Depth) -> Size {
   lowest = levels[0].pressure - depth
-  1 + (levels[1..].find_where(level => level.pressure < lowest) else levels.size - 1)
+  1 + levels[1..].partition_point(level => level.pressure >= lowest)
 }
 
 // Lifts the air of one level, given by its index in `levels`.

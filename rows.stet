@@ -11,7 +11,6 @@ pub type Row = [F32; lanes]
 // A bit for each lane.
 pub type Mask = u16
 
-pub const all_lanes: Mask = 0xffff
 pub const zeros: Row = [0.0; lanes]
 
 // Unlike `max` and `min`, these are one instruction, since they have no rule for NaNs or for -0.

@@ -33,8 +33,6 @@ test "a search finds the last lane that's no greater" (numbers: [u8; lanes], val
   }
 }
 
-expect lanes_of(0, 2, 5) == 0b11100
-  and lanes_of(1, 2, 18) == 0b11
-  and lanes_of(1, 0, 99) == all_lanes
+expect lanes_of(0, 2, 5) == 0b11100 and lanes_of(1, 2, 18) == 0b11 and lanes_of(1, 0, 99) == 0xffff
 
 expect lanes_of(0, 16, 20) == 0 and lanes_of(2, 0, 32) == 0

@@ -1,5 +1,5 @@
 // Times a forecast office's run: two model grids for each of 12 hours, and then 200 balloon
-// soundings. Making the weather isn't timed, but dropping the answers is.
+// soundings. Making the weather isn't timed, but reading and dropping the answers is.
 
 import parallel
 import parcels { Analysis, Level }
@@ -14,10 +14,12 @@ fn main() {
 
 fn time_grid(count: Size, size: Size) -> Duration {
   var grid = parallel.filled_by(count, seed => soundings.model(seed, size))
-  var spent = 0s, tally = Tally {}
+  var spent = 0s, in_calls = 0s, tally = Tally {}
   for _ in 0..hours {
     started = Clock.monotonic()
-    for outcome in parcels.analyze_all(grid) {
+    outcomes = parcels.analyze_all(grid)
+    in_calls += Clock.monotonic() - started
+    for outcome in take outcomes {
       :analyzed(analysis) = outcome else panic("a profile was refused")
       tally.add(analysis)
     }
@@ -26,7 +28,8 @@ fn time_grid(count: Size, size: Size) -> Duration {
     grid.parallel_each((_, edit levels) => warm_the_ground(edit levels))
   }
 
-  Console.print("{hours} grids of {count} by {size}: {spent.ms()} ms, {tally}")
+  Console.print("{hours} grids of {count} by {size}: {spent.ms()} ms, {in_calls.ms()} in the calls")
+  Console.print("  {tally}")
   spent
 }
 
@@ -46,7 +49,8 @@ fn time_soundings(count: Size) -> Duration {
   }
 
   spent = Clock.monotonic() - started
-  Console.print("{count} soundings: {spent.ms()} ms, {tally}")
+  Console.print("{count} soundings: {spent.ms()} ms")
+  Console.print("  {tally}")
   spent
 }
 
