@@ -6,10 +6,12 @@
 
 import cpu/simd512
 import ./column { Air, Column }
-import ./condensation { Band, Solver }
+import ./condensation { Band, Roots, Solver }
 import ./moist_air { gas_constant, neutral_buoyancy }
 import ./parcel { Parcels }
-import ./rows { Mask, Row, greatest, has_lane, lanes, larger, mask_of, row_of, smaller, zeros }
+import ./rows {
+  Lane, Mask, Row, greatest, has_lane, lanes, larger, mask_of, row_of, smaller, zeros,
+}
 
 // Returns the parcels of block `at` whose clouds may be buoyant somewhere. The rest have no energy,
 // and in stable air that's usually all of them.
@@ -47,6 +49,7 @@ pub simd fn fly(
     if flying == 0 { continue }
 
     lowest_base = rows.least(rows.masked(flying, parcels.base, ceiling))
+    highest_base = greatest(rows.masked(flying, parcels.base, F32.min_value()))
     first = column.level_under(lowest_base, at * lanes) + 1
     edit band = solver.band_around(middle)
     band.cover(column, middle, first / lanes, last / lanes)
@@ -60,7 +63,7 @@ pub simd fn fly(
       offset: row_of(lane => parcels.entropy[lane] - middle),
     }
 
-    gained = climb(band, start, first, last)
+    gained = climb(band, start, highest_base, first, last)
     energies = row_of(lane => if has_lane(flying, lane) { gained[lane] } else { energies[lane] })
   }
 
@@ -105,29 +108,81 @@ data Start { base: Row, buoyancy: Row, offset: Row }
 // Adds up the work that buoyancy does on each cloud, in the layers under the levels `first..=last`.
 // A parcel waits at its base until the row has caught up, and gains exactly nothing from a layer
 // that only the others needed.
-inline fn climb(band: Band, start: Start, first: Size, last: Size) -> Row {
-  var work = zeros, reached = start.base
-  var lift_below = row_of(lane => lift_of(start.buoyancy[lane]))
-  var drag_below = row_of(lane => drag_of(start.buoyancy[lane]))
-  skipped = band.first * lanes
-  for level in first - skipped..last + 1 - skipped {
-    roots = band.blocks[level / lanes]
-    log_height = roots.log_height[level % lanes]
-    for lane in 0..lanes {
-      in_cloud = roots.buoyancy(level % lanes, start.offset[lane])
-      buoyancy = if start.base[lane] < log_height { in_cloud } else { start.buoyancy[lane] }
-      (lift, drag) = (lift_of(buoyancy), drag_of(buoyancy))
-      next = larger(log_height, reached[lane])
-
-      // If the buoyancy changes sign, only this part of the layer counts.
-      lifts = lift_below[lane] + lift
-      part = lifts / (lifts - drag_below[lane] - drag)
-      work[lane] = (lifts * (next - reached[lane])).mul_add(part, work[lane])
-      (reached[lane], lift_below[lane], drag_below[lane]) = (next, lift, drag)
-    }
+inline fn climb(band: Band, start: Start, highest_base: F32, first: Size, last: Size) -> Row {
+  var climber = Climber {
+    reached: start.base,
+    lift: row_of(lane => lift_of(start.buoyancy[lane])),
+    size: row_of(lane => size_of(start.buoyancy[lane])),
   }
 
-  row_of(lane => work[lane] * F32(gas_constant / 2.0))
+  // The levels go in pairs, which are the same ones whatever the first and the last.
+  skipped = band.first * pairs_per_block
+  var pair = first / 2 - skipped
+  end = last / 2 + 1 - skipped
+  while pair < end {
+    roots = band.blocks[pair / pairs_per_block]
+    level = pair % pairs_per_block * 2
+    climber.cross_two(roots, level, start, true)
+    pair += 1
+    if roots.log_height[level + 1] > highest_base { break }
+  }
+
+  for later in pair..end {
+    climber.cross_two(
+      band.blocks[later / pairs_per_block],
+      later % pairs_per_block * 2,
+      start,
+      false,
+    )
+  }
+
+  row_of(lane => climber.work[lane] * F32(gas_constant / 2.0))
+}
+
+const pairs_per_block = lanes / 2
+
+// The parcels on their way up, with the lift and the size of the buoyancy that they last had.
+data Climber { reached: Row, lift: Row, size: Row, work: Row = zeros }
+
+// Division is the slowest step, so two layers' fractions are added up before it.
+inline fn Climber.cross_two(edit self, roots: Roots, level: Size, start: Start, may_wait: Bool) {
+  (lower, lower_divisor) = @cross(roots, level, start, may_wait)
+  (upper, upper_divisor) = @cross(roots, level + 1, start, may_wait)
+  for lane in 0..lanes {
+    both = lower[lane].mul_add(upper_divisor[lane], upper[lane] * lower_divisor[lane])
+    @work[lane] += both / (lower_divisor[lane] * upper_divisor[lane])
+  }
+}
+
+// Returns the work in the layer under a level, as a fraction. It's the area of a trapezoid, or of a
+// triangle if the buoyancy changes sign.
+inline fn Climber.cross(
+  edit self,
+  roots: Roots,
+  level: Lane,
+  start: Start,
+  may_wait: Bool,
+) -> (Row, Row) {
+  log_height = roots.log_height[level]
+  var dividend = zeros, divisor = zeros
+  for lane in 0..lanes {
+    in_cloud = roots.buoyancy(level, start.offset[lane])
+    buoyancy = if not may_wait or start.base[lane] < log_height {
+      in_cloud
+    } else {
+      start.buoyancy[lane]
+    }
+
+    next = if may_wait { larger(log_height, @reached[lane]) } else { log_height }
+    (lift, size) = (lift_of(buoyancy), size_of(buoyancy))
+
+    lifts = @lift[lane] + lift
+    dividend[lane] = lifts * lifts * (next - @reached[lane])
+    divisor[lane] = @size[lane] + size
+    (@reached[lane], @lift[lane], @size[lane]) = (next, lift, size)
+  }
+
+  (dividend, divisor)
 }
 
 inline fn lift_of(buoyancy: F32) -> F32 {
@@ -135,4 +190,4 @@ inline fn lift_of(buoyancy: F32) -> F32 {
 }
 
 // This is never quite zero, so that a neutral layer doesn't divide by zero.
-inline fn drag_of(buoyancy: F32) -> F32 { smaller(buoyancy, -1e-12) }
+inline fn size_of(buoyancy: F32) -> F32 { larger(buoyancy.abs(), 1e-12) }

@@ -93,7 +93,7 @@ inline fn neutral_entropy(block: Block, wanted: Mask) -> Row {
   entropy
 }
 
-// Both searches take one or two rounds in real weather, and a few more in the most absurd.
+// It takes one round in real weather, and a few more in the most absurd.
 const max_rounds = 20
 
 // Returns the least log_height to which the cloud base has to rise, so that the parcel isn't heavy
@@ -101,25 +101,25 @@ const max_rounds = 20
 // `top`.
 inline fn lowest_free_base(column: Column, line: DewLine, highest_dry: Size, top: F32) -> F32 {
   (lower, upper) = (column.air(highest_dry), column.air(highest_dry + 1))
-  low = larger(lower.log_height, line.base)
-  high = smaller(smaller(upper.log_height, top), line.base + max_tightening * line.rise)
+  var low = larger(lower.log_height, line.base)
+  var high = smaller(smaller(upper.log_height, top), line.base + max_tightening * line.rise)
+  if low >= high { return line.base }
+
+  // Each lane tries a place. One round is enough in a layer of the usual thickness.
   slope = lower.slope_to(upper)
-  if low >= high or line.gap(low, lower.temperature_at(slope, low)) <= 0.0 { return line.base }
+  loop {
+    step = (high - low) * (1.0 / F32(lanes - 1))
+    places = row_of(lane => F32(lane).mul_add(step, low))
+    gaps = row_of(lane => line.gap(places[lane], lower.temperature_at(slope, places[lane])))
+    free = mask_of(lane => gaps[lane] <= 0.0).trailing_zeros()
+    if free == 0 { return low }
+    if free == lanes { return high }
 
-  // The gap is concave, so Newton's method closes in from above.
-  var base = high
-  for _ in 0..max_rounds {
-    surroundings = lower.temperature_at(slope, base)
-    gap = line.gap(base, surroundings)
-    if gap >= 0.0 { break }
-
-    ratio = 1.0 + line.tightening_at(base)
-    step = gap / slope.mul_add(ratio, surroundings * ratio / (line.a * ratio - F32(saturation_c)))
-    base = larger(base - step.abs(), low)
-    if step.abs() < 5e-4 { break }
+    (low, high) = (places[free - 1], places[free])
+    if step < 0.01 {
+      return (gaps[free - 1] / (gaps[free - 1] - gaps[free])).mul_add(step, low)
+    }
   }
-
-  base
 }
 
 // If a cloud base's coldness grows by the part `tightening`, its log_height grows by
