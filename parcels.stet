@@ -49,8 +49,25 @@ pub fn analyze(levels: [Level], depth: Depth = usual_depth) -> Analysis fails Re
     identical(result.most_unstable.energy, result.energies[result.most_unstable.level])
   }
 
+  analyze_before(levels, depth, [])
+}
+
+// Analyzes a profile, and meanwhile fetches the start of the next one into the cache. That's done
+// in two halves, since asking for all of it at once would stall the processor.
+fn analyze_before(levels: [Level], depth: Depth, upcoming: [Level]) -> Analysis fails Refusal {
+  half = min(upcoming.size, most_to_fetch) / 2
+  fetch(upcoming[..half])
   column = Column.new(levels)
+  fetch(upcoming[half..2 * half])
   survey(column, count_within(levels, depth))
+}
+
+// The processor fetches the rest of a longer profile by itself.
+const most_to_fetch = 256
+
+// Every third level is enough to touch each line of the cache.
+fn fetch(levels: [Level]) {
+  for at in 0..levels.size by 3 { levels.prefetch(at) }
 }
 
 // Lifts the air of the first `tried` levels, a block at a time.
@@ -95,11 +112,12 @@ pub type Outcome = analyzed(Analysis) | refused(Refusal)
 pub fn analyze_all(profiles: [List<Level>], depth: Depth = usual_depth) -> List<Outcome> {
   claim result.size == profiles.size
 
-  parallel.map(profiles, levels => outcome_of(levels, depth))
-}
-
-fn outcome_of(levels: [Level], depth: Depth) -> Outcome {
-  :analyzed(analyze(levels, depth) catch refusal { return :refused(refusal) })
+  parallel.filled_by(profiles.size, at => {
+    upcoming = profiles[min(at + 1, profiles.size - 1)]
+    :analyzed(analyze_before(profiles[at], depth, upcoming) catch refusal {
+      return :refused(refusal)
+    })
+  })
 }
 
 fn count_within(levels: [Level], depth: Depth) -> Size {

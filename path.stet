@@ -235,7 +235,9 @@ inline fn Barriers.cross(
   // Only barriers take work, so each one's is all that's been done since the one before it.
   totals = rows.running_totals(rows.masked(layers, work, 0.0))
   var bottoms = heavy_above & ~heavy_below, tops = heavy_below & ~heavy_above, counted: F32 = 0.0
-  if @layers.is_empty() { @layers.reserve_exact(tops.count_ones()) }
+
+  // A batch keeps very many short lists, so they get no spare room.
+  if @layers.size < 4 { @layers.reserve_exact(tops.count_ones()) }
   while tops != 0 {
     lane = tops.trailing_zeros()
     if bottoms.trailing_zeros() < lane {
