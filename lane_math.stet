@@ -14,30 +14,22 @@ pub inline fn polynomial<count>(x: F32, terms: [F32; count]) -> F32 {
   sum
 }
 
-// Returns e^x, for x from -80 to 80.
+// Returns e^x, for x up to 80. Anything under -40 counts as -40. That's as good as no vapor at all,
+// and its square still isn't a subnormal number, which some processors are very slow at.
 pub inline fn exp(x: F32) -> F32 {
-  (power, rest) = split_exponent(x)
-  power * polynomial(rest, [1.0, 0.9999997, 0.49999149, 0.16667637, 0.041898064, 0.00829032])
-}
+  // Adding 1.5 × 2^23 rounds to a whole number in the low bits, and 127 is the exponent's bias.
+  rounder: F32 = 12_582_912.0 + 127.0
+  limited = larger(x, -40.0)
+  rounded = limited.mul_add(1.0 / ln_2, rounder)
 
-// The same within 4 parts in a million, for any x up to 80. Anything under -40 counts as -40.
-// That's as good as no vapor at all, and its square still isn't a subnormal number, which some
-// processors are very slow at.
-pub inline fn rough_exp(x: F32) -> F32 {
-  (power, rest) = split_exponent(larger(x, -40.0))
-  power * polynomial(rest, [1.0, 0.9999668, 0.50003016, 0.16787544, 0.04151392])
+  // This is within ln(2) / 2 of zero.
+  rest = (rounded - rounder).mul_add(-ln_2, limited)
+  series = polynomial(rest, [1.0, 0.9999997, 0.49999149, 0.16667637, 0.041898064, 0.00829032])
+  series * F32.from_bits(rounded.bits() <<% 23)
 }
 
 // Returns e^x within 3 parts in ten million, for x from -0.05 to 0.05.
 pub inline fn small_exp(x: F32) -> F32 { polynomial(x, [1.0, 1.0, 0.50009, 1.0 / 6.0]) }
-
-// Splits e^x into a power of two and e^rest, where rest is within ln(2) / 2 of zero.
-inline fn split_exponent(x: F32) -> (F32, F32) {
-  // Adding 1.5 × 2^23 rounds to a whole number in the low bits, and 127 is the exponent's bias.
-  rounder: F32 = 12_582_912.0 + 127.0
-  rounded = x.mul_add(1.0 / ln_2, rounder)
-  (F32.from_bits(rounded.bits() <<% 23), (rounded - rounder).mul_add(-ln_2, x))
-}
 
 // Returns the natural logarithm of a number that's positive, finite and not subnormal.
 pub inline fn ln(x: F32) -> F32 {

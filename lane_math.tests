@@ -1,13 +1,19 @@
-test "exp is within 4 parts in ten million, and rough_exp within 4 in a million" {
+test "exp is within 4 parts in ten million" {
   for step in -40_000..=80_000 by 7 {
     x = F32(step) / 1000.0
     expect (F64(exp(x)) / F64(x).exp()).is_near(1.0, 4e-7)
-    expect (F64(rough_exp(x)) / F64(x).exp()).is_near(1.0, 4e-6)
   }
 }
 
-test "rough_exp stops falling at -40" {
-  expect rough_exp(each(F32(-40.5), -10_000.0, F32.min_value())) == rough_exp(-40.0)
+test "exp stops falling at -40" {
+  expect exp(each(F32(-40.5), -10_000.0, F32.min_value())) == exp(-40.0)
+}
+
+test "small_exp is within 3 parts in ten million" {
+  for step in -500..=500 {
+    x = F32(step) / 10_000.0
+    expect (F64(small_exp(x)) / F64(x).exp()).is_near(1.0, 3e-7)
+  }
 }
 
 test "ln is within a few roundings, from the smallest normal number to the largest" {

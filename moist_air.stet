@@ -6,7 +6,7 @@
 // - `coldness` is freezing / temperature.
 // - `share` is the vapor's part of the whole pressure.
 
-import ./lane_math { polynomial, rough_exp }
+import ./lane_math { exp, polynomial }
 import ./rows { smaller }
 
 pub const freezing = 273.15
@@ -58,7 +58,7 @@ pub inline fn log_temperature_at(coldness: F32) -> F32 {
 // The share of saturated air. It's far over 1 for air that would boil.
 pub inline fn saturated_share(coldness: F32, log_temperature: F32, log_height: F32) -> F32 {
   rest = log_temperature.mul_add(-F32(saturation_c), log_height + saturation_offset)
-  rough_exp(coldness.mul_add(-saturation_b_over_freezing, rest))
+  exp(coldness.mul_add(-saturation_b_over_freezing, rest))
 }
 
 // A temperature times this is a virtual temperature, and of two bodies of air at one pressure, that
@@ -81,15 +81,15 @@ pub inline fn share_growth(coldness: F32) -> F32 {
 //   log_temperature + dry_lapse (log_height - ln(1 - share)) + (3036 / T - 1.78) m (1 + 0.448 m),
 //
 // where m is the mixing ratio, 0.622 share / (1 - share). This returns the terms that depend on the
-// share, by polynomials for a share up to 0.11.
+// share, by polynomials for a share up to 0.105.
 pub inline fn latent_entropy(coldness: F32, share: F32) -> F32 {
-  rest = share * polynomial(share, [-0.8220433, -1.2500541, -2.0551117])
+  rest = share * polynomial(share, [-0.8217326, -1.2754423, -1.5607973, -2.68308])
   coldness.mul_add(latent_heat(share), rest)
 }
 
 // The part of latent_entropy that's multiplied by the coldness.
 pub inline fn latent_heat(share: F32) -> F32 {
-  share * polynomial(share, [6.913307, 8.850373, 10.40962, 16.950241])
+  share * polynomial(share, [6.9132134, 8.855593, 10.33019, 17.305572])
 }
 
 // Saturated air at one temperature and pressure. A growth is a derivative by log_temperature.

@@ -41,7 +41,7 @@ pub fn Parcel.equivalent_temperature(self) -> F64 {
   dry * ((3036.0 / @temperature - 1.78) * ratio * (1.0 + 0.448 * ratio)).exp()
 }
 
-fn Parcel.lifted_dry(self, pressure: F64) -> Parcel {
+pub fn Parcel.lifted_dry(self, pressure: F64) -> Parcel {
   ratio = pressure / @pressure
   Parcel {
     pressure,
