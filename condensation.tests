@@ -39,7 +39,7 @@ test "every band that a parcel can be in has finite roots at every level" {
   levels = even_levels()
   column = Column.new(levels)
   var band = Band {}
-  for hundredths in -100..=500 {
+  for hundredths in -100..=600 {
     band.cover(column, F32(hundredths) / 100.0, 0, 2)
     for roots in band.blocks {
       expect roots.terms.all(row => row.all(term => term.is_finite()))

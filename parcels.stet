@@ -3,13 +3,12 @@
 pub module
 
 import parallel
-import parallel
 import cpu/simd512
 import ./ascent
 import ./column { Column }
 import ./condensation { Solver }
 import ./flight
-import ./parcel { Parcel, Parcels }
+import ./parcel { Parcels }
 import ./path
 import ./profile { is_fair_refusal, is_sound }
 import ./rows { lanes, mask_of }

@@ -1,5 +1,5 @@
 // Runs the built package on more data than the other tests can: a large batch on real threads, and
-// every level of a raw balloon sounding.
+// every level of some raw balloon soundings.
 
 import parcels
 import ../tests/plain
@@ -8,10 +8,18 @@ import ../tests/soundings
 fn main() {
   check_batch()
   check_long_sounding()
+  check_balloons()
 }
 
 fn check_batch() {
-  profiles = List.filled_by(5000, seed => soundings.weather(seed, 137))
+  profiles = List.filled_by(7500, seed => {
+    if seed % 3 == 0 {
+      soundings.model(seed, 50 + seed % 2 * 87)
+    } else {
+      soundings.weather(seed, 137)
+    }
+  })
+
   for at, outcome in parcels.analyze_all(profiles) {
     analysis = parcels.analyze(profiles[at])
     if outcome != :analyzed(analysis) { panic("profile {at} has another answer in a batch") }
@@ -31,6 +39,24 @@ fn check_long_sounding() {
   chosen = analysis.most_unstable.level
   check_energies([analysis.surface.energy], plain.energies(levels, 0.0))
   check_energies([analysis.most_unstable.energy], plain.energies(levels[chosen..], 0.0))
+}
+
+// An instrument's noise gives these many blocking layers, all the way up to the top.
+fn check_balloons() {
+  var stormy = 0
+  for seed in 0..6 {
+    levels = soundings.balloon(seed)
+    analysis = parcels.analyze(levels)
+    chosen = analysis.most_unstable
+    if chosen != parcels.lift(levels, chosen.level) {
+      panic("balloon {seed} differs when lifted alone")
+    }
+
+    check_energies([chosen.energy], plain.energies(levels[chosen.level..], 0.0))
+    stormy += Int(chosen.blocking.size > 1)
+  }
+
+  if stormy == 0 { panic("some of these balloons should have a storm") }
 }
 
 fn check_energies(found: [F64], expected: [F64]) {

@@ -4,13 +4,23 @@ import parcels { Altitude, Ascent, Level, Refusal }
 import ./plain
 import ./soundings
 
-type Kind = weather(u8) | nonsense
+type Kind = weather(u8) | model(u8) | balloon | nonsense
 
 fn generate(kind: Kind, seed: Int) -> List<Level> {
   match kind {
     :weather(count) => soundings.weather(seed, 2 + count % 80)
+    :model(count) => soundings.model(seed, 2 + count % 80)
+    :balloon => thinned(soundings.balloon(seed))
     :nonsense => soundings.nonsense(seed)
   }
+}
+
+// The plain version is too slow for a whole sounding. This keeps the lowest levels, whose noise
+// makes many thin layers, and a few of the rest.
+fn thinned(levels: [Level]) -> List<Level> {
+  var kept = copy levels[..40]
+  for at in 40..levels.size by 150 { kept.push(levels[at]) }
+  kept
 }
 
 fn expect_energy(found: F64, expected: F64) {
