@@ -1,6 +1,5 @@
 // A profile in the form that lifting needs. It's worked out once, and shared by all the parcels.
 
-import hint
 import cpu/simd512
 import ./ascent { Altitude }
 import ./lane_math { exp, ln }
@@ -87,7 +86,6 @@ inline fn add_vapor(edit blocks: [Block]) fails Refusal {
     share = row_of(lane => block.share(lane))
     too_moist = mask_of(lane => share[lane] > max_share)
     if too_moist != 0 {
-      hint.cold_path()
       fail Refusal { level: at * lanes + too_moist.trailing_zeros(), fault: :too_much_vapor }
     }
 
@@ -112,7 +110,6 @@ inline fn add_layers(edit blocks: [Block]) {
     var log_height = block.log_height
     var lower_log_height = shifted_up(previous_log_height, log_height)
     if mask_of(lane => log_height[lane] < lower_log_height[lane]) != 0 {
-      hint.cold_path()
       block.log_height = put_in_order(previous_log_height, log_height)
       (log_height, lower_log_height) =
         (block.log_height, shifted_up(previous_log_height, block.log_height))

@@ -6,7 +6,6 @@
 // then gets its own root by inverse interpolation, from the polynomial that has the trials' values
 // and slopes.
 
-import hint
 import cpu/simd512
 import ./column { Block, Column }
 import ./lane_math { exp, polynomial, small_exp }
@@ -96,9 +95,7 @@ inline fn try_clouds(block: Block, middle: F32) -> [Trial; 3] {
   }
 
   trials = evaluate(block, middle, guesses)
-  if are_on_target(block, trials) { return trials }
-  hint.cold_path()
-  refine(block, middle, guesses)
+  if are_on_target(block, trials) { trials } else { refine(block, middle, guesses) }
 }
 
 simd fn refine(block: Block, middle: F32, take guesses: [Row; 3]) -> [Trial; 3] {

@@ -1,6 +1,5 @@
 // Reads a profile into rows of F32s, and checks it on the way.
 
-import hint
 import ./moist_air { freezing }
 import ./profile { Level, Refusal }
 import ./rows { Row, lanes, row_of, skipping }
@@ -13,7 +12,7 @@ pub data Readings { pressure: Row, temperature: Row, humidity: Row }
 pub inline fn read(levels: [Level], add: fn(Readings)) fails Refusal {
   if levels.size <= lanes {
     profile.check(levels)
-    add(read_few(levels))
+    add(Readings.of(lane => levels[min(lane, levels.size - 1)]))
     return
   }
 
@@ -37,15 +36,7 @@ pub inline fn read(levels: [Level], add: fn(Readings)) fails Refusal {
     and levels[0].pressure <= profile.max_pressure
     and levels[levels.size - 1].pressure >= profile.min_pressure
 
-  if not is_sound {
-    hint.cold_path()
-    profile.check(levels)
-  }
-}
-
-simd fn read_few(levels: [Level]) -> Readings {
-  hint.no_inline()
-  Readings.of(lane => levels[min(lane, levels.size - 1)])
+  if not is_sound { profile.check(levels) }
 }
 
 inline fn Readings.of(level: fn(rows.Lane) -> Level) -> Readings {
