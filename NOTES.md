@@ -11,6 +11,10 @@
 - **Are two equal pressures out of order?** Yes, since they give two temperatures for one height.
 - **Which starting heights are tried?** Every level in the lowest 300 hPa, as is usual among
   forecasters. The caller can choose another depth.
+- **How is condensation to be solved at each level?** Taken to leave the way of finding the root
+  open, as long as it's found as the package runs, with one parcel in each lane. The parcels share
+  three trial solutions at each level, and each finds its own root from those. There's no stored
+  table of adiabats. Layers where no parcel could be buoyant are skipped.
 - **What tolerance?** Energies match the plain version's within 1 J/kg plus 0.05%.
 
 ## Rules that must always hold

@@ -60,47 +60,62 @@ least two levels, with strictly falling pressures from 1200 to 0.001 hPa, temper
 
 ## The physics
 
-A parcel cools along a dry adiabat until it's saturated. At each level after that, Newton's method
-finds the temperature at which it keeps its equivalent potential temperature (Bolton 1980). Its rain
-falls out at once, it never freezes, and it doesn't mix with its surroundings. Buoyancy compares
-virtual temperatures, and is taken to be linear in log pressure between the levels and the cloud
-base, so a profile with few levels gives a rough answer.
+A parcel cools along a dry adiabat until it's saturated. At each level after that, the package
+solves for the temperature at which it keeps its equivalent potential temperature (Bolton 1980). Its
+rain falls out at once, it never freezes, and it doesn't mix with its surroundings. Buoyancy
+compares virtual temperatures, and is taken to be linear in log pressure between the levels and the
+cloud base, so a profile with few levels gives a rough answer.
 
 ## Speed
 
-These are bench/main.stet's times for one profile, on a four-core AMD EPYC with AVX-512. With only
-AVX2 they're about 1.6 times as long.
+Parcels are stepped 16 at a time, and only through the layers where one of them could be buoyant, so
+stable air costs little more than reading it. They share the costly part of each level's equation,
+as condensation.stet explains.
 
-| Levels | Parcels tried | One core | Four cores |
-|-:|-:|-:|-:|
-| 37 | 15 | 3.9 µs | 1.2 µs |
-| 137 | 54 | 14 µs | 3.8 µs |
-| 1,000 | 396 | 370 µs | 100 µs |
+bench/office.stet is a forecast office's run. These are its times on four cores of a shared Intel
+Xeon with AVX-512, including the time to read and drop the answers. With only AVX2 they're about 1.1
+times as long.
+
+| Work | Time |
+|-|-:|
+| 12 batches of 200,000 profiles of 50 levels | 0.55 to 0.85 s |
+| 12 batches of 50,000 profiles of 137 levels | 0.25 to 0.35 s |
+| 200 soundings of 3,000 to 6,000 levels, one call at a time | 20 to 30 ms |
+
+Its peak is 346 MB, nearly all of which is its own profiles and the answers. An `Outcome` takes 232
+bytes, with 8 more for each level tried and 40 for each blocking layer. bench/main.stet times other
+sizes, and compares their energies with the plain version's.
 
 ## What's proved
 
-- `analyze` and `lift` never answer for a profile that has fewer than two levels, pressures out of
-  order, or a pressure, temperature or humidity out of range.
-- When they refuse a profile for one of those faults, they name the lowest level that has one, and a
-  fault that it really has. Their only other refusals are for too much vapor, and for lifting a
-  level that isn't there. Whether a level has too much vapor is only tested.
-- None of the `energies` that `analyze` returns is greater than the most unstable parcel's, which is
-  one of them, and no lower level's equals it. The energies themselves are only tested.
+- The plain check of a profile, in profile.stet, passes it just if it has at least two levels,
+  pressures in order, and every pressure, temperature and humidity in range. Otherwise it names the
+  lowest level that has a fault, and a fault that it really has. The calls screen most profiles with
+  a faster check first, and that this passes every faulty one on is only tested.
+- `analyze_all` returns as many outcomes as it's given profiles.
 
 ## What's only tested
+
+These are written as claims, which the tests try but which aren't proved yet:
+
+- `analyze` and `lift` never answer for a profile that the plain check refuses, and they name its
+  lowest faulty level and a fault that it really has. Their only other refusals are for too much
+  vapor, and for lifting a level that isn't there.
+- None of the `energies` that `analyze` returns is greater than the most unstable parcel's, which is
+  one of them, and no lower level's equals it.
 
 tests/plain.stet is the plain version, which lifts one parcel at a time in F64 and solves by
 bisection. It's checked against steam tables, the standard atmosphere and an integrated lapse rate,
 but not against another program or real soundings. On generated profiles, both ordinary and absurd:
 
 - Energies match the plain version's within 1 J/kg plus 0.05%, and so does the chosen start's with
-  the plain version's greatest. On the benchmark's weather, they differ by under 0.1 J/kg.
+  the plain version's greatest. On bench/main.stet's sample, they differ by under 0.1 J/kg.
 - Buoyancy matches within 0.002 K, and cloud bases within 0.25 m.
 - Tops and the edges of blocking layers match as closely as that buoyancy allows, and warming within
   0.02 °C. These aren't compared for a parcel that's within 0.003 K of neutral at some level or at
   its cloud base, where rounding can make or unmake a whole layer.
 - The top is unknown just when the parcel is buoyant at the last level.
-- The levels that are tried are those within the depth.
+- The levels that are tried are those within the depth, and too much vapor is refused at its level.
 - No answer is a NaN, an infinity or a negative energy, and no call panics or fails to end.
 - A parcel gets exactly the same answer alone, in a row of others, or in a batch.
 
