@@ -89,7 +89,7 @@ fn bisect(low: F64, high: F64, is_enough: fn(F64) -> Bool) -> F64 {
 
 // The virtual temperature of the air around the parcel.
 fn surroundings(levels: [Level], pressure: F64) -> F64 {
-  at = levels[1..].find_where(level => level.pressure <= pressure) else panic("above the profile")
+  at = levels[1..].partition_point(level => level.pressure > pressure)
   (lower, upper) = (parcel_at(levels[at]), parcel_at(levels[at + 1]))
   part = (lower.pressure / pressure).ln() / (lower.pressure / upper.pressure).ln()
   lower.virtual_temperature() * (1.0 - part) + upper.virtual_temperature() * part

@@ -1,0 +1,54 @@
+// Compares every part of an ascent with the plain version's, on soundings of thousands of levels.
+
+import parcels { Ascent, Level }
+import ./compare { expect_least_warming, expect_plain, expect_sensible, marginal_points }
+import ./plain
+import ./soundings
+
+// Among thousands of noisy levels, some are nearly always too close to neutral for the layers to be
+// compared. This warms those a little, until the parcel from `start` is clearly blocked there.
+fn without_marginal_levels(take levels: List<Level>, start: Size) -> List<Level> {
+  for _ in 0..20 {
+    marginal = marginal_points(plain.path(levels, plain.parcel_at(levels[start])))
+    if marginal.is_empty() { return levels }
+    for point in marginal {
+      levels[levels.partition_point(level => level.pressure > point.pressure)].temperature += 0.01
+    }
+  }
+
+  panic("the parcel is still marginal, so its layers wouldn't be compared")
+}
+
+fn compared_ascent(sounding: [Level], start: Size) -> Ascent {
+  levels = without_marginal_levels(sounding, start)
+  ascent = parcels.lift(levels, start)
+  expect_sensible(levels, ascent)
+  expect_plain(levels, ascent)
+  expect_least_warming(levels, ascent)
+  ascent
+}
+
+test "a whole balloon sounding has the plain version's top, layers and warming" {
+  set_time_limit(120s)
+  levels = soundings.balloon(each(0..24))
+  _ = compared_ascent(levels, parcels.analyze(levels).most_unstable.level)
+}
+
+test "so does a storm under dozens of blocking layers, from the ground or above it" {
+  set_time_limit(120s)
+  (seed, start) = each((4, 0), (5, 6), (9, 1))
+  ascent = compared_ascent(soundings.balloon(seed), start)
+  expect ascent.top is :at(_) and ascent.blocking.size > 24
+  expect ascent.warming is :degrees(degrees) and degrees > 0.5
+}
+
+test "so does a balloon that bursts inside the storm" {
+  ascent = compared_ascent(soundings.balloon(5)[..each(2000, 2001)], 0)
+  expect ascent.top == :unknown and ascent.blocking.size > 12
+}
+
+test "so does a storm that starts over a thousand levels up" {
+  set_time_limit(120s)
+  ascent = compared_ascent(soundings.weather(5, 6000), each(1100, 1375))
+  expect ascent.top is :at(_) and ascent.energy > 100.0
+}

@@ -1,0 +1,99 @@
+// How closely an ascent has to match the plain version's, and what has to be true of any.
+
+import parcels { Altitude, Ascent, Level }
+import ./plain
+
+pub fn expect_energy(found: F64, expected: F64) {
+  expect found.is_near(expected, 1.0 + 0.0005 * expected)
+}
+
+// How far the package's buoyancy may be from the plain version's, in kelvins.
+const buoyancy_tolerance = 0.002
+
+// If the buoyancy at a point of the path is within the tolerance of being neutral, rounding can
+// make or unmake a whole layer.
+pub fn marginal_points(points: [plain.Point]) -> List<plain.Point> {
+  points[1..].filter(point => point.buoyancy.abs() < 0.001 + buoyancy_tolerance)
+}
+
+fn is_marginal(points: [plain.Point]) -> Bool { not marginal_points(points).is_empty() }
+
+// `leeway` is in log pressure, one unit of which is never more than 12 km.
+fn expect_altitude(found: Altitude, expected: Altitude, leeway: F64 = 0.0) {
+  expect (found.pressure / expected.pressure).ln().abs() <= 2e-5 + leeway
+  expect found.height.is_near(expected.height, 0.25 + 12_000.0 * leeway)
+}
+
+// The more gently the buoyancy changes sign, the further the tolerance can move that place.
+fn expect_neutral_place(points: [plain.Point], found: Altitude, expected: Altitude) {
+  at = points[1..].find_where(point => point.pressure <= expected.pressure) else panic("too high")
+  (lower, upper) = (points[at], points[at + 1])
+  slope = (upper.buoyancy - lower.buoyancy) / (lower.pressure / upper.pressure).ln()
+  expect_altitude(found, expected, buoyancy_tolerance / slope.abs())
+}
+
+pub fn expect_plain(levels: [Level], found: Ascent) {
+  expected = plain.lift(levels, found.level)
+  expect_altitude(found.start, expected.start)
+  expect_energy(found.energy, expected.energy)
+  expect (found.cloud_base is none) == (expected.cloud_base is none)
+  if (found.cloud_base, expected.cloud_base) is (some(a), some(b)) { expect_altitude(a, b) }
+
+  points = plain.path(levels, plain.parcel_at(levels[found.level]))
+  if is_marginal(points) { return }
+  if (found.top, expected.top) is (:at(a), :at(b)) {
+    expect_neutral_place(points, a, b)
+  } else {
+    expect found.top == expected.top
+  }
+
+  expect found.blocking.size == expected.blocking.size
+  for at, layer in found.blocking {
+    expect_neutral_place(points, layer.bottom, expected.blocking[at].bottom)
+    expect_neutral_place(points, layer.top, expected.blocking[at].top)
+    expect_energy(layer.energy, expected.blocking[at].energy)
+  }
+
+  match (found.warming, expected.warming) {
+    (:degrees(a), :degrees(b)) => expect a.is_near(b, 0.02)
+    // The same tolerance can put the two on different sides of the limit.
+    (:degrees(a), :out_of_reach) | (:out_of_reach, :degrees(a)) =>
+      expect (levels[found.level].temperature + a).is_near(100.0, 0.02)
+    else => expect found.warming == expected.warming
+  }
+}
+
+// Each comparison here fails for a NaN.
+pub fn expect_sensible(levels: [Level], ascent: Ascent) {
+  expect 0.0 <= ascent.energy < F64.infinity()
+
+  var heights: List<F64> = [0.0, ascent.start.height]
+  for layer in ascent.blocking {
+    expect 0.0 <= layer.energy < F64.infinity()
+    heights.extend([layer.bottom.height, layer.top.height])
+  }
+
+  if ascent.top is :at(top) {
+    expect ascent.cloud_base is some(base) and base.height <= top.height
+    heights.push(top.height)
+  }
+
+  heights.push(plain.altitude(levels, levels[levels.size - 1].pressure).height + 1.0)
+  for at in 1..heights.size { expect heights[at - 1] <= heights[at] }
+  if ascent.cloud_base is some(base) { expect ascent.start.height <= base.height }
+  if ascent.top == :never_free { expect ascent.energy == 0.0 and ascent.blocking.is_empty() }
+  expect (ascent.warming == :nothing_to_release) == (ascent.top == :never_free)
+  if ascent.warming is :degrees(degrees) {
+    expect 0.0 <= degrees <= 250.0 and (degrees == 0.0) == ascent.blocking.is_empty()
+  }
+}
+
+// The warming is enough for the plain version's parcel, and 0.02 °C less isn't.
+pub fn expect_least_warming(levels: [Level], ascent: Ascent) {
+  :degrees(degrees) = ascent.warming else return
+  highest = plain.lift(levels, ascent.level).blocking.last() else return
+  parcel = plain.parcel_at(levels[ascent.level])
+  if is_marginal(plain.path(levels, parcel)) { return }
+  expect plain.worst_buoyancy(levels, parcel, degrees, highest) >= -buoyancy_tolerance
+  expect plain.worst_buoyancy(levels, parcel, degrees - 0.02, highest) < 0.0
+}
