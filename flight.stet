@@ -35,13 +35,18 @@ pub simd fn fly(
   parcels: Parcels,
   wanted: Mask,
 ) -> Row {
+  claim terminates
+
   simd512.enable()
   middles = row_of(lane => solver.middle_for(parcels.entropy[lane]))
   var energies = zeros, waiting = wanted
   while waiting != 0 {
+    decreases waiting
+
+    // The first lane stops waiting whatever its middle is, even if that doesn't equal itself.
     middle = middles[waiting.trailing_zeros()]
     in_band = waiting & mask_of(lane => middles[lane] == middle)
-    waiting &= ~in_band
+    waiting &= (waiting - 1) & ~in_band
 
     last = column.reach(greatest(rows.masked(in_band, parcels.entropy, F32.min_value())))
     ceiling = column.air(last).log_height

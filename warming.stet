@@ -19,6 +19,8 @@ const steps_per_degree = 100.0
 
 // The parcel has to get to the log_height `top`, which is in the layer above level `last`.
 pub simd fn least_warming(column: Column, parcel: Parcel, last: Size, top: F32) -> Warming {
+  claim terminates
+
   simd512.enable()
   line = DewLine(parcel)
   var dry_needs: Row = [1.0; lanes], entropy_needs: Row = [parcel.entropy; lanes]
@@ -107,7 +109,11 @@ inline fn lowest_free_base(column: Column, line: DewLine, highest_dry: Size, top
 
   // Each lane tries a place. One round is enough in a layer of the usual thickness.
   slope = lower.slope_to(upper)
+  var rounds_left = max_base_rounds
   loop {
+    invariant rounds_left > 0
+    decreases rounds_left
+
     step = (high - low) * (1.0 / F32(lanes - 1))
     places = row_of(lane => F32(lane).mul_add(step, low))
     gaps = row_of(lane => line.gap(places[lane], lower.temperature_at(slope, places[lane])))
@@ -116,11 +122,15 @@ inline fn lowest_free_base(column: Column, line: DewLine, highest_dry: Size, top
     if free == lanes { return high }
 
     (low, high) = (places[free - 1], places[free])
-    if step < 0.01 {
+    rounds_left -= 1
+    if step < 0.01 or rounds_left == 0 {
       return (gaps[free - 1] / (gaps[free - 1] - gaps[free])).mul_add(step, low)
     }
   }
 }
+
+// A whole profile is at most 14 deep in log_height, so the third round's step is under 0.005.
+const max_base_rounds = 3
 
 // If a cloud base's coldness grows by the part `tightening`, its log_height grows by
 // a tightening - c ln(1 + tightening), where c is saturation_c.
