@@ -113,10 +113,31 @@ simd fn refine(block: Block, middle: F32, take guesses: [Row; 3]) -> [Trial; 3] 
     }
   }
 
-  panic("the entropy rises smoothly with the temperature, so Newton's method converges")
+  evaluate(block, middle, bisect(block, middle))
 }
 
 const max_rounds = 100
+
+// Newton's method has settled on every input that's been tried, but nothing proves that it must.
+// This is slower, and only needs the entropy to rise with the temperature. Its range is from under
+// 1 K to over 700 K, and its last step is about as small as an F32 can tell.
+simd fn bisect(block: Block, middle: F32) -> [Row; 3] {
+  simd512.enable()
+  var found: [Row; 3] = [[-7.0; rows.lanes]; 3], step: F32 = 4.0
+  for _ in 0..24 {
+    for at in 0..3 {
+      found[at] = row_of(lane => {
+        warmer = found[at][lane] + step
+        cloud = Cloudy(exp(-warmer), warmer, block.log_height[lane])
+        if cloud.entropy < middle + targets[at] { warmer } else { found[at][lane] }
+      })
+    }
+
+    step *= 0.5
+  }
+
+  found
+}
 
 // The thinner the air, the more sharply the roots bend, and the better the trials have to be
 // placed.

@@ -47,6 +47,20 @@ test "every band that a parcel can be in has finite roots at every level" {
   }
 }
 
+// A trial only depends on its band and its pressure, so this covers all that a profile can ask for.
+test "Newton's method and bisection each put every trial on its target" {
+  column = Column.new(even_levels())
+  for hundredths in -100..=600 {
+    middle = F32(hundredths) / 100.0
+    for block in column.blocks {
+      for trials in [try_clouds(block, middle), evaluate(block, middle, bisect(block, middle))] {
+        expect are_on_target(block, trials)
+        expect trials.all(trial => trial.offset.all(offset => offset.is_finite()))
+      }
+    }
+  }
+}
+
 test "a block has the same roots, whatever was solved before it" {
   levels = even_levels()
   column = Column.new(levels)
