@@ -4,8 +4,10 @@ import cpu/simd512
 import ./ascent { Altitude }
 import ./lane_math { exp, ln }
 import ./moist_air { dry_lapse, freezing, gas_constant, gravity, lightness, max_share }
-import ./profile { Level, Refusal, is_fair_refusal, is_sound }
-import ./readings
+import ./profile {
+  Level, Refusal, is_acceptable, is_fair_fault, is_fair_refusal, is_sound, vapor_share,
+}
+import ./readings { level_in }
 import ./rows { Row, lanes, larger, mask_of, row_of, shifted_up, smaller, zeros }
 
 // The air at a run of levels, one in each lane. moist_air.stet gives the units.
@@ -27,6 +29,7 @@ pub inline fn Block.share(self, lane: rows.Lane) -> F32 { @saturated_share[lane]
 
 // Spare lanes of the last block repeat the last level.
 pub type Column { pub readonly levels: [Level], pub readonly blocks: List<Block> }
+  claim @levels.size >= 2 and @blocks.size == @levels.size.ceil_div(lanes)
 
 // A cloud's temperature is a curve, so it can be buoyant inside a layer and not at either end. Its
 // entropy is then short of neutral at one end by at most 0.06 times the square of the layer's rise
@@ -38,8 +41,9 @@ const max_bulge: F32 = 0.125
 const thickness_scale = F32(gas_constant / gravity / 2.0)
 
 pub simd fn Column.new(levels: [Level]) -> Column fails Refusal {
-  tested claim if succeeds { result.levels.size == levels.size and is_sound(levels) }
-  tested claim if fails Refusal { level, fault } { is_fair_refusal(levels, level, fault) }
+  claim succeeds == is_acceptable(levels)
+  claim if succeeds { identical(result.levels, levels) }
+  claim if fails Refusal { level, fault } { is_fair_refusal(levels, level, fault) }
 
   simd512.enable()
 
@@ -47,6 +51,16 @@ pub simd fn Column.new(levels: [Level]) -> Column fails Refusal {
   // processor works on several blocks at once.
   var blocks = read_blocks(levels)
   add_saturation(edit blocks)
+  prove every at in 0..blocks.size {
+    every lane in 0..lanes {
+      identical(blocks[at].share(lane), vapor_share(level_in(levels, at, lane)))
+    }
+  }
+
+  prove every level in 0..levels.size {
+    identical(blocks[level / lanes].share(level % lanes), vapor_share(levels[level]))
+  }
+
   add_vapor(edit blocks)
   add_layers(edit blocks)
   Column { levels, blocks }
@@ -54,22 +68,50 @@ pub simd fn Column.new(levels: [Level]) -> Column fails Refusal {
 
 // Checks the levels, and returns their blocks as if the air were dry.
 inline fn read_blocks(levels: [Level]) -> List<Block> fails Refusal {
-  var blocks = List<Block>()
-  blocks.reserve_exact(levels.size.ceil_div(lanes))
-  readings.read(levels, read => {
-    blocks.push(Block {
-      log_height: row_of(lane => -ln(read.pressure[lane] * 0.001)),
-      virtual_temperature: read.temperature,
-      coldness: row_of(lane => F32(freezing) / read.temperature[lane]),
-      humidity: read.humidity,
-    })
-  })
+  claim succeeds == is_sound(levels)
+  claim if fails Refusal { level, fault } { is_fair_fault(levels, level, fault) }
+  claim if succeeds {
+    result.size == levels.size.ceil_div(lanes) and every at, block in result {
+      every lane in 0..lanes { block.is_read_from(lane, level_in(levels, at, lane)) }
+    }
+  }
 
-  blocks
+  readings.read(levels, read => Block {
+    log_height: row_of(lane => -ln(read.pressure[lane] * 0.001)),
+    virtual_temperature: read.temperature,
+    coldness: row_of(lane => F32(freezing) / read.temperature[lane]),
+    humidity: read.humidity,
+  })
+}
+
+spec fn Block.is_read_from(self, lane: rows.Lane, level: Level) -> Bool {
+  identical(@log_height[lane], -ln(F32(level.pressure) * 0.001))
+    and identical(@coldness[lane], F32(freezing) / (F32(level.temperature) + F32(freezing)))
+    and identical(@humidity[lane], F32(level.humidity) * 0.01)
+}
+
+spec fn Block.is_saturated_from(self, dry: Block) -> Bool {
+  identical(@log_height, dry.log_height)
+    and identical(@humidity, dry.humidity)
+    and every lane in 0..lanes {
+      identical(
+        @saturated_share[lane],
+        moist_air.saturated_share(
+          dry.coldness[lane],
+          moist_air.log_temperature_at(dry.coldness[lane]),
+          dry.log_height[lane],
+        ),
+      )
+    }
 }
 
 inline fn add_saturation(edit blocks: [Block]) {
-  for edit block in blocks {
+  claim every at, block in blocks { block.is_saturated_from((old blocks)[at]) }
+
+  for at, edit block in blocks {
+    invariant every done in 0..at { blocks[done].is_saturated_from((old blocks)[done]) }
+    invariant every later in at..blocks.size { identical(blocks[later], (old blocks)[later]) }
+
     block.log_temperature = row_of(lane => moist_air.log_temperature_at(block.coldness[lane]))
     block.saturated_share = row_of(lane => {
       moist_air.saturated_share(
@@ -81,12 +123,33 @@ inline fn add_saturation(edit blocks: [Block]) {
   }
 }
 
+spec fn has_little_vapor(blocks: [Block], end: Int) -> Bool {
+  end <= blocks.size * lanes
+    and every level in 0..end { not (blocks[level / lanes].share(level % lanes) > 0.1) }
+}
+
 inline fn add_vapor(edit blocks: [Block]) fails Refusal {
+  claim every at, block in blocks { identical(block.log_height, (old blocks)[at].log_height) }
+  claim if succeeds { has_little_vapor(old blocks, blocks.size * lanes) }
+  claim if fails Refusal { level, fault } {
+    fault == :too_much_vapor
+      and 0 <= level < blocks.size * lanes
+      and has_little_vapor(old blocks, level)
+      and (old blocks)[level / lanes].share(level % lanes) > 0.1
+  }
+
   for at, edit block in blocks {
+    invariant has_little_vapor(old blocks, at * lanes)
+    invariant every done in 0..at {
+      identical(blocks[done].log_height, (old blocks)[done].log_height)
+    }
+
+    invariant every later in at..blocks.size { identical(blocks[later], (old blocks)[later]) }
+
     share = row_of(lane => block.share(lane))
     too_moist = mask_of(lane => share[lane] > max_share)
     if too_moist != 0 {
-      fail Refusal { level: at * lanes + too_moist.trailing_zeros(), fault: :too_much_vapor }
+      fail Refusal { level: at * lanes + rows.first_lane(too_moist), fault: :too_much_vapor }
     }
 
     block.virtual_temperature =

@@ -46,6 +46,24 @@ test "air that's more than a tenth vapor is refused at its level" {
   expect Column.new(levels) fails Refusal { level: at, fault: :too_much_vapor }
 }
 
+// The claims go by the package's own approximations, and this says that those are right.
+test "the limit on vapor is a tenth, to within 0.01%, at any pressure and temperature" {
+  last = Level { pressure: 0.001, temperature: 0.0, humidity: 0.0 }
+  for step in 0..140 {
+    pressure = 1200.0 * (-0.1 * F64(step)).exp()
+    for degrees in -150..=100 {
+      temperature = F64(degrees)
+      limit = 10.0 * pressure / plain.saturation_pressure(temperature + 273.15)
+      under = [Level { pressure, temperature, humidity: min(0.9999 * limit, 100.0) }, last]
+      expect Column.new(under) succeeds
+
+      if 1.0001 * limit > 100.0 { continue }
+      over = [Level { pressure, temperature, humidity: 1.0001 * limit }, last]
+      expect Column.new(over) fails Refusal { level: 0, fault: :too_much_vapor }
+    }
+  }
+}
+
 test "a fault is found in any lane of any block, as the plain check finds it" {
   var levels = soundings.weather(1, each(15, 16, 17, 35))
   at = each(0, 1, 14, 15, 16, 18, 19, 31, 32, 34) % levels.size

@@ -10,7 +10,7 @@ import ./condensation { Solver }
 import ./flight
 import ./parcel { Parcels }
 import ./path
-import ./profile { is_fair_refusal, is_sound }
+import ./profile { is_acceptable, is_fair_refusal }
 import ./rows { lanes, mask_of }
 
 pub type Level = profile.Level
@@ -38,8 +38,8 @@ pub data Analysis {
 
 // Lifts the air of every level within `depth` of the first, to find the most unstable.
 pub fn analyze(levels: [Level], depth: Depth = usual_depth) -> Analysis fails Refusal {
-  tested claim if succeeds { is_sound(levels) }
-  tested claim if fails Refusal { level, fault } { is_fair_refusal(levels, level, fault) }
+  claim succeeds == is_acceptable(levels)
+  claim if fails Refusal { level, fault } { is_fair_refusal(levels, level, fault) }
   tested claim if succeeds {
     is_first_greatest(result.energies, result.most_unstable.level)
   }
@@ -126,10 +126,13 @@ fn count_within(levels: [Level], depth: Depth) -> Size {
 
 // Lifts the air of one level, given by its index in `levels`.
 pub fn lift(levels: [Level], level: Size) -> Ascent fails Refusal {
-  tested claim if succeeds { is_sound(levels) }
-  tested claim if fails Refusal { level: at, fault } {
-    is_fair_refusal(levels, at, fault)
-      or (fault == :missing and at == level and level >= levels.size)
+  claim succeeds == (is_acceptable(levels) and level < levels.size)
+  claim if fails Refusal { level: at, fault } {
+    if is_acceptable(levels) {
+      fault == :missing and at == level
+    } else {
+      is_fair_refusal(levels, at, fault)
+    }
   }
 
   column = Column.new(levels)

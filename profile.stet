@@ -1,6 +1,7 @@
 // The measurements that callers pass in, and the reasons for refusing them.
 
-import ./moist_air { freezing, saturation_ratio }
+import ./lane_math { ln }
+import ./moist_air { freezing, log_temperature_at, saturated_share, saturation_ratio }
 
 // One measurement. A profile is a list of these, from the ground up.
 pub data Level {
@@ -49,9 +50,7 @@ Refusal is Shown {
 // out the vapor anyway.
 pub fn check(levels: [Level]) fails Refusal {
   claim succeeds == is_sound(levels)
-  claim if fails Refusal { level, fault } {
-    is_sound_below(levels, level) and has_fault(levels, level, fault)
-  }
+  claim if fails Refusal { level, fault } { is_fair_fault(levels, level, fault) }
 
   // Whatever else is wrong with it, a profile whose pressure rises anywhere never gets through.
   claim if succeeds {
@@ -82,10 +81,34 @@ pub spec fn is_sound(levels: [Level]) -> Bool {
   levels.size >= 2 and is_sound_below(levels, levels.size)
 }
 
-// Only a profile with no other fault is refused for its vapor. Otherwise the refusal names the
-// lowest faulty level, and a fault that it really has.
+// These are the profiles that get an answer.
+pub spec fn is_acceptable(levels: [Level]) -> Bool {
+  is_sound(levels) and every level in levels { not is_too_moist(level) }
+}
+
+// Only a profile with no other fault is refused for its vapor. Either way, the refusal names the
+// lowest level that has such a fault, and a fault that it really has.
 pub spec fn is_fair_refusal(levels: [Level], at: Int, fault: Fault) -> Bool {
-  if fault == :too_much_vapor { return is_sound(levels) }
+  if fault != :too_much_vapor { return is_fair_fault(levels, at, fault) }
+  is_sound(levels)
+    and 0 <= at < levels.size
+    and is_too_moist(levels[at])
+    and every below in 0..at { not is_too_moist(levels[below]) }
+}
+
+pub spec fn is_too_moist(level: Level) -> Bool { vapor_share(level) > 0.1 }
+
+// This shares its approximations with the code, so column.tests checks it against the plain
+// version.
+pub spec fn vapor_share(level: Level) -> F32 {
+  opaque
+
+  coldness = F32(freezing) / (F32(level.temperature) + F32(freezing))
+  log_height = -ln(F32(level.pressure) * 0.001)
+  saturated_share(coldness, log_temperature_at(coldness), log_height) * (F32(level.humidity) * 0.01)
+}
+
+pub spec fn is_fair_fault(levels: [Level], at: Int, fault: Fault) -> Bool {
   is_sound_below(levels, at) and has_fault(levels, at, fault)
 }
 
@@ -107,4 +130,14 @@ spec fn is_sound_below(levels: [Level], end: Int) -> Bool {
       and not has_fault(levels, at, :bad_temperature)
       and not has_fault(levels, at, :bad_humidity)
   }
+}
+
+// Whatever the approximations give, air with no vapor is never refused for having too much.
+pub proof fn dry_air_is_never_too_moist(level: Level) {
+  require level.humidity == 0.0
+  claim not is_too_moist(level)
+
+  prove F32(level.humidity) * 0.01 == 0.0
+
+  unfold vapor_share(level)
 }

@@ -23,12 +23,27 @@ pub inline fn smaller(a: F32, b: F32) -> F32 {
 }
 
 pub inline fn row_of(value: fn(Lane) -> F32) -> Row {
+  claim every lane in 0..lanes { identical(result[lane], value(lane)) }
+
   var row = zeros
   for lane in 0..lanes { row[lane] = value(lane) }
   row
 }
 
-pub inline fn mask_of(test: fn(Lane) -> Bool) -> Mask { masks.bitmask_x16(test) }
+pub inline fn mask_of(test: fn(Lane) -> Bool) -> Mask {
+  claim every lane in 0..lanes { has_bit(result, lane) == test(lane) }
+
+  masks.bitmask_x16(test)
+}
+
+// The first lane of a mask, or `lanes` if it has none.
+pub inline fn first_lane(mask: Mask) -> Int {
+  claim 0 <= result <= lanes and (result == lanes) == (mask == 0)
+  claim mask == 0 or has_bit(mask, result)
+  claim every lane in 0..lanes { lane >= result or not has_bit(mask, lane) }
+
+  mask.trailing_zeros()
+}
 
 pub inline fn has_lane(mask: Mask, lane: Lane) -> Bool { (mask >> lane) & 1 != 0 }
 
