@@ -8,7 +8,7 @@ import ./profile {
   Level, Refusal, is_acceptable, is_fair_fault, is_fair_refusal, is_sound, vapor_share,
 }
 import ./readings { level_in }
-import ./rows { Row, lanes, larger, mask_of, row_of, shifted_up, smaller, zeros }
+import ./rows { Row, lanes, larger, last_lane, mask_of, row_of, shifted_up, smaller, zeros }
 
 // The air at a run of levels, one in each lane. moist_air.stet gives the units.
 pub data Block {
@@ -30,6 +30,31 @@ pub inline fn Block.share(self, lane: rows.Lane) -> F32 { @saturated_share[lane]
 // Spare lanes of the last block repeat the last level.
 pub type Column { pub readonly levels: [Level], pub readonly blocks: List<Block> }
   claim @levels.size >= 2 and @blocks.size == @levels.size.ceil_div(lanes)
+  claim is_rising(@blocks, @blocks.size)
+
+// In the blocks below `end`, the log_height is in range and never falls from one lane to the next.
+pub spec fn is_rising(blocks: [Block], end: Int) -> Bool {
+  end <= blocks.size and every at in 0..end {
+    is_in_range(blocks[at].log_height)
+      and is_in_order(blocks[at].log_height)
+      and (at == 0 or blocks[at - 1].log_height[lanes - 1] <= blocks[at].log_height[0])
+  }
+}
+
+pub spec fn is_in_range(log_height: Row) -> Bool {
+  every lane in 0..lanes { -200.0 <= log_height[lane] <= 200.0 }
+}
+
+pub spec fn is_in_order(row: Row) -> Bool {
+  every lane in 1..lanes { row[lane - 1] <= row[lane] }
+}
+
+pub proof fn lanes_are_in_order(row: Row, lower: rows.Lane, upper: rows.Lane) {
+  require is_in_range(row), is_in_order(row), lower <= upper
+  claim row[lower] <= row[upper]
+
+  prove every lane in lower..lanes { row[lower] <= row[lane] }
+}
 
 // A cloud's temperature is a curve, so it can be buoyant inside a layer and not at either end. Its
 // entropy is then short of neutral at one end by at most 0.06 times the square of the layer's rise
@@ -167,9 +192,16 @@ inline fn add_vapor(edit blocks: [Block]) fails Refusal {
 
 // Fills in what depends on the level below. Until then, a floor only covers its own level.
 inline fn add_layers(edit blocks: [Block]) {
+  proved require blocks.size > 0, every block in blocks { is_in_range(block.log_height) }
+  claim is_rising(blocks, blocks.size)
+
   var previous_log_height: Row = [blocks[0].log_height[0]; lanes], previous_temperature = zeros
   var previous_floor: Row = [blocks[0].entropy_floor[0]; lanes], last_height = 0.0
-  for edit block in blocks {
+  for at, edit block in blocks {
+    invariant is_rising(blocks, at) and is_in_range(previous_log_height)
+    invariant at == 0 or identical(previous_log_height, blocks[at - 1].log_height)
+    invariant every later in at..blocks.size { is_in_range(blocks[later].log_height) }
+
     var log_height = block.log_height
     var lower_log_height = shifted_up(previous_log_height, log_height)
     if mask_of(lane => log_height[lane] < lower_log_height[lane]) != 0 {
@@ -178,6 +210,8 @@ inline fn add_layers(edit blocks: [Block]) {
         (block.log_height, shifted_up(previous_log_height, block.log_height))
     }
 
+    prove is_in_range(log_height) and is_in_order(log_height)
+    prove previous_log_height[lanes - 1] <= log_height[0]
     rise = row_of(lane => log_height[lane] - lower_log_height[lane])
     (temperature, floor) = (block.virtual_temperature, block.entropy_floor)
     lower_temperature = shifted_up(previous_temperature, temperature)
@@ -201,6 +235,9 @@ inline fn add_layers(edit blocks: [Block]) {
 
 // Rounding can put two very close levels in the wrong order.
 inline fn put_in_order(previous: Row, log_height: Row) -> Row {
+  proved require is_in_range(previous), is_in_range(log_height)
+  claim is_in_range(result) and is_in_order(result) and previous[lanes - 1] <= result[0]
+
   var ordered = zeros, highest = previous[lanes - 1]
   for lane in 0..lanes {
     highest = larger(highest, log_height[lane])
@@ -214,6 +251,8 @@ inline fn put_in_order(previous: Row, log_height: Row) -> Row {
 pub data Air { log_height: F32, virtual_temperature: F32 }
 
 pub inline fn Column.air(self, level: Size) -> Air {
+  proved require level < @levels.size
+
   (block, lane) = (@blocks[level / lanes], level % lanes)
   Air { log_height: block.log_height[lane], virtual_temperature: block.virtual_temperature[lane] }
 }
@@ -231,11 +270,16 @@ pub inline fn Air.temperature_at(self, slope: F32, log_height: F32) -> F32 {
 inline fn Column.height(self, level: Size) -> F32 { @blocks[level / lanes].height[level % lanes] }
 
 pub inline fn Column.altitude_of(self, level: Size) -> Altitude {
+  proved require level < @levels.size
+
   Altitude { pressure: @levels[level].pressure, height: F64(@height(level)) }
 }
 
 // The altitude of a place that's at `level`, or in the layer above it.
 pub inline fn Column.altitude(self, level: Size, log_height: F32) -> Altitude {
+  proved require level < @levels.size
+  proved require level + 1 < @levels.size or log_height == @air(level).log_height
+
   lower = @air(level)
   if log_height == lower.log_height { return @altitude_of(level) }
 
@@ -253,18 +297,29 @@ pub inline fn Column.altitude(self, level: Size, log_height: F32) -> Altitude {
 
 // Returns the highest level that's at or below a place, which can't be below level `lowest`.
 pub inline fn Column.level_under(self, log_height: F32, lowest: Size) -> Size {
+  proved require lowest < @levels.size and @air(lowest).log_height <= log_height
+  claim lowest <= result < @levels.size and @air(result).log_height <= log_height
+  claim result + 1 == @levels.size or log_height < @air(result + 1).log_height
+
   var at = lowest / lanes
   while at + 1 < @blocks.size and @blocks[at + 1].log_height[0] <= log_height { at += 1 }
-  below = mask_of(lane => @blocks[at].log_height[lane] <= log_height).count_ones()
-  min(at * lanes + below, @levels.size) - 1
+  heights = @blocks[at].log_height
+  below = last_lane(mask_of(lane => heights[lane] <= log_height))
+  proof if at * lanes + below >= @levels.size {
+    lanes_are_in_order(heights, (@levels.size - 1) % lanes, below)
+  }
+
+  min(at * lanes + below, @levels.size - 1)
 }
 
 // Returns a level above which a cloud with this entropy is buoyant nowhere.
 pub inline fn Column.reach(self, entropy: F32) -> Size {
+  claim result < @levels.size
+
   for at, block in reverse @blocks {
     hopeful = mask_of(lane => entropy > block.entropy_floor[lane])
     if hopeful != 0 {
-      return min(at * lanes + hopeful.bit_width(), @levels.size) - 1
+      return min(at * lanes + last_lane(hopeful), @levels.size - 1)
     }
   }
 

@@ -65,6 +65,9 @@ pub type Band {
 // Makes this the band around `middle`, with at least the blocks `first..=last`. It keeps any that
 // it can, and a block's roots never depend on which others are solved.
 pub inline fn Band.cover(edit self, column: Column, middle: F32, first: Size, last: Size) {
+  proved require last < column.blocks.size
+  claim @first <= first and last < @first + @blocks.size
+
   if middle != @middle or first < @first or @blocks.is_empty() {
     @blocks.clear()
     (@middle, @first) = (middle, first)
@@ -75,6 +78,8 @@ pub inline fn Band.cover(edit self, column: Column, middle: F32, first: Size, la
 }
 
 simd fn solve(blocks: [Block], middle: F32, edit solved: List<Roots>) {
+  claim solved.size == old solved.size + blocks.size
+
   simd512.enable()
   solved.reserve(blocks.size)
   for block in blocks { solved.push(interpolate(block, try_clouds(block, middle))) }

@@ -5,7 +5,7 @@
 // those.
 
 import cpu/simd512
-import ./column { Air, Column }
+import ./column { Air, Column, lanes_are_in_order }
 import ./condensation { Band, Roots, Solver }
 import ./moist_air { gas_constant, neutral_buoyancy }
 import ./parcel { Parcels }
@@ -16,6 +16,8 @@ import ./rows {
 // Returns the parcels of block `at` whose clouds may be buoyant somewhere. The rest have no energy,
 // and in stable air that's usually all of them.
 pub inline fn hopeful(column: Column, at: Size, parcels: Parcels) -> Mask {
+  proved require at < column.blocks.size
+
   var above: Row = [F32.infinity(); lanes]
   for block in column.blocks[at + 1..] {
     above = row_of(lane => smaller(above[lane], block.entropy_floor[lane]))
@@ -35,12 +37,15 @@ pub simd fn fly(
   parcels: Parcels,
   wanted: Mask,
 ) -> Row {
-  claim terminates
+  proved require at < column.blocks.size and parcels.start_from(column.blocks[at])
+  claim every lane in 0..lanes { has_bit(wanted, lane) or result[lane] == 0.0 }
 
   simd512.enable()
   middles = row_of(lane => solver.middle_for(parcels.entropy[lane]))
   var energies = zeros, waiting = wanted
   while waiting != 0 {
+    invariant waiting & ~wanted == 0
+    invariant every lane in 0..lanes { has_bit(wanted, lane) or energies[lane] == 0.0 }
     decreases waiting
 
     // The first lane stops waiting whatever its middle is, even if that doesn't equal itself.
@@ -55,6 +60,11 @@ pub simd fn fly(
 
     lowest_base = rows.least(rows.masked(flying, parcels.base, ceiling))
     highest_base = greatest(rows.masked(flying, parcels.base, F32.min_value()))
+    prove every lane in 0..lanes { column.air(at * lanes).log_height <= parcels.base[lane] } by {
+      lanes_are_in_order(column.blocks[at].log_height, 0, lane)
+    }
+
+    prove parcels.base[rows.first_lane(flying)] < ceiling
     first = column.level_under(lowest_base, at * lanes) + 1
     edit band = solver.band_around(middle)
     band.cover(column, middle, first / lanes, last / lanes)

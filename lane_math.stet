@@ -33,6 +33,9 @@ pub inline fn small_exp(x: F32) -> F32 { polynomial(x, [1.0, 1.0, 0.50009, 1.0 /
 
 // Returns the natural logarithm of a number that's positive, finite and not subnormal.
 pub inline fn ln(x: F32) -> F32 {
+  // Even for any other, it's never a NaN or an infinity.
+  claim -200.0 <= result <= 200.0
+
   // Split x into a power of two and a factor between √½ and √2.
   root_half: u32 = 0x3f35_04f3
   offset = x.bits() -% root_half

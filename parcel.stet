@@ -1,6 +1,6 @@
 // A level's air as a parcel: where its cloud forms, and what it keeps on the way up.
 
-import ./column { Block }
+import ./column { Block, Column, is_in_range }
 import ./lane_math { exp, ln }
 import ./moist_air { dry_lapse, latent_entropy, saturation_b_over_freezing, saturation_c }
 import ./rows { Lane, Row, lanes, larger, mask_of, row_of }
@@ -14,10 +14,17 @@ pub data Parcels {
   entropy: Row,
 }
 
+// No cloud base is below its parcel's start, or is a NaN.
+pub spec fn Parcels.start_from(self, block: Block) -> Bool {
+  every lane in 0..lanes { block.log_height[lane] <= @base[lane] }
+}
+
 // The base of a parcel that has no vapor. It's above any profile.
-const no_base: F32 = 100.0
+const no_base: F32 = 1000.0
 
 pub inline fn Parcels.new(block: Block) -> Parcels {
+  claim if is_in_range(block.log_height) { result.start_from(block) }
+
   // A parcel is saturated once its log_temperature has fallen by the `cooling` that solves
   // a (e^cooling - 1) - c cooling = dryness.
   c = F32(saturation_c) + 1.0 / dry_lapse
@@ -52,8 +59,9 @@ pub inline fn Parcels.new(block: Block) -> Parcels {
 
   Parcels {
     base: row_of(lane => {
+      // The cooling is never negative, so `larger` changes nothing, but a proof can't tell that.
       base = cooling[lane].mul_add(1.0 / dry_lapse, block.log_height[lane])
-      if is_dry(block, lane) { no_base } else { base }
+      if is_dry(block, lane) { no_base } else { larger(base, block.log_height[lane]) }
     }),
     base_coldness,
     entropy: row_of(lane => {
@@ -79,6 +87,10 @@ pub data Parcel {
   // The virtual temperature at the base.
   base_temperature: F32,
   entropy: F32,
+}
+
+pub spec fn Parcel.is_in(self, column: Column) -> Bool {
+  @level < column.levels.size and column.air(@level).log_height <= @base
 }
 
 // `block` has to be the one that holds `level`.

@@ -2,6 +2,9 @@
 
 pub module
 
+// One profile that met a panic would lose its whole batch.
+must not panic
+
 import parallel
 import cpu/simd512
 import ./ascent
@@ -48,6 +51,8 @@ pub fn analyze(levels: [Level], depth: Depth = usual_depth) -> Analysis fails Re
     identical(result.most_unstable.energy, result.energies[result.most_unstable.level])
   }
 
+  claim terminates
+
   analyze_before(levels, depth, [])
 }
 
@@ -71,6 +76,8 @@ fn fetch(levels: [Level]) {
 
 // Lifts the air of the first `tried` levels, a block at a time.
 simd fn survey(column: Column, tried: Size) -> Analysis {
+  proved require 1 <= tried <= column.levels.size
+
   simd512.enable()
   var parcels = Parcels(column.blocks[0])
   var solver = Solver(column.blocks[0], parcels.entropy)
@@ -78,6 +85,9 @@ simd fn survey(column: Column, tried: Size) -> Analysis {
 
   var energies = List.filled(tried, 0.0), best = ground, most: F32 = 0.0
   for at in 0..tried.ceil_div(lanes) {
+    invariant best.is_in(column) and most >= 0.0
+    invariant at > 0 or parcels.start_from(column.blocks[0])
+
     if at > 0 { parcels = Parcels(column.blocks[at]) }
     wanted = flight.hopeful(column, at, parcels) & rows.lanes_of(at, 0, tried)
     if wanted == 0 { continue }
@@ -89,7 +99,7 @@ simd fn survey(column: Column, tried: Size) -> Analysis {
 
     greatest = rows.greatest(row)
     if greatest > most {
-      lane = mask_of(lane => row[lane] == greatest).trailing_zeros()
+      lane = rows.first_lane(mask_of(lane => row[lane] == greatest))
       (best, most) = (parcels.at(column.blocks[at], at * lanes + lane), greatest)
     }
   }
@@ -110,6 +120,7 @@ pub type Outcome = analyzed(Analysis) | refused(Refusal)
 // refused doesn't affect the others.
 pub fn analyze_all(profiles: [List<Level>], depth: Depth = usual_depth) -> List<Outcome> {
   claim result.size == profiles.size
+  claim terminates
 
   parallel.filled_by(profiles.size, at => {
     upcoming = profiles[min(at + 1, profiles.size - 1)]
@@ -120,6 +131,9 @@ pub fn analyze_all(profiles: [List<Level>], depth: Depth = usual_depth) -> List<
 }
 
 fn count_within(levels: [Level], depth: Depth) -> Size {
+  proved require levels.size > 0
+  claim 1 <= result <= levels.size
+
   lowest = levels[0].pressure - depth
   1 + levels[1..].partition_point(level => level.pressure >= lowest)
 }
@@ -135,12 +149,16 @@ pub fn lift(levels: [Level], level: Size) -> Ascent fails Refusal {
     }
   }
 
+  claim terminates
+
   column = Column.new(levels)
   if level >= levels.size { fail Refusal { level, fault: :missing } }
   lift_alone(column, level)
 }
 
 simd fn lift_alone(column: Column, level: Size) -> Ascent {
+  proved require level < column.levels.size
+
   simd512.enable()
   var solver = Solver(column.blocks[0], Parcels(column.blocks[0]).entropy)
   at = level / lanes

@@ -6,10 +6,13 @@ import ./column { Column }
 import ./condensation { Band, Solver }
 import ./moist_air { gas_constant, neutral_buoyancy }
 import ./parcel { Parcel }
-import ./rows { Lane, Mask, Row, lanes, lanes_of, larger, mask_of, row_of, shifted_up, smaller }
+import ./rows {
+  Lane, Mask, Row, first_lane, lanes, lanes_of, larger, mask_of, row_of, shifted_up, smaller,
+}
 import ./warming { least_warming }
 
 pub simd fn describe(column: Column, edit solver: Solver, parcel: Parcel, energy: F64) -> Ascent {
+  proved require parcel.is_in(column)
   claim result.level == parcel.level and identical(result.energy, energy)
 
   simd512.enable()
@@ -54,7 +57,20 @@ data ParcelPath {
   base_buoyancy: F32,
 }
 
+spec fn ParcelPath.is_in(self, column: Column) -> Bool {
+  @parcel.level <= @under_base < column.levels.size
+    and column.air(@under_base).log_height <= @parcel.base
+    and if @under_base + 1 < column.levels.size {
+      @parcel.base < column.air(@under_base + 1).log_height
+    } else {
+      not @has_cloud or @parcel.base == column.air(@under_base).log_height
+    }
+}
+
 inline fn ParcelPath.new(column: Column, parcel: Parcel) -> ParcelPath {
+  proved require parcel.is_in(column)
+  claim identical(result.parcel, parcel) and result.is_in(column)
+
   under_base = column.level_under(parcel.base, parcel.level)
   lower = column.air(under_base)
   if under_base == column.levels.size - 1 {
@@ -119,7 +135,8 @@ inline fn ParcelPath.cloudy_point(self, band: Band, level: Size) -> Point {
   }
 }
 
-// Finds the top of a cloud that isn't buoyant above level `reach`, and the barriers under that.
+// Finds the top of a cloud that isn't buoyant in any layer above level `reach`, and the barriers
+// under that.
 inline fn follow_cloud(
   column: Column,
   path: ParcelPath,
@@ -127,7 +144,14 @@ inline fn follow_cloud(
   reach: Size,
   edit barriers: Barriers,
 ) -> Top {
-  cloudy = (path.under_base + 1, reach + 1)
+  proved require path.is_in(column) and barriers.is_in(column, path.parcel.level)
+  proved require path.under_base < reach < column.levels.size
+  proved require band.first <= (path.under_base + 1) / lanes
+  proved require reach / lanes < band.first + band.blocks.size
+  claim barriers.is_in(column, path.parcel.level)
+
+  // If there's a layer above `reach`, that level is its bottom, so the cloud isn't buoyant there.
+  cloudy = (path.under_base + 1, if reach + 1 < column.levels.size { reach } else { reach + 1 })
   last = last_where(cloudy, at => {
     points = path.cloudy_points(band, at)
     mask_of(lane => points.buoyancy[lane] > 0.0)
@@ -152,6 +176,9 @@ inline fn follow_cloud(
 // A parcel that isn't buoyant above its base may still be at the last level, if it has no cloud by
 // then. Or it may be at a level that an F32 can't tell from its base.
 inline fn follow_without_cloud(column: Column, path: ParcelPath, edit barriers: Barriers) -> Top {
+  proved require path.is_in(column) and barriers.is_in(column, path.parcel.level)
+  claim barriers.is_in(column, path.parcel.level)
+
   (parcel, final_level) = (path.parcel, column.levels.size - 1)
   if path.under_base < final_level and column.air(path.under_base).log_height < parcel.base {
     return :never_free
@@ -170,10 +197,12 @@ inline fn follow_without_cloud(column: Column, path: ParcelPath, edit barriers: 
 
 // Returns the last of the levels `first..end` that's in its block's mask.
 inline fn last_where(levels: (Size, Size), mask_at: fn(Size) -> Mask) -> Size? {
+  claim if result is some(level) { levels.0 <= level < levels.1 }
+
   (first, end) = levels
   for at in reverse first / lanes..end.ceil_div(lanes) {
     found = mask_at(at) & lanes_of(at, first, end)
-    if found != 0 { return at * lanes + found.bit_width() - 1 }
+    if found != 0 { return at * lanes + rows.last_lane(found) }
   }
 
   none
@@ -192,6 +221,18 @@ data Barriers {
   energy: F64 = 0.0,
 }
 
+// Any place that it has noted since it was `before` is in a layer between these two levels.
+spec fn Barriers.has_kept_between(self, before: Barriers, first: Int, last: Int) -> Bool {
+  (@bottom.level == before.bottom.level or first <= @bottom.level < last)
+    and (identical(@highest, before.highest) or @highest is some(top) and first <= top.level < last)
+}
+
+// Its highest barrier is in one of the layers above level `start`.
+spec fn Barriers.is_in(self, column: Column, start: Int) -> Bool {
+  @bottom.level + 1 < column.levels.size
+    and if @highest is some(top) { start <= top.level < column.levels.size - 1 }
+}
+
 // Follows one part of a path, from `start` at level `first` up to level `last`.
 inline fn Barriers.follow(
   edit self,
@@ -201,28 +242,38 @@ inline fn Barriers.follow(
   last: Size,
   points_at: fn(Size) -> Points,
 ) {
+  proved require last < column.levels.size and @bottom.level + 1 < column.levels.size
+  claim @has_kept_between(old self, first, last)
+
   var previous = Points { log_height: [start.log_height; lanes], buoyancy: [start.buoyancy; lanes] }
   for at in (first + 1) / lanes..=last / lanes {
+    invariant @has_kept_between(old self, first, last)
+
     upper = points_at(at)
     lower = Points {
       log_height: shifted_up(previous.log_height, upper.log_height),
       buoyancy: shifted_up(previous.buoyancy, upper.buoyancy),
     }
 
-    @cross(column, at, lanes_of(at, first + 1, last + 1), lower, upper)
+    @cross(column, at, first, last, lower, upper)
     previous = upper
   }
 }
 
-// Crosses the layers under some of the levels of block `at`.
+// Crosses those of the layers from level `first` to level `last` whose tops are in block `at`.
 inline fn Barriers.cross(
   edit self,
   column: Column,
   at: Size,
-  layers: Mask,
+  first: Size,
+  last: Size,
   lower: Points,
   upper: Points,
 ) {
+  proved require last < column.levels.size and @bottom.level + 1 < column.levels.size
+  claim @has_kept_between(old self, first, last)
+
+  layers = lanes_of(at, first + 1, last + 1)
   heavy_below = layers & mask_of(lane => lower.buoyancy[lane] < 0.0)
   heavy_above = layers & mask_of(lane => upper.buoyancy[lane] < 0.0)
   if heavy_below | heavy_above == 0 { return }
@@ -239,9 +290,14 @@ inline fn Barriers.cross(
   // A batch keeps very many short lists, so they get no spare room.
   if @layers.size < 4 { @layers.reserve_exact(tops.count_ones()) }
   while tops != 0 {
-    lane = tops.trailing_zeros()
-    if bottoms.trailing_zeros() < lane {
-      @bottom = crossing(at, bottoms.trailing_zeros(), lower, upper)
+    invariant tops & ~layers == 0 and bottoms & ~layers == 0
+    invariant @has_kept_between(old self, first, last)
+
+    lane = first_lane(tops)
+    prove has_bit(layers, lane)
+    if first_lane(bottoms) < lane {
+      prove has_bit(layers, first_lane(bottoms))
+      @bottom = crossing(at, first_lane(bottoms), lower, upper)
       bottoms &= bottoms - 1
     }
 
@@ -257,7 +313,8 @@ inline fn Barriers.cross(
   }
 
   if bottoms != 0 {
-    @bottom = crossing(at, bottoms.trailing_zeros(), lower, upper)
+    prove has_bit(layers, first_lane(bottoms))
+    @bottom = crossing(at, first_lane(bottoms), lower, upper)
   }
 
   @energy += F64(totals[lanes - 1] - counted)

@@ -45,16 +45,37 @@ pub inline fn first_lane(mask: Mask) -> Int {
   mask.trailing_zeros()
 }
 
+// The last lane of a mask, or -1 if it has none.
+pub inline fn last_lane(mask: Mask) -> Int {
+  claim -1 <= result < lanes and (result == -1) == (mask == 0)
+  claim mask == 0 or has_bit(mask, result)
+  claim every lane in 0..lanes { lane <= result or not has_bit(mask, lane) }
+
+  mask.bit_width() - 1
+}
+
 pub inline fn has_lane(mask: Mask, lane: Lane) -> Bool { (mask >> lane) & 1 != 0 }
 
 // If a list is cut into rows, these are the lanes of row `at` that hold the items `first..end`.
 pub inline fn lanes_of(at: Size, first: Size, end: Size) -> Mask {
+  claim every lane in 0..lanes { has_bit(result, lane) == (first <= at * lanes + lane < end) }
+
   start = at * lanes
   Mask.wrap((1 << (end - start).clamp(0, lanes)) - 1)
     & ~Mask.wrap((1 << (first - start).clamp(0, lanes)) - 1)
 }
 
+pub spec fn is_numbers(row: Row) -> Bool {
+  every lane in 0..lanes { not row[lane].is_nan() }
+}
+
 pub inline fn greatest(row: Row) -> F32 {
+  claim if is_numbers(row) {
+    every lane in 0..lanes { row[lane] <= result }
+  }
+
+  claim any lane in 0..lanes { identical(row[lane], result) }
+
   eight = row_of(lane => larger(row[lane], row[lane ^ 8]))
   four = row_of(lane => larger(eight[lane], eight[lane ^ 4]))
   two = row_of(lane => larger(four[lane], four[lane ^ 2]))
@@ -62,6 +83,8 @@ pub inline fn greatest(row: Row) -> F32 {
 }
 
 pub inline fn least(row: Row) -> F32 {
+  claim any lane in 0..lanes { identical(row[lane], result) }
+
   eight = row_of(lane => smaller(row[lane], row[lane ^ 8]))
   four = row_of(lane => smaller(eight[lane], eight[lane ^ 4]))
   two = row_of(lane => smaller(four[lane], four[lane ^ 2]))
@@ -70,6 +93,10 @@ pub inline fn least(row: Row) -> F32 {
 
 // Keeps the lanes in the mask, and fills the others.
 pub inline fn masked(mask: Mask, row: Row, filler: F32) -> Row {
+  claim every lane in 0..lanes {
+    identical(result[lane], if has_bit(mask, lane) { row[lane] } else { filler })
+  }
+
   row_of(lane => if has_lane(mask, lane) { row[lane] } else { filler })
 }
 

@@ -19,13 +19,15 @@ const steps_per_degree = 100.0
 
 // The parcel has to get to the log_height `top`, which is in the layer above level `last`.
 pub simd fn least_warming(column: Column, parcel: Parcel, last: Size, top: F32) -> Warming {
-  claim terminates
+  proved require parcel.level <= last and last + 1 < column.levels.size
 
   simd512.enable()
   line = DewLine(parcel)
   var dry_needs: Row = [1.0; lanes], entropy_needs: Row = [parcel.entropy; lanes]
   var highest_dry = parcel.level
   for at in parcel.level / lanes..=last / lanes {
+    invariant highest_dry <= last
+
     block = column.blocks[at]
     climbed = rows.lanes_of(at, parcel.level, last + 1)
     cloudy = climbed & mask_of(lane => {
@@ -34,7 +36,7 @@ pub simd fn least_warming(column: Column, parcel: Parcel, last: Size, top: F32) 
     })
 
     dry = climbed & ~cloudy
-    if dry != 0 { highest_dry = at * lanes + dry.bit_width() - 1 }
+    if dry != 0 { highest_dry = at * lanes + rows.last_lane(dry) }
     dry_needs = row_of(lane => {
       needed = block.virtual_temperature[lane] - neutral_buoyancy
       ratio = needed * exp(dry_lapse * (block.log_height[lane] - parcel.log_height))
