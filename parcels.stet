@@ -53,12 +53,15 @@ pub fn analyze(levels: [Level], depth: Depth = usual_depth) -> Analysis fails Re
 
   claim terminates
 
-  analyze_before(levels, depth, [])
+  column = Column.new(levels)
+  survey(column, count_within(levels, depth))
 }
 
 // Analyzes a profile, and meanwhile fetches the start of the next one into the cache. That's done
 // in two halves, since asking for all of it at once would stall the processor.
 fn analyze_before(levels: [Level], depth: Depth, upcoming: [Level]) -> Analysis fails Refusal {
+  claim same as analyze
+
   half = min(upcoming.size, most_to_fetch) / 2
   fetch(upcoming[..half])
   column = Column.new(levels)
@@ -120,6 +123,16 @@ pub type Outcome = analyzed(Analysis) | refused(Refusal)
 // refused doesn't affect the others.
 pub fn analyze_all(profiles: [List<Level>], depth: Depth = usual_depth) -> List<Outcome> {
   claim result.size == profiles.size
+
+  // Each outcome is exactly what `analyze` gives for that profile alone, so its claims hold here.
+  claim every at, levels in profiles {
+    if analyze(levels, depth) returns analysis { identical(result[at], :analyzed(analysis)) }
+  }
+
+  claim every at, levels in profiles {
+    if analyze(levels, depth) fails refusal { result[at] == :refused(refusal) }
+  }
+
   claim terminates
 
   parallel.filled_by(profiles.size, at => {
