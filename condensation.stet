@@ -10,6 +10,7 @@ import cpu/simd512
 import ./column { Block, Column }
 import ./lane_math { exp, polynomial, small_exp }
 import ./moist_air { Cloudy, dry_lapse, freezing, vapor_lightness }
+import ./parcel { Parcels }
 import ./rows { Lane, Row, larger, mask_of, row_of, smaller }
 
 // In a band of entropy this wide, a root is within 0.001 K. It spans over 20 K at the top of a
@@ -23,6 +24,14 @@ const trial_spread: F32 = 0.435 * band_width
 // the band.
 pub data Roots { log_height: Row, terms: [Row; 6] }
 
+pub inline fn Roots.new(block: Block, middle: F32) -> Roots {
+  claim identical(result.log_height, block.log_height)
+  claim never panics
+  claim terminates
+
+  interpolate(block, try_clouds(block, middle))
+}
+
 pub inline fn Roots.buoyancy(self, lane: Lane, offset: F32) -> F32 {
   var sum = @terms[5][lane]
   for power in reverse 0..5 { sum = sum.mul_add(offset, @terms[power][lane]) }
@@ -32,6 +41,17 @@ pub inline fn Roots.buoyancy(self, lane: Lane, offset: F32) -> F32 {
 // The bands are placed by the air near the ground, so a parcel's band doesn't depend on which other
 // parcels are tried. That air's band is kept, along with the last other one that was needed.
 pub type Solver { usual_middle: F32, usual: Band = Band {}, other: Band = Band {} }
+
+// Its bands are placed by this column's air, and all that they hold was solved for this column.
+pub spec fn Solver.is_for(self, column: Column) -> Bool {
+  identical(@usual_middle, fresh_solver(column).usual_middle)
+    and @usual.is_for(column)
+    and @other.is_for(column)
+}
+
+pub spec fn fresh_solver(column: Column) -> Solver {
+  Solver(column.blocks[0], Parcels(column.blocks[0]).entropy)
+}
 
 // The air within this much log_height of the ground is at the top of the usual band, which leaves a
 // little headroom for any that has more entropy.
@@ -62,13 +82,21 @@ pub type Band {
   pub readonly blocks: List<Roots> = [],
 }
 
+pub spec fn Band.is_for(self, column: Column) -> Bool {
+  every at, roots in @blocks {
+    @first + at < column.blocks.size
+      and identical(roots, Roots(column.blocks[@first + at], @middle))
+  }
+}
+
 // Makes this the band around `middle`, with at least the blocks `first..=last`. It keeps any that
 // it can, and a block's roots never depend on which others are solved.
 pub inline fn Band.cover(edit self, column: Column, middle: F32, first: Size, last: Size) {
-  proved require last < column.blocks.size
+  proved require last < column.blocks.size and @is_for(column)
+  claim @is_for(column) and identical(@middle, middle)
   claim @first <= first and last < @first + @blocks.size
 
-  if middle != @middle or first < @first or @blocks.is_empty() {
+  if middle.bits() != @middle.bits() or first < @first or @blocks.is_empty() {
     @blocks.clear()
     (@middle, @first) = (middle, first)
   }
@@ -79,10 +107,14 @@ pub inline fn Band.cover(edit self, column: Column, middle: F32, first: Size, la
 
 simd fn solve(blocks: [Block], middle: F32, edit solved: List<Roots>) {
   claim solved.size == old solved.size + blocks.size
+  claim every at in 0..old solved.size { identical(solved[at], (old solved)[at]) }
+  claim every at, block in blocks {
+    identical(solved[old solved.size + at], Roots(block, middle))
+  }
 
   simd512.enable()
   solved.reserve(blocks.size)
-  for block in blocks { solved.push(interpolate(block, try_clouds(block, middle))) }
+  for block in blocks { solved.push(Roots(block, middle)) }
 }
 
 // A cloud at each level of a block. `offset` is its entropy less the middle of the band, and

@@ -38,13 +38,15 @@ pub simd fn fly(
   wanted: Mask,
 ) -> Row {
   proved require at < column.blocks.size and parcels.start_from(column.blocks[at])
+  proved require solver.is_for(column)
+  claim solver.is_for(column)
   claim every lane in 0..lanes { has_bit(wanted, lane) or result[lane] == 0.0 }
 
   simd512.enable()
   middles = row_of(lane => solver.middle_for(parcels.entropy[lane]))
   var energies = zeros, waiting = wanted
   while waiting != 0 {
-    invariant waiting & ~wanted == 0
+    invariant waiting & ~wanted == 0 and solver.is_for(column)
     invariant every lane in 0..lanes { has_bit(wanted, lane) or energies[lane] == 0.0 }
     decreases waiting
 

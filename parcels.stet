@@ -88,7 +88,7 @@ simd fn survey(column: Column, tried: Size) -> Analysis {
 
   var energies = List.filled(tried, 0.0), best = ground, most: F32 = 0.0
   for at in 0..tried.ceil_div(lanes) {
-    invariant best.is_in(column) and most >= 0.0
+    invariant best.is_in(column) and most >= 0.0 and solver.is_for(column)
     invariant at > 0 or parcels.start_from(column.blocks[0])
 
     if at > 0 { parcels = Parcels(column.blocks[at]) }

@@ -12,7 +12,8 @@ import ./rows {
 import ./warming { least_warming }
 
 pub simd fn describe(column: Column, edit solver: Solver, parcel: Parcel, energy: F64) -> Ascent {
-  proved require parcel.is_in(column)
+  proved require parcel.is_in(column) and solver.is_for(column)
+  claim solver.is_for(column)
   claim result.level == parcel.level and identical(result.energy, energy)
 
   simd512.enable()
