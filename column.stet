@@ -315,8 +315,11 @@ pub inline fn Column.level_under(self, log_height: F32, lowest: Size) -> Size {
 // Returns a level above which a cloud with this entropy is buoyant nowhere.
 pub inline fn Column.reach(self, entropy: F32) -> Size {
   claim result < @levels.size
+  claim if entropy > @entropy_floor(@levels.size - 1) { result == @levels.size - 1 }
 
   for at, block in reverse @blocks {
+    invariant at == @blocks.size or not (entropy > @entropy_floor(@levels.size - 1))
+
     hopeful = mask_of(lane => entropy > block.entropy_floor[lane])
     if hopeful != 0 {
       return min(at * lanes + last_lane(hopeful), @levels.size - 1)
@@ -324,4 +327,19 @@ pub inline fn Column.reach(self, entropy: F32) -> Size {
   }
 
   0
+}
+
+pub spec fn Column.entropy_floor(self, level: Size) -> F32 {
+  require level < @levels.size
+
+  @blocks[level / lanes].entropy_floor[level % lanes]
+}
+
+pub proof fn levels_are_in_order(column: Column, lower: Size, upper: Size) {
+  require lower <= upper < column.levels.size
+  claim column.air(lower).log_height <= column.air(upper).log_height
+
+  prove every level in lower..upper + 1 {
+    column.air(lower).log_height <= column.air(level).log_height
+  }
 }

@@ -49,8 +49,16 @@ pub spec fn Solver.is_for(self, column: Column) -> Bool {
     and @other.is_for(column)
 }
 
-pub spec fn fresh_solver(column: Column) -> Solver {
+spec fn fresh_solver(column: Column) -> Solver {
   Solver(column.blocks[0], Parcels(column.blocks[0]).entropy)
+}
+
+// The buoyancy at one level of a cloud with this entropy, if that level were solved by itself.
+pub spec fn cloud_buoyancy(column: Column, level: Size, entropy: F32) -> F32 {
+  require level < column.levels.size
+
+  middle = fresh_solver(column).middle_for(entropy)
+  Roots(column.blocks[level / rows.lanes], middle).buoyancy(level % rows.lanes, entropy - middle)
 }
 
 // The air within this much log_height of the ground is at the top of the usual band, which leaves a

@@ -89,6 +89,13 @@ pub data Parcel {
   entropy: F32,
 }
 
+// The air of one level, as a parcel.
+pub spec fn parcel_from(column: Column, level: Size) -> Parcel {
+  require level < column.levels.size
+
+  Parcels(column.blocks[level / lanes]).at(column.blocks[level / lanes], level)
+}
+
 pub spec fn Parcel.is_in(self, column: Column) -> Bool {
   @level < column.levels.size and column.air(@level).log_height <= @base
 }

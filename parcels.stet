@@ -11,7 +11,7 @@ import ./ascent
 import ./column { Column }
 import ./condensation { Solver }
 import ./flight
-import ./parcel { Parcels }
+import ./parcel { Parcels, parcel_from }
 import ./path
 import ./profile { is_acceptable, is_fair_refusal }
 import ./rows { lanes, mask_of }
@@ -43,6 +43,10 @@ pub data Analysis {
 pub fn analyze(levels: [Level], depth: Depth = usual_depth) -> Analysis fails Refusal {
   claim succeeds == is_acceptable(levels)
   claim if fails Refusal { level, fault } { is_fair_refusal(levels, level, fault) }
+  claim if succeeds and Column.new(levels) returns air {
+    has_honest_top(air, result.surface) and has_honest_top(air, result.most_unstable)
+  }
+
   tested claim if succeeds {
     is_first_greatest(result.energies, result.most_unstable.level)
   }
@@ -80,6 +84,7 @@ fn fetch(levels: [Level]) {
 // Lifts the air of the first `tried` levels, a block at a time.
 simd fn survey(column: Column, tried: Size) -> Analysis {
   proved require 1 <= tried <= column.levels.size
+  claim has_honest_top(column, result.surface) and has_honest_top(column, result.most_unstable)
 
   simd512.enable()
   var parcels = Parcels(column.blocks[0])
@@ -89,7 +94,8 @@ simd fn survey(column: Column, tried: Size) -> Analysis {
   var energies = List.filled(tried, 0.0), best = ground, most: F32 = 0.0
   for at in 0..tried.ceil_div(lanes) {
     invariant best.is_in(column) and most >= 0.0 and solver.is_for(column)
-    invariant at > 0 or parcels.start_from(column.blocks[0])
+    invariant identical(best, parcel_from(column, best.level))
+    invariant at > 0 or identical(parcels, Parcels(column.blocks[0]))
 
     if at > 0 { parcels = Parcels(column.blocks[at]) }
     wanted = flight.hopeful(column, at, parcels) & rows.lanes_of(at, 0, tried)
@@ -162,6 +168,10 @@ pub fn lift(levels: [Level], level: Size) -> Ascent fails Refusal {
     }
   }
 
+  claim if succeeds and Column.new(levels) returns air {
+    result.level == level and has_honest_top(air, result)
+  }
+
   claim terminates
 
   column = Column.new(levels)
@@ -171,6 +181,7 @@ pub fn lift(levels: [Level], level: Size) -> Ascent fails Refusal {
 
 simd fn lift_alone(column: Column, level: Size) -> Ascent {
   proved require level < column.levels.size
+  claim result.level == level and has_honest_top(column, result)
 
   simd512.enable()
   var solver = Solver(column.blocks[0], Parcels(column.blocks[0]).entropy)
@@ -185,4 +196,9 @@ spec fn is_first_greatest(energies: [F64], chosen: Int) -> Bool {
   0 <= chosen < energies.size and every level, energy in energies {
     not (energy > energies[chosen]) and (level >= chosen or energy != energies[chosen])
   }
+}
+
+spec fn has_honest_top(column: Column, found: Ascent) -> Bool {
+  found.level < column.levels.size
+    and path.is_honest_top(column, parcel_from(column, found.level), found.top)
 }

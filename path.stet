@@ -2,8 +2,8 @@
 
 import cpu/simd512
 import ./ascent { Altitude, Ascent, Layer, Top }
-import ./column { Column }
-import ./condensation { Band, Solver }
+import ./column { Column, levels_are_in_order }
+import ./condensation { Band, Solver, cloud_buoyancy }
 import ./moist_air { gas_constant, neutral_buoyancy }
 import ./parcel { Parcel }
 import ./rows {
@@ -11,21 +11,61 @@ import ./rows {
 }
 import ./warming { least_warming }
 
+// The top is only unknown if the parcel is buoyant at the last level. If it's buoyant there, the
+// top is unknown, unless it's a cloud under the last layer's entropy floor, which column.tests and
+// path.tests show is never buoyant.
+pub spec fn is_honest_top(column: Column, parcel: Parcel, top: Top) -> Bool {
+  last = column.levels.size - 1
+  air = column.air(last)
+  if air.log_height <= parcel.base {
+    buoyancy = parcel.dry_temperature(air.log_height) - air.virtual_temperature
+    return (top is :unknown) == (buoyancy >= 0.001)
+  }
+
+  is_buoyant = cloud_buoyancy(column, last, parcel.entropy) >= 0.001
+  if top is :unknown {
+    is_buoyant
+  } else {
+    not (is_buoyant and parcel.entropy > column.entropy_floor(last))
+  }
+}
+
 pub simd fn describe(column: Column, edit solver: Solver, parcel: Parcel, energy: F64) -> Ascent {
   proved require parcel.is_in(column) and solver.is_for(column)
   claim solver.is_for(column)
   claim result.level == parcel.level and identical(result.energy, energy)
+  claim is_honest_top(column, parcel, result.top)
 
   simd512.enable()
   path = ParcelPath(column, parcel)
   var top = Top.never_free, barriers = Barriers {}
+
+  spec last = column.levels.size - 1
+  proof if path.under_base < last { levels_are_in_order(column, path.under_base + 1, last) }
+  prove (path.under_base == last) == (column.air(last).log_height <= parcel.base)
 
   reach = column.reach(parcel.entropy)
   if reach > path.under_base {
     middle = solver.middle_for(parcel.entropy)
     edit band = solver.band_around(middle)
     band.cover(column, middle, (path.under_base + 1) / lanes, reach / lanes)
+    prove if reach == last {
+      identical(
+        band.blocks[last / lanes - band.first].log_height,
+        column.blocks[last / lanes].log_height,
+      )
+    }
+
+    prove if reach == last {
+      identical(
+        band.blocks[last / lanes - band.first].buoyancy(last % lanes, parcel.entropy - band.middle),
+        cloud_buoyancy(column, last, parcel.entropy),
+      )
+    }
+
     top = follow_cloud(column, path, band, reach, edit barriers)
+    prove (top is :unknown)
+      == (reach == last and cloud_buoyancy(column, last, parcel.entropy) >= 0.001)
   }
 
   if top is :never_free { top = follow_without_cloud(column, path, edit barriers) }
@@ -89,6 +129,8 @@ inline fn ParcelPath.new(column: Column, parcel: Parcel) -> ParcelPath {
 }
 
 inline fn buoyancy_of(excess: F32) -> F32 {
+  claim (result > 0.0) == (excess >= 0.001)
+
   if excess.abs() < neutral_buoyancy { 0.0 } else { excess }
 }
 
@@ -150,6 +192,15 @@ inline fn follow_cloud(
   proved require band.first <= (path.under_base + 1) / lanes
   proved require reach / lanes < band.first + band.blocks.size
   claim barriers.is_in(column, path.parcel.level)
+  claim if reach + 1 < column.levels.size {
+    result is not :unknown
+  } else if band.blocks[reach / lanes - band.first].log_height[reach % lanes] > path.parcel.base {
+    (result is :unknown)
+      == (band.blocks[reach / lanes - band.first].buoyancy(
+        reach % lanes,
+        path.parcel.entropy - band.middle,
+      ) >= 0.001)
+  }
 
   // If there's a layer above `reach`, that level is its bottom, so the cloud isn't buoyant there.
   cloudy = (path.under_base + 1, if reach + 1 < column.levels.size { reach } else { reach + 1 })
@@ -179,6 +230,11 @@ inline fn follow_cloud(
 inline fn follow_without_cloud(column: Column, path: ParcelPath, edit barriers: Barriers) -> Top {
   proved require path.is_in(column) and barriers.is_in(column, path.parcel.level)
   claim barriers.is_in(column, path.parcel.level)
+  claim (result is :unknown)
+    == (path.under_base + 1 == column.levels.size
+      and path.parcel.dry_temperature(column.air(path.under_base).log_height)
+          - column.air(path.under_base).virtual_temperature
+        >= 0.001)
 
   (parcel, final_level) = (path.parcel, column.levels.size - 1)
   if path.under_base < final_level and column.air(path.under_base).log_height < parcel.base {
