@@ -5,7 +5,7 @@
 // those.
 
 import cpu/simd512
-import ./column { Air, Column, lanes_are_in_order }
+import ./column { Air, Column, is_in_order, is_in_range, lanes_are_in_order }
 import ./condensation { Band, Roots, Solver }
 import ./moist_air { gas_constant, neutral_buoyancy }
 import ./parcel { Parcels }
@@ -40,6 +40,7 @@ pub simd fn fly(
   proved require at < column.blocks.size and parcels.start_from(column.blocks[at])
   proved require solver.is_for(column)
   claim solver.is_for(column)
+  claim every lane in 0..lanes { is_energy(result[lane]) }
   claim every lane in 0..lanes { has_bit(wanted, lane) or result[lane] == 0.0 }
 
   simd512.enable()
@@ -48,6 +49,7 @@ pub simd fn fly(
   while waiting != 0 {
     invariant waiting & ~wanted == 0 and solver.is_for(column)
     invariant every lane in 0..lanes { has_bit(wanted, lane) or energies[lane] == 0.0 }
+    invariant every lane in 0..lanes { is_energy(energies[lane]) }
     decreases waiting
 
     // The first lane stops waiting whatever its middle is, even if that doesn't equal itself.
@@ -80,12 +82,20 @@ pub simd fn fly(
       offset: row_of(lane => parcels.entropy[lane] - middle),
     }
 
+    prove is_rising(band)
+    prove every lane in 0..lanes {
+      if has_bit(flying, lane) { start.is_under(lane, highest_base) }
+    }
+
     gained = climb(band, start, highest_base, first, last)
     energies = row_of(lane => if has_lane(flying, lane) { gained[lane] } else { energies[lane] })
   }
 
   energies
 }
+
+// It isn't negative, infinite or a NaN.
+pub spec fn is_energy(energy: F32) -> Bool { 0.0 <= energy <= 1e36 }
 
 // The virtual temperature at each of the `wanted` places, which are at or above level `lowest` and
 // below the last level.
@@ -122,10 +132,35 @@ inline fn temperatures_at(column: Column, places: Row, wanted: Mask, lowest: Siz
 // The parcels at their cloud bases. `offset` is the entropy, less the middle of the band.
 data Start { base: Row, buoyancy: Row, offset: Row }
 
+spec fn Start.is_under(self, lane: Lane, highest_base: F32) -> Bool {
+  -200.0 <= @base[lane] <= 200.0 and @base[lane] <= highest_base
+}
+
+spec fn is_rising(band: Band) -> Bool {
+  every at, roots in band.blocks {
+    is_in_range(roots.log_height)
+      and is_in_order(roots.log_height)
+      and (at == 0 or band.blocks[at - 1].log_height[lanes - 1] <= roots.log_height[0])
+  }
+}
+
+// The log_height of the top of the pair of levels before this one.
+spec fn top_before(band: Band, pair: Int) -> F32 {
+  require 0 < pair <= band.blocks.size * pairs_per_block
+
+  band.blocks[(pair - 1) / pairs_per_block].log_height[(pair - 1) % pairs_per_block * 2 + 1]
+}
+
 // Adds up the work that buoyancy does on each cloud, in the layers under the levels `first..=last`.
 // A parcel waits at its base until the row has caught up, and gains exactly nothing from a layer
 // that only the others needed.
 inline fn climb(band: Band, start: Start, highest_base: F32, first: Size, last: Size) -> Row {
+  proved require is_rising(band)
+  proved require band.first <= first / lanes and last / lanes < band.first + band.blocks.size
+  claim every lane in 0..lanes {
+    if start.is_under(lane, highest_base) { is_energy(result[lane]) }
+  }
+
   var climber = Climber {
     reached: start.base,
     lift: row_of(lane => lift_of(start.buoyancy[lane])),
@@ -137,14 +172,39 @@ inline fn climb(band: Band, start: Start, highest_base: F32, first: Size, last: 
   var pair = first / 2 - skipped
   end = last / 2 + 1 - skipped
   while pair < end {
+    invariant 0 <= pair
+    invariant every lane in 0..lanes {
+      if start.is_under(lane, highest_base) {
+        climber.is_sound(lane)
+          and (climber.reached[lane] <= start.base[lane]
+            or (0 < pair <= end and climber.reached[lane] <= top_before(band, pair)))
+      }
+    }
+
     roots = band.blocks[pair / pairs_per_block]
     level = pair % pairs_per_block * 2
+    prove pair == 0 or top_before(band, pair) <= roots.log_height[level]
+    prove identical(top_before(band, pair + 1), roots.log_height[level + 1])
     climber.cross_two(roots, level, start, true)
     pair += 1
     if roots.log_height[level + 1] > highest_base { break }
   }
 
   for later in pair..end {
+    invariant every lane in 0..lanes {
+      if start.is_under(lane, highest_base) {
+        climber.is_sound(lane)
+          and (later >= end or (0 < later and climber.reached[lane] <= top_before(band, later)))
+      }
+    }
+
+    prove later == 0
+      or top_before(band, later)
+        <= band.blocks[later / pairs_per_block].log_height[later % pairs_per_block * 2]
+    prove identical(
+      top_before(band, later + 1),
+      band.blocks[later / pairs_per_block].log_height[later % pairs_per_block * 2 + 1],
+    )
     climber.cross_two(
       band.blocks[later / pairs_per_block],
       later % pairs_per_block * 2,
@@ -161,14 +221,44 @@ const pairs_per_block = lanes / 2
 // The parcels on their way up, with the lift and the size of the buoyancy that they last had.
 data Climber { reached: Row, lift: Row, size: Row, work: Row = zeros }
 
+// Work that's this large is no longer changed by adding a layer's, however many layers there are.
+spec fn Climber.is_sound(self, lane: Lane) -> Bool {
+  -200.0 <= @reached[lane] <= 200.0
+    and 0.0 <= @lift[lane] <= @size[lane]
+    and 1e-12 <= @size[lane] <= 1000.0
+    and 0.0 <= @work[lane] <= 1e33
+}
+
+spec fn is_fraction(dividend: F32, divisor: F32) -> Bool {
+  1e-12 <= divisor <= 3000.0 and 0.0 <= dividend <= 4e6 * divisor
+}
+
 // Division is the slowest step, so two layers' fractions are added up before it.
 inline fn Climber.cross_two(edit self, roots: Roots, level: Size, start: Start, may_wait: Bool) {
+  proved require level + 1 < lanes
+    and is_in_range(roots.log_height)
+    and is_in_order(roots.log_height)
+  claim every lane in 0..lanes {
+    if (old self).is_sound(lane) and (may_wait or (old @reached)[lane] <= roots.log_height[level]) {
+      @is_sound(lane)
+        and (@reached[lane] <= roots.log_height[level + 1]
+          or @reached[lane] <= (old @reached)[lane])
+    }
+  }
+
   (lower, lower_divisor) = @cross(roots, level, start, may_wait)
   (upper, upper_divisor) = @cross(roots, level + 1, start, may_wait)
-  for lane in 0..lanes {
-    both = lower[lane].mul_add(upper_divisor[lane], upper[lane] * lower_divisor[lane])
-    @work[lane] += both / (lower_divisor[lane] * upper_divisor[lane])
+  @work = row_of(lane => {
+    add_fractions(@work[lane], lower[lane], lower_divisor[lane], upper[lane], upper_divisor[lane])
+  })
+}
+
+inline fn add_fractions(sum: F32, a: F32, a_divisor: F32, b: F32, b_divisor: F32) -> F32 {
+  claim if 0.0 <= sum <= 1e33 and is_fraction(a, a_divisor) and is_fraction(b, b_divisor) {
+    0.0 <= result <= 1e33
   }
+
+  sum + a.mul_add(b_divisor, b * a_divisor) / (a_divisor * b_divisor)
 }
 
 // Returns the work in the layer under a level, as a fraction. It's the area of a trapezoid, or of a
@@ -180,9 +270,24 @@ inline fn Climber.cross(
   start: Start,
   may_wait: Bool,
 ) -> (Row, Row) {
+  proved require is_in_range(roots.log_height)
+  claim every lane in 0..lanes {
+    @has_crossed(old self, lane, roots.log_height[level], may_wait, result.0[lane], result.1[lane])
+  }
+
   log_height = roots.log_height[level]
   var dividend = zeros, divisor = zeros
   for lane in 0..lanes {
+    invariant every done in 0..lane {
+      @has_crossed(old self, done, log_height, may_wait, dividend[done], divisor[done])
+    }
+
+    invariant every later in lane..lanes {
+      identical(@reached[later], (old @reached)[later])
+        and identical(@lift[later], (old @lift)[later])
+        and identical(@size[later], (old @size)[later])
+    }
+
     in_cloud = roots.buoyancy(level, start.offset[lane])
     buoyancy = if not may_wait or start.base[lane] < log_height {
       in_cloud
@@ -193,18 +298,60 @@ inline fn Climber.cross(
     next = if may_wait { larger(log_height, @reached[lane]) } else { log_height }
     (lift, size) = (lift_of(buoyancy), size_of(buoyancy))
 
-    lifts = @lift[lane] + lift
-    dividend[lane] = lifts * lifts * (next - @reached[lane])
-    divisor[lane] = @size[lane] + size
+    (dividend[lane], divisor[lane]) =
+      area(@reached[lane], next, @lift[lane], lift, @size[lane], size)
     (@reached[lane], @lift[lane], @size[lane]) = (next, lift, size)
   }
 
   (dividend, divisor)
 }
 
-inline fn lift_of(buoyancy: F32) -> F32 {
-  if buoyancy >= neutral_buoyancy { buoyancy } else { 0.0 }
+spec fn Climber.has_crossed(
+  self,
+  before: Climber,
+  lane: Lane,
+  log_height: F32,
+  may_wait: Bool,
+  dividend: F32,
+  divisor: F32,
+) -> Bool {
+  if before.is_sound(lane) and (may_wait or before.reached[lane] <= log_height) {
+    @is_sound(lane)
+      and is_fraction(dividend, divisor)
+      and (@reached[lane] <= log_height or @reached[lane] <= before.reached[lane])
+  }
 }
 
-// This is never quite zero, so that a neutral layer doesn't divide by zero.
-inline fn size_of(buoyancy: F32) -> F32 { larger(buoyancy.abs(), 1e-12) }
+inline fn area(
+  bottom: F32,
+  top: F32,
+  lower_lift: F32,
+  upper_lift: F32,
+  lower_size: F32,
+  upper_size: F32,
+) -> (F32, F32) {
+  claim if -200.0 <= bottom <= top <= 200.0
+      and 0.0 <= lower_lift <= lower_size
+      and 0.0 <= upper_lift <= upper_size
+      and 1e-12 <= lower_size <= 1000.0
+      and 1e-12 <= upper_size <= 1000.0 {
+    is_fraction(result.0, result.1)
+  }
+
+  lifts = lower_lift + upper_lift
+  (lifts * lifts * (top - bottom), lower_size + upper_size)
+}
+
+inline fn lift_of(buoyancy: F32) -> F32 {
+  claim 0.0 <= result <= size_of(buoyancy)
+
+  if buoyancy >= neutral_buoyancy { size_of(buoyancy) } else { 0.0 }
+}
+
+// This is never quite zero, so that a neutral layer doesn't divide by zero. No air is anywhere near
+// 1000 K from other air, and that limit lets a proof bound the energy without bounding the roots.
+inline fn size_of(buoyancy: F32) -> F32 {
+  claim 1e-12 <= result <= 1000.0
+
+  smaller(larger(buoyancy.abs(), 1e-12), 1000.0)
+}
