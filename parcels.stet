@@ -47,14 +47,13 @@ pub fn analyze(levels: [Level], depth: Depth = usual_depth) -> Analysis fails Re
     has_honest_top(air, result.surface) and has_honest_top(air, result.most_unstable)
   }
 
-  tested claim if succeeds {
-    is_first_greatest(result.energies, result.most_unstable.level)
+  claim if succeeds {
+    result.energies.size <= levels.size and every at, level in levels {
+      (at < result.energies.size) == (level.pressure >= levels[0].pressure - depth)
+    }
   }
 
-  tested claim if succeeds {
-    identical(result.most_unstable.energy, result.energies[result.most_unstable.level])
-  }
-
+  claim if succeeds { is_best_chosen(result) }
   claim terminates
 
   column = Column.new(levels)
@@ -84,6 +83,7 @@ fn fetch(levels: [Level]) {
 // Lifts the air of the first `tried` levels, a block at a time.
 simd fn survey(column: Column, tried: Size) -> Analysis {
   proved require 1 <= tried <= column.levels.size
+  claim result.energies.size == tried and is_best_chosen(result)
   claim has_honest_top(column, result.surface) and has_honest_top(column, result.most_unstable)
 
   simd512.enable()
@@ -93,7 +93,11 @@ simd fn survey(column: Column, tried: Size) -> Analysis {
 
   var energies = List.filled(tried, 0.0), best = ground, most: F32 = 0.0
   for at in 0..tried.ceil_div(lanes) {
-    invariant best.is_in(column) and most >= 0.0 and solver.is_for(column)
+    invariant best.is_in(column) and flight.is_energy(most) and solver.is_for(column)
+    invariant energies.size == tried and is_first_greatest(energies, best.level)
+    invariant energies[best.level] == F64(most)
+    invariant most == 0.0 and best.level == 0 or best.level < at * lanes
+    invariant every level in at * lanes..tried { energies[level] == 0.0 }
     invariant identical(best, parcel_from(column, best.level))
     invariant at > 0 or identical(parcels, Parcels(column.blocks[0]))
 
@@ -102,13 +106,25 @@ simd fn survey(column: Column, tried: Size) -> Analysis {
     if wanted == 0 { continue }
 
     row = flight.fly(column, edit solver, at, parcels, wanted)
-    for lane, edit energy in energies[at * lanes..min(at * lanes + lanes, tried)] {
-      energy = F64(row[lane])
+    record(edit energies, at, row)
+    greatest = rows.greatest(row)
+    prove every level, energy in energies {
+      0.0 <= energy and energy <= F64(if level / lanes == at { greatest } else { most })
     }
 
-    greatest = rows.greatest(row)
     if greatest > most {
       lane = rows.first_lane(mask_of(lane => row[lane] == greatest))
+      prove lane < lanes
+        and at * lanes + lane < tried
+        and energies[at * lanes + lane] == F64(greatest)
+      prove every level in 0..at * lanes { energies[level] < F64(greatest) }
+      prove every before in 0..lane { row[before] < greatest }
+      prove every before in 0..lane { F64(row[before]) < F64(greatest) }
+      prove every level in at * lanes..at * lanes + lane { energies[level] < F64(greatest) } by {
+        prove level % lanes < lane and F64(row[level % lanes]) < F64(greatest)
+      }
+
+      prove is_first_greatest(energies, at * lanes + lane)
       (best, most) = (parcels.at(column.blocks[at], at * lanes + lane), greatest)
     }
   }
@@ -121,6 +137,20 @@ simd fn survey(column: Column, tried: Size) -> Analysis {
   }
 
   Analysis { surface, most_unstable, energies }
+}
+
+inline fn record(edit energies: [F64], at: Size, row: rows.Row) {
+  proved require at * lanes <= energies.size
+  claim every level, energy in energies {
+    identical(
+      energy,
+      if level / lanes == at { F64(row[level % lanes]) } else { (old energies)[level] },
+    )
+  }
+
+  for lane, edit energy in energies[at * lanes..min(at * lanes + lanes, energies.size)] {
+    energy = F64(row[lane])
+  }
 }
 
 pub type Outcome = analyzed(Analysis) | refused(Refusal)
@@ -150,11 +180,17 @@ pub fn analyze_all(profiles: [List<Level>], depth: Depth = usual_depth) -> List<
 }
 
 fn count_within(levels: [Level], depth: Depth) -> Size {
-  proved require levels.size > 0
+  proved require profile.is_sound(levels)
   claim 1 <= result <= levels.size
+  claim every at, level in levels {
+    (at < result) == (level.pressure >= levels[0].pressure - depth)
+  }
 
   lowest = levels[0].pressure - depth
-  1 + levels[1..].partition_point(level => level.pressure >= lowest)
+  count = 1 + levels[1..].partition_point(level => level.pressure >= lowest)
+  prove every back in 0..count { levels[count - 1 - back].pressure >= lowest }
+  prove every at in count..levels.size { not (levels[at].pressure >= lowest) }
+  count
 }
 
 // Lifts the air of one level, given by its index in `levels`.
@@ -172,6 +208,7 @@ pub fn lift(levels: [Level], level: Size) -> Ascent fails Refusal {
     result.level == level and has_honest_top(air, result)
   }
 
+  claim if succeeds { 0.0 <= result.energy < F64.infinity() }
   claim terminates
 
   column = Column.new(levels)
@@ -181,6 +218,7 @@ pub fn lift(levels: [Level], level: Size) -> Ascent fails Refusal {
 
 simd fn lift_alone(column: Column, level: Size) -> Ascent {
   proved require level < column.levels.size
+  claim 0.0 <= result.energy < F64.infinity()
   claim result.level == level and has_honest_top(column, result)
 
   simd512.enable()
@@ -192,10 +230,21 @@ simd fn lift_alone(column: Column, level: Size) -> Ascent {
   path.describe(column, edit solver, parcels.at(column.blocks[at], level), F64(energy))
 }
 
+spec fn is_best_chosen(analysis: Analysis) -> Bool {
+  (surface, chosen, energies) = (analysis.surface, analysis.most_unstable, analysis.energies)
+  is_first_greatest(energies, chosen.level)
+    and chosen.energy == energies[chosen.level]
+    and surface.level == 0
+    and surface.energy == energies[0]
+}
+
+// A NaN, an infinity or a negative energy anywhere in the list would make this false.
 spec fn is_first_greatest(energies: [F64], chosen: Int) -> Bool {
-  0 <= chosen < energies.size and every level, energy in energies {
-    not (energy > energies[chosen]) and (level >= chosen or energy != energies[chosen])
-  }
+  0 <= chosen < energies.size
+    and energies[chosen] < F64.infinity()
+    and every level, energy in energies {
+      0.0 <= energy <= energies[chosen] and (level >= chosen or energy < energies[chosen])
+    }
 }
 
 spec fn has_honest_top(column: Column, found: Ascent) -> Bool {
