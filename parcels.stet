@@ -14,7 +14,7 @@ import ./flight
 import ./parcel { Parcels, parcel_from }
 import ./path
 import ./profile { is_acceptable, is_fair_refusal }
-import ./rows { lanes, mask_of }
+import ./rows { Lane, Row, lanes }
 
 pub type Level = profile.Level
 pub type Refusal = profile.Refusal
@@ -53,6 +53,10 @@ pub fn analyze(levels: [Level], depth: Depth = usual_depth) -> Analysis fails Re
     }
   }
 
+  claim if succeeds and Column.new(levels) returns air {
+    every level, energy in result.energies { was_lifted(air, level, energy) }
+  }
+
   claim if succeeds { is_best_chosen(result) }
   claim terminates
 
@@ -84,6 +88,7 @@ fn fetch(levels: [Level]) {
 simd fn survey(column: Column, tried: Size) -> Analysis {
   proved require 1 <= tried <= column.levels.size
   claim result.energies.size == tried and is_best_chosen(result)
+  claim every level, energy in result.energies { was_lifted(column, level, energy) }
   claim has_honest_top(column, result.surface) and has_honest_top(column, result.most_unstable)
 
   simd512.enable()
@@ -95,6 +100,10 @@ simd fn survey(column: Column, tried: Size) -> Analysis {
   for at in 0..tried.ceil_div(lanes) {
     invariant best.is_in(column) and flight.is_energy(most) and solver.is_for(column)
     invariant energies.size == tried and is_first_greatest(energies, best.level)
+    invariant every level in 0..min(at * lanes, tried) {
+      was_lifted(column, level, energies[level])
+    }
+
     invariant energies[best.level] == F64(most)
     invariant most == 0.0 and best.level == 0 or best.level < at * lanes
     invariant every level in at * lanes..tried { energies[level] == 0.0 }
@@ -106,26 +115,13 @@ simd fn survey(column: Column, tried: Size) -> Analysis {
     if wanted == 0 { continue }
 
     row = flight.fly(column, edit solver, at, parcels, wanted)
+    spec before = energies
     record(edit energies, at, row)
-    greatest = rows.greatest(row)
-    prove every level, energy in energies {
-      0.0 <= energy and energy <= F64(if level / lanes == at { greatest } else { most })
-    }
-
-    if greatest > most {
-      lane = rows.first_lane(mask_of(lane => row[lane] == greatest))
-      prove lane < lanes
-        and at * lanes + lane < tried
-        and energies[at * lanes + lane] == F64(greatest)
-      prove every level in 0..at * lanes { energies[level] < F64(greatest) }
-      prove every before in 0..lane { row[before] < greatest }
-      prove every before in 0..lane { F64(row[before]) < F64(greatest) }
-      prove every level in at * lanes..at * lanes + lane { energies[level] < F64(greatest) } by {
-        prove level % lanes < lane and F64(row[level % lanes]) < F64(greatest)
-      }
-
-      prove is_first_greatest(energies, at * lanes + lane)
-      (best, most) = (parcels.at(column.blocks[at], at * lanes + lane), greatest)
+    lane = rows.first_greatest(row)
+    proof keeps_the_best(before, energies, best.level, most, at, row, lane)
+    if row[lane] > most {
+      prove has_bit(wanted, lane)
+      (best, most) = (parcels.at(column.blocks[at], at * lanes + lane), row[lane])
     }
   }
 
@@ -139,14 +135,9 @@ simd fn survey(column: Column, tried: Size) -> Analysis {
   Analysis { surface, most_unstable, energies }
 }
 
-inline fn record(edit energies: [F64], at: Size, row: rows.Row) {
+inline fn record(edit energies: [F64], at: Size, row: Row) {
   proved require at * lanes <= energies.size
-  claim every level, energy in energies {
-    identical(
-      energy,
-      if level / lanes == at { F64(row[level % lanes]) } else { (old energies)[level] },
-    )
-  }
+  claim is_recorded(old energies, energies, at, row)
 
   for lane, edit energy in energies[at * lanes..min(at * lanes + lanes, energies.size)] {
     energy = F64(row[lane])
@@ -250,4 +241,61 @@ spec fn is_first_greatest(energies: [F64], chosen: Int) -> Bool {
 spec fn has_honest_top(column: Column, found: Ascent) -> Bool {
   found.level < column.levels.size
     and path.is_honest_top(column, parcel_from(column, found.level), found.top)
+}
+
+// The energy is from that level's own lane of a flight, unless its cloud is under every entropy
+// floor above it, and so has none.
+spec fn was_lifted(column: Column, level: Size, energy: F64) -> Bool {
+  (at, lane) = (level / lanes, level % lanes)
+  at < column.blocks.size
+    and if has_bit(flight.hopeful(column, at, Parcels(column.blocks[at])), lane) {
+      any flight.fly(_, _, block, _, wanted) returned row {
+        block == at and has_bit(wanted, lane) and energy == F64(row[lane])
+      }
+    } else {
+      energy == 0.0
+    }
+}
+
+spec fn is_recorded(before: [F64], energies: [F64], at: Size, row: Row) -> Bool {
+  energies.size == before.size and every level, energy in energies {
+    identical(energy, if level / lanes == at { F64(row[level % lanes]) } else { before[level] })
+  }
+}
+
+// After a row is recorded, the one to choose is either its best lane or the one chosen before.
+proof fn keeps_the_best(
+  before: [F64],
+  energies: [F64],
+  best: Size,
+  most: F32,
+  at: Size,
+  row: Row,
+  lane: Lane,
+) {
+  require is_first_greatest(before, best), before[best] == F64(most), flight.is_energy(most)
+  require best < at * lanes or (best == 0 and most == 0.0)
+  require is_recorded(before, energies, at, row), rows.is_first_greatest(row, lane)
+  require every other in 0..lanes { flight.is_energy(row[other]) }
+  claim if row[lane] > most {
+    at * lanes + lane >= energies.size or is_first_greatest(energies, at * lanes + lane)
+  } else {
+    is_first_greatest(energies, best) and energies[best] == F64(most)
+  }
+
+  prove every other in 0..lanes { 0.0 <= F64(row[other]) <= F64(row[lane]) }
+  prove every other in 0..lane { F64(row[other]) < F64(row[lane]) } by {
+    widening_keeps_order(row[other], row[lane])
+  }
+
+  if row[lane] > most {
+    prove F64(row[lane]) > F64(most)
+  } else {
+    prove F64(row[lane]) <= F64(most)
+  }
+}
+
+proof fn widening_keeps_order(less: F32, more: F32) {
+  require 0.0 <= less <= 1e36, 0.0 <= more <= 1e36
+  claim if less < more { F64(less) < F64(more) }
 }

@@ -82,6 +82,19 @@ pub inline fn greatest(row: Row) -> F32 {
   row_of(lane => larger(two[lane], two[lane ^ 1]))[0]
 }
 
+pub spec fn is_first_greatest(row: Row, chosen: Lane) -> Bool {
+  (every lane in 0..lanes { row[lane] <= row[chosen] })
+    and every lane in 0..chosen { row[lane] < row[chosen] }
+}
+
+pub inline fn first_greatest(row: Row) -> Lane {
+  proved require is_numbers(row)
+  claim is_first_greatest(row, result)
+
+  most = greatest(row)
+  first_lane(mask_of(lane => row[lane] == most))
+}
+
 pub inline fn least(row: Row) -> F32 {
   claim any lane in 0..lanes { identical(row[lane], result) }
 
