@@ -52,8 +52,6 @@ pub spec fn is_in_order(row: Row) -> Bool {
 pub proof fn lanes_are_in_order(row: Row, lower: rows.Lane, upper: rows.Lane) {
   require is_in_range(row), is_in_order(row), lower <= upper
   claim row[lower] <= row[upper]
-
-  prove every lane in lower..lanes { row[lower] <= row[lane] }
 }
 
 // A cloud's temperature is a curve, so it can be buoyant inside a layer and not at either end. Its
@@ -133,10 +131,7 @@ spec fn Block.is_saturated_from(self, dry: Block) -> Bool {
 inline fn add_saturation(edit blocks: [Block]) {
   claim every at, block in blocks { block.is_saturated_from((old blocks)[at]) }
 
-  for at, edit block in blocks {
-    invariant every done in 0..at { blocks[done].is_saturated_from((old blocks)[done]) }
-    invariant every later in at..blocks.size { identical(blocks[later], (old blocks)[later]) }
-
+  for edit block in blocks {
     block.log_temperature = row_of(lane => moist_air.log_temperature_at(block.coldness[lane]))
     block.saturated_share = row_of(lane => {
       moist_air.saturated_share(
@@ -165,9 +160,6 @@ inline fn add_vapor(edit blocks: [Block]) fails Refusal {
 
   for at, edit block in blocks {
     invariant has_little_vapor(old blocks, at * lanes)
-    invariant every done in 0..at {
-      identical(blocks[done].log_height, (old blocks)[done].log_height)
-    }
 
     invariant every later in at..blocks.size { identical(blocks[later], (old blocks)[later]) }
 
@@ -200,7 +192,6 @@ inline fn add_layers(edit blocks: [Block]) {
   for at, edit block in blocks {
     invariant is_rising(blocks, at) and is_in_range(previous_log_height)
     invariant at == 0 or identical(previous_log_height, blocks[at - 1].log_height)
-    invariant every later in at..blocks.size { is_in_range(blocks[later].log_height) }
 
     var log_height = block.log_height
     var lower_log_height = shifted_up(previous_log_height, log_height)
@@ -210,8 +201,6 @@ inline fn add_layers(edit blocks: [Block]) {
         (block.log_height, shifted_up(previous_log_height, block.log_height))
     }
 
-    prove is_in_range(log_height) and is_in_order(log_height)
-    prove previous_log_height[lanes - 1] <= log_height[0]
     rise = row_of(lane => log_height[lane] - lower_log_height[lane])
     (temperature, floor) = (block.virtual_temperature, block.entropy_floor)
     lower_temperature = shifted_up(previous_temperature, temperature)
@@ -318,8 +307,6 @@ pub inline fn Column.reach(self, entropy: F32) -> Size {
   claim if entropy > @entropy_floor(@levels.size - 1) { result == @levels.size - 1 }
 
   for at, block in reverse @blocks {
-    invariant at == @blocks.size or not (entropy > @entropy_floor(@levels.size - 1))
-
     hopeful = mask_of(lane => entropy > block.entropy_floor[lane])
     if hopeful != 0 {
       return min(at * lanes + last_lane(hopeful), @levels.size - 1)

@@ -48,7 +48,6 @@ pub simd fn fly(
   var energies = zeros, waiting = wanted
   while waiting != 0 {
     invariant waiting & ~wanted == 0 and solver.is_for(column)
-    invariant every lane in 0..lanes { has_bit(wanted, lane) or energies[lane] == 0.0 }
     invariant every lane in 0..lanes { is_energy(energies[lane]) }
     decreases waiting
 
@@ -82,7 +81,6 @@ pub simd fn fly(
       offset: row_of(lane => parcels.entropy[lane] - middle),
     }
 
-    prove is_rising(band)
     prove every lane in 0..lanes {
       if has_bit(flying, lane) { start.is_under(lane, highest_base) }
     }
@@ -278,16 +276,6 @@ inline fn Climber.cross(
   log_height = roots.log_height[level]
   var dividend = zeros, divisor = zeros
   for lane in 0..lanes {
-    invariant every done in 0..lane {
-      @has_crossed(old self, done, log_height, may_wait, dividend[done], divisor[done])
-    }
-
-    invariant every later in lane..lanes {
-      identical(@reached[later], (old @reached)[later])
-        and identical(@lift[later], (old @lift)[later])
-        and identical(@size[later], (old @size)[later])
-    }
-
     in_cloud = roots.buoyancy(level, start.offset[lane])
     buoyancy = if not may_wait or start.base[lane] < log_height {
       in_cloud

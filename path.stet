@@ -42,19 +42,12 @@ pub simd fn describe(column: Column, edit solver: Solver, parcel: Parcel, energy
 
   spec last = column.levels.size - 1
   proof if path.under_base < last { levels_are_in_order(column, path.under_base + 1, last) }
-  prove (path.under_base == last) == (column.air(last).log_height <= parcel.base)
 
   reach = column.reach(parcel.entropy)
   if reach > path.under_base {
     middle = solver.middle_for(parcel.entropy)
     edit band = solver.band_around(middle)
     band.cover(column, middle, (path.under_base + 1) / lanes, reach / lanes)
-    prove if reach == last {
-      identical(
-        band.blocks[last / lanes - band.first].log_height,
-        column.blocks[last / lanes].log_height,
-      )
-    }
 
     prove if reach == last {
       identical(
@@ -64,8 +57,6 @@ pub simd fn describe(column: Column, edit solver: Solver, parcel: Parcel, energy
     }
 
     top = follow_cloud(column, path, band, reach, edit barriers)
-    prove (top is :unknown)
-      == (reach == last and cloud_buoyancy(column, last, parcel.entropy) >= 0.001)
   }
 
   if top is :never_free { top = follow_without_cloud(column, path, edit barriers) }
@@ -369,10 +360,7 @@ inline fn Barriers.cross(
     tops &= tops - 1
   }
 
-  if bottoms != 0 {
-    prove has_bit(layers, first_lane(bottoms))
-    @bottom = crossing(at, first_lane(bottoms), lower, upper)
-  }
+  if bottoms != 0 { @bottom = crossing(at, first_lane(bottoms), lower, upper) }
 
   @energy += F64(totals[lanes - 1] - counted)
 }

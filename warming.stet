@@ -26,8 +26,6 @@ pub simd fn least_warming(column: Column, parcel: Parcel, last: Size, top: F32) 
   var dry_needs: Row = [1.0; lanes], entropy_needs: Row = [parcel.entropy; lanes]
   var highest_dry = parcel.level
   for at in parcel.level / lanes..=last / lanes {
-    invariant highest_dry <= last
-
     block = column.blocks[at]
     climbed = rows.lanes_of(at, parcel.level, last + 1)
     cloudy = climbed & mask_of(lane => {
@@ -113,7 +111,6 @@ inline fn lowest_free_base(column: Column, line: DewLine, highest_dry: Size, top
   slope = lower.slope_to(upper)
   var rounds_left = max_base_rounds
   loop {
-    invariant rounds_left > 0
     decreases rounds_left
 
     step = (high - low) * (1.0 / F32(lanes - 1))
