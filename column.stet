@@ -1,5 +1,7 @@
 // A profile in the form that lifting needs. It's worked out once, and shared by all the parcels.
 
+part proofs/column
+
 import cpu/simd512
 import ./ascent { Altitude }
 import ./lane_math { exp, ln }
@@ -47,11 +49,6 @@ pub spec fn is_in_range(log_height: Row) -> Bool {
 
 pub spec fn is_in_order(row: Row) -> Bool {
   every lane in 1..lanes { row[lane - 1] <= row[lane] }
-}
-
-pub proof fn lanes_are_in_order(row: Row, lower: rows.Lane, upper: rows.Lane) {
-  require is_in_range(row), is_in_order(row), lower <= upper
-  claim row[lower] <= row[upper]
 }
 
 // A cloud's temperature is a curve, so it can be buoyant inside a layer and not at either end. Its
@@ -107,27 +104,6 @@ inline fn read_blocks(levels: [Level]) -> List<Block> fails Refusal {
   })
 }
 
-spec fn Block.is_read_from(self, lane: rows.Lane, level: Level) -> Bool {
-  identical(@log_height[lane], -ln(F32(level.pressure) * 0.001))
-    and identical(@coldness[lane], F32(freezing) / (F32(level.temperature) + F32(freezing)))
-    and identical(@humidity[lane], F32(level.humidity) * 0.01)
-}
-
-spec fn Block.is_saturated_from(self, dry: Block) -> Bool {
-  identical(@log_height, dry.log_height)
-    and identical(@humidity, dry.humidity)
-    and every lane in 0..lanes {
-      identical(
-        @saturated_share[lane],
-        moist_air.saturated_share(
-          dry.coldness[lane],
-          moist_air.log_temperature_at(dry.coldness[lane]),
-          dry.log_height[lane],
-        ),
-      )
-    }
-}
-
 inline fn add_saturation(edit blocks: [Block]) {
   claim every at, block in blocks { block.is_saturated_from((old blocks)[at]) }
 
@@ -141,11 +117,6 @@ inline fn add_saturation(edit blocks: [Block]) {
       )
     })
   }
-}
-
-spec fn has_little_vapor(blocks: [Block], end: Int) -> Bool {
-  end <= blocks.size * lanes
-    and every level in 0..end { not (blocks[level / lanes].share(level % lanes) > 0.1) }
 }
 
 inline fn add_vapor(edit blocks: [Block]) fails Refusal {
@@ -320,13 +291,4 @@ pub spec fn Column.entropy_floor(self, level: Size) -> F32 {
   require level < @levels.size
 
   @blocks[level / lanes].entropy_floor[level % lanes]
-}
-
-pub proof fn levels_are_in_order(column: Column, lower: Size, upper: Size) {
-  require lower <= upper < column.levels.size
-  claim column.air(lower).log_height <= column.air(upper).log_height
-
-  prove every level in lower..upper + 1 {
-    column.air(lower).log_height <= column.air(level).log_height
-  }
 }

@@ -4,6 +4,8 @@
 // worked out at each level and at the cloud base, and taken to be linear in log_height between
 // those.
 
+part proofs/flight
+
 import cpu/simd512
 import ./column { Air, Column, is_in_order, is_in_range, lanes_are_in_order }
 import ./condensation { Band, Roots, Solver }
@@ -130,25 +132,6 @@ inline fn temperatures_at(column: Column, places: Row, wanted: Mask, lowest: Siz
 // The parcels at their cloud bases. `offset` is the entropy, less the middle of the band.
 data Start { base: Row, buoyancy: Row, offset: Row }
 
-spec fn Start.is_under(self, lane: Lane, highest_base: F32) -> Bool {
-  -200.0 <= @base[lane] <= 200.0 and @base[lane] <= highest_base
-}
-
-spec fn is_rising(band: Band) -> Bool {
-  every at, roots in band.blocks {
-    is_in_range(roots.log_height)
-      and is_in_order(roots.log_height)
-      and (at == 0 or band.blocks[at - 1].log_height[lanes - 1] <= roots.log_height[0])
-  }
-}
-
-// The log_height of the top of the pair of levels before this one.
-spec fn top_before(band: Band, pair: Int) -> F32 {
-  require 0 < pair <= band.blocks.size * pairs_per_block
-
-  band.blocks[(pair - 1) / pairs_per_block].log_height[(pair - 1) % pairs_per_block * 2 + 1]
-}
-
 // Adds up the work that buoyancy does on each cloud, in the layers under the levels `first..=last`.
 // A parcel waits at its base until the row has caught up, and gains exactly nothing from a layer
 // that only the others needed.
@@ -219,18 +202,6 @@ const pairs_per_block = lanes / 2
 // The parcels on their way up, with the lift and the size of the buoyancy that they last had.
 data Climber { reached: Row, lift: Row, size: Row, work: Row = zeros }
 
-// Work that's this large is no longer changed by adding a layer's, however many layers there are.
-spec fn Climber.is_sound(self, lane: Lane) -> Bool {
-  -200.0 <= @reached[lane] <= 200.0
-    and 0.0 <= @lift[lane] <= @size[lane]
-    and 1e-12 <= @size[lane] <= 1000.0
-    and 0.0 <= @work[lane] <= 1e33
-}
-
-spec fn is_fraction(dividend: F32, divisor: F32) -> Bool {
-  1e-12 <= divisor <= 3000.0 and 0.0 <= dividend <= 4e6 * divisor
-}
-
 // Division is the slowest step, so two layers' fractions are added up before it.
 inline fn Climber.cross_two(edit self, roots: Roots, level: Size, start: Start, may_wait: Bool) {
   proved require level + 1 < lanes
@@ -292,22 +263,6 @@ inline fn Climber.cross(
   }
 
   (dividend, divisor)
-}
-
-spec fn Climber.has_crossed(
-  self,
-  before: Climber,
-  lane: Lane,
-  log_height: F32,
-  may_wait: Bool,
-  dividend: F32,
-  divisor: F32,
-) -> Bool {
-  if before.is_sound(lane) and (may_wait or before.reached[lane] <= log_height) {
-    @is_sound(lane)
-      and is_fraction(dividend, divisor)
-      and (@reached[lane] <= log_height or @reached[lane] <= before.reached[lane])
-  }
 }
 
 inline fn area(

@@ -5,6 +5,8 @@ pub module
 // One profile that met a panic would lose its whole batch.
 must not panic
 
+part proofs/parcels
+
 import parallel
 import cpu/simd512
 import ./ascent
@@ -41,12 +43,11 @@ pub data Analysis {
 
 // Lifts the air of every level within `depth` of the first, to find the most unstable.
 pub fn analyze(levels: [Level], depth: Depth = usual_depth) -> Analysis fails Refusal {
+  // A sound profile is never refused, and any other is refused at its exact level.
   claim succeeds == is_acceptable(levels)
   claim if fails Refusal { level, fault } { is_fair_refusal(levels, level, fault) }
-  claim if succeeds and Column.new(levels) returns air {
-    has_honest_top(air, result.surface) and has_honest_top(air, result.most_unstable)
-  }
 
+  // The levels that are tried are just those within the depth.
   claim if succeeds {
     result.energies.size <= levels.size and every at, level in levels {
       (at < result.energies.size) == (level.pressure >= levels[0].pressure - depth)
@@ -57,7 +58,15 @@ pub fn analyze(levels: [Level], depth: Depth = usual_depth) -> Analysis fails Re
     every level, energy in result.energies { was_lifted(air, level, energy) }
   }
 
+  // The chosen start is the first with the greatest energy, and has the energy that's listed.
   claim if succeeds { is_best_chosen(result) }
+
+  // A parcel that's still buoyant at the last level has an unknown top, and no other does.
+  // - This goes by the package's own buoyancy and entropy floors, which are only tested.
+  claim if succeeds and Column.new(levels) returns air {
+    has_honest_top(air, result.surface) and has_honest_top(air, result.most_unstable)
+  }
+
   claim terminates
 
   column = Column.new(levels)
@@ -243,59 +252,18 @@ spec fn has_honest_top(column: Column, found: Ascent) -> Bool {
     and path.is_honest_top(column, parcel_from(column, found.level), found.top)
 }
 
-// The energy is from that level's own lane of a flight, unless its cloud is under every entropy
-// floor above it, and so has none.
+// The energy is from that level's own lane of a flight, or is 0 if `hopeful` ruled the parcel out.
 spec fn was_lifted(column: Column, level: Size, energy: F64) -> Bool {
   (at, lane) = (level / lanes, level % lanes)
   at < column.blocks.size
     and if has_bit(flight.hopeful(column, at, Parcels(column.blocks[at])), lane) {
-      any flight.fly(_, _, block, _, wanted) returned row {
-        block == at and has_bit(wanted, lane) and energy == F64(row[lane])
+      any flight.fly(_, _, block, flown, wanted) returned row {
+        block == at
+          and identical(flown, Parcels(column.blocks[at]))
+          and has_bit(wanted, lane)
+          and energy == F64(row[lane])
       }
     } else {
       energy == 0.0
     }
-}
-
-spec fn is_recorded(before: [F64], energies: [F64], at: Size, row: Row) -> Bool {
-  energies.size == before.size and every level, energy in energies {
-    identical(energy, if level / lanes == at { F64(row[level % lanes]) } else { before[level] })
-  }
-}
-
-// After a row is recorded, the one to choose is either its best lane or the one chosen before.
-proof fn keeps_the_best(
-  before: [F64],
-  energies: [F64],
-  best: Size,
-  most: F32,
-  at: Size,
-  row: Row,
-  lane: Lane,
-) {
-  require is_first_greatest(before, best), before[best] == F64(most), flight.is_energy(most)
-  require best < at * lanes or (best == 0 and most == 0.0)
-  require is_recorded(before, energies, at, row), rows.is_first_greatest(row, lane)
-  require every other in 0..lanes { flight.is_energy(row[other]) }
-  claim if row[lane] > most {
-    at * lanes + lane >= energies.size or is_first_greatest(energies, at * lanes + lane)
-  } else {
-    is_first_greatest(energies, best) and energies[best] == F64(most)
-  }
-
-  prove every other in 0..lanes { 0.0 <= F64(row[other]) <= F64(row[lane]) }
-  prove every other in 0..lane { F64(row[other]) < F64(row[lane]) } by {
-    widening_keeps_order(row[other], row[lane])
-  }
-
-  if row[lane] > most {
-    prove F64(row[lane]) > F64(most)
-  } else {
-    prove F64(row[lane]) <= F64(most)
-  }
-}
-
-proof fn widening_keeps_order(less: F32, more: F32) {
-  require 0.0 <= less <= 1e36, 0.0 <= more <= 1e36
-  claim if less < more { F64(less) < F64(more) }
 }

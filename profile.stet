@@ -108,6 +108,7 @@ pub spec fn vapor_share(level: Level) -> F32 {
   saturated_share(coldness, log_temperature_at(coldness), log_height) * (F32(level.humidity) * 0.01)
 }
 
+// The level is the lowest that has any fault but too much vapor, and it has this one.
 pub spec fn is_fair_fault(levels: [Level], at: Int, fault: Fault) -> Bool {
   is_sound_below(levels, at) and has_fault(levels, at, fault)
 }

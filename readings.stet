@@ -1,5 +1,7 @@
 // Reads a profile into rows of F32s, and checks it on the way.
 
+part proofs/readings
+
 import ./moist_air { freezing }
 import ./profile { Level, Refusal, is_fair_fault, is_sound }
 import ./rows { Row, lanes, row_of, skipping }
@@ -71,6 +73,7 @@ pub spec fn level_in(levels: [Level], at: Int, lane: rows.Lane) -> Level {
   levels[min(at * lanes + lane, levels.size - 1)]
 }
 
+// What run `at` has to hold.
 pub spec fn run_of(levels: [Level], at: Int) -> Readings {
   opaque
 
@@ -148,28 +151,4 @@ inline fn Check.read(edit self, run: [Level]) -> Readings {
   }
 
   Readings.of(lane => run[lane])
-}
-
-spec fn Check.has_passed(self) -> Bool {
-  every lane in 0..half { @sound[lane] == 1.0 }
-}
-
-spec fn passes(level: Level, pressure_below: F64) -> Bool {
-  level.pressure < pressure_below
-    and -150.0 <= level.temperature <= 100.0
-    and 0.0 <= level.humidity <= 100.0
-}
-
-spec fn passes_below(levels: [Level], end: Int) -> Bool {
-  end <= levels.size and every at in 0..end {
-    -150.0 <= levels[at].temperature <= 100.0
-      and 0.0 <= levels[at].humidity <= 100.0
-      and (at == 0 or levels[at].pressure < levels[at - 1].pressure)
-  }
-}
-
-proof fn passing_is_sound(levels: [Level]) {
-  require levels.size >= 2, passes_below(levels, levels.size)
-  require levels[0].pressure <= 1200.0, levels[levels.size - 1].pressure >= 0.001
-  claim is_sound(levels)
 }
