@@ -63,13 +63,25 @@ pub fn expect_plain(levels: [Level], found: Ascent) {
   }
 }
 
+// A place between levels has its pressure rounded as an F32.
+fn expect_inside(levels: [Level], place: Altitude) {
+  expect 0.99999 * levels[levels.size - 1].pressure <= place.pressure <= levels[0].pressure
+  expect 0.0 <= place.height < F64.infinity()
+}
+
 // Each comparison here fails for a NaN.
 pub fn expect_sensible(levels: [Level], ascent: Ascent) {
   expect 0.0 <= ascent.energy < F64.infinity()
 
+  expect_inside(levels, ascent.start)
+  if ascent.cloud_base is some(base) { expect_inside(levels, base) }
+  if ascent.top is :at(top) { expect_inside(levels, top) }
+
   var heights: List<F64> = [0.0, ascent.start.height]
   for layer in ascent.blocking {
     expect 0.0 <= layer.energy < F64.infinity()
+    expect_inside(levels, layer.bottom)
+    expect_inside(levels, layer.top)
     heights.extend([layer.bottom.height, layer.top.height])
   }
 

@@ -35,7 +35,14 @@ test "a lifted parcel matches the plain version" (kind: Kind, seed: u32, start: 
 }
 
 test "wherever a profile ends, the top is unknown just if the parcel is buoyant there" (seed: u32) {
-  levels = soundings.weather(seed, 30)
+  expect_unknown_if_buoyant(soundings.weather(seed, 30))
+}
+
+test "so it is in an absurd profile" (seed: u32) {
+  expect_unknown_if_buoyant(soundings.nonsense(seed))
+}
+
+fn expect_unknown_if_buoyant(levels: [Level]) {
   for point in plain.path(levels, plain.parcel_at(levels[0]))[1..] {
     last = levels.find_where(level => level.pressure == point.pressure) else continue
     if point.buoyancy.abs() < 0.002 { continue }
@@ -61,7 +68,17 @@ test "the chosen start has the greatest energy, here and in the plain version" (
 }
 
 test "a parcel's answer doesn't depend on the others in its row" (kind: Kind, seed: u32) {
-  levels = generate(kind, seed)
+  expect_sensible_and_independent(generate(kind, seed))
+}
+
+test "nor does it among levels that are barely apart, and it's still sensible" (
+  seed: u32,
+  count: u8,
+) {
+  expect_sensible_and_independent(soundings.flawed(seed, 2 + count % 20))
+}
+
+fn expect_sensible_and_independent(levels: [Level]) {
   analysis = parcels.analyze(levels, F64.infinity())
   expect analysis.energies.size == levels.size
   for level, energy in analysis.energies {

@@ -128,13 +128,41 @@ pub fn nonsense(seed: Int) -> List<Level> {
   count = rng.between(2, 45)
   while levels.size < count and pressure >= 0.001 {
     temperature = near_an_end(edit rng, -150.0, 100.0)
-    wettest = min(100.0, 9.99 * pressure / plain.saturation_pressure(temperature + 273.15))
-    levels.push(Level { pressure, temperature, humidity: near_an_end(edit rng, 0.0, wettest) })
+    humidity = near_an_end(edit rng, 0.0, wettest(pressure, temperature))
+    levels.push(Level { pressure, temperature, humidity })
     thickest = [1e-9, 0.001, 0.1, 0.1, 0.3, 3.0][rng.below(6)]
     pressure *= (-between(edit rng, 1e-12, thickest)).exp()
   }
 
   levels
+}
+
+// Real weather with flaws that the checks allow: levels as close as an F64 or an F32 can put them,
+// jumps in temperature between those, and humidities of 100% or next to nothing.
+pub fn flawed(seed: Int, count: Size) -> List<Level> {
+  var rng = random.new(seed), levels = List<Level>()
+  for level in weather(seed, count) {
+    var pressure = level.pressure
+    for _ in 0..[1, 1, 1, 2, 3, 18][rng.below(6)] {
+      jump = [0.0, 0.0, 0.001, 3.0][rng.below(4)] * between(edit rng, -1.0, 1.0)
+      humidity = [level.humidity, level.humidity, 100.0, 99.9999, 2e-36, 5e-324][rng.below(6)]
+      temperature = level.temperature + jump
+      levels.push(Level {
+        pressure,
+        temperature,
+        humidity: min(humidity, wettest(pressure, temperature)),
+      })
+
+      pressure = if rng.chance(0.5) { pressure.nextafter(0.0) } else { pressure * (1.0 - 1e-7) }
+    }
+  }
+
+  levels
+}
+
+// Air with more humidity than this may be refused for its vapor.
+fn wettest(pressure: F64, temperature: F64) -> F64 {
+  min(100.0, 9.99 * pressure / plain.saturation_pressure(temperature + 273.15))
 }
 
 fn between(edit rng: random.Rng, low: F64, high: F64) -> F64 { low + (high - low) * rng.float() }
