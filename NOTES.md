@@ -19,7 +19,7 @@
 
 ## Rules that must always hold
 1. A profile whose pressures are out of order is refused, and I'm told the exact level. A sound
-   profile is never refused.
+   profile, which is one within all of README.md's limits, is never refused.
 2. If a parcel is still buoyant at the last level, I'm told that its top is unknown, and am never
    given a made-up one.
 3. No starting height that was tried has more energy than the one that was chosen.
@@ -36,4 +36,5 @@
 - Humidity is over liquid water, even below freezing. Supersaturated air is refused, and so is a dew
   point above the temperature.
 - A humidity too small for an F32 (about 1e-36%) counts as perfectly dry, and makes no cloud.
-- Too much vapor is only reported for a profile that has no other fault.
+- Too much vapor is only reported for a profile that has no other fault, and then at the lowest
+  level that has it. Air within 0.01% of the limit may fall on either side.

@@ -88,21 +88,39 @@ sizes, and compares their energies with the plain version's.
 
 ## What's proved
 
-- The plain check of a profile, in profile.stet, passes it just if it has at least two levels,
-  pressures in order, and every pressure, temperature and humidity in range. Otherwise it names the
-  lowest level that has a fault, and a fault that it really has. The calls screen most profiles with
-  a faster check first, and that this passes every faulty one on is only tested.
-- `analyze_all` returns as many outcomes as it's given profiles.
+These hold for every input. The proofs are about the package's own F32 arithmetic, and that it
+matches the physics is only tested.
+
+- **Refusals.** `analyze` and `lift` answer just when the profile is within the limits above, and
+  `lift`'s level is in it. Otherwise they name the lowest faulty level, and a fault that it really
+  has. Too much vapor is only named if there's no other fault, at the lowest level that has it, and
+  never for a level with no humidity. A level's vapor is worked out by the package's own
+  approximations, whose accuracy is only tested.
+- **The levels that are tried** are just those within the depth. Each one's listed energy comes from
+  lifting its own air, or is 0 if a screen for stable air ruled it out. That the screen is right is
+  only tested.
+- **The chosen start** is the lowest with the greatest of the `energies`. It has the energy that's
+  listed for it, and so does the surface parcel.
+- **No parcel's `energy` is a NaN, an infinity or negative.** This rests on the sum counting a
+  buoyancy as at most 1000 K, and a NaN as none. That neither ever arises is only tested, by the
+  comparisons below. It doesn't cover a blocking layer's energy.
+- **The unknown top.** A top is only unknown if the parcel is buoyant at the last level, as the
+  package works that out. If it is buoyant there, the top is unknown, unless the same screen had
+  ruled out its cloud in the last layer.
+- **A batch** gives each profile, in order, exactly the answer or the refusal that `analyze` gives
+  it, so all of this holds for `analyze_all` too.
+- **No call panics,** short of running out of memory, and `analyze`, `analyze_all` and `lift` always
+  end.
+
+A program that uses the package proves again the conditions that its parts ask of each other, which
+adds about 15 seconds to its first `stet prove` or release.
+
+## What's checked at run time
+
+A `depth` can't be negative or a NaN, and `lift`'s level can't be negative. Those are their types,
+so a caller that can't be proved to keep to them gets a guard of its own, which panics.
 
 ## What's only tested
-
-These are written as claims, which the tests try but which aren't proved yet:
-
-- `analyze` and `lift` never answer for a profile that the plain check refuses, and they name its
-  lowest faulty level and a fault that it really has. Their only other refusals are for too much
-  vapor, and for lifting a level that isn't there.
-- None of the `energies` that `analyze` returns is greater than the most unstable parcel's, which is
-  one of them, and no lower level's equals it.
 
 tests/plain.stet is the plain version, which lifts one parcel at a time in F64 and solves by
 bisection. It's checked against steam tables, the standard atmosphere and an integrated lapse rate,
@@ -112,11 +130,14 @@ but not against another program or real soundings. On generated profiles, both o
   the plain version's greatest. On bench/main.stet's sample, they differ by under 0.1 J/kg.
 - Buoyancy matches within 0.002 K, and cloud bases within 0.25 m.
 - Tops and the edges of blocking layers match as closely as that buoyancy allows, and warming within
-  0.02 °C. These aren't compared for a parcel that's within 0.003 K of neutral at some level or at
-  its cloud base, where rounding can make or unmake a whole layer.
-- The top is unknown just when the parcel is buoyant at the last level.
-- The levels that are tried are those within the depth, and too much vapor is refused at its level.
-- No answer is a NaN, an infinity or a negative energy, and no call panics or fails to end.
-- A parcel gets exactly the same answer alone, in a row of others, or in a batch.
-
-Indexes, and that a `depth` isn't negative or NaN, are checked at run time where they aren't proved.
+  0.02 °C. The warming clears the plain version's layers, and 0.02 °C less doesn't. These aren't
+  compared for a parcel that's within 0.003 K of neutral at some level or at its cloud base, where
+  rounding can make or unmake a whole layer.
+- So do those of whole soundings of 3,000 to 6,000 levels, for one parcel in each. Their levels that
+  are that close to neutral are first warmed by 0.01 °C, so that every one is compared.
+- The top is unknown just when the plain version's parcel is buoyant at the last level, unless it's
+  within 0.002 K of neutral there, and the screen for stable air never rules out a buoyant cloud.
+- The limit on vapor is within 0.01% of a tenth, over the whole range of pressures and temperatures.
+- The solver's trials reach their targets, over the whole range of entropies and pressures.
+- No height, pressure, warming or blocking layer's energy is a NaN, an infinity or negative.
+- A parcel gets exactly the same answer alone as in a row of others.

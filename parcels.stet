@@ -43,7 +43,7 @@ pub data Analysis {
 
 // Lifts the air of every level within `depth` of the first, to find the most unstable.
 pub fn analyze(levels: [Level], depth: Depth = usual_depth) -> Analysis fails Refusal {
-  // A sound profile is never refused, and any other is refused at its exact level.
+  // A profile with no fault is never refused, and any other is refused at its exact level.
   claim succeeds == is_acceptable(levels)
   claim if fails Refusal { level, fault } { is_fair_refusal(levels, level, fault) }
 
