@@ -133,8 +133,8 @@ but not against another program or real soundings. On generated profiles, both o
   0.02 °C. The warming clears the plain version's layers, and 0.02 °C less doesn't. These aren't
   compared for a parcel that's within 0.003 K of neutral at some level or at its cloud base, where
   rounding can make or unmake a whole layer.
-- So do those of whole soundings of 3,000 to 6,000 levels, for one parcel in each. Their levels that
-  are that close to neutral are first warmed by 0.01 °C, so that every one is compared.
+- Tops, blocking layers and warming match as closely on whole soundings of up to 6,000 levels. Any
+  levels that are that close to neutral are first warmed a little, so that no sounding is skipped.
 - The top is unknown just when the plain version's parcel is buoyant at the last level, unless it's
   within 0.002 K of neutral there, and the screen for stable air never rules out a buoyant cloud.
 - The limit on vapor is within 0.01% of a tenth, over the whole range of pressures and temperatures.
