@@ -139,6 +139,23 @@ test "heating the ground by the warming breaks the cap, and heating it less does
   expect lift(heated(capped(), needed - 0.01), 0).blocking.size == 1
 }
 
+// By the plain version, this cap takes 1.68003 °C.
+test "a warming that's barely over a hundredth is still enough" {
+  levels = levels_of([
+    (894.0, 17.2, 81.0),
+    (871.0, 14.9, 84.0),
+    (804.0, 9.5, 98.0),
+    (703.0, 6.5, 73.0),
+    (584.0, -2.9, 30.0),
+    (459.0, -15.1, 32.0),
+    (343.0, -29.4, 28.0),
+  ])
+
+  :degrees(needed) = lift(levels, 0).warming else panic("no warming")
+  expect lift(heated(levels, needed), 0).blocking.is_empty()
+  expect needed == 1.69
+}
+
 // Warms the first level, and keeps its moisture.
 fn heated(take levels: List<Level>, degrees: F64) -> List<Level> {
   kelvins = levels[0].temperature + 273.15
