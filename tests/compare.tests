@@ -103,9 +103,37 @@ pub fn expect_sensible(levels: [Level], ascent: Ascent) {
 // The warming is enough for the plain version's parcel, and 0.02 °C less isn't.
 pub fn expect_least_warming(levels: [Level], ascent: Ascent) {
   :degrees(degrees) = ascent.warming else return
+  expect_cleared(levels, ascent, degrees)
+
   highest = plain.lift(levels, ascent.level).blocking.last() else return
   parcel = plain.parcel_at(levels[ascent.level])
   if is_marginal(plain.path(levels, parcel)) { return }
-  expect plain.worst_buoyancy(levels, parcel, degrees, highest) >= -buoyancy_tolerance
+  expect plain.worst_buoyancy(levels, parcel, degrees, highest) >= 0.0
   expect plain.worst_buoyancy(levels, parcel, degrees - 0.02, highest) < 0.0
+}
+
+// Once it's warmed, the package itself finds none of the ascent's layers, even if it's marginal. It
+// may now get far enough to meet new ones above them.
+fn expect_cleared(levels: [Level], ascent: Ascent, degrees: F64) {
+  highest = ascent.blocking.last() else return
+  again = parcels.lift(warmed(levels, ascent.level, degrees), 0)
+  expect again.blocking.all(layer => layer.bottom.pressure <= highest.top.pressure)
+}
+
+// A profile that starts with one level's air, warmed at the same moisture. The level itself follows
+// right above that, so the surroundings are unchanged.
+pub fn warmed(levels: [Level], level: Size, degrees: F64) -> List<Level> {
+  start = levels[level]
+  kelvins = start.temperature + 273.15
+  drying = plain.saturation_pressure(kelvins) / plain.saturation_pressure(kelvins + degrees)
+  var profile: List<Level> = [
+    Level { ..start, temperature: start.temperature + degrees, humidity: start.humidity * drying },
+  ]
+
+  for around in levels[level..] {
+    just_above = profile[profile.size - 1].pressure.nextafter(0.0)
+    profile.push(Level { ..around, pressure: min(around.pressure, just_above) })
+  }
+
+  profile
 }

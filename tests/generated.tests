@@ -1,7 +1,7 @@
 // Tries the package's rules on generated profiles.
 
 import parcels { Level, Refusal }
-import ./compare { expect_energy, expect_least_warming, expect_plain, expect_sensible }
+import ./compare { expect_energy, expect_least_warming, expect_plain, expect_sensible, warmed }
 import ./plain
 import ./soundings
 
@@ -100,6 +100,19 @@ test "the warming is enough, and 0.02 °C less isn't" (kind: Kind, seed: u32) {
   levels = generate(kind, seed)
   analysis = parcels.analyze(levels)
   for ascent in [analysis.surface, analysis.most_unstable] { expect_least_warming(levels, ascent) }
+}
+
+// Rounding up to a hundredth hides a small error, unless the true need is just over one. So this
+// first warms each parcel by the odd part of its need.
+test "so it is when the need is barely over a hundredth" (kind: Kind, seed: u32) {
+  levels = generate(kind, seed)
+  for level in 0..min(levels.size, 4) {
+    :degrees(need) = plain.lift(levels, level).warming else continue
+    if need < 0.01 { continue }
+    odd_part = need - ((need - 1e-6) * 100.0).floor() / 100.0
+    close_call = warmed(levels, level, odd_part - 1e-6)
+    expect_least_warming(close_call, parcels.lift(close_call, 0))
+  }
 }
 
 test "a warming that's rounded up past 100 °C is out of reach" {
