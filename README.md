@@ -52,7 +52,7 @@ first level.
 | `top` | `:at(place)`, the highest place where the cloud stops being buoyant (EL). It's `:unknown` if the parcel is still buoyant at the last level, and otherwise `:never_free` if the cloud is buoyant nowhere in the profile. |
 | `energy` | The work that buoyancy does above the cloud base (CAPE), in J/kg. If the top is unknown, it's only counted up to the last level. |
 | `blocking`, `inhibition()` | Each layer below the top where the parcel is heavier than its surroundings, with the energy that it takes to cross, and their total (CIN). A parcel that's never free has none. |
-| `warming` | `:degrees(d)`, the least warming of the starting air that clears those layers, rounded up to 0.01 °C. Otherwise it's `:nothing_to_release`, or `:out_of_reach` if that would pass 100 °C. |
+| `warming` | `:degrees(d)`, the least warming of the starting air that clears those layers, plus 0.004 °C for error, rounded up to 0.01 °C. Otherwise it's `:nothing_to_release`, or `:out_of_reach` if that would pass 100 °C. |
 
 A bad profile fails with a `Refusal { level, fault }`, whose level counts from 0. A profile needs at
 least two levels, with strictly falling pressures from 1200 to 0.001 hPa, temperatures from -150 to
@@ -133,6 +133,8 @@ but not against another program or real soundings. On generated profiles, both o
   0.02 °C. The warming clears the plain version's layers, and 0.02 °C less doesn't. These aren't
   compared for a parcel that's within 0.003 K of neutral at some level or at its cloud base, where
   rounding can make or unmake a whole layer.
+- A parcel that's given its warming and lifted again meets none of its old layers, even if it's that
+  close to neutral, or its need is barely over a hundredth.
 - Tops, blocking layers and warming match as closely on whole soundings of up to 6,000 levels. Any
   levels that are that close to neutral are first warmed a little, so that no sounding is skipped.
 - The top is unknown just when the plain version's parcel is buoyant at the last level, unless it's

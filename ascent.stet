@@ -22,7 +22,7 @@ pub data Layer { bottom: Altitude, top: Altitude, energy: F64 }
 // How much warmer the parcel would have to start, with the same moisture and surroundings, to rise
 // through all its blocking layers without a push.
 pub type Warming =
-  // In °C, rounded up to a hundredth. It's 0 if nothing blocks the parcel.
+  // In °C, rounded up to a hundredth, with 0.004 to spare. It's 0 if nothing blocks the parcel.
   | degrees(F64)
   // The parcel is never free, so it has no energy to release.
   | nothing_to_release

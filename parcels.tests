@@ -136,7 +136,7 @@ test "heating the ground by the warming breaks the cap, and heating it less does
   // By hand, it takes 8.3 °C to reach the cap, and the cloud base is then a little above that.
   expect 8.3 < needed < 8.5
   expect lift(heated(capped(), needed), 0).warming == :degrees(0.0)
-  expect lift(heated(capped(), needed - 0.01), 0).blocking.size == 1
+  expect lift(heated(capped(), needed - 0.015), 0).blocking.size == 1
 }
 
 // By the plain version, this cap takes 1.68003 °C.

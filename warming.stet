@@ -17,6 +17,10 @@ import ./rows { Mask, Row, greatest, has_lane, lanes, larger, mask_of, row_of, s
 // Warming is counted in hundredths of a degree.
 const steps_per_degree = 100.0
 
+// The need is only found to within 0.002 °C, and a warming that falls short by that much leaves the
+// parcel blocked. So this is added before it's rounded up.
+const spare_degrees = 0.004
+
 // The parcel has to get to the log_height `top`, which is in the layer above level `last`.
 pub simd fn least_warming(column: Column, parcel: Parcel, last: Size, top: F32) -> Warming {
   proved require parcel.level <= last and last + 1 < column.levels.size
@@ -55,9 +59,10 @@ pub simd fn least_warming(column: Column, parcel: Parcel, last: Size, top: F32) 
   for_base = line.log_warming_to_reach(lowest_free_base(column, line, highest_dry, top))
   ratio = larger(greatest(dry_needs), exp(larger(for_cloud, for_base)))
 
-  // The parcel is known to be blocked as it is, even if rounding here says otherwise.
+  // No need is negative, so this is at least one step.
   celsius = column.levels[parcel.level].temperature
-  steps = (F64(ratio - 1.0) * (celsius + freezing) * steps_per_degree).ceil().max_ignoring_nan(1.0)
+  need = F64(ratio - 1.0) * (celsius + freezing)
+  steps = ((need + spare_degrees) * steps_per_degree).ceil()
   if steps > (profile.max_temperature - celsius) * steps_per_degree { return :out_of_reach }
   :degrees(steps / steps_per_degree)
 }
