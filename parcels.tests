@@ -123,6 +123,19 @@ test "the depth says which levels are tried, and includes its own end" {
   expect analyze(capped(), F64.infinity()).energies.size == 11
 }
 
+test "a storm that starts exactly 300 hPa above a mountain station is found" {
+  levels = levels_of([
+    (755.7, 5.0, 10.0),
+    (600.0, 0.0, 10.0),
+    (455.7, -5.0, 95.0),
+    (300.0, -35.0, 30.0),
+    (150.0, -55.0, 10.0),
+  ])
+
+  expect lift(levels, 2).energy > 500.0
+  expect analyze(levels).most_unstable == lift(levels, 2)
+}
+
 test "an analysis checks the whole profile, even above the depth" {
   var levels = capped()
   levels.swap(9, 10)
