@@ -67,6 +67,24 @@ test "the chosen start has the greatest energy, here and in the plain version" (
   expect_plain(levels, chosen)
 }
 
+// The right answer comes from whole numbers, which have no rounding.
+test "the depth includes its own end and no more, in any number of decimals" (
+  ground: u32,
+  depth: u32,
+) {
+  per_hpa = each(10, 100, 1000, 1_000_000)
+  bottom = 500 * per_hpa + Int(ground) % (700 * per_hpa)
+  span = 1 + Int(depth) % (400 * per_hpa)
+  levels = [bottom, bottom - span, bottom - span - 1].map(units => Level {
+    pressure: F64(units) / F64(per_hpa),
+    temperature: 0.0,
+    humidity: 10.0,
+  })
+
+  expect parcels.analyze(levels, F64(span) / F64(per_hpa)).energies.size == 2
+  expect parcels.analyze(levels, levels[0].pressure - levels[1].pressure).energies.size == 2
+}
+
 test "a parcel's answer doesn't depend on the others in its row" (kind: Kind, seed: u32) {
   expect_sensible_and_independent(generate(kind, seed))
 }
