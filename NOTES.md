@@ -32,6 +32,8 @@
 - A parcel within 0.001 K of its surroundings is neither buoyant nor blocked.
 - Buoyancy below the cloud base adds no energy, and doesn't offset a blocking layer. It does make
   the top unknown if the profile ends there.
+- A level that's exactly `depth` above the first is tried. To allow for the rounding of decimals, so
+  is one that's up to a billionth of a hPa beyond that.
 - If no parcel has any energy, the most unstable one is the surface's.
 - Humidity is over liquid water, even below freezing. Supersaturated air is refused, and so is a dew
   point above the temperature.

@@ -47,10 +47,10 @@ pub fn analyze(levels: [Level], depth: Depth = usual_depth) -> Analysis fails Re
   claim succeeds == is_acceptable(levels)
   claim if fails Refusal { level, fault } { is_fair_refusal(levels, level, fault) }
 
-  // The levels that are tried are just those within the depth.
+  // The levels that are tried are just those within the depth, to a billionth of a hPa.
   claim if succeeds {
     result.energies.size <= levels.size and every at, level in levels {
-      (at < result.energies.size) == (level.pressure >= levels[0].pressure - depth)
+      (at < result.energies.size) == (level.pressure >= levels[0].pressure - depth - 1e-9)
     }
   }
 
@@ -179,14 +179,18 @@ pub fn analyze_all(profiles: [List<Level>], depth: Depth = usual_depth) -> List<
   })
 }
 
+// In hPa. An F64 can't hold a pressure such as 755.7 exactly, so without this, a level that's right
+// at the depth could be left out.
+const depth_slack = 1e-9
+
 fn count_within(levels: [Level], depth: Depth) -> Size {
   proved require profile.is_sound(levels)
   claim 1 <= result <= levels.size
   claim every at, level in levels {
-    (at < result) == (level.pressure >= levels[0].pressure - depth)
+    (at < result) == (level.pressure >= levels[0].pressure - depth - 1e-9)
   }
 
-  lowest = levels[0].pressure - depth
+  lowest = levels[0].pressure - depth - depth_slack
   count = 1 + levels[1..].partition_point(level => level.pressure >= lowest)
   prove every back in 0..count { levels[count - 1 - back].pressure >= lowest }
   prove every at in count..levels.size { not (levels[at].pressure >= lowest) }

@@ -173,9 +173,9 @@ fn total_energy(some_pieces: [Piece]) -> F64 {
   total
 }
 
-// The energy of the parcel from each level within `depth` of the first.
+// The energy of the parcel from each level within `depth` of the first, allowing for rounding.
 pub fn energies(levels: [Level], depth: F64) -> List<F64> {
-  levels.filter(level => level.pressure >= levels[0].pressure - depth).map(level => {
+  levels.filter(level => levels[0].pressure - level.pressure <= depth + 1e-9).map(level => {
     parcel = parcel_at(level)
     base = parcel.cloud_base(levels[levels.size - 1].pressure)
     total_energy(free_pieces(pieces(path(levels, parcel)), base))
