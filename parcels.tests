@@ -48,6 +48,11 @@ test "the top is unknown even if no cloud has formed yet" {
   expect ascent.top == :unknown and ascent.cloud_base is none and ascent.energy == 0.0
 }
 
+test "a cloud that forms right at the last level isn't placed beyond it" {
+  ascent = lift(levels_of([(910.0, 14.8, 44.0), (757.6, 10.0, 10.0)]), 0)
+  expect ascent.cloud_base is some(base) and 757.6 <= base.pressure < 757.601
+}
+
 test "fog under an inversion has its base at the ground, and is never free" {
   ascent = lift(levels_of([(1020.0, each(-30.0, 0.0, 4.3), 100.0), (900.0, 8.0, 40.0)]), 0)
   expect ascent.cloud_base == ascent.start
