@@ -25,6 +25,20 @@ test "a place between levels has the plain version's altitude" (seed: u32) {
   expect found.height.is_near(plain.altitude(levels, 700.0).height, 0.01)
 }
 
+test "a place that's barely inside a layer is inside it by pressure and by height" (seed: u32) {
+  levels = if seed % 2 == 0 { soundings.flawed(seed, 8) } else { soundings.nonsense(seed) }
+  column = Column.new(levels)
+  for at in 1..levels.size {
+    (bottom, top) = (column.air(at - 1).log_height, column.air(at).log_height)
+    (lower, upper) = (column.altitude_of(at - 1), column.altitude_of(at))
+    for place in [bottom.nextafter(top), top.nextafter(bottom)] {
+      found = column.altitude(at - 1, place)
+      expect upper.pressure <= found.pressure <= lower.pressure
+      expect lower.height <= found.height <= upper.height
+    }
+  }
+}
+
 test "the last level is in the column, and under anything above it" {
   levels = soundings.weather(1, each(8, 16, 17, 32))
   column = Column.new(levels)

@@ -63,10 +63,13 @@ pub fn expect_plain(levels: [Level], found: Ascent) {
   }
 }
 
-// A place between levels has its pressure rounded as an F32.
 fn expect_inside(levels: [Level], place: Altitude) {
-  expect 0.99999 * levels[levels.size - 1].pressure <= place.pressure <= levels[0].pressure
+  expect levels[levels.size - 1].pressure <= place.pressure <= levels[0].pressure
   expect 0.0 <= place.height < F64.infinity()
+}
+
+fn is_at_or_under(lower: Altitude, upper: Altitude) -> Bool {
+  lower.height <= upper.height and lower.pressure >= upper.pressure
 }
 
 // Each comparison here fails for a NaN.
@@ -77,22 +80,23 @@ pub fn expect_sensible(levels: [Level], ascent: Ascent) {
   if ascent.cloud_base is some(base) { expect_inside(levels, base) }
   if ascent.top is :at(top) { expect_inside(levels, top) }
 
-  var heights: List<F64> = [0.0, ascent.start.height]
+  var places: List<Altitude> = [ascent.start]
   for layer in ascent.blocking {
     expect 0.0 <= layer.energy < F64.infinity()
     expect_inside(levels, layer.bottom)
     expect_inside(levels, layer.top)
-    heights.extend([layer.bottom.height, layer.top.height])
+    places.extend([layer.bottom, layer.top])
   }
 
   if ascent.top is :at(top) {
-    expect ascent.cloud_base is some(base) and base.height <= top.height
-    heights.push(top.height)
+    expect ascent.cloud_base is some(base) and is_at_or_under(base, top)
+    places.push(top)
   }
 
-  heights.push(plain.altitude(levels, levels[levels.size - 1].pressure).height + 1.0)
-  for at in 1..heights.size { expect heights[at - 1] <= heights[at] }
-  if ascent.cloud_base is some(base) { expect ascent.start.height <= base.height }
+  end = plain.altitude(levels, levels[levels.size - 1].pressure)
+  places.push(Altitude { ..end, height: end.height + 1.0 })
+  for at in 1..places.size { expect is_at_or_under(places[at - 1], places[at]) }
+  if ascent.cloud_base is some(base) { expect is_at_or_under(ascent.start, base) }
   if ascent.top == :never_free { expect ascent.energy == 0.0 and ascent.blocking.is_empty() }
   expect (ascent.warming == :nothing_to_release) == (ascent.top == :never_free)
   if ascent.warming is :degrees(degrees) {
