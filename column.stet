@@ -249,8 +249,10 @@ pub inline fn Column.altitude(self, level: Size, log_height: F32) -> Altitude {
   rise = log_height - lower.log_height
   ends = lower.slope_to(upper).mul_add(rise, 2.0 * lower.virtual_temperature)
   height = (thickness_scale * rise).mul_add(ends, @height(level))
+
+  // Rounding mustn't carry it past the upper level, which may be the last.
   Altitude {
-    pressure: @levels[level].pressure * F64(exp(-rise)),
+    pressure: max(@levels[level].pressure * F64(exp(-rise)), @levels[level + 1].pressure),
     height: F64(smaller(height, @height(level + 1))),
   }
 }
