@@ -1,7 +1,8 @@
 // Runs the built package on more data than the other tests can: a large batch on real threads, and
 // every level of some raw balloon soundings.
 
-import parcels
+import parallel
+import parcels { Level }
 import ../tests/plain
 import ../tests/soundings
 
@@ -9,6 +10,7 @@ fn main() {
   check_batch()
   check_long_sounding()
   check_balloons()
+  check_known_area(1_000_000, 8.3)
 }
 
 fn check_batch() {
@@ -29,7 +31,7 @@ fn check_batch() {
   }
 }
 
-// Rounding has the most steps to add up over in this one.
+// The plain version is slow on this many levels, so only two parcels are compared.
 fn check_long_sounding() {
   levels = soundings.weather(5, 6000)
   analysis = parcels.analyze(levels, F64.infinity())
@@ -57,6 +59,20 @@ fn check_balloons() {
   }
 
   if stormy == 0 { panic("some of these balloons should have a storm") }
+}
+
+// A cloud that's lighter than the air by the same amount all the way up has a known energy.
+fn check_known_area(count: Size, buoyancy: F64) {
+  ground = Level { pressure: 1000.0, temperature: 26.0, humidity: 100.0 }
+  var levels = parallel.filled_by(count, at => {
+    pressure = 1000.0 * 0.15.pow(F64(at) / F64(count - 1))
+    cloud = plain.parcel_at(ground).lifted_moist(pressure)
+    Level { pressure, temperature: cloud.virtual_temperature() - 273.15 - buoyancy, humidity: 0.0 }
+  })
+
+  levels[0] = ground
+  area = 287.04 * buoyancy * (1000.0 / 150.0).ln() * (1.0 - 0.5 / F64(count - 1))
+  check_energies([parcels.lift(levels, 0).energy], [area])
 }
 
 fn check_energies(found: [F64], expected: [F64]) {
