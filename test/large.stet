@@ -10,7 +10,7 @@ fn main() {
   check_batch()
   check_long_sounding()
   check_balloons()
-  check_known_area(1_000_000, 8.3)
+  for count in [1000, 10_000, 100_000, 1_000_000] { check_known_areas(count) }
 }
 
 fn check_batch() {
@@ -61,18 +61,27 @@ fn check_balloons() {
   if stormy == 0 { panic("some of these balloons should have a storm") }
 }
 
-// A cloud that's lighter than the air by the same amount all the way up has a known energy.
-fn check_known_area(count: Size, buoyancy: F64) {
+// A cloud whose buoyancy is the same all the way up has a known energy, or a known inhibition. The
+// bound is well inside the tolerance, so that an error that grows with the count shows early.
+fn check_known_areas(count: Size) {
   ground = Level { pressure: 1000.0, temperature: 26.0, humidity: 100.0 }
-  var levels = parallel.filled_by(count, at => {
+  neutral = parallel.filled_by(count, at => {
     pressure = 1000.0 * 0.15.pow(F64(at) / F64(count - 1))
     cloud = plain.parcel_at(ground).lifted_moist(pressure)
-    Level { pressure, temperature: cloud.virtual_temperature() - 273.15 - buoyancy, humidity: 0.0 }
+    Level { pressure, temperature: cloud.virtual_temperature() - 273.15, humidity: 0.0 }
   })
 
-  levels[0] = ground
-  area = 287.04 * buoyancy * (1000.0 / 150.0).ln() * (1.0 - 0.5 / F64(count - 1))
-  check_energies([parcels.lift(levels, 0).energy], [area])
+  for buoyancy in [0.5, 2.0, 5.0, 8.3, 12.0, -0.5, -8.3] {
+    var levels = neutral.map(level => Level { ..level, temperature: level.temperature - buoyancy })
+    levels[0] = ground
+
+    // A parcel only has blocking layers if it's free above them.
+    levels.push(Level { pressure: 149.9999, temperature: -100.0, humidity: 0.0 })
+    ascent = parcels.lift(levels, 0)
+    found = ascent.energy - ascent.inhibition()
+    area = 287.04 * buoyancy * (1000.0 / 150.0).ln() * (1.0 - 0.5 / F64(count - 1))
+    if not found.is_near(area, 0.25) { panic("{count} levels give {found}, not {area}") }
+  }
 }
 
 fn check_energies(found: [F64], expected: [F64]) {
