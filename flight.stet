@@ -167,6 +167,7 @@ inline fn climb(band: Band, start: Start, highest_base: F32, first: Size, last: 
     prove pair == 0 or top_before(band, pair) <= roots.log_height[level]
     prove identical(top_before(band, pair + 1), roots.log_height[level + 1])
     climber.cross_two(roots, level, start, true)
+    climber.bank_after(skipped + pair)
     pair += 1
     if roots.log_height[level + 1] > highest_base { break }
   }
@@ -192,15 +193,31 @@ inline fn climb(band: Band, start: Start, highest_base: F32, first: Size, last: 
       start,
       false,
     )
+    climber.bank_after(skipped + later)
   }
 
-  row_of(lane => climber.work[lane] * F32(gas_constant / 2.0))
+  row_of(lane => (climber.banked[lane] + climber.work[lane]) * F32(gas_constant / 2.0))
 }
 
 const pairs_per_block = lanes / 2
 
 // The parcels on their way up, with the lift and the size of the buoyancy that they last had.
-data Climber { reached: Row, lift: Row, size: Row, work: Row = zeros }
+data Climber { reached: Row, lift: Row, size: Row, work: Row = zeros, banked: Row = zeros }
+
+// One F32 sum of very many thin layers would drift, so each stretch of them gets its own. The
+// stretches are counted from the ground, so they don't depend on which other parcels are flying.
+inline fn Climber.bank_after(edit self, pair: Size) {
+  claim identical(@reached, old @reached)
+  claim every lane in 0..lanes {
+    if (old self).is_sound(lane) { @is_sound(lane) }
+  }
+
+  if (pair + 1) % pairs_per_stretch != 0 { return }
+  @banked = row_of(lane => @banked[lane] + @work[lane])
+  @work = zeros
+}
+
+const pairs_per_stretch = 256
 
 // Division is the slowest step, so two layers' fractions are added up before it.
 inline fn Climber.cross_two(edit self, roots: Roots, level: Size, start: Start, may_wait: Bool) {
@@ -223,11 +240,13 @@ inline fn Climber.cross_two(edit self, roots: Roots, level: Size, start: Start, 
 }
 
 inline fn add_fractions(sum: F32, a: F32, a_divisor: F32, b: F32, b_divisor: F32) -> F32 {
-  claim if 0.0 <= sum <= 1e33 and is_fraction(a, a_divisor) and is_fraction(b, b_divisor) {
-    0.0 <= result <= 1e33
+  claim if 0.0 <= sum <= 1e20 and is_fraction(a, a_divisor) and is_fraction(b, b_divisor) {
+    0.0 <= result <= 1e20
   }
 
-  sum + a.mul_add(b_divisor, b * a_divisor) / (a_divisor * b_divisor)
+  both = a.mul_add(b_divisor, b * a_divisor) / (a_divisor * b_divisor)
+  prove if is_fraction(a, a_divisor) and is_fraction(b, b_divisor) { 0.0 <= both <= 1e10 }
+  sum + both
 }
 
 // Returns the work in the layer under a level, as a fraction. It's the area of a trapezoid, or of a

@@ -22,12 +22,13 @@ spec fn top_before(band: Band, pair: Int) -> F32 {
   band.blocks[(pair - 1) / pairs_per_block].log_height[(pair - 1) % pairs_per_block * 2 + 1]
 }
 
-// Work that's this large is no longer changed by adding a layer's, however many layers there are.
+// Sums that are this large are no longer changed by adding to them, however many layers there are.
 spec fn Climber.is_sound(self, lane: Lane) -> Bool {
   -200.0 <= @reached[lane] <= 200.0
     and 0.0 <= @lift[lane] <= @size[lane]
     and 1e-12 <= @size[lane] <= 1000.0
-    and 0.0 <= @work[lane] <= 1e33
+    and 0.0 <= @work[lane] <= 1e20
+    and 0.0 <= @banked[lane] <= 1e33
 }
 
 spec fn is_fraction(dividend: F32, divisor: F32) -> Bool {

@@ -1,5 +1,5 @@
-// Runs the built package on more data than the other tests can: a large batch on real threads, and
-// every level of some raw balloon soundings.
+// Runs the built package on more data than the other tests can: a large batch on real threads,
+// every level of some raw balloon soundings, and profiles of up to a million levels.
 
 import parallel
 import parcels { Level }
@@ -31,12 +31,16 @@ fn check_batch() {
   }
 }
 
-// The plain version is slow on this many levels, so only two parcels are compared.
+// The plain version is slow on this many levels, so only two parcels are compared with it.
 fn check_long_sounding() {
   levels = soundings.weather(5, 6000)
   analysis = parcels.analyze(levels, F64.infinity())
   if analysis.energies.size != 6000 { panic("some levels weren't tried") }
   if analysis.most_unstable.energy < 500.0 { panic("this sounding should have a storm") }
+
+  for level, energy in analysis.energies {
+    if parcels.lift(levels, level).energy != energy { panic("level {level} differs when alone") }
+  }
 
   chosen = analysis.most_unstable.level
   check_energies([analysis.surface.energy], plain.energies(levels, 0.0))
