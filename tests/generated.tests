@@ -108,6 +108,23 @@ fn expect_sensible_and_independent(levels: [Level]) {
   }
 }
 
+// The comparisons above skip the layers of a parcel that's neutral at some level.
+test "a neutral level parts two blocking layers, here and in the plain version" {
+  levels = [(1000.0, 0.0), (900.0, 2.0), (800.0, 0.0), (700.0, 2.0), (600.0, -2.0)].map(
+    ((pressure, excess)) => Level {
+      pressure,
+      temperature: 300.0 * (pressure / 1000.0).pow(0.2854) - 273.15 + excess,
+      humidity: 0.0,
+    }
+  )
+
+  for ascent in [parcels.lift(levels, 0), plain.lift(levels, 0)] {
+    expect ascent.blocking is [lower, upper]
+      and lower.top.pressure == 800.0
+      and upper.bottom.pressure == 800.0
+  }
+}
+
 // The buoyancy changes by only 0.2 K across a layer that's 18 km thick.
 test "a very gentle change of sign is placed as well as the tolerance allows" {
   levels = soundings.nonsense(967_214_741)
