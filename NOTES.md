@@ -29,7 +29,8 @@
 7. A parcel's answer doesn't depend on which other parcels or profiles were lifted with it.
 
 ## Other rules
-- A parcel within 0.001 K of its surroundings is neither buoyant nor blocked.
+- A parcel within 0.001 K of its surroundings is neither buoyant nor blocked, so one such level
+  parts two blocking layers.
 - Buoyancy below the cloud base adds no energy, and doesn't offset a blocking layer. It does make
   the top unknown if the profile ends there.
 - A level that's exactly `depth` above the first is tried. To allow for the rounding of decimals, so

@@ -137,12 +137,18 @@ pub fn path(levels: [Level], parcel: Parcel) -> List<Point> {
 }
 
 // A stretch of the path in which the buoyancy keeps one sign.
-data Piece { bottom: F64, top: F64, energy: F64 }
+data Piece { bottom: F64, top: F64, energy: F64, is_heavy: Bool, starts_heavy: Bool }
 
 fn piece(lower: Point, upper: Point) -> Piece {
   mean = (lower.buoyancy + upper.buoyancy) / 2.0
   energy = gas_constant * mean * (lower.pressure / upper.pressure).ln()
-  Piece { bottom: lower.pressure, top: upper.pressure, energy }
+  Piece {
+    bottom: lower.pressure,
+    top: upper.pressure,
+    energy,
+    is_heavy: mean < 0.0,
+    starts_heavy: lower.buoyancy < 0.0,
+  }
 }
 
 fn pieces(points: [Point]) -> List<Piece> {
@@ -228,13 +234,19 @@ pub fn worst_buoyancy(levels: [Level], parcel: Parcel, degrees: F64, layer: Laye
 }
 
 fn blocking_layers(levels: [Level], below_top: [Piece]) -> List<Layer> {
-  var layers = List<Layer>()
-  for run in below_top.chunks_by(each => each.energy < 0.0) {
-    if run[0].energy >= 0.0 { continue }
-    energy = -total_energy(run)
-    bottom = altitude(levels, run[0].bottom)
-    layers.push(Layer { bottom, top: altitude(levels, run[run.size - 1].top), energy })
+  var runs = List<Piece>()
+  for each in below_top {
+    if not each.is_heavy { continue }
+    if each.starts_heavy and edit runs.last() is some(run) {
+      (run.top, run.energy) = (each.top, run.energy + each.energy)
+    } else {
+      runs.push(each)
+    }
   }
 
-  layers
+  runs.map(run => Layer {
+    bottom: altitude(levels, run.bottom),
+    top: altitude(levels, run.top),
+    energy: -run.energy,
+  })
 }
