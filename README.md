@@ -70,7 +70,8 @@ cloud base, so a profile with few levels gives a rough answer.
 
 Parcels are stepped 16 at a time, and only through the layers where one of them could be buoyant, so
 stable air costs little more than reading it. They share the costly part of each level's equation,
-as condensation.stet explains.
+as condensation.stet explains. In stormy air, `analyze` takes time in proportion to the levels tried
+times the levels in all, which is about 0.7 s for a profile of 200,000 levels.
 
 bench/office.stet is a forecast office's run. These are its times on four cores of a shared Intel
 Xeon with AVX-512, including the time to read and drop the answers. With only AVX2 they're about 1.1
@@ -96,9 +97,9 @@ matches the physics is only tested.
   has. Too much vapor is only named if there's no other fault, at the lowest level that has it, and
   never for a level with no humidity. A level's vapor is worked out by the package's own
   approximations, whose accuracy is only tested.
-- **The levels that are tried** are just those within the depth. Each one's listed energy comes from
-  lifting its own air, or is 0 if a screen for stable air ruled it out. That the screen is right is
-  only tested.
+- **The levels that are tried** are just those within the depth, to a billionth of a hPa. Each one's
+  listed energy comes from lifting its own air, or is 0 if a screen for stable air ruled it out.
+  That the amount is right, and that the screen is, are only tested.
 - **The chosen start** is the lowest with the greatest of the `energies`. It has the energy that's
   listed for it, and so does the surface parcel.
 - **No parcel's `energy` is a NaN, an infinity or negative.** This rests on the sum counting a
@@ -140,6 +141,9 @@ but not against another program or real soundings. On generated profiles, both o
 - The top is unknown just when the plain version's parcel is buoyant at the last level, unless it's
   within 0.002 K of neutral there, and the screen for stable air never rules out a buoyant cloud.
 - The limit on vapor is within 0.01% of a tenth, over the whole range of pressures and temperatures.
+- Energies and inhibitions match known areas within 0.25 J/kg, from a thousand levels to a million.
+- A level that's exactly at the depth is tried, with pressures of up to six decimals.
+- Every place is inside the profile, and they're in order by both height and pressure.
 - The solver's trials reach their targets, over the whole range of entropies and pressures.
 - No height, pressure, warming or blocking layer's energy is a NaN, an infinity or negative.
 - A parcel gets exactly the same answer alone as in a row of others.
