@@ -16,7 +16,7 @@
   three trial solutions at each level, and each finds its own root from those. There's no stored
   table of adiabats. Layers where no parcel could be buoyant are skipped.
 - **What tolerance?** Energies match the plain version's within 1 J/kg plus 0.05%. Tops, blocking
-  layers and warming have none when a parcel is within 0.003 K of neutral at some level.
+  layers and warming needn't match if a parcel is within 0.003 K of neutral at some level.
 - **Should a layer that's barely buoyant count for the top?** Any from 0.001 K does. So there,
   rounding can move a top by kilometers, and the inhibition and the warming with it, while the energy
   stays the same. A least energy for a layer would make such jumps rarer, but would change answers.
