@@ -1,25 +1,7 @@
 # Notes
 
 ## Open questions about the spec
-- **What is "the warming needed"?** Taken as the least warming of the starting air, with its
-  moisture and its surroundings unchanged, at which it's nowhere heavier than the air around it,
-  up to the top of its highest blocking layer. Air with no energy has nothing to release, even if
-  enough warming would give it some.
-- **Which top counts when a parcel is buoyant in several layers?** The highest. So a cap above a
-  shallow buoyant layer is still listed as blocking, and the inhibition can be larger than in tools
-  that stop counting at the first buoyant level.
-- **Are two equal pressures out of order?** Yes, since they give two temperatures for one height.
-- **Which starting heights are tried?** Every level in the lowest 300 hPa, as is usual among
-  forecasters. The caller can choose another depth.
-- **How is condensation to be solved at each level?** Taken to leave the way of finding the root
-  open, as long as it's found as the package runs, with one parcel in each lane. The parcels share
-  three trial solutions at each level, and each finds its own root from those. There's no stored
-  table of adiabats. Layers where no parcel could be buoyant are skipped.
-- **What tolerance?** Energies match the plain version's within 1 J/kg plus 0.05%. Tops, blocking
-  layers and warming needn't match if a parcel is within 0.003 K of neutral at some level.
-- **Should a layer that's barely buoyant count for the top?** Any from 0.001 K does. So there,
-  rounding can move a top by kilometers, and the inhibition and the warming with it, while the energy
-  stays the same. A least energy for a layer would make such jumps rarer, but would change answers.
+None.
 
 ## Rules that must always hold
 1. A profile whose pressures are out of order is refused, and I'm told the exact level. A sound
@@ -31,8 +13,30 @@
 5. The warming that I'm told is enough to clear every blocking layer, and noticeably less isn't.
 6. I never get a NaN, an infinity or a negative energy, whatever the profile.
 7. A parcel's answer doesn't depend on which other parcels or profiles were lifted with it.
+8. The same air gets exactly the same ascent, whether it's a level's, the mixed layer's or my own.
+9. The mixed air comes from its layer alone. Changing a level above the first one at or over the
+   layer's top never changes it.
+
+Rules 1, 2 and 4 to 7 hold for the mixed layer and for air of my own too.
 
 ## Other rules
+- The warming is the least warming of the starting air, with its moisture and its surroundings
+  unchanged, at which it's nowhere heavier than the air around it, up to the top of its highest
+  blocking layer. Air with no energy has nothing to release, even if enough warming would give it
+  some.
+- If a parcel is buoyant in several layers, the highest top counts. So a cap above a shallow buoyant
+  layer is still listed as blocking, and the inhibition can be larger than in tools that stop
+  counting at the first buoyant level.
+- A layer that's barely buoyant, by 0.001 K or more, still counts for the top. A least energy for a
+  layer would only move the jump that README.md warns of.
+- Two equal pressures are out of order, since they give two temperatures for one height.
+- Every level in the lowest 300 hPa is tried, unless the caller chooses another depth. Neither the
+  mixed layer nor air of my own competes for the most unstable start.
+- Condensation is solved as the package runs, with one parcel in each lane. The parcels share three
+  trial solutions at each level, and each finds its own root from those. There's no stored table of
+  adiabats. Layers where no parcel could be buoyant are skipped.
+- Energies match the plain version's within 1 J/kg plus 0.05%. Tops, blocking layers and warming
+  needn't match if a parcel is within 0.003 K of neutral at some level.
 - A parcel within 0.001 K of its surroundings is neither buoyant nor blocked, so one such level
   parts two blocking layers.
 - Buoyancy below the cloud base adds no energy, and doesn't offset a blocking layer. It does make
@@ -45,3 +49,22 @@
 - A humidity too small for an F32 (about 1e-36%) counts as perfectly dry, and makes no cloud.
 - Too much vapor is only reported for a profile that has no other fault, and then at the lowest
   level that has it. Air within 0.01% of the limit may fall on either side.
+
+### Air of my own
+- An air starts at its own pressure, anywhere from the first level's to the last level's, in the
+  surroundings as they were measured. Its level is the highest one at or under the start.
+- Air that starts heavier than its surroundings is blocked from the start, unless it's never free.
+  Its warming is counted from the temperature that I gave.
+- A bad profile refuses the whole call, even with no airs. A bad air spoils only its own answer. I'm
+  told the first limit that it breaks, of pressure, temperature, humidity and vapor, and only if it
+  breaks none, that it's outside the profile.
+- One call for many airs is faster than a call for each.
+
+### The mixed layer
+- The mixed air has the layer's mean potential temperature and mean mixing ratio. Both are averaged
+  over pressure, and are linear in pressure between levels. It starts at the first level's pressure,
+  and if it would be supersaturated there, it keeps its temperature and has a humidity of 100%.
+- A level within a billionth of a hPa under the layer's top counts as at the top, and the layer ends
+  there. So a depth that small gives the first level's air, as 0 does.
+- A profile that ends under the top is too shallow, and mixed air over 100 °C is too hot. Neither is
+  a refusal, and a bad profile is refused before either is looked at.

@@ -54,6 +54,11 @@ first level.
 | `blocking`, `inhibition()` | Each layer below the top where the parcel is heavier than its surroundings, with the energy that it takes to cross, and their total (CIN). A parcel that's never free has none. |
 | `warming` | `:degrees(d)`, the least warming of the starting air that clears those layers, plus 0.004 °C for error, rounded up to 0.01 °C. Otherwise it's `:nothing_to_release`, or `:out_of_reach` if that would pass 100 °C. |
 
+**The top can jump.** It's the top of the highest layer where the cloud is buoyant at all, even by
+0.001 K. If that layer is barely buoyant, a tiny change in the input, or just rounding, can move the
+top by kilometers. The blocking layers, the inhibition and the warming jump with it, while the energy
+hardly changes.
+
 A bad profile fails with a `Refusal { level, fault }`, whose level counts from 0. A profile needs at
 least two levels, with strictly falling pressures from 1200 to 0.001 hPa, temperatures from -150 to
 100 °C, humidities from 0 to 100%, and vapor that's at most a tenth of each level's pressure.
