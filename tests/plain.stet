@@ -121,7 +121,8 @@ pub fn altitude(levels: [Level], pressure: F64) -> Altitude {
 // The parcel's buoyancy at its start, at each level above that, and at its cloud base.
 pub fn path(levels: [Level], parcel: Parcel) -> List<Point> {
   base = parcel.cloud_base(levels[levels.size - 1].pressure)
-  var pressures = levels.map(level => level.pressure).filter(p => p <= parcel.pressure)
+  var pressures = levels.map(level => level.pressure).filter(p => p < parcel.pressure)
+  pressures.push(parcel.pressure)
   if base is some(pressure) { pressures.push_unique(pressure) }
 
   pressures.sorted_by(pressure => -pressure).map(pressure => {
@@ -188,8 +189,11 @@ pub fn energies(levels: [Level], depth: F64) -> List<F64> {
   })
 }
 
-pub fn lift(levels: [Level], level: Size) -> Ascent {
-  parcel = parcel_at(levels[level])
+pub fn lift(levels: [Level], level: Size) -> Ascent { lift_air(levels, levels[level]) }
+
+// The air starts at its own pressure, which has to be inside the profile.
+pub fn lift_air(levels: [Level], air: Level) -> Ascent {
+  parcel = parcel_at(air)
   base = parcel.cloud_base(levels[levels.size - 1].pressure)
   points = path(levels, parcel)
   all = pieces(points)
@@ -204,7 +208,7 @@ pub fn lift(levels: [Level], level: Size) -> Ascent {
 
   blocking = blocking_layers(levels, all.filter(each => each.top >= ceiling))
   Ascent {
-    level,
+    level: levels.count(level => level.pressure >= air.pressure) - 1,
     start: altitude(levels, parcel.pressure),
     cloud_base: base.map(pressure => altitude(levels, pressure)),
     top,

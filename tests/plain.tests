@@ -1,5 +1,7 @@
 // The plain version judges the package, so it's checked against physics that it doesn't use.
 
+import ./soundings
+
 test "the saturation pressure matches the steam tables" {
   (celsius, pressure) = each((0.01, 6.117), (10.0, 12.28), (20.0, 23.39), (40.0, 73.85))
   expect saturation_pressure(celsius + 273.15).is_near(pressure, pressure * 0.002)
@@ -64,4 +66,18 @@ test "a parcel that's 2 K lighter than the air has the energy of that area" {
   ascent = lift(levels, 0)
   expect ascent.energy.is_near(287.04 * 2.0 * 2.0.ln(), 0.1)
   expect ascent.top == :unknown and ascent.inhibition() == 0.0
+}
+
+test "air that starts between two levels has the owner's answer" {
+  ascent = lift_air(soundings.day(), Level.from_dewpoint(900.0, 22.0, 18.0))
+  expect ascent.level == 1 and ascent.start.height.is_near(927.0, 0.5)
+  expect ascent.energy.is_near(2199.5, 0.05) and ascent.inhibition().is_near(29.7, 0.05)
+  expect ascent.warming is :degrees(degrees) and degrees.is_near(4.49, 0.02)
+}
+
+test "so does air that starts heavier than its surroundings" {
+  ascent = lift_air(soundings.day(), Level.from_dewpoint(1000.0, 25.0, 20.0))
+  expect ascent.blocking is [layer] and layer.bottom == ascent.start
+  expect ascent.energy.is_near(1091.7, 0.05) and ascent.inhibition().is_near(288.9, 0.05)
+  expect ascent.warming is :degrees(degrees) and degrees.is_near(10.33, 0.02)
 }

@@ -4,6 +4,28 @@ import random
 import ../profile { Level }
 import ./plain
 
+// Takes pressures in hPa, and temperatures and dew points in °C.
+pub fn from_dewpoints(rows: [(F64, F64, F64)]) -> List<Level> {
+  rows.map(((pressure, temperature, dewpoint)) => {
+    Level.from_dewpoint(pressure, temperature, dewpoint)
+  })
+}
+
+// A summer day with a cap at 800 hPa, for which the owner gave the answers.
+pub fn day() -> List<Level> {
+  from_dewpoints([
+    (1000.0, 31.0, 20.0),
+    (925.0, 22.0, 17.0),
+    (850.0, 17.0, 12.0),
+    (800.0, 18.0, 2.0),
+    (700.0, 10.0, -6.0),
+    (500.0, -10.0, -25.0),
+    (300.0, -38.0, -50.0),
+    (200.0, -56.0, -67.0),
+    (100.0, -63.0, -80.0),
+  ])
+}
+
 // Weather of the usual kind: a mixed layer at the ground, a cap on top of it, air that cools with
 // height, and a stratosphere. As in a weather model, the levels are closest near the ground.
 pub fn weather(seed: Int, count: Size) -> List<Level> {
