@@ -46,6 +46,42 @@ Refusal is Shown {
   fn text(self) -> Text { "level {@level} is refused: {@fault.reason}" }
 }
 
+// Why a caller's own air wasn't lifted. It's a type apart from Fault, so that it can't be taken for
+// a fault in the profile.
+pub table AirFault | reason: Str {
+  bad_pressure     | Fault.bad_pressure.reason
+  bad_temperature  | Fault.bad_temperature.reason
+  bad_humidity     | Fault.bad_humidity.reason
+  too_much_vapor   | Fault.too_much_vapor.reason
+  outside_profile  | "its pressure isn't between the first level's and the last level's"
+}
+
+AirFault is Shown {
+  fn text(self) -> Text { "the air isn't lifted: {@reason}" }
+}
+
+// Returns the first fault in the table that a caller's own air has.
+pub inline fn air_fault(levels: [Level], air: Level) -> AirFault? {
+  proved require levels.size > 0
+  claim result == first_air_fault(levels, air)
+
+  match air.fault() {
+    :bad_pressure => return :bad_pressure
+    :bad_temperature => return :bad_temperature
+    :bad_humidity => return :bad_humidity
+    else => {}
+  }
+
+  // These are the steps that a Column takes, so an air is judged just as a level would be.
+  coldness = F32(freezing) / (F32(air.temperature) + F32(freezing))
+  log_height = -ln(F32(air.pressure) * 0.001)
+  saturated = saturated_share(coldness, log_temperature_at(coldness), log_height)
+  if saturated * (F32(air.humidity) * 0.01) > moist_air.max_share { return :too_much_vapor }
+
+  is_inside = levels[levels.size - 1].pressure <= air.pressure <= levels[0].pressure
+  if is_inside { none } else { :outside_profile }
+}
+
 // Fails at the lowest level that has a fault. `too_much_vapor` is left to Column.new, which works
 // out the vapor anyway.
 pub fn check(levels: [Level]) fails Refusal {
@@ -94,6 +130,20 @@ pub spec fn is_fair_refusal(levels: [Level], at: Int, fault: Fault) -> Bool {
     and 0 <= at < levels.size
     and is_too_moist(levels[at])
     and every below in 0..at { not is_too_moist(levels[below]) }
+}
+
+pub spec fn first_air_fault(levels: [Level], air: Level) -> AirFault? {
+  require levels.size > 0
+
+  if has_fault([air], 0, :bad_pressure) { return :bad_pressure }
+  if has_fault([air], 0, :bad_temperature) { return :bad_temperature }
+  if has_fault([air], 0, :bad_humidity) { return :bad_humidity }
+  if is_too_moist(air) { return :too_much_vapor }
+  if air.pressure <= levels[0].pressure and air.pressure >= levels[levels.size - 1].pressure {
+    none
+  } else {
+    :outside_profile
+  }
 }
 
 pub spec fn is_too_moist(level: Level) -> Bool { vapor_share(level) > 0.1 }

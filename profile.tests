@@ -65,3 +65,25 @@ test "an impossible dew point is refused" {
   levels[1] = Level.from_dewpoint(850.0, 10.0, each(10.1, 99_999.0, 1e37, -999.0, F64.nan()))
   expect check(levels) fails Refusal { level: 1, fault: :bad_humidity }
 }
+
+fn fault_of(pressure: F64, temperature: F64, humidity: F64) -> AirFault? {
+  air_fault(at_pressures([1000.0, 850.0, 100.0]), Level { pressure, temperature, humidity })
+}
+
+test "an air may be anywhere from the first level to the last, and no further" {
+  expect fault_of(each(1000.0, 900.0, 850.0, 100.0), 10.0, 50.0) is none
+
+  outside = each(1200.0, 1000.0.nextafter(2000.0), 100.0.nextafter(0.0), 0.001)
+  expect fault_of(outside, 10.0, 0.0) == :outside_profile
+}
+
+test "an air is told the first limit that it breaks, even if it's outside the profile" {
+  expect fault_of(each(1200.1, 0.0, F64.nan(), F64.infinity()), 999.0, -1.0) == :bad_pressure
+
+  pressure = each(900.0, 1010.0, 99.0)
+  expect fault_of(pressure, each(-150.1, 100.1, F64.nan()), -1.0) == :bad_temperature
+  expect fault_of(pressure, 90.0, each(-0.1, 100.1, F64.nan())) == :bad_humidity
+  expect fault_of(pressure, 90.0, 100.0) == :too_much_vapor
+}
+
+expect "{AirFault.bad_humidity}" == "the air isn't lifted: its humidity isn't between 0 and 100%"
