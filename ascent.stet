@@ -30,7 +30,7 @@ pub type Warming =
   | out_of_reach
 
 pub data Ascent {
-  // The index of the level that the parcel starts from, and where that is.
+  // The index of the highest level at or under the parcel's start, and where it starts.
   level: Size,
   start: Altitude,
   // This is none if no cloud has formed by the last level.

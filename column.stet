@@ -9,7 +9,7 @@ import ./moist_air { dry_lapse, freezing, gas_constant, gravity, lightness, max_
 import ./profile {
   Level, Refusal, is_acceptable, is_fair_fault, is_fair_refusal, is_sound, vapor_share,
 }
-import ./readings { level_in }
+import ./readings { Readings, level_in }
 import ./rows { Row, lanes, larger, last_lane, mask_of, row_of, shifted_up, smaller, zeros }
 
 // The air at a run of levels, one in each lane. moist_air.stet gives the units.
@@ -96,12 +96,27 @@ inline fn read_blocks(levels: [Level]) -> List<Block> fails Refusal {
     }
   }
 
-  readings.read(levels, read => Block {
+  readings.read(levels, read => dry_block(read))
+}
+
+inline fn dry_block(read: Readings) -> Block {
+  Block {
     log_height: row_of(lane => -ln(read.pressure[lane] * 0.001)),
     virtual_temperature: read.temperature,
     coldness: row_of(lane => F32(freezing) / read.temperature[lane]),
     humidity: read.humidity,
-  })
+  }
+}
+
+// A block of airs that aren't levels of a column, so it has no heights or entropy floors.
+pub inline fn Block.of_airs(read: Readings) -> Block {
+  var blocks = [dry_block(read)]
+  add_saturation(edit blocks)
+  block = blocks[0]
+  Block {
+    ..block,
+    virtual_temperature: row_of(lane => read.temperature[lane] * lightness(block.share(lane))),
+  }
 }
 
 inline fn add_saturation(edit blocks: [Block]) {
@@ -233,6 +248,21 @@ pub inline fn Column.altitude_of(self, level: Size) -> Altitude {
   proved require level < @levels.size
 
   Altitude { pressure: @levels[level].pressure, height: F64(@height(level)) }
+}
+
+// The place is at `level`, or in the layer above it.
+pub spec fn Column.has_place(self, level: Size, log_height: F32) -> Bool {
+  level < @levels.size
+    and @air(level).log_height <= log_height <= @air(min(level + 1, @levels.size - 1)).log_height
+}
+
+// The virtual temperature at such a place.
+pub inline fn Column.surroundings(self, level: Size, log_height: F32) -> F32 {
+  proved require @has_place(level, log_height)
+
+  lower = @air(level)
+  if log_height == lower.log_height { return lower.virtual_temperature }
+  lower.temperature_at(lower.slope_to(@air(level + 1)), log_height)
 }
 
 // The altitude of a place that's at `level`, or in the layer above it.

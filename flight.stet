@@ -7,7 +7,7 @@
 part proofs/flight
 
 import cpu/simd512
-import ./column { Air, Column, is_in_order, is_in_range, lanes_are_in_order }
+import ./column { Air, Block, Column, is_in_order, is_in_range }
 import ./condensation { Band, Roots, Solver }
 import ./moist_air { gas_constant, neutral_buoyancy }
 import ./parcel { Parcels }
@@ -31,15 +31,18 @@ pub inline fn hopeful(column: Column, at: Size, parcels: Parcels) -> Mask {
   mask_of(lane => parcels.entropy[lane] > floors[lane])
 }
 
-// Returns the energies in J/kg of the `wanted` parcels of block `at`, and 0 for the others.
+// Returns the energies in J/kg of the `wanted` parcels, and 0 for the others. They're made from the
+// air in `block`, and none starts below level `lowest`.
 pub simd fn fly(
   column: Column,
   edit solver: Solver,
-  at: Size,
+  lowest: Size,
+  block: Block,
   parcels: Parcels,
   wanted: Mask,
 ) -> Row {
-  proved require at < column.blocks.size and parcels.start_from(column.blocks[at])
+  proved require lowest < column.levels.size and parcels.start_from(block)
+  proved require every lane in 0..lanes { column.air(lowest).log_height <= block.log_height[lane] }
   proved require solver.is_for(column)
   claim solver.is_for(column)
   claim every lane in 0..lanes { is_energy(result[lane]) }
@@ -65,21 +68,16 @@ pub simd fn fly(
 
     lowest_base = rows.least(rows.masked(flying, parcels.base, ceiling))
     highest_base = greatest(rows.masked(flying, parcels.base, F32.min_value()))
-    prove every lane in 0..lanes { column.air(at * lanes).log_height <= parcels.base[lane] } by {
-      lanes_are_in_order(column.blocks[at].log_height, 0, lane)
-    }
-
+    prove every lane in 0..lanes { column.air(lowest).log_height <= parcels.base[lane] }
     prove parcels.base[rows.first_lane(flying)] < ceiling
-    first = column.level_under(lowest_base, at * lanes) + 1
+    first = column.level_under(lowest_base, lowest) + 1
     edit band = solver.band_around(middle)
     band.cover(column, middle, first / lanes, last / lanes)
 
     surroundings = temperatures_at(column, parcels.base, flying, first - 1)
     start = Start {
       base: parcels.base,
-      buoyancy: row_of(
-        lane => parcels.base_temperature(column.blocks[at], lane) - surroundings[lane]
-      ),
+      buoyancy: row_of(lane => parcels.base_temperature(block, lane) - surroundings[lane]),
       offset: row_of(lane => parcels.entropy[lane] - middle),
     }
 

@@ -1,11 +1,11 @@
-// A level's air as a parcel: where its cloud forms, and what it keeps on the way up.
+// Air as a parcel: where its cloud forms, and what it keeps on the way up.
 
 import ./column { Block, Column, is_in_range }
 import ./lane_math { exp, ln }
 import ./moist_air { dry_lapse, latent_entropy, saturation_b_over_freezing, saturation_c }
-import ./rows { Lane, Row, lanes, larger, mask_of, row_of }
+import ./rows { Lane, Mask, Row, has_lane, lanes, larger, mask_of, row_of }
 
-// The parcels from one block of levels. moist_air.stet gives the units.
+// The parcels from one block of levels or of airs. moist_air.stet gives the units.
 pub data Parcels {
   // The log_height of the cloud base, which may be above the last level.
   base: Row,
@@ -22,7 +22,10 @@ pub spec fn Parcels.start_from(self, block: Block) -> Bool {
 // The base of a parcel that has no vapor. It's above any profile.
 const no_base: F32 = 1000.0
 
-pub inline fn Parcels.new(block: Block) -> Parcels {
+// A block of levels is refined until all of it has settled, so a very dry lane changes the last
+// bits of the others. Lanes that are `unrelated` mustn't affect each other, so each stops by
+// itself.
+pub inline fn Parcels.new(block: Block, unrelated: Bool = false) -> Parcels {
   claim if is_in_range(block.log_height) { result.start_from(block) }
 
   // A parcel is saturated once its log_temperature has fallen by the `cooling` that solves
@@ -41,6 +44,7 @@ pub inline fn Parcels.new(block: Block) -> Parcels {
       / (slope * bend.mul_add(dryness[lane], square))
   })
 
+  var moving = Mask.max_value()
   for _ in 0..max_rounds {
     excess = row_of(lane => {
       ratio = exp(cooling[lane])
@@ -48,8 +52,13 @@ pub inline fn Parcels.new(block: Block) -> Parcels {
       error / a[lane].mul_add(ratio, -c)
     })
 
-    cooling = row_of(lane => larger(cooling[lane] - excess[lane], 0.0))
-    if mask_of(lane => excess[lane].abs() > 0.001) == 0 { break }
+    cooling = row_of(lane => {
+      if has_lane(moving, lane) { larger(cooling[lane] - excess[lane], 0.0) } else { cooling[lane] }
+    })
+
+    unsettled = moving & mask_of(lane => excess[lane].abs() > 0.001)
+    if unsettled == 0 { break }
+    if unrelated { moving = unsettled }
   }
 
   base_coldness = row_of(lane => {
@@ -78,6 +87,7 @@ inline fn is_dry(block: Block, lane: Lane) -> Bool { block.humidity[lane] < F32.
 
 // One lane of Parcels, with the air that it started as.
 pub data Parcel {
+  // It starts at this level, or in the layer above it.
   level: Size,
   log_height: F32,
   virtual_temperature: F32,
@@ -97,12 +107,15 @@ pub spec fn parcel_from(column: Column, level: Size) -> Parcel {
 }
 
 pub spec fn Parcel.is_in(self, column: Column) -> Bool {
-  @level < column.levels.size and column.air(@level).log_height <= @base
+  column.has_place(@level, @log_height) and @log_height <= @base
 }
 
 // `block` has to be the one that holds `level`.
 pub inline fn Parcels.at(self, block: Block, level: Size) -> Parcel {
-  lane = level % lanes
+  @in_lane(block, level % lanes, level)
+}
+
+pub inline fn Parcels.in_lane(self, block: Block, lane: Lane, level: Size) -> Parcel {
   Parcel {
     level,
     log_height: block.log_height[lane],

@@ -9,6 +9,7 @@ part proofs/parcels
 
 import parallel
 import cpu/simd512
+import ./airs { Flown }
 import ./ascent
 import ./column { Column }
 import ./condensation { Solver }
@@ -16,11 +17,12 @@ import ./flight
 import ./parcel { Parcels, parcel_from }
 import ./path
 import ./profile { is_acceptable, is_fair_refusal }
-import ./rows { Lane, Row, lanes }
+import ./rows { Lane, Mask, Row, lanes }
 
 pub type Level = profile.Level
 pub type Refusal = profile.Refusal
 pub type Fault = profile.Fault
+pub type AirFault = profile.AirFault
 pub type Altitude = ascent.Altitude
 pub type Ascent = ascent.Ascent
 pub type Layer = ascent.Layer
@@ -123,7 +125,7 @@ simd fn survey(column: Column, tried: Size) -> Analysis {
     wanted = flight.hopeful(column, at, parcels) & rows.lanes_of(at, 0, tried)
     if wanted == 0 { continue }
 
-    row = flight.fly(column, edit solver, at, parcels, wanted)
+    row = flight.fly(column, edit solver, at * lanes, column.blocks[at], parcels, wanted)
     spec before = energies
     record(edit energies, at, row)
     lane = rows.first_greatest(row)
@@ -134,11 +136,11 @@ simd fn survey(column: Column, tried: Size) -> Analysis {
     }
   }
 
-  surface = path.describe(column, edit solver, ground, energies[0])
+  surface = path.describe(column, edit solver, column.levels[0], ground, energies[0])
   most_unstable = if best.level == 0 {
     surface
   } else {
-    path.describe(column, edit solver, best, F64(most))
+    path.describe(column, edit solver, column.levels[best.level], best, F64(most))
   }
 
   Analysis { surface, most_unstable, energies }
@@ -230,8 +232,54 @@ simd fn lift_alone(column: Column, level: Size) -> Ascent {
   at = level / lanes
   parcels = Parcels(column.blocks[at])
   wanted = flight.hopeful(column, at, parcels) & rows.lanes_of(at, level, level + 1)
-  energy = flight.fly(column, edit solver, at, parcels, wanted)[level % lanes]
-  path.describe(column, edit solver, parcels.at(column.blocks[at], level), F64(energy))
+  row = flight.fly(column, edit solver, at * lanes, column.blocks[at], parcels, wanted)
+  parcel = parcels.at(column.blocks[at], level)
+  path.describe(column, edit solver, column.levels[level], parcel, F64(row[level % lanes]))
+}
+
+pub type AirOutcome = lifted(Ascent) | bad_air(AirFault)
+
+// Lifts each of the caller's own `airs` from its own pressure, and returns an outcome for each, in
+// order. A bad air doesn't affect the others.
+pub fn lift_airs(levels: [Level], airs: [Level]) -> List<AirOutcome> fails Refusal {
+  lift_in_rows(Column.new(levels), airs)
+}
+
+simd fn lift_in_rows(column: Column, airs: [Level]) -> List<AirOutcome> {
+  simd512.enable()
+  var solver = Solver(column.blocks[0], Parcels(column.blocks[0]).entropy)
+  var outcomes = List<AirOutcome>()
+  outcomes.reserve_exact(airs.size)
+  for at in 0..airs.size.ceil_div(lanes) {
+    run = airs[at * lanes..min(at * lanes + lanes, airs.size)]
+    var faults: [AirFault?; lanes] = [none; lanes]
+    for lane, air in run { faults[lane] = profile.air_fault(column.levels, air) }
+
+    wanted = rows.mask_of(lane => lane < run.size and faults[lane] is none)
+    flown = Flown(column, edit solver, run, wanted)
+    for lane, air in run {
+      outcomes.push(match faults[lane] {
+        some(fault) => :bad_air(fault)
+        none => :lifted(ascent_of(column, edit solver, flown, lane, air))
+      })
+    }
+  }
+
+  outcomes
+}
+
+// The last bits of a level's ascent depend on the levels in its block, as Parcels.new explains. So
+// air that's the same as a level is lifted as that level.
+inline fn ascent_of(
+  column: Column,
+  edit solver: Solver,
+  flown: Flown,
+  lane: Lane,
+  air: Level,
+) -> Ascent {
+  level = flown.levels[lane]
+  if air == column.levels[level] { return lift_alone(column, level) }
+  flown.describe(column, edit solver, lane, air)
 }
 
 spec fn is_best_chosen(analysis: Analysis) -> Bool {
@@ -261,8 +309,8 @@ spec fn was_lifted(column: Column, level: Size, energy: F64) -> Bool {
   (at, lane) = (level / lanes, level % lanes)
   at < column.blocks.size
     and if has_bit(flight.hopeful(column, at, Parcels(column.blocks[at])), lane) {
-      any flight.fly(_, _, block, flown, wanted) returned row {
-        block == at
+      any flight.fly(_, _, _, block, flown, wanted) returned row {
+        identical(block, column.blocks[at])
           and identical(flown, Parcels(column.blocks[at]))
           and has_bit(wanted, lane)
           and energy == F64(row[lane])

@@ -6,6 +6,7 @@ import ./column { Column, levels_are_in_order }
 import ./condensation { Band, Solver, cloud_buoyancy }
 import ./moist_air { gas_constant, neutral_buoyancy }
 import ./parcel { Parcel }
+import ./profile { Level }
 import ./rows {
   Lane, Mask, Row, first_lane, lanes, lanes_of, larger, mask_of, row_of, shifted_up, smaller,
 }
@@ -30,14 +31,21 @@ pub spec fn is_honest_top(column: Column, parcel: Parcel, top: Top) -> Bool {
   }
 }
 
-pub simd fn describe(column: Column, edit solver: Solver, parcel: Parcel, energy: F64) -> Ascent {
+// `air` is what the parcel was made from.
+pub simd fn describe(
+  column: Column,
+  edit solver: Solver,
+  air: Level,
+  parcel: Parcel,
+  energy: F64,
+) -> Ascent {
   proved require parcel.is_in(column) and solver.is_for(column)
   claim solver.is_for(column)
   claim result.level == parcel.level and identical(result.energy, energy)
   claim is_honest_top(column, parcel, result.top)
 
   simd512.enable()
-  path = ParcelPath(column, parcel)
+  path = ParcelPath(column, parcel, air.pressure)
   var top = Top.never_free, barriers = Barriers {}
 
   spec last = column.levels.size - 1
@@ -61,7 +69,7 @@ pub simd fn describe(column: Column, edit solver: Solver, parcel: Parcel, energy
 
   if top is :never_free { top = follow_without_cloud(column, path, edit barriers) }
   warming = if barriers.highest is some(highest) {
-    least_warming(column, parcel, highest.level, highest.log_height)
+    least_warming(column, parcel, air.temperature, highest.level, highest.log_height)
   } else if top is :never_free {
     :nothing_to_release
   } else {
@@ -70,8 +78,12 @@ pub simd fn describe(column: Column, edit solver: Solver, parcel: Parcel, energy
 
   Ascent {
     level: parcel.level,
-    start: column.altitude_of(parcel.level),
-    cloud_base: if path.has_cloud { column.altitude(path.under_base, parcel.base) } else { none },
+    start: path.start,
+    cloud_base: if path.has_cloud {
+      path.altitude(column, path.under_base, parcel.base)
+    } else {
+      none
+    },
     top,
     energy,
     blocking: take barriers.layers,
@@ -79,10 +91,13 @@ pub simd fn describe(column: Column, edit solver: Solver, parcel: Parcel, energy
   }
 }
 
-// A path joins the parcel's buoyancy at each level and at its cloud base by straight lines. It has
-// a dry part that ends at the base, and a cloudy part that starts there.
+// A path joins the parcel's buoyancy at its start, at each level above that and at its cloud base
+// by straight lines. It has a dry part that ends at the base, and a cloudy part that starts there.
 data ParcelPath {
   parcel: Parcel,
+  start: Altitude,
+  // This is 0 for a level's own air.
+  start_buoyancy: F32,
   // The highest level that's at or below the base.
   under_base: Size,
   has_cloud: Bool,
@@ -99,15 +114,21 @@ spec fn ParcelPath.is_in(self, column: Column) -> Bool {
     }
 }
 
-inline fn ParcelPath.new(column: Column, parcel: Parcel) -> ParcelPath {
+inline fn ParcelPath.new(column: Column, parcel: Parcel, pressure: F64) -> ParcelPath {
   proved require parcel.is_in(column)
   claim identical(result.parcel, parcel) and result.is_in(column)
+
+  start = Altitude { pressure, height: column.altitude(parcel.level, parcel.log_height).height }
+  start_buoyancy =
+    buoyancy_of(parcel.virtual_temperature - column.surroundings(parcel.level, parcel.log_height))
 
   under_base = column.level_under(parcel.base, parcel.level)
   lower = column.air(under_base)
   if under_base == column.levels.size - 1 {
     return ParcelPath {
       parcel,
+      start,
+      start_buoyancy,
       under_base,
       has_cloud: parcel.base == lower.log_height,
       base_buoyancy: 0.0,
@@ -116,7 +137,22 @@ inline fn ParcelPath.new(column: Column, parcel: Parcel) -> ParcelPath {
 
   surroundings = lower.temperature_at(lower.slope_to(column.air(under_base + 1)), parcel.base)
   base_buoyancy = buoyancy_of(parcel.base_temperature - surroundings)
-  ParcelPath { parcel, under_base, has_cloud: true, base_buoyancy }
+  ParcelPath { parcel, start, start_buoyancy, under_base, has_cloud: true, base_buoyancy }
+}
+
+// The altitude of a place on the path that's at `level`, or in the layer above it. An F32 can't
+// hold the pressure of a start between two levels, and rounding mustn't put anything under that.
+inline fn ParcelPath.altitude(self, column: Column, level: Size, log_height: F32) -> Altitude {
+  proved require level < column.levels.size
+  proved require level + 1 < column.levels.size or log_height == column.air(level).log_height
+
+  found = column.altitude(level, log_height)
+  if level > @parcel.level { return found }
+  if log_height == @parcel.log_height { return @start }
+  Altitude {
+    pressure: min(found.pressure, @start.pressure),
+    height: max(found.height, @start.height),
+  }
 }
 
 inline fn buoyancy_of(excess: F32) -> F32 {
@@ -125,17 +161,21 @@ inline fn buoyancy_of(excess: F32) -> F32 {
   if excess.abs() < neutral_buoyancy { 0.0 } else { excess }
 }
 
-// One part of a path, at the levels of a block. A level in the other part is replaced by the base.
+// One part of a path, at the levels of a block. A level in the other part is replaced by the base,
+// and one under the start by the start.
 data Points { log_height: Row, buoyancy: Row }
 
 inline fn ParcelPath.dry_points(self, column: Column, at: Size) -> Points {
   block = column.blocks[at]
   Points {
-    log_height: row_of(lane => smaller(block.log_height[lane], @parcel.base)),
+    log_height: row_of(
+      lane => smaller(larger(block.log_height[lane], @parcel.log_height), @parcel.base)
+    ),
     buoyancy: row_of(lane => {
       log_height = block.log_height[lane]
       dry = buoyancy_of(@parcel.dry_temperature(log_height) - block.virtual_temperature[lane])
-      if log_height <= @parcel.base { dry } else { @base_buoyancy }
+      from_start = if log_height < @parcel.log_height { @start_buoyancy } else { dry }
+      if log_height <= @parcel.base { from_start } else { @base_buoyancy }
     }),
   }
 }
@@ -200,20 +240,13 @@ inline fn follow_cloud(
     mask_of(lane => points.buoyancy[lane] > 0.0)
   }) else if path.base_buoyancy > 0.0 { path.under_base } else { return :never_free }
 
-  start = Point { log_height: path.parcel.log_height, buoyancy: 0.0 }
-  barriers.follow(
-    column,
-    start,
-    path.parcel.level,
-    path.under_base + 1,
-    at => path.dry_points(column, at),
-  )
+  barriers.follow_from_start(column, path, path.under_base + 1)
   base = path.cloudy_point(band, path.under_base)
-  barriers.follow(column, base, path.under_base, last, at => path.cloudy_points(band, at))
+  barriers.follow(column, path, base, path.under_base, last, at => path.cloudy_points(band, at))
   if last == column.levels.size - 1 { return :unknown }
 
   neutral = neutral_point(path.cloudy_point(band, last), path.cloudy_point(band, last + 1))
-  :at(column.altitude(last, neutral))
+  :at(path.altitude(column, last, neutral))
 }
 
 // A parcel that isn't buoyant above its base may still be at the last level, if it has no cloud by
@@ -238,8 +271,7 @@ inline fn follow_without_cloud(column: Column, path: ParcelPath, edit barriers: 
   }) else return :never_free
 
   if last < final_level and column.air(last).log_height < parcel.base { return :never_free }
-  start = Point { log_height: parcel.log_height, buoyancy: 0.0 }
-  barriers.follow(column, start, parcel.level, last, at => path.dry_points(column, at))
+  barriers.follow_from_start(column, path, last)
   if last == final_level { :unknown } else { :at(column.altitude_of(path.under_base)) }
 }
 
@@ -281,10 +313,23 @@ spec fn Barriers.is_in(self, column: Column, start: Int) -> Bool {
     and if @highest is some(top) { start <= top.level < column.levels.size - 1 }
 }
 
+// Follows the dry part of a path up to level `last`.
+inline fn Barriers.follow_from_start(edit self, column: Column, path: ParcelPath, last: Size) {
+  proved require last < column.levels.size and @bottom.level + 1 < column.levels.size
+  claim @has_kept_between(old self, path.parcel.level, last)
+
+  (first, log_height) = (path.parcel.level, path.parcel.log_height)
+  if first >= last { return }
+  if path.start_buoyancy < 0.0 { @bottom = Place { level: first, log_height } }
+  start = Point { log_height, buoyancy: path.start_buoyancy }
+  @follow(column, path, start, first, last, at => path.dry_points(column, at))
+}
+
 // Follows one part of a path, from `start` at level `first` up to level `last`.
 inline fn Barriers.follow(
   edit self,
   column: Column,
+  path: ParcelPath,
   start: Point,
   first: Size,
   last: Size,
@@ -303,7 +348,7 @@ inline fn Barriers.follow(
       buoyancy: shifted_up(previous.buoyancy, upper.buoyancy),
     }
 
-    @cross(column, at, first, last, lower, upper)
+    @cross(column, path, at, first, last, lower, upper)
     previous = upper
   }
 }
@@ -312,6 +357,7 @@ inline fn Barriers.follow(
 inline fn Barriers.cross(
   edit self,
   column: Column,
+  path: ParcelPath,
   at: Size,
   first: Size,
   last: Size,
@@ -351,8 +397,8 @@ inline fn Barriers.cross(
 
     top = crossing(at, lane, lower, upper)
     @layers.push(Layer {
-      bottom: column.altitude(@bottom.level, @bottom.log_height),
-      top: column.altitude(top.level, top.log_height),
+      bottom: path.altitude(column, @bottom.level, @bottom.log_height),
+      top: path.altitude(column, top.level, top.log_height),
       energy: @energy + F64(totals[lane] - counted),
     })
 

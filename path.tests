@@ -9,7 +9,7 @@ fn expect_plain_buoyancy(levels: [Level]) {
   var solver = Solver(column.blocks[0], Parcels(column.blocks[0]).entropy)
   for start in 0..min(levels.size, 32) by 5 {
     block = column.blocks[start / lanes]
-    path = ParcelPath(column, Parcels(block).at(block, start))
+    path = ParcelPath(column, Parcels(block).at(block, start), levels[start].pressure)
     middle = solver.middle_for(path.parcel.entropy)
     edit band = solver.band_around(middle)
     band.cover(column, middle, 0, column.blocks.size - 1)

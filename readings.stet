@@ -99,7 +99,7 @@ pub spec fn Readings.has(self, lane: rows.Lane, level: Level) -> Bool {
     and identical(@humidity[lane], F32(level.humidity) * 0.01)
 }
 
-inline fn Readings.of(level: fn(rows.Lane) -> Level) -> Readings {
+pub inline fn Readings.of(level: fn(rows.Lane) -> Level) -> Readings {
   claim every lane in 0..lanes { result.has(lane, level(lane)) }
 
   Readings {

@@ -21,17 +21,29 @@ const steps_per_degree = 100.0
 // parcel blocked. So this is added before it's rounded up.
 const spare_degrees = 0.004
 
-// The parcel has to get to the log_height `top`, which is in the layer above level `last`.
-pub simd fn least_warming(column: Column, parcel: Parcel, last: Size, top: F32) -> Warming {
-  proved require parcel.level <= last and last + 1 < column.levels.size
+// The parcel starts at `celsius`. It has to get to the log_height `top`, which is in the layer
+// above level `last`.
+pub simd fn least_warming(
+  column: Column,
+  parcel: Parcel,
+  celsius: F64,
+  last: Size,
+  top: F32,
+) -> Warming {
+  proved require parcel.is_in(column) and parcel.level <= last and last + 1 < column.levels.size
 
   simd512.enable()
   line = DewLine(parcel)
-  var dry_needs: Row = [1.0; lanes], entropy_needs: Row = [parcel.entropy; lanes]
+
+  // The start takes the place of the parcel's level, which may be under it.
+  around_start = column.surroundings(parcel.level, parcel.log_height)
+  start_need = (around_start - neutral_buoyancy) * (1.0 / parcel.virtual_temperature)
+  var dry_needs: Row = [larger(start_need, 1.0); lanes]
+  var entropy_needs: Row = [parcel.entropy; lanes]
   var highest_dry = parcel.level
   for at in parcel.level / lanes..=last / lanes {
     block = column.blocks[at]
-    climbed = rows.lanes_of(at, parcel.level, last + 1)
+    climbed = rows.lanes_of(at, parcel.level + 1, last + 1)
     cloudy = climbed & mask_of(lane => {
       (block.log_height[lane] > parcel.base)
         & (line.gap(block.log_height[lane], block.virtual_temperature[lane]) < 0.0)
@@ -60,7 +72,6 @@ pub simd fn least_warming(column: Column, parcel: Parcel, last: Size, top: F32) 
   ratio = larger(greatest(dry_needs), exp(larger(for_cloud, for_base)))
 
   // No need is negative, so this is at least one step.
-  celsius = column.levels[parcel.level].temperature
   need = F64(ratio - 1.0) * (celsius + freezing)
   steps = ((need + spare_degrees) * steps_per_degree).ceil()
   if steps > (profile.max_temperature - celsius) * steps_per_degree { return :out_of_reach }

@@ -141,3 +141,27 @@ pub fn warmed(levels: [Level], level: Size, degrees: F64) -> List<Level> {
 
   profile
 }
+
+// Lifts one air that has no fault.
+pub fn lift_air(levels: [Level], air: Level) -> Ascent {
+  [:lifted(ascent)] = parcels.lift_airs(levels, [air]) else panic("the air wasn't lifted")
+  ascent
+}
+
+// These two have the tolerances of the owner's cases. A layer is its bottom, top and energy.
+pub fn expect_storm(ascent: Ascent, base: F64, top: F64, energy: F64) {
+  expect ascent.cloud_base is some(place) and place.height.is_near(base, 2.0)
+  expect ascent.top is :at(place) and place.height.is_near(top, 2.0)
+  expect_energy(ascent.energy, energy)
+}
+
+pub fn expect_blocked(ascent: Ascent, layers: [(F64, F64, F64)], warming: F64) {
+  expect ascent.blocking.size == layers.size
+  for at, (bottom, top, energy) in layers {
+    found = ascent.blocking[at]
+    expect found.bottom.height.is_near(bottom, 2.0) and found.top.height.is_near(top, 2.0)
+    expect_energy(found.energy, energy)
+  }
+
+  expect ascent.warming is :degrees(degrees) and degrees.is_near(warming, 0.02)
+}
