@@ -51,6 +51,7 @@ pub inline fn Flown.describe(
   lane: Lane,
   air: Level,
 ) -> Ascent {
-  parcel = @parcels.in_lane(@block, lane, @levels[lane])
+  level = @levels[lane]
+  parcel = @parcels.in_lane(@block, lane, level, column.surroundings(level, air.pressure))
   path.describe(column, edit solver, air, parcel, F64(@energies[lane]))
 }

@@ -256,13 +256,17 @@ pub spec fn Column.has_place(self, level: Size, log_height: F32) -> Bool {
     and @air(level).log_height <= log_height <= @air(min(level + 1, @levels.size - 1)).log_height
 }
 
-// The virtual temperature at such a place.
-pub inline fn Column.surroundings(self, level: Size, log_height: F32) -> F32 {
-  proved require @has_place(level, log_height)
+// The virtual temperature at a pressure that's at `level`, or in the layer above it. This goes by
+// the caller's own F64s, since an F32 is too coarse to tell where it is in a thin layer.
+pub inline fn Column.surroundings(self, level: Size, pressure: F64) -> F32 {
+  proved require level < @levels.size
 
-  lower = @air(level)
-  if log_height == lower.log_height { return lower.virtual_temperature }
-  lower.temperature_at(lower.slope_to(@air(level + 1)), log_height)
+  (bottom, lower) = (@levels[level].pressure, @air(level).virtual_temperature)
+  if pressure == bottom or level + 1 == @levels.size { return lower }
+
+  (top, upper) = (@levels[level + 1].pressure, @air(level + 1).virtual_temperature)
+  part = ((bottom - pressure) / pressure).log1p() / ((bottom - top) / top).log1p()
+  F32(part).mul_add(upper - lower, lower)
 }
 
 // The altitude of a place that's at `level`, or in the layer above it.

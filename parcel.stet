@@ -91,6 +91,8 @@ pub data Parcel {
   level: Size,
   log_height: F32,
   virtual_temperature: F32,
+  // The virtual temperature around it at its start.
+  surroundings: F32,
   share: F32,
   base: F32,
   base_coldness: F32,
@@ -112,14 +114,21 @@ pub spec fn Parcel.is_in(self, column: Column) -> Bool {
 
 // `block` has to be the one that holds `level`.
 pub inline fn Parcels.at(self, block: Block, level: Size) -> Parcel {
-  @in_lane(block, level % lanes, level)
+  @in_lane(block, level % lanes, level, block.virtual_temperature[level % lanes])
 }
 
-pub inline fn Parcels.in_lane(self, block: Block, lane: Lane, level: Size) -> Parcel {
+pub inline fn Parcels.in_lane(
+  self,
+  block: Block,
+  lane: Lane,
+  level: Size,
+  surroundings: F32,
+) -> Parcel {
   Parcel {
     level,
     log_height: block.log_height[lane],
     virtual_temperature: block.virtual_temperature[lane],
+    surroundings,
     share: block.share(lane),
     base: @base[lane],
     base_coldness: @base_coldness[lane],

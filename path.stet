@@ -96,8 +96,6 @@ pub simd fn describe(
 data ParcelPath {
   parcel: Parcel,
   start: Altitude,
-  // This is 0 for a level's own air.
-  start_buoyancy: F32,
   // The highest level that's at or below the base.
   under_base: Size,
   has_cloud: Bool,
@@ -119,16 +117,12 @@ inline fn ParcelPath.new(column: Column, parcel: Parcel, pressure: F64) -> Parce
   claim identical(result.parcel, parcel) and result.is_in(column)
 
   start = Altitude { pressure, height: column.altitude(parcel.level, parcel.log_height).height }
-  start_buoyancy =
-    buoyancy_of(parcel.virtual_temperature - column.surroundings(parcel.level, parcel.log_height))
-
   under_base = column.level_under(parcel.base, parcel.level)
   lower = column.air(under_base)
   if under_base == column.levels.size - 1 {
     return ParcelPath {
       parcel,
       start,
-      start_buoyancy,
       under_base,
       has_cloud: parcel.base == lower.log_height,
       base_buoyancy: 0.0,
@@ -137,7 +131,7 @@ inline fn ParcelPath.new(column: Column, parcel: Parcel, pressure: F64) -> Parce
 
   surroundings = lower.temperature_at(lower.slope_to(column.air(under_base + 1)), parcel.base)
   base_buoyancy = buoyancy_of(parcel.base_temperature - surroundings)
-  ParcelPath { parcel, start, start_buoyancy, under_base, has_cloud: true, base_buoyancy }
+  ParcelPath { parcel, start, under_base, has_cloud: true, base_buoyancy }
 }
 
 // The altitude of a place on the path that's at `level`, or in the layer above it. An F32 can't
@@ -167,15 +161,21 @@ data Points { log_height: Row, buoyancy: Row }
 
 inline fn ParcelPath.dry_points(self, column: Column, at: Size) -> Points {
   block = column.blocks[at]
+  passed = lanes_of(at, 0, @parcel.level + 1)
   Points {
     log_height: row_of(
       lane => smaller(larger(block.log_height[lane], @parcel.log_height), @parcel.base)
     ),
     buoyancy: row_of(lane => {
-      log_height = block.log_height[lane]
-      dry = buoyancy_of(@parcel.dry_temperature(log_height) - block.virtual_temperature[lane])
-      from_start = if log_height < @parcel.log_height { @start_buoyancy } else { dry }
-      if log_height <= @parcel.base { from_start } else { @base_buoyancy }
+      log_height = larger(block.log_height[lane], @parcel.log_height)
+      around = if rows.has_lane(passed, lane) {
+        @parcel.surroundings
+      } else {
+        block.virtual_temperature[lane]
+      }
+
+      dry = buoyancy_of(@parcel.dry_temperature(log_height) - around)
+      if log_height <= @parcel.base { dry } else { @base_buoyancy }
     }),
   }
 }
@@ -320,8 +320,9 @@ inline fn Barriers.follow_from_start(edit self, column: Column, path: ParcelPath
 
   (first, log_height) = (path.parcel.level, path.parcel.log_height)
   if first >= last { return }
-  if path.start_buoyancy < 0.0 { @bottom = Place { level: first, log_height } }
-  start = Point { log_height, buoyancy: path.start_buoyancy }
+  buoyancy = buoyancy_of(path.parcel.virtual_temperature - path.parcel.surroundings)
+  if buoyancy < 0.0 { @bottom = Place { level: first, log_height } }
+  start = Point { log_height, buoyancy }
   @follow(column, path, start, first, last, at => path.dry_points(column, at))
 }
 

@@ -36,8 +36,7 @@ pub simd fn least_warming(
   line = DewLine(parcel)
 
   // The start takes the place of the parcel's level, which may be under it.
-  around_start = column.surroundings(parcel.level, parcel.log_height)
-  start_need = (around_start - neutral_buoyancy) * (1.0 / parcel.virtual_temperature)
+  start_need = (parcel.surroundings - neutral_buoyancy) * (1.0 / parcel.virtual_temperature)
   var dry_needs: Row = [larger(start_need, 1.0); lanes]
   var entropy_needs: Row = [parcel.entropy; lanes]
   var highest_dry = parcel.level

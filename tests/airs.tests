@@ -1,8 +1,12 @@
 // Lifts air of the caller's own.
 
-import parcels { Level, Refusal }
-import ./compare { expect_blocked, expect_energy, expect_storm, lift_air }
-import ./soundings { day, from_dewpoints }
+import parcels { AirFault, Level, Refusal }
+import ./compare {
+  expect_blocked, expect_energy, expect_least_warming_of_air, expect_plain_air, expect_sensible,
+  expect_storm, lift_air, warmed_air,
+}
+import ./plain
+import ./soundings { Kind, day, from_dewpoints, generate }
 
 test "four forecasts are answered in order" {
   airs = [25.0, 34.0, 37.0, 31.0].map(temperature => Level.from_dewpoint(1000.0, temperature, 20.0))
@@ -35,6 +39,25 @@ test "saturated air that starts heavy has its cloud and its blocking layer right
   })
 
   expect ascent.cloud_base == ascent.start and ascent.blocking[0].bottom == ascent.start
+}
+
+test "a start inside a very thin layer has the surroundings of just that place" {
+  thickness = each(0.01, 1e-4, 1e-9)
+  levels = [(900.0, 30.0), (900.0 - thickness, 20.0), (700.0, -40.0)].map(
+    ((pressure, temperature)) => Level { pressure, temperature, humidity: 0.0 }
+  )
+
+  // A quarter of the way up, they're at 27.5 °C.
+  air = Level { pressure: 900.0 - thickness / 4.0, temperature: 27.0, humidity: 0.0 }
+  expect lift_air(levels, air).warming == :degrees(0.51)
+  expect lift_air(levels, Level { ..air, temperature: 27.51 }).blocking.is_empty()
+}
+
+test "so does one in an absurd profile" {
+  levels = soundings.nonsense(1_115_348_030)
+  for air in soundings.airs(levels, 1_115_348_030, 4) {
+    expect_plain_air(levels, air, lift_air(levels, air))
+  }
 }
 
 test "air at the last level has an unknown top if it's light, and is never free if it's heavy" {
@@ -75,5 +98,85 @@ test "a bad profile refuses the whole call, even with no airs" {
   expect parcels.lift_airs(levels, day()[..each(0, 4)]) fails Refusal {
     level: 3,
     fault: :out_of_order,
+  }
+}
+
+test "any air matches the plain version, and its warming is only just enough" (
+  kind: Kind,
+  seed: u32,
+) {
+  levels = generate(kind, seed)
+  for air in soundings.airs(levels, seed, 4) {
+    ascent = lift_air(levels, air)
+    expect_sensible(levels, ascent)
+    expect_plain_air(levels, air, ascent)
+    expect_least_warming_of_air(levels, air, ascent)
+  }
+}
+
+test "its warming is enough when the need is barely over a hundredth" (kind: Kind, seed: u32) {
+  levels = generate(kind, seed)
+  for air in soundings.airs(levels, seed, 2) {
+    :degrees(need) = plain.lift_air(levels, air).warming else continue
+    if need < 0.01 { continue }
+    odd_part = need - ((need - 1e-6) * 100.0).floor() / 100.0
+    close_call = warmed_air(air, odd_part - 1e-6)
+    expect_least_warming_of_air(levels, close_call, lift_air(levels, close_call))
+  }
+}
+
+test "an air's answer doesn't depend on the others in the call" (kind: Kind, seed: u32) {
+  expect_independent(generate(kind, seed), seed)
+}
+
+test "nor does it among levels that are barely apart" (seed: u32, count: u8) {
+  expect_independent(soundings.flawed(seed, 2 + count % 20), seed)
+}
+
+// Some of the airs are spoiled, with numbers that would upset a row if they were lifted.
+fn expect_independent(levels: [Level], seed: Int) {
+  var airs = soundings.airs(levels, seed, 1 + seed % 50)
+  for at in 3..airs.size by 7 {
+    marker = [F64.nan(), F64.infinity(), -999.0, 1e30][(seed + at) % 4]
+    match at % 3 {
+      0 => airs[at].pressure = marker
+      1 => airs[at].temperature = marker
+      else => airs[at].humidity = marker
+    }
+  }
+
+  outcomes = parcels.lift_airs(levels, airs)
+  expect outcomes.size == airs.size
+  for at, outcome in outcomes {
+    if at % 7 == 3 {
+      expect outcome == :bad_air([AirFault.bad_pressure, :bad_temperature, :bad_humidity][at % 3])
+    } else {
+      alone = lift_air(levels, airs[at])
+      expect outcome == :lifted(alone)
+      expect_sensible(levels, alone)
+    }
+  }
+}
+
+// The flawed profiles have very dry levels beside ordinary ones, which changes the last bits.
+test "a level's air gets exactly that level's ascent" (kind: Kind, seed: u32) {
+  for levels in [generate(kind, seed), soundings.flawed(seed, 6)] {
+    for level, outcome in parcels.lift_airs(levels, levels) {
+      expect outcome == :lifted(parcels.lift(levels, level))
+    }
+  }
+}
+
+test "an air has too much vapor just when a level would" (hundredths: u16, step: u8) {
+  (pressure, temperature) = (1.0 + F64(hundredths) / 100.0, 60.0)
+  limit = 10.0 * pressure / plain.saturation_pressure(temperature + 273.15)
+  air = Level { pressure, temperature, humidity: limit * (1.0 + 1e-7 * (F64(step) - 128.0)) }
+  ends = [1000.0, 0.5].map(end => Level { pressure: end, temperature: 0.0, humidity: 0.0 })
+
+  is_too_moist = parcels.lift_airs(ends, [air]) == [:bad_air(:too_much_vapor)]
+  if is_too_moist {
+    expect parcels.lift([air, ends[1]], 0) fails Refusal { level: 0, fault: :too_much_vapor }
+  } else {
+    expect parcels.lift([air, ends[1]], 0) succeeds
   }
 }

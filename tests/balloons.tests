@@ -1,15 +1,18 @@
 // Compares every part of an ascent with the plain version's, on soundings of thousands of levels.
 
 import parcels { Ascent, Level }
-import ./compare { expect_least_warming, expect_plain, expect_sensible, marginal_points }
+import ./compare {
+  expect_least_warming, expect_least_warming_of_air, expect_plain, expect_plain_air,
+  expect_sensible, lift_air, marginal_points,
+}
 import ./plain
 import ./soundings
 
 // Among thousands of noisy levels, some are nearly always too close to neutral for the layers to be
-// compared. This warms those a little, until the parcel from `start` is clearly blocked there.
-fn without_marginal_levels(take levels: List<Level>, start: Size) -> List<Level> {
+// compared. This warms those a little, until this air is clearly blocked there.
+fn without_marginal_levels(take levels: List<Level>, air: Level) -> List<Level> {
   for _ in 0..20 {
-    marginal = marginal_points(plain.path(levels, plain.parcel_at(levels[start])))
+    marginal = marginal_points(plain.path(levels, plain.parcel_at(air)))
     if marginal.is_empty() { return levels }
     for point in marginal {
       levels[levels.partition_point(level => level.pressure > point.pressure)].temperature += 0.01
@@ -20,7 +23,7 @@ fn without_marginal_levels(take levels: List<Level>, start: Size) -> List<Level>
 }
 
 fn compared_ascent(sounding: [Level], start: Size) -> Ascent {
-  levels = without_marginal_levels(sounding, start)
+  levels = without_marginal_levels(sounding, sounding[start])
   ascent = parcels.lift(levels, start)
   expect_sensible(levels, ascent)
   expect_plain(levels, ascent)
@@ -51,4 +54,21 @@ test "so does a storm that starts over a thousand levels up" {
   set_time_limit(120s)
   ascent = compared_ascent(soundings.weather(5, 6000), each(1100, 1375))
   expect ascent.top is :at(_) and ascent.energy > 100.0
+}
+
+test "so does air that starts between two of its levels, warmer or cooler than they are" {
+  set_time_limit(120s)
+  sounding = soundings.balloon(each(5, 9))
+  air = Level {
+    pressure: (sounding[20].pressure + sounding[21].pressure) / 2.0,
+    temperature: sounding[20].temperature + each(-0.5, 1.5),
+    humidity: sounding[20].humidity,
+  }
+
+  levels = without_marginal_levels(sounding, air)
+  ascent = lift_air(levels, air)
+  expect ascent.level == 20 and ascent.energy > 100.0 and not ascent.blocking.is_empty()
+  expect_sensible(levels, ascent)
+  expect_plain_air(levels, air, ascent)
+  expect_least_warming_of_air(levels, air, ascent)
 }

@@ -16,7 +16,11 @@ pub fn marginal_points(points: [plain.Point]) -> List<plain.Point> {
   points[1..].filter(point => point.buoyancy.abs() < 0.001 + buoyancy_tolerance)
 }
 
-fn is_marginal(points: [plain.Point]) -> Bool { not marginal_points(points).is_empty() }
+// Only a level's own air is sure to be neutral at its start, however it's rounded.
+fn is_marginal(levels: [Level], air: Level, points: [plain.Point]) -> Bool {
+  not marginal_points(points).is_empty()
+    or (not levels.has(air) and points[0].buoyancy.abs() < 0.001 + buoyancy_tolerance)
+}
 
 // `leeway` is in log pressure, one unit of which is never more than 12 km.
 fn expect_altitude(found: Altitude, expected: Altitude, leeway: F64 = 0.0) {
@@ -33,14 +37,19 @@ fn expect_neutral_place(points: [plain.Point], found: Altitude, expected: Altitu
 }
 
 pub fn expect_plain(levels: [Level], found: Ascent) {
-  expected = plain.lift(levels, found.level)
+  expect_plain_air(levels, levels[found.level], found)
+}
+
+pub fn expect_plain_air(levels: [Level], air: Level, found: Ascent) {
+  expected = plain.lift_air(levels, air)
+  expect found.level == expected.level and found.start.pressure == air.pressure
   expect_altitude(found.start, expected.start)
   expect_energy(found.energy, expected.energy)
   expect (found.cloud_base is none) == (expected.cloud_base is none)
   if (found.cloud_base, expected.cloud_base) is (some(a), some(b)) { expect_altitude(a, b) }
 
-  points = plain.path(levels, plain.parcel_at(levels[found.level]))
-  if is_marginal(points) { return }
+  points = plain.path(levels, plain.parcel_at(air))
+  if is_marginal(levels, air, points) { return }
   if (found.top, expected.top) is (:at(a), :at(b)) {
     expect_neutral_place(points, a, b)
   } else {
@@ -48,6 +57,10 @@ pub fn expect_plain(levels: [Level], found: Ascent) {
   }
 
   expect found.blocking.size == expected.blocking.size
+  if points[0].buoyancy < 0.0 and found.top != :never_free {
+    expect found.blocking[0].bottom == found.start
+  }
+
   for at, layer in found.blocking {
     expect_neutral_place(points, layer.bottom, expected.blocking[at].bottom)
     expect_neutral_place(points, layer.top, expected.blocking[at].top)
@@ -58,7 +71,7 @@ pub fn expect_plain(levels: [Level], found: Ascent) {
     (:degrees(a), :degrees(b)) => expect a.is_near(b, 0.02)
     // The same tolerance can put the two on different sides of the limit.
     (:degrees(a), :out_of_reach) | (:out_of_reach, :degrees(a)) =>
-      expect (levels[found.level].temperature + a).is_near(100.0, 0.02)
+      expect (air.temperature + a).is_near(100.0, 0.02)
     else => expect found.warming == expected.warming
   }
 }
@@ -107,33 +120,48 @@ pub fn expect_sensible(levels: [Level], ascent: Ascent) {
 // The warming is enough for the plain version's parcel, and 0.02 °C less isn't.
 pub fn expect_least_warming(levels: [Level], ascent: Ascent) {
   :degrees(degrees) = ascent.warming else return
-  expect_cleared(levels, ascent, degrees)
+  if not ascent.blocking.is_empty() {
+    expect_cleared(ascent, parcels.lift(warmed(levels, ascent.level, degrees), 0))
+  }
 
-  highest = plain.lift(levels, ascent.level).blocking.last() else return
-  parcel = plain.parcel_at(levels[ascent.level])
-  if is_marginal(plain.path(levels, parcel)) { return }
+  expect_only_just_enough(levels, levels[ascent.level], degrees)
+}
+
+pub fn expect_least_warming_of_air(levels: [Level], air: Level, ascent: Ascent) {
+  :degrees(degrees) = ascent.warming else return
+  if not ascent.blocking.is_empty() {
+    expect_cleared(ascent, lift_air(levels, warmed_air(air, degrees)))
+  }
+
+  expect_only_just_enough(levels, air, degrees)
+}
+
+fn expect_only_just_enough(levels: [Level], air: Level, degrees: F64) {
+  highest = plain.lift_air(levels, air).blocking.last() else return
+  parcel = plain.parcel_at(air)
+  if is_marginal(levels, air, plain.path(levels, parcel)) { return }
   expect plain.worst_buoyancy(levels, parcel, degrees, highest) >= 0.0
   expect plain.worst_buoyancy(levels, parcel, degrees - 0.02, highest) < 0.0
 }
 
 // Once it's warmed, the package itself finds none of the ascent's layers, even if it's marginal. It
 // may now get far enough to meet new ones above them.
-fn expect_cleared(levels: [Level], ascent: Ascent, degrees: F64) {
-  highest = ascent.blocking.last() else return
-  again = parcels.lift(warmed(levels, ascent.level, degrees), 0)
+fn expect_cleared(ascent: Ascent, again: Ascent) {
+  highest = ascent.blocking[ascent.blocking.size - 1]
   expect again.blocking.all(layer => layer.bottom.pressure <= highest.top.pressure)
+}
+
+// The same moisture at a higher temperature.
+pub fn warmed_air(air: Level, degrees: F64) -> Level {
+  kelvins = air.temperature + 273.15
+  drying = plain.saturation_pressure(kelvins) / plain.saturation_pressure(kelvins + degrees)
+  Level { ..air, temperature: air.temperature + degrees, humidity: air.humidity * drying }
 }
 
 // A profile that starts with one level's air, warmed at the same moisture. The level itself follows
 // right above that, so the surroundings are unchanged.
 pub fn warmed(levels: [Level], level: Size, degrees: F64) -> List<Level> {
-  start = levels[level]
-  kelvins = start.temperature + 273.15
-  drying = plain.saturation_pressure(kelvins) / plain.saturation_pressure(kelvins + degrees)
-  var profile: List<Level> = [
-    Level { ..start, temperature: start.temperature + degrees, humidity: start.humidity * drying },
-  ]
-
+  var profile: List<Level> = [warmed_air(levels[level], degrees)]
   for around in levels[level..] {
     just_above = profile[profile.size - 1].pressure.nextafter(0.0)
     profile.push(Level { ..around, pressure: min(around.pressure, just_above) })

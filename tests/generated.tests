@@ -3,26 +3,7 @@
 import parcels { Level, Refusal }
 import ./compare { expect_energy, expect_least_warming, expect_plain, expect_sensible, warmed }
 import ./plain
-import ./soundings
-
-type Kind = weather(u8) | model(u8) | balloon | nonsense
-
-fn generate(kind: Kind, seed: Int) -> List<Level> {
-  match kind {
-    :weather(count) => soundings.weather(seed, 2 + count % 80)
-    :model(count) => soundings.model(seed, 2 + count % 80)
-    :balloon => thinned(soundings.balloon(seed))
-    :nonsense => soundings.nonsense(seed)
-  }
-}
-
-// The plain version is too slow for every parcel of a whole sounding, and balloons.tests has a few.
-// This keeps the lowest levels, whose noise makes many thin layers, and some of the rest.
-fn thinned(levels: [Level]) -> List<Level> {
-  var kept = copy levels[..40]
-  for at in 40..levels.size by 150 { kept.push(levels[at]) }
-  kept
-}
+import ./soundings { Kind, generate }
 
 test "a lifted parcel matches the plain version" (kind: Kind, seed: u32, start: u8) {
   levels = generate(kind, seed)

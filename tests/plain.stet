@@ -91,7 +91,10 @@ fn bisect(low: F64, high: F64, is_enough: fn(F64) -> Bool) -> F64 {
 fn surroundings(levels: [Level], pressure: F64) -> F64 {
   at = levels[1..].partition_point(level => level.pressure > pressure)
   (lower, upper) = (parcel_at(levels[at]), parcel_at(levels[at + 1]))
-  part = (lower.pressure / pressure).ln() / (lower.pressure / upper.pressure).ln()
+
+  // A ratio of two pressures would lose its digits in a very thin layer.
+  part = ((lower.pressure - pressure) / pressure).log1p()
+    / ((lower.pressure - upper.pressure) / upper.pressure).log1p()
   lower.virtual_temperature() * (1.0 - part) + upper.virtual_temperature() * part
 }
 
@@ -233,8 +236,11 @@ fn warming(levels: [Level], parcel: Parcel, blocking: [Layer]) -> Warming {
 pub fn worst_buoyancy(levels: [Level], parcel: Parcel, degrees: F64, layer: Layer) -> F64 {
   warmed = Parcel { ..parcel, temperature: parcel.temperature + degrees }
   end = levels.count(level => level.pressure >= layer.top.pressure) + 1
-  climb = path(levels.first_items(end), warmed).filter(point => point.pressure > layer.top.pressure)
-  climb.map(point => point.buoyancy).min() else panic("the start is below the layer's top")
+  climb = path(levels.first_items(end), warmed).filter(point => {
+    point.pressure > layer.top.pressure or point.pressure == parcel.pressure
+  })
+
+  climb.map(point => point.buoyancy).min() else panic("a path includes its start")
 }
 
 fn blocking_layers(levels: [Level], below_top: [Piece]) -> List<Layer> {

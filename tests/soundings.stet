@@ -182,6 +182,62 @@ pub fn flawed(seed: Int, count: Size) -> List<Level> {
   levels
 }
 
+pub type Kind = weather(u8) | model(u8) | balloon | nonsense
+
+pub fn generate(kind: Kind, seed: Int) -> List<Level> {
+  match kind {
+    :weather(count) => weather(seed, 2 + count % 80)
+    :model(count) => model(seed, 2 + count % 80)
+    :balloon => thinned(balloon(seed))
+    :nonsense => nonsense(seed)
+  }
+}
+
+// The plain version is too slow for every parcel of a whole sounding, and balloons.tests has a few.
+// This keeps the lowest levels, whose noise makes many thin layers, and some of the rest.
+fn thinned(levels: [Level]) -> List<Level> {
+  var kept = copy levels[..40]
+  for at in 40..levels.size by 150 { kept.push(levels[at]) }
+  kept
+}
+
+// Airs that could be lifted in this profile. Most are a little warmer or cooler than a level near
+// the ground. They start on levels, a hair from them and between them, and some are absurd.
+pub fn airs(levels: [Level], seed: Int, count: Size) -> List<Level> {
+  var rng = random.new(seed), found = List<Level>()
+  for _ in 0..count {
+    at = rng.below(if rng.chance(0.6) { levels.size.ceil_div(4) } else { levels.size })
+    (level, upper) = (levels[at], levels[min(at + 1, levels.size - 1)].pressure)
+    pressure = match rng.below(8) {
+      0 | 1 => level.pressure
+      2 => level.pressure.nextafter(upper)
+      3 => upper.nextafter(level.pressure)
+      else => between(edit rng, upper, level.pressure)
+    }
+
+    temperature = if rng.chance(0.1) {
+      near_an_end(edit rng, -150.0, 100.0)
+    } else {
+      (level.temperature + between(edit rng, -8.0, 8.0)).clamp(-150.0, 100.0)
+    }
+
+    humidity = match rng.below(5) {
+      0 => level.humidity
+      1 => 100.0
+      2 => [0.01, 1e-20, 0.0][rng.below(3)]
+      else => between(edit rng, 40.0, 100.0)
+    }
+
+    found.push(Level {
+      pressure,
+      temperature,
+      humidity: min(humidity, wettest(pressure, temperature)),
+    })
+  }
+
+  found
+}
+
 // Air with more humidity than this may be refused for its vapor.
 fn wettest(pressure: F64, temperature: F64) -> F64 {
   min(100.0, 9.99 * pressure / plain.saturation_pressure(temperature + 273.15))
