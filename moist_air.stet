@@ -37,6 +37,11 @@ const saturation_b = 6743.769
 pub const saturation_c = 4.8451
 pub const saturation_b_over_freezing = F32(saturation_b / freezing)
 
+// In hPa.
+pub fn saturation_pressure(temperature: F64) -> F64 {
+  (saturation_a - saturation_b / temperature - saturation_c * temperature.ln()).exp()
+}
+
 // The saturation pressure at `dewpoint` over that at `temperature`. It's written in terms of their
 // difference, so that rounding can't take it over 1.
 pub fn saturation_ratio(temperature: F64, dewpoint: F64) -> F64 {

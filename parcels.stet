@@ -16,7 +16,7 @@ import ./condensation { Solver }
 import ./flight
 import ./parcel { Parcels, parcel_from }
 import ./path
-import ./profile { is_acceptable, is_fair_refusal }
+import ./profile { depth_slack, is_acceptable, is_fair_refusal }
 import ./rows { Lane, Mask, Row, lanes }
 
 pub type Level = profile.Level
@@ -180,10 +180,6 @@ pub fn analyze_all(profiles: [List<Level>], depth: Depth = usual_depth) -> List<
     })
   })
 }
-
-// In hPa. An F64 can't hold a pressure such as 755.7 exactly, so without this, a level that's right
-// at the depth could be left out.
-const depth_slack = 1e-9
 
 fn count_within(levels: [Level], depth: Depth) -> Size {
   proved require profile.is_sound(levels)

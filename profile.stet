@@ -29,6 +29,10 @@ pub const max_pressure = 1200.0
 pub const min_temperature = -150.0
 pub const max_temperature = 100.0
 
+// In hPa. An F64 can't hold a pressure such as 755.7 exactly, so without this, a level that's right
+// at a depth could be missed.
+pub const depth_slack = 1e-9
+
 // A level is `missing` if the profile has fewer than two, or fewer than the caller asked for.
 pub table Fault   | reason: Str {
   out_of_order    | "its pressure isn't lower than that of the level before it"

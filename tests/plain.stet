@@ -225,6 +225,34 @@ pub fn lift_air(levels: [Level], air: Level) -> Ascent {
   }
 }
 
+// The mean air of the layer that reaches `depth` up from the first level, however hot it is. The
+// depth has to be over 0, and inside the profile.
+pub fn mixed_air(levels: [Level], depth: F64) -> Level {
+  potential = layer_mean(levels, depth, air => air.temperature * (1000.0 / air.pressure).pow(kappa))
+  ratio = layer_mean(levels, depth, air => air.mixing_ratio())
+
+  pressure = levels[0].pressure
+  temperature = potential * (pressure / 1000.0).pow(kappa)
+  humidity = 100.0 * pressure * ratio / (epsilon + ratio) / saturation_pressure(temperature)
+  Level { pressure, temperature: temperature - 273.15, humidity: min(humidity, 100.0) }
+}
+
+// Adds up trapezoids, the last of which is cut off at the top.
+fn layer_mean(levels: [Level], depth: F64, value: fn(Parcel) -> F64) -> F64 {
+  var area = 0.0
+  for at in 1..levels.size {
+    from = levels[0].pressure - levels[at - 1].pressure
+    to = levels[0].pressure - levels[at].pressure
+    if from >= depth { break }
+
+    (lower, upper) = (value(parcel_at(levels[at - 1])), value(parcel_at(levels[at])))
+    end = if to <= depth { upper } else { lower + (upper - lower) * (depth - from) / (to - from) }
+    area += (lower + end) / 2.0 * (min(to, depth) - from)
+  }
+
+  area / depth
+}
+
 fn warming(levels: [Level], parcel: Parcel, blocking: [Layer]) -> Warming {
   highest = blocking.last() else return :degrees(0.0)
   most = 373.15 - parcel.temperature
