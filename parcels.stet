@@ -14,6 +14,7 @@ import ./ascent
 import ./column { Column }
 import ./condensation { Solver }
 import ./flight
+import ./mixing
 import ./parcel { Parcels, parcel_from }
 import ./path
 import ./profile { depth_slack, is_acceptable, is_fair_refusal }
@@ -29,10 +30,12 @@ pub type Layer = ascent.Layer
 pub type Top = ascent.Top
 pub type Warming = ascent.Warming
 
-// How far above the first level a parcel may start, in hPa. Infinity tries every level.
+// How far up from the first level a layer reaches, in hPa. For `analyze`, infinity tries every
+// level.
 pub type Depth = F64 where it >= 0.0
 
 pub const usual_depth: Depth = 300.0
+pub const usual_mixed_depth: Depth = 100.0
 
 pub data Analysis {
   // The parcel from the first level.
@@ -276,6 +279,44 @@ inline fn ascent_of(
   level = flown.levels[lane]
   if air == column.levels[level] { return lift_alone(column, level) }
   flown.describe(column, edit solver, lane, air)
+}
+
+pub type MixedLayer =
+  // The layer's mean air, at the first level's pressure, and its ascent.
+  | lifted(Level, Ascent)
+  // The profile ends under the layer's top.
+  | too_shallow
+  // The mixed air would be over 100 °C.
+  | too_hot
+
+// Mixes the air within `depth` of the first level, and lifts it from there.
+pub fn lift_mixed(levels: [Level], depth: Depth = usual_mixed_depth) -> MixedLayer fails Refusal {
+  column = Column.new(levels)
+  match mixing.mix(levels, depth) {
+    :air(air) => :lifted(air, lift_one(column, air))
+    :too_shallow => :too_shallow
+    :too_hot => :too_hot
+  }
+}
+
+simd fn lift_one(column: Column, air: Level) -> Ascent {
+  simd512.enable()
+  var solver = Solver(column.blocks[0], Parcels(column.blocks[0]).entropy)
+  flown = Flown(column, edit solver, [air], 1)
+  ascent_of(column, edit solver, flown, 0, air)
+}
+
+pub type MixedOutcome = answered(MixedLayer) | refused(Refusal)
+
+// Lifts the mixed layers of many profiles on all cores, and returns an outcome for each, in order.
+// A profile that's refused doesn't affect the others.
+pub fn lift_mixed_all(
+  profiles: [List<Level>],
+  depth: Depth = usual_mixed_depth,
+) -> List<MixedOutcome> {
+  parallel.filled_by(profiles.size, at => {
+    :answered(lift_mixed(profiles[at], depth) catch refusal { return :refused(refusal) })
+  })
 }
 
 spec fn is_best_chosen(analysis: Analysis) -> Bool {

@@ -1,0 +1,85 @@
+// Lifts the mixed layer. mixing.tests has more on the air itself.
+
+import parcels { Ascent, Level, Refusal }
+import ./compare {
+  expect_blocked, expect_energy, expect_least_warming_of_air, expect_plain_air, expect_sensible,
+  expect_storm, lift_air,
+}
+import ./soundings { Kind, day, from_dewpoints, generate }
+
+fn expect_mixed(found: parcels.MixedLayer, temperature: F64, humidity: F64, energy: F64) -> Ascent {
+  :lifted(air, ascent) = found else panic("there's no air")
+  expect air.pressure == 1000.0 and air.temperature.is_near(temperature, 0.01)
+  expect air.humidity.is_near(humidity, 0.05)
+  expect_energy(ascent.energy, energy)
+  ascent
+}
+
+fn swapped_day() -> List<Level> {
+  var levels = day()
+  levels.swap(2, 3)
+  levels
+}
+
+test "the mixed layer is 100 hPa deep, and is lifted through the air as it was measured" {
+  ascent = expect_mixed(parcels.lift_mixed(day()), 29.61, 52.21, 1460.6)
+  expect_storm(ascent, 1378.0, 12_068.0, 1460.6)
+  expect_blocked(ascent, [(0.0, 420.0, 10.8), (1170.0, 3128.0, 90.1)], 6.64)
+}
+
+test "the caller may choose the depth" {
+  _ = expect_mixed(parcels.lift_mixed(day(), 50.0), 30.21, 52.53, 1897.3)
+  expect parcels.lift_mixed(day(), 0.0) == :lifted(day()[0], parcels.analyze(day()).surface)
+}
+
+test "one damp reading nearly doubles the surface parcel's energy, but not the mixed layer's" {
+  levels = from_dewpoints([(1000.0, 31.0, 23.0), (998.0, 30.8, 20.0)]) + day()[1..]
+  expect_energy(parcels.analyze(levels).surface.energy, 4227.5)
+  _ = expect_mixed(parcels.lift_mixed(levels), 29.63, 52.38, 1493.6)
+}
+
+test "a layer that's too shallow or too hot isn't a refusal" {
+  expect parcels.lift_mixed(day()[..2]) == :too_shallow
+  expect parcels.lift_mixed(day(), F64.infinity()) == :too_shallow
+
+  hot = [1000.0, 900.0].map(pressure => Level { pressure, temperature: 99.0, humidity: 0.0 })
+  expect parcels.lift_mixed(hot) == :too_hot
+}
+
+test "a bad profile is refused, whatever the depth" {
+  depth = each(0.0, 100.0, F64.infinity())
+  expect parcels.lift_mixed(swapped_day(), depth) fails Refusal { level: 3, fault: :out_of_order }
+  expect parcels.lift_mixed([], depth) fails Refusal { level: 0, fault: :missing }
+}
+
+test "a batch gives each profile what it would get alone" {
+  expect parcels.lift_mixed_all([day(), copy day()[..2], swapped_day()]) == [
+    :answered(parcels.lift_mixed(day())),
+    :answered(:too_shallow),
+    :refused(Refusal { level: 3, fault: :out_of_order }),
+  ]
+
+  expect parcels.lift_mixed_all([day()], 50.0) == [:answered(parcels.lift_mixed(day(), 50.0))]
+  expect parcels.lift_mixed_all([]).is_empty()
+}
+
+test "any mixed air's ascent matches the plain version's" (kind: Kind, seed: u32, depth: u8) {
+  levels = generate(kind, seed)
+  :lifted(air, ascent) = parcels.lift_mixed(levels, F64(depth)) else return
+  expect_plain_air(levels, air, ascent)
+  expect_least_warming_of_air(levels, air, ascent)
+}
+
+test "it's exactly the ascent that the same air gets as the caller's own" (
+  kind: Kind,
+  seed: u32,
+  depth: u8,
+) {
+  for levels in [generate(kind, seed), soundings.flawed(seed, 8)] {
+    expect parcels.lift_mixed(levels, 0.0) == :lifted(levels[0], parcels.lift(levels, 0))
+
+    :lifted(air, ascent) = parcels.lift_mixed(levels, F64(depth)) else continue
+    expect_sensible(levels, ascent)
+    expect lift_air(levels, air) == ascent
+  }
+}
