@@ -1,4 +1,5 @@
 // Follows one place through a summer day. The air aloft stays the same while the ground warms up.
+// Then it lifts the mixed layer of a sounding with one damp reading, and some forecasts at dawn.
 
 import parcels { Altitude, Ascent, Level }
 
@@ -28,6 +29,12 @@ fn sounding(ground_temperature: F64) -> List<Level> {
 }
 
 fn main() {
+  show_the_day()
+  show_mixed_layer()
+  show_forecasts()
+}
+
+fn show_the_day() {
   var scrambled = sounding(31.0)
   scrambled.swap(4, 5)
   cases: List<(Text, List<Level>)> = [
@@ -41,14 +48,61 @@ fn main() {
   for at, outcome in parcels.analyze_all(cases.map(((_, levels)) => levels)) {
     Console.print(cases[at].0)
     match outcome {
-      :analyzed(analysis) => print_ascent(analysis.most_unstable)
+      :analyzed(analysis) => print_ascent(analysis.most_unstable, "most unstable air")
       :refused(refusal) => Console.print("  {refusal}")
     }
   }
 }
 
-fn print_ascent(ascent: Ascent) {
-  Console.print("  most unstable air  {place(ascent.start)}")
+// Noon, with a dew point at the ground that's 3 °C too high.
+fn damp_sounding() -> List<Level> {
+  var levels = sounding(31.0)
+  levels[0] = Level.from_dewpoint(1000.0, 31.0, 23.0)
+  levels.insert(1, Level.from_dewpoint(998.0, 30.8, 20.0))
+  levels
+}
+
+fn show_mixed_layer() {
+  Console.print("Noon with one damp reading, the surface's air")
+  print_ascent(parcels.lift(damp_sounding(), 0))
+
+  Console.print("The same, with the lowest 100 hPa mixed")
+  match parcels.lift_mixed(damp_sounding()) {
+    :lifted(air, ascent) => {
+      Console.print(
+        "  mixed air          {air.temperature.to_fixed(1)} °C, {air.humidity.to_fixed(0)}%"
+      )
+      print_ascent(ascent)
+    }
+    :too_shallow => Console.print("  the profile ends inside the layer")
+    :too_hot => Console.print("  the mixed air is too hot")
+  }
+}
+
+// Pressure in hPa, and temperature and dew point in °C. The last is under the ground.
+const forecasts: List<(F64, F64, F64)> = [
+  (1000.0, 28.0, 20.0),
+  (990.0, 35.0, 20.0),
+  (1010.0, 35.0, 20.0),
+]
+
+fn show_forecasts() {
+  airs = forecasts.map(
+    ((pressure, temperature, dewpoint)) => Level.from_dewpoint(pressure, temperature, dewpoint)
+  )
+  for at, outcome in parcels.lift_airs(sounding(21.0), airs) {
+    Console.print(
+      "A forecast of {airs[at].temperature} °C at {airs[at].pressure} hPa, in the dawn sounding"
+    )
+    match outcome {
+      :lifted(ascent) => print_ascent(ascent)
+      :bad_air(fault) => Console.print("  {fault}")
+    }
+  }
+}
+
+fn print_ascent(ascent: Ascent, start: Str = "start") {
+  Console.print("  {start.pad_end(19)}{place(ascent.start)}")
   Console.print("  cloud base         {ascent.cloud_base.map(base => place(base)) else "none"}")
   top = match ascent.top {
     :at(altitude) => place(altitude)

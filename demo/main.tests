@@ -8,3 +8,11 @@ test "by day the most unstable air moves to the ground, and the cap gives way" {
   expect noon.warming is :degrees(needed) and 31.0 + needed < 36.0
   expect parcels.analyze(sounding(36.0)).most_unstable.blocking.is_empty()
 }
+
+test "the damp reading adds a lot to the surface's energy, and little to the mixed layer's" {
+  (usual, damp) = (sounding(31.0), damp_sounding())
+  expect parcels.lift(damp, 0).energy > 1.5 * parcels.lift(usual, 0).energy
+  expect parcels.lift_mixed(usual) is :lifted(_, before)
+    and parcels.lift_mixed(damp) is :lifted(_, after)
+    and after.energy.is_near(before.energy, 0.05 * before.energy)
+}
