@@ -1,5 +1,6 @@
-// Runs the built package on more data than the other tests can: a large batch on real threads,
-// every level of some raw balloon soundings, and profiles of up to a million levels.
+// Runs the built package on more data than the other tests can: large batches on real threads,
+// every level of some raw balloon soundings, thousands of airs, and profiles of up to a million
+// levels.
 
 import parallel
 import parcels { Level }
@@ -10,6 +11,13 @@ fn main() {
   check_batch()
   check_long_sounding()
   check_balloons()
+  check_mixed_batch()
+  check_airs(soundings.model(5, 137), 20_000)
+  check_airs(soundings.balloon(5), 1000)
+
+  crowded = soundings.weather(5, 1_000_000)
+  check_airs(crowded, 16)
+  check_mixed_air(crowded)
   for count in [1000, 10_000, 100_000, 1_000_000] { check_known_areas(count) }
 }
 
@@ -63,6 +71,47 @@ fn check_balloons() {
   }
 
   if stormy == 0 { panic("some of these balloons should have a storm") }
+}
+
+// Some of these profiles are too shallow, and some are refused.
+fn check_mixed_batch() {
+  profiles = List.filled_by(7500, seed => {
+    var levels = soundings.model(seed, 50 + seed % 2 * 87)
+    if seed % 7 == 0 { levels.truncate(5) }
+    if seed % 11 == 0 { levels.swap(1, 2) }
+    levels
+  })
+
+  outcomes = parcels.lift_mixed_all(profiles)
+  for at, levels in profiles {
+    alone = parcels.MixedOutcome.answered(parcels.lift_mixed(levels) catch refusal {
+      if outcomes[at] != :refused(refusal) { panic("profile {at} is only refused alone") }
+      continue
+    })
+
+    if outcomes[at] != alone { panic("profile {at} has another mixed layer in a batch") }
+  }
+}
+
+fn check_airs(levels: [Level], count: Size) {
+  airs = soundings.airs(levels, 1, count)
+  outcomes = parcels.lift_airs(levels, airs)
+  if outcomes.count(outcome => outcome is :lifted(_)) != count { panic("some airs weren't lifted") }
+
+  // This step reaches every lane in turn.
+  for at in 0..count by 13 {
+    alone = parcels.lift_airs(levels, [airs[at]])
+    if outcomes[at] != alone[0] { panic("air {at} differs when alone") }
+  }
+}
+
+fn check_mixed_air(levels: [Level]) {
+  :lifted(air, _) = parcels.lift_mixed(levels) else panic("the layer wasn't mixed")
+  expected = plain.mixed_air(levels, 100.0)
+  if not (air.temperature.is_near(expected.temperature, 0.01)
+      and air.humidity.is_near(expected.humidity, 0.05)) {
+    panic("{levels.size} levels mix to {air}, not {expected}")
+  }
 }
 
 // A cloud whose buoyancy is the same all the way up has a known energy, or a known inhibition. The
