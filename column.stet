@@ -253,7 +253,12 @@ pub inline fn Column.altitude_of(self, level: Size) -> Altitude {
 // The place is at `level`, or in the layer above it.
 pub spec fn Column.has_place(self, level: Size, log_height: F32) -> Bool {
   level < @levels.size
-    and @air(level).log_height <= log_height <= @air(min(level + 1, @levels.size - 1)).log_height
+    and @air(level).log_height <= log_height
+    and if level + 1 < @levels.size {
+      log_height <= @air(level + 1).log_height
+    } else {
+      identical(log_height, @air(level).log_height)
+    }
 }
 
 // The virtual temperature at a pressure that's at `level`, or in the layer above it. This goes by

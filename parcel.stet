@@ -109,7 +109,11 @@ pub spec fn parcel_from(column: Column, level: Size) -> Parcel {
 }
 
 pub spec fn Parcel.is_in(self, column: Column) -> Bool {
-  column.has_place(@level, @log_height) and @log_height <= @base
+  column.has_place(@level, @log_height)
+    and @log_height <= @base
+    and if @level + 1 == column.levels.size {
+      identical(@surroundings, column.air(@level).virtual_temperature)
+    }
 }
 
 // `block` has to be the one that holds `level`.

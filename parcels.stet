@@ -9,7 +9,7 @@ part proofs/parcels
 
 import parallel
 import cpu/simd512
-import ./airs { Flown }
+import ./airs { Flown, is_level_under }
 import ./ascent
 import ./column { Column }
 import ./condensation { Solver }
@@ -213,6 +213,7 @@ pub fn lift(levels: [Level], level: Size) -> Ascent fails Refusal {
     result.level == level and has_honest_top(air, result)
   }
 
+  claim if succeeds and Column.new(levels) returns air { identical(result, lift_alone(air, level)) }
   claim if succeeds { 0.0 <= result.energy < F64.infinity() }
   claim terminates
 
@@ -225,6 +226,7 @@ simd fn lift_alone(column: Column, level: Size) -> Ascent {
   proved require level < column.levels.size
   claim 0.0 <= result.energy < F64.infinity()
   claim result.level == level and has_honest_top(column, result)
+  claim identical(result.start.pressure, column.levels[level].pressure)
 
   simd512.enable()
   var solver = Solver(column.blocks[0], Parcels(column.blocks[0]).entropy)
@@ -241,15 +243,54 @@ pub type AirOutcome = lifted(Ascent) | bad_air(AirFault)
 // Lifts each of the caller's own `airs` from its own pressure, and returns an outcome for each, in
 // order. A bad air doesn't affect the others.
 pub fn lift_airs(levels: [Level], airs: [Level]) -> List<AirOutcome> fails Refusal {
-  lift_in_rows(Column.new(levels), airs)
+  // The airs have no say in whether the call is refused.
+  claim succeeds == is_acceptable(levels)
+  claim if fails Refusal { level, fault } { is_fair_refusal(levels, level, fault) }
+
+  claim if succeeds {
+    result.size == airs.size and every at, air in airs { is_fair_outcome(levels, air, result[at]) }
+  }
+
+  // A level's air gets exactly that level's ascent.
+  claim if succeeds {
+    every at, outcome in result {
+      every level, air in levels {
+        if identical(airs[at], air) and lift(levels, level) returns found {
+          identical(outcome, :lifted(found))
+        }
+      }
+    }
+  }
+
+  claim terminates
+
+  column = Column.new(levels)
+  outcomes = lift_in_rows(column, airs)
+  prove every at, outcome in outcomes {
+    every level, air in levels {
+      if identical(airs[at], air) { outcome is :lifted(found) and found.level == level }
+    }
+  }
+
+  outcomes
 }
 
 simd fn lift_in_rows(column: Column, airs: [Level]) -> List<AirOutcome> {
+  proved require profile.is_sound(column.levels)
+  claim result.size == airs.size
+  claim every at, air in airs { is_fair_outcome(column.levels, air, result[at]) }
+  claim every at, air in airs {
+    if result[at] is :lifted(found) { is_as_its_level(column, air, found) }
+  }
+
   simd512.enable()
   var solver = Solver(column.blocks[0], Parcels(column.blocks[0]).entropy)
   var outcomes = List<AirOutcome>()
   outcomes.reserve_exact(airs.size)
   for at in 0..airs.size.ceil_div(lanes) {
+    invariant solver.is_for(column) and outcomes.size == min(at * lanes, airs.size)
+    invariant are_answers(column, airs, outcomes)
+
     run = airs[at * lanes..min(at * lanes + lanes, airs.size)]
     var faults: [AirFault?; lanes] = [none; lanes]
     for lane, air in run { faults[lane] = profile.air_fault(column.levels, air) }
@@ -257,6 +298,9 @@ simd fn lift_in_rows(column: Column, airs: [Level]) -> List<AirOutcome> {
     wanted = rows.mask_of(lane => lane < run.size and faults[lane] is none)
     flown = Flown(column, edit solver, run, wanted)
     for lane, air in run {
+      invariant solver.is_for(column) and outcomes.size == at * lanes + lane
+      invariant are_answers(column, airs, outcomes)
+
       outcomes.push(match faults[lane] {
         some(fault) => :bad_air(fault)
         none => :lifted(ascent_of(column, edit solver, flown, lane, air))
@@ -276,6 +320,11 @@ inline fn ascent_of(
   lane: Lane,
   air: Level,
 ) -> Ascent {
+  proved require flown.is_in(column) and solver.is_for(column)
+  claim solver.is_for(column) and result.level == flown.levels[lane]
+  claim if not air.pressure.is_nan() { result.start.pressure == air.pressure }
+  claim 0.0 <= result.energy < F64.infinity() and is_as_its_level(column, air, result)
+
   level = flown.levels[lane]
   if air == column.levels[level] { return lift_alone(column, level) }
   flown.describe(column, edit solver, lane, air)
@@ -300,6 +349,10 @@ pub fn lift_mixed(levels: [Level], depth: Depth = usual_mixed_depth) -> MixedLay
 }
 
 simd fn lift_one(column: Column, air: Level) -> Ascent {
+  proved require profile.is_sound(column.levels)
+  claim if air.pressure <= column.levels[0].pressure { starts_at(column.levels, air, result) }
+  claim is_as_its_level(column, air, result)
+
   simd512.enable()
   var solver = Solver(column.blocks[0], Parcels(column.blocks[0]).entropy)
   flown = Flown(column, edit solver, [air], 1)
@@ -317,6 +370,21 @@ pub fn lift_mixed_all(
   parallel.filled_by(profiles.size, at => {
     :answered(lift_mixed(profiles[at], depth) catch refusal { return :refused(refusal) })
   })
+}
+
+// A bad air is told its first fault, and any other is lifted.
+spec fn is_fair_outcome(levels: [Level], air: Level, outcome: AirOutcome) -> Bool {
+  levels.size > 0 and match outcome {
+    :bad_air(fault) => profile.first_air_fault(levels, air) == fault
+    :lifted(found) => profile.first_air_fault(levels, air) is none and starts_at(levels, air, found)
+  }
+}
+
+// The ascent starts at the air's own pressure, and its energy is a number that isn't negative.
+spec fn starts_at(levels: [Level], air: Level, found: Ascent) -> Bool {
+  found.start.pressure == air.pressure
+    and is_level_under(levels, found.level, air.pressure)
+    and 0.0 <= found.energy < F64.infinity()
 }
 
 spec fn is_best_chosen(analysis: Analysis) -> Bool {

@@ -42,6 +42,7 @@ pub simd fn describe(
   proved require parcel.is_in(column) and solver.is_for(column)
   claim solver.is_for(column)
   claim result.level == parcel.level and identical(result.energy, energy)
+  claim identical(result.start.pressure, air.pressure)
   claim is_honest_top(column, parcel, result.top)
 
   simd512.enable()
@@ -103,7 +104,8 @@ data ParcelPath {
 }
 
 spec fn ParcelPath.is_in(self, column: Column) -> Bool {
-  @parcel.level <= @under_base < column.levels.size
+  @parcel.is_in(column)
+    and @parcel.level <= @under_base < column.levels.size
     and column.air(@under_base).log_height <= @parcel.base
     and if @under_base + 1 < column.levels.size {
       @parcel.base < column.air(@under_base + 1).log_height
@@ -115,6 +117,7 @@ spec fn ParcelPath.is_in(self, column: Column) -> Bool {
 inline fn ParcelPath.new(column: Column, parcel: Parcel, pressure: F64) -> ParcelPath {
   proved require parcel.is_in(column)
   claim identical(result.parcel, parcel) and result.is_in(column)
+  claim identical(result.start.pressure, pressure)
 
   start = Altitude { pressure, height: column.altitude(parcel.level, parcel.log_height).height }
   under_base = column.level_under(parcel.base, parcel.level)
@@ -167,13 +170,9 @@ inline fn ParcelPath.dry_points(self, column: Column, at: Size) -> Points {
       lane => smaller(larger(block.log_height[lane], @parcel.log_height), @parcel.base)
     ),
     buoyancy: row_of(lane => {
-      log_height = larger(block.log_height[lane], @parcel.log_height)
-      around = if rows.has_lane(passed, lane) {
-        @parcel.surroundings
-      } else {
-        block.virtual_temperature[lane]
-      }
-
+      is_passed = rows.has_lane(passed, lane)
+      log_height = if is_passed { @parcel.log_height } else { block.log_height[lane] }
+      around = if is_passed { @parcel.surroundings } else { block.virtual_temperature[lane] }
       dry = buoyancy_of(@parcel.dry_temperature(log_height) - around)
       if log_height <= @parcel.base { dry } else { @base_buoyancy }
     }),

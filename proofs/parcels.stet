@@ -44,3 +44,18 @@ proof fn widening_keeps_order(less: F32, more: F32) {
   require 0.0 <= less <= 1e36, 0.0 <= more <= 1e36
   claim if less < more { F64(less) < F64(more) }
 }
+
+// If the air is the same as the ascent's level, this is that level's ascent.
+spec fn is_as_its_level(column: Column, air: Level, found: Ascent) -> Bool {
+  found.level < column.levels.size
+    and if air == column.levels[found.level] {
+      if lift_alone(column, found.level) returns alone { identical(found, alone) }
+    }
+}
+
+spec fn are_answers(column: Column, airs: [Level], outcomes: [AirOutcome]) -> Bool {
+  outcomes.size <= airs.size and every at, outcome in outcomes {
+    is_fair_outcome(column.levels, airs[at], outcome)
+      and if outcome is :lifted(found) { is_as_its_level(column, airs[at], found) }
+  }
+}
