@@ -9,16 +9,34 @@ pub type Mixture = air(Level) | too_shallow | too_hot
 // Mixes the layer that reaches `depth` hPa up from the first level.
 pub fn mix(levels: [Level], depth: F64) -> Mixture {
   proved require profile.is_sound(levels)
+  claim (result is :too_shallow) == not reaches_top(levels, levels.size - 1, depth)
+  claim if result is :air(air) { air.pressure == levels[0].pressure }
+  claim if depth == 0.0 { identical(result, :air(levels[0])) }
 
   top = levels[0].pressure - depth
+  prove if depth == 0.0 { top == levels[0].pressure and top <= top + depth_slack }
   last = levels.find_where(level => level.pressure <= top + depth_slack) else return :too_shallow
   if last == 0 { return :air(levels[0]) }
   mix_layer(levels[..last + 1], max(top, levels[last].pressure))
 }
 
+// This level is at or over the layer's top, to a billionth of a hPa.
+pub spec fn reaches_top(levels: [Level], level: Int, depth: F64) -> Bool {
+  0 <= level < levels.size and levels[level].pressure <= levels[0].pressure - depth + 1e-9
+}
+
+// Two profiles that are the same up to a level at or over the layer's top have the same mixed air.
+pub proof fn only_the_layer_counts(one: [Level], other: [Level], level: Size, depth: F64) {
+  require profile.is_sound(one), profile.is_sound(other), reaches_top(one, level, depth)
+  require level < other.size, every at in 0..level + 1 { identical(one[at], other[at]) }
+  claim identical(mix(one, depth), mix(other, depth))
+}
+
 // The pressure `top` is at the last of these levels, or in the layer under it.
 fn mix_layer(levels: [Level], top: F64) -> Mixture {
   proved require levels.size >= 2
+  claim result is not :too_shallow
+  claim if result is :air(air) { identical(air.pressure, levels[0].pressure) }
 
   ground = levels[0]
   var lower = Conserved(ground, ground), warmth = 0.0, moisture = 0.0

@@ -340,6 +340,32 @@ pub type MixedLayer =
 
 // Mixes the air within `depth` of the first level, and lifts it from there.
 pub fn lift_mixed(levels: [Level], depth: Depth = usual_mixed_depth) -> MixedLayer fails Refusal {
+  claim succeeds == is_acceptable(levels)
+  claim if fails Refusal { level, fault } { is_fair_refusal(levels, level, fault) }
+
+  // It's only too shallow if the last level is under the layer's top.
+  claim if succeeds {
+    (result is :too_shallow) == not mixing.reaches_top(levels, levels.size - 1, depth)
+  }
+
+  // The air is what `mix` gives, so it comes from its layer alone. It starts at the first level.
+  claim if succeeds and mixing.mix(levels, depth) returns mixture {
+    match result {
+      :lifted(air, found) => identical(mixture, :air(air))
+        and air.pressure == levels[0].pressure
+        and starts_at(levels, air, found)
+      :too_shallow => mixture is :too_shallow
+      :too_hot => mixture is :too_hot
+    }
+  }
+
+  // A depth of 0 gives exactly the first level's air and ascent.
+  claim if succeeds and depth == 0.0 and lift(levels, 0) returns found {
+    identical(result, :lifted(levels[0], found))
+  }
+
+  claim terminates
+
   column = Column.new(levels)
   match mixing.mix(levels, depth) {
     :air(air) => :lifted(air, lift_one(column, air))
@@ -367,6 +393,19 @@ pub fn lift_mixed_all(
   profiles: [List<Level>],
   depth: Depth = usual_mixed_depth,
 ) -> List<MixedOutcome> {
+  claim result.size == profiles.size
+
+  // Each outcome is exactly what `lift_mixed` gives for that profile alone.
+  claim every at, levels in profiles {
+    if lift_mixed(levels, depth) returns layer { identical(result[at], :answered(layer)) }
+  }
+
+  claim every at, levels in profiles {
+    if lift_mixed(levels, depth) fails refusal { result[at] == :refused(refusal) }
+  }
+
+  claim terminates
+
   parallel.filled_by(profiles.size, at => {
     :answered(lift_mixed(profiles[at], depth) catch refusal { return :refused(refusal) })
   })
