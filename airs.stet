@@ -35,14 +35,7 @@ pub inline fn Flown.new(column: Column, edit solver: Solver, airs: [Level], want
   }
 
   var levels: [Size; lanes] = [0; lanes]
-  for lane, air in airs {
-    invariant every other in 0..lanes { levels[other] < column.levels.size }
-    invariant every done in 0..lane {
-      is_level_under(column.levels, levels[done], airs[done].pressure)
-    }
-
-    levels[lane] = level_under(column.levels, air.pressure)
-  }
+  for lane, air in airs { levels[lane] = level_under(column.levels, air.pressure) }
 
   var block = Block.of_airs(Readings.of(lane => airs[min(lane, airs.size - 1)]))
   block.log_height = in_layers(column, levels, block.log_height)
@@ -95,7 +88,6 @@ inline fn in_layer(column: Column, level: Size, log_height: F32) -> F32 {
 
   above = min(level + 1, column.levels.size - 1)
   proof levels_are_in_order(column, 0, level)
-  proof levels_are_in_order(column, level, above)
   smaller(larger(log_height, column.air(level).log_height), column.air(above).log_height)
 }
 

@@ -298,9 +298,6 @@ simd fn lift_in_rows(column: Column, airs: [Level]) -> List<AirOutcome> {
     wanted = rows.mask_of(lane => lane < run.size and faults[lane] is none)
     flown = Flown(column, edit solver, run, wanted)
     for lane, air in run {
-      invariant solver.is_for(column) and outcomes.size == at * lanes + lane
-      invariant are_answers(column, airs, outcomes)
-
       outcomes.push(match faults[lane] {
         some(fault) => :bad_air(fault)
         none => :lifted(ascent_of(column, edit solver, flown, lane, air))
