@@ -68,3 +68,4 @@ Rules 1, 2 and 4 to 7 hold for the mixed layer and for air of my own too.
   there. So a depth that small gives the first level's air, as 0 does.
 - A profile that ends under the top is too shallow, and mixed air over 100 °C is too hot. Neither is
   a refusal, and a bad profile is refused before either is looked at.
+- The mixed air's vapor is kept 0.01% under the limit, so that it's never refused as air of my own.

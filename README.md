@@ -3,6 +3,7 @@
 A Stet package that lifts imaginary parcels of air through profiles of pressure, temperature and
 humidity, one parcel in each SIMD lane. It finds their cloud bases and tops, their storm energy, the
 layers that block them, the warming needed to get past those, and the most unstable starting height.
+It also lifts the mixed layer, and air of your own, such as a forecast.
 
 Add it to your program with `stet add PATH/TO/THIS/FOLDER weather/parcels`, and then:
 
@@ -30,8 +31,9 @@ fn main() {
 }
 ```
 
-demo/main.stet follows one place through a summer day, and prints every part of the answer. Build it
-with `stet build demo/main.stet -o tmp/demo`, and run `tmp/demo`.
+demo/main.stet follows one place through a summer day, lifts a mixed layer and some forecasts, and
+prints every part of each answer. Build it with `stet build demo/main.stet -o tmp/demo`, and run
+`tmp/demo`.
 
 ## Calls
 
@@ -40,6 +42,9 @@ with `stet build demo/main.stet -o tmp/demo`, and run `tmp/demo`.
 | `analyze(levels, depth = 300.0)` | Lifts the air of each level within `depth` hPa of the first. Returns the `surface` and `most_unstable` ascents, and the `energies` of all that were tried. |
 | `analyze_all(profiles, depth = 300.0)` | The same for many profiles, on all cores. Each one is `:analyzed(analysis)` or `:refused(refusal)`. |
 | `lift(levels, level)` | The ascent of one level's air. |
+| `lift_airs(levels, airs)` | Lifts air of your own, each given as a `Level`. Each one, in order, is `:lifted(ascent)` or `:bad_air(fault)`. |
+| `lift_mixed(levels, depth = 100.0)` | Mixes the lowest `depth` hPa, and lifts that. It's `:lifted(air, ascent)`, `:too_shallow` or `:too_hot`. |
+| `lift_mixed_all(profiles, depth = 100.0)` | The same for many profiles, on all cores. Each one is `:answered(mixed_layer)` or `:refused(refusal)`. |
 | `Level.from_dewpoint(pressure, temperature, dewpoint)` | A level, from a dew point in °C. |
 
 An `Ascent` has these parts. Each place has a `pressure` in hPa, and a `height` in meters above the
@@ -47,7 +52,7 @@ first level.
 
 | Part | Meaning |
 |-|-|
-| `level`, `start` | The index of the level that the parcel starts from, and that place. |
+| `level`, `start` | The index of the highest level at or under the parcel's start, and where it starts. |
 | `cloud_base` | Where cloud forms (LCL), or none if it hasn't by the last level. |
 | `top` | `:at(place)`, the highest place where the cloud stops being buoyant (EL). It's `:unknown` if the parcel is still buoyant at the last level, and otherwise `:never_free` if the cloud is buoyant nowhere in the profile. |
 | `energy` | The work that buoyancy does above the cloud base (CAPE), in J/kg. If the top is unknown, it's only counted up to the last level. |
@@ -63,13 +68,54 @@ A bad profile fails with a `Refusal { level, fault }`, whose level counts from 0
 least two levels, with strictly falling pressures from 1200 to 0.001 hPa, temperatures from -150 to
 100 °C, humidities from 0 to 100%, and vapor that's at most a tenth of each level's pressure.
 
+### Air of your own
+
+```stet
+// What would this afternoon's air do in this morning's sounding?
+forecasts = [Level.from_dewpoint(1000.0, 34.0, 20.0), Level.from_dewpoint(900.0, 22.0, 18.0)]
+for outcome in parcels.lift_airs(levels, forecasts) {
+  match outcome {
+    :lifted(ascent) => Console.print("{ascent.energy.to_fixed(0)} J/kg")
+    :bad_air(fault) => Console.print("{fault}")
+  }
+}
+```
+
+An air starts at its own pressure, anywhere from the first level's to the last level's. The
+surroundings stay as measured, and heights still count from the first level. Air that starts heavier
+than its surroundings is blocked from the start, unless it's never free, and its warming counts from
+the temperature that you gave.
+
+A bad profile fails the whole call. A bad air only gets an `AirFault` of its own, which is the first
+that it has of `:bad_pressure`, `:bad_temperature`, `:bad_humidity`, `:too_much_vapor` and
+`:outside_profile`.
+
+### The mixed layer
+
+```stet
+// One damp reading at the ground hardly changes this.
+match parcels.lift_mixed(levels) {
+  :lifted(air, ascent) =>
+    Console.print("{air.temperature.to_fixed(1)} °C, {ascent.energy.to_fixed(0)} J/kg")
+  :too_shallow => Console.print("The profile ends under the layer's top.")
+  :too_hot => Console.print("The mixed air would be over 100 °C.")
+}
+```
+
+The mixed air has the layer's mean potential temperature and mean mixing ratio, averaged over
+pressure, so crowded levels don't count for more. It starts at the first level's pressure, with a
+humidity of at most 100%, and rises through the air as it was measured. A depth of 0 gives the first
+level's air.
+
+Neither of these kinds of parcel competes for `most_unstable`.
+
 ## The physics
 
 A parcel cools along a dry adiabat until it's saturated. At each level after that, the package
 solves for the temperature at which it keeps its equivalent potential temperature (Bolton 1980). Its
 rain falls out at once, it never freezes, and it doesn't mix with its surroundings. Buoyancy
-compares virtual temperatures, and is taken to be linear in log pressure between the levels and the
-cloud base, so a profile with few levels gives a rough answer.
+compares virtual temperatures, and is taken to be linear in log pressure between the start, the levels
+and the cloud base, so a profile with few levels gives a rough answer.
 
 ## Speed
 
@@ -92,16 +138,27 @@ Its peak is 346 MB, nearly all of which is its own profiles and the answers. An 
 bytes, with 8 more for each level tried and 40 for each blocking layer. bench/main.stet times other
 sizes, and compares their energies with the plain version's.
 
+bench/forecasts.stet times the other calls on the same machine. `lift_airs` uses one core. It reads
+the profile once, and its airs share their rows and their solver.
+
+| Work | One call | A call for each |
+|-|-:|-:|
+| `lift_airs`, 10,000 airs in 9 levels | 4 ms | 9 ms |
+| `lift_airs`, 10,000 airs in 137 levels | 6 ms | 18 ms |
+| `lift_airs`, 10,000 airs in 6,000 levels | 125 ms | 420 ms |
+| `lift_mixed_all`, 200,000 profiles of 50 levels | 70 ms | |
+| `lift_mixed_all`, 50,000 profiles of 137 levels | 30 ms | |
+
 ## What's proved
 
 These hold for every input. The proofs are about the package's own F32 arithmetic, and that it
 matches the physics is only tested.
 
-- **Refusals.** `analyze` and `lift` answer just when the profile is within the limits above, and
-  `lift`'s level is in it. Otherwise they name the lowest faulty level, and a fault that it really
-  has. Too much vapor is only named if there's no other fault, at the lowest level that has it, and
-  never for a level with no humidity. A level's vapor is worked out by the package's own
-  approximations, whose accuracy is only tested.
+- **Refusals.** `analyze`, `lift`, `lift_airs` and `lift_mixed` answer just when the profile is within
+  the limits above, and `lift`'s level is in it. Otherwise they name the lowest faulty level, and a
+  fault that it really has. Too much vapor is only named if there's no other fault, at the lowest
+  level that has it, and never for a level with no humidity. A level's vapor is worked out by the
+  package's own approximations, whose accuracy is only tested.
 - **The levels that are tried** are just those within the depth, to a billionth of a hPa. Each one's
   listed energy comes from lifting its own air, or is 0 if a screen for stable air ruled it out.
   That the amount is right, and that the screen is, are only tested.
@@ -112,11 +169,18 @@ matches the physics is only tested.
   comparisons below. It doesn't cover a blocking layer's energy.
 - **The unknown top.** A top is only unknown if the parcel is buoyant at the last level, as the
   package works that out. If it is buoyant there, the top is unknown, unless the same screen had
-  ruled out its cloud in the last layer.
-- **A batch** gives each profile, in order, exactly the answer or the refusal that `analyze` gives
-  it, so all of this holds for `analyze_all` too.
-- **No call panics,** short of running out of memory, and `analyze`, `analyze_all` and `lift` always
-  end.
+  ruled out its cloud in the last layer. This is proved for `analyze` and `lift`. The other calls
+  find their tops by the same proved code, but their own answers are only tested for it.
+- **Air of your own** gets one outcome each, in order. It's told its first fault if it has one, and
+  is otherwise lifted, with its own pressure as the start and the highest level at or under that. If
+  it's a level's air, it gets exactly the ascent that `lift` gives that level.
+- **The mixed layer** is too shallow just when the profile ends under its top, to a billionth of a
+  hPa. Its air is the same for any two profiles that are the same up to a level at or over the top,
+  and starts at the first level's pressure. A depth of 0 gives exactly the first level's air and
+  ascent. That the means are right, and when they're too hot, are only tested.
+- **A batch** gives each profile, in order, exactly the answer or the refusal that it gets alone, so
+  all of this holds for `analyze_all` and `lift_mixed_all` too.
+- **No call panics,** short of running out of memory, and every call that takes a profile ends.
 
 A program that uses the package proves again the conditions that its parts ask of each other, which
 adds about 15 seconds to its first `stet prove` or release.
@@ -151,4 +215,9 @@ but not against another program or real soundings. On generated profiles, both o
 - Every place is inside the profile, and they're in order by both height and pressure.
 - The solver's trials reach their targets, over the whole range of entropies and pressures.
 - No height, pressure, warming or blocking layer's energy is a NaN, an infinity or negative.
-- A parcel gets exactly the same answer alone as in a row of others.
+- A parcel gets exactly the same answer alone as in a row of others, and an air as in a list of
+  others, good or bad.
+- The ascents of mixed air and of your own match as closely as a level's, and their start counts as
+  one more place where they may be too close to neutral.
+- The mixed air matches the plain version's within 0.01 °C and 0.05 points of humidity. Given to
+  `lift_airs`, it's accepted, and gets exactly the same ascent.
