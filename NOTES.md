@@ -1,7 +1,9 @@
 # Notes
 
 ## Open questions about the spec
-None.
+- **Should a level with no temperature be refused if its pressure is out of order?** It's to be left
+  out as if it weren't there, but rule 1 says that such a profile is refused. Rule 1 is kept, since
+  the mistake could just as well be in the pressure next to it, whose level would be used.
 
 ## Rules that must always hold
 1. A profile whose pressures are out of order is refused, and I'm told the exact level. A sound
@@ -16,8 +18,11 @@ None.
 8. The same air gets exactly the same ascent, whether it's a level's, the mixed layer's or my own.
 9. The mixed air comes from its layer alone. Changing a level above the first one at or over the
    layer's top never changes it.
+10. A sounding with no gap gets exactly the same answer, whether I allow gaps or not.
+11. A level that's left out is never the most unstable start.
 
-Rules 1, 2 and 4 to 7 hold for the mixed layer and for air of my own too.
+Rules 1, 2 and 4 to 7 hold for the mixed layer and for air of my own too. Rules 1 to 7 hold when I
+allow gaps, and the last level is then the last that remains.
 
 ## Other rules
 - The warming is the least warming of the starting air, with its moisture and its surroundings
@@ -69,3 +74,16 @@ Rules 1, 2 and 4 to 7 hold for the mixed layer and for air of my own too.
 - A profile that ends under the top is too shallow, and mixed air over 100 °C is too hot. Neither is
   a refusal, and a bad profile is refused before either is looked at.
 - The mixed air's vapor is kept 0.01% under the limit, so that it's never refused as air of my own.
+
+### Gaps
+- Gaps are only allowed when I ask, in one profile's analysis, at any depth. Only a NaN temperature
+  or humidity is a gap. A NaN dew point gives such a humidity, and an impossible one, such as -999,
+  gives an infinite humidity, which is refused.
+- A level with no temperature is left out, whatever its humidity, and the analysis is exactly that
+  of the levels that remain. Its pressure still has to be in range and in order.
+- A level with a temperature but no humidity is perfectly dry at 400 hPa or less. Lower down it's
+  refused, since a guess there could hide a cap.
+- The first level can have no gap, even at 400 hPa or less. If no other level remains, level 1 is
+  missing. Any other fault is named before that, except too much vapor.
+- An ascent's level, a refusal's level and the energies go by my own list. A level that's left out,
+  and is within the depth, is listed with an energy of 0.
