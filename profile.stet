@@ -11,10 +11,10 @@ pub data Level {
 }
 
 // Makes a level from a dew point in °C. A profile is refused for the level's humidity if the dew
-// point is above the temperature or below absolute zero.
+// point is above the temperature, or isn't above absolute zero. A NaN gives a NaN, which is a gap.
 pub fn Level.from_dewpoint(pressure: F64, temperature: F64, dewpoint: F64) -> Level {
-  // The formula falls again for huge numbers, so a marker such as 99999 would pass for dry air.
-  if dewpoint > temperature {
+  // By the formula, a marker such as 99999 would pass for dry air, and one such as -999 for a gap.
+  if dewpoint > temperature or dewpoint <= -freezing {
     return Level { pressure, temperature, humidity: F64.infinity() }
   }
 

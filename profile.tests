@@ -66,6 +66,13 @@ test "an impossible dew point is refused" {
   expect check(levels) fails Refusal { level: 1, fault: :bad_humidity }
 }
 
+test "a NaN dew point gives a NaN humidity, and no other dew point does" (tenths: u16, drawn: F64) {
+  temperature = F64(tenths % 2501) / 10.0 - 150.0
+  for dewpoint in [drawn, F64.nan(), -999.0, -F64.infinity(), -freezing, -freezing.nextafter(0.0)] {
+    expect Level.from_dewpoint(300.0, temperature, dewpoint).humidity.is_nan() == dewpoint.is_nan()
+  }
+}
+
 fn fault_of(pressure: F64, temperature: F64, humidity: F64) -> AirFault? {
   air_fault(at_pressures([1000.0, 850.0, 100.0]), Level { pressure, temperature, humidity })
 }
