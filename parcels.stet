@@ -14,6 +14,7 @@ import ./ascent
 import ./column { Column }
 import ./condensation { Solver }
 import ./flight
+import ./gaps
 import ./mixing
 import ./parcel { Parcels, parcel_from }
 import ./path
@@ -196,6 +197,12 @@ fn count_within(levels: [Level], depth: Depth) -> Size {
   prove every back in 0..count { levels[count - 1 - back].pressure >= lowest }
   prove every at in count..levels.size { not (levels[at].pressure >= lowest) }
   count
+}
+
+// Analyzes a sounding in which a NaN marks a missing reading. A level with no humidity is perfectly
+// dry at 400 hPa or less.
+pub fn analyze_with_gaps(levels: [Level], depth: Depth = usual_depth) -> Analysis fails Refusal {
+  analyze(gaps.filled(levels), depth)
 }
 
 // Lifts the air of one level, given by its index in `levels`.
