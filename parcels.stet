@@ -199,10 +199,24 @@ fn count_within(levels: [Level], depth: Depth) -> Size {
   count
 }
 
-// Analyzes a sounding in which a NaN marks a missing reading. A level with no humidity is perfectly
-// dry at 400 hPa or less.
+// Analyzes a sounding in which a NaN marks a missing reading. A level with no temperature is left
+// out, and one with no humidity is perfectly dry at 400 hPa or less. The answer and any refusal go
+// by the indexes in `levels`.
 pub fn analyze_with_gaps(levels: [Level], depth: Depth = usual_depth) -> Analysis fails Refusal {
-  analyze(gaps.filled(levels), depth)
+  // A level that's left out still needs a pressure that's in range and in order.
+  filled = gaps.filled(levels)
+  profile.check(filled)
+
+  kept = gaps.kept(levels)
+  if kept.size < 2 { fail Refusal { level: 1, fault: :missing } }
+  found = analyze(kept.map(at => filled[at]), depth) catch refusal {
+    fail Refusal { ..refusal, level: kept[refusal.level] }
+  }
+
+  var energies = List.filled(count_within(filled, depth), 0.0)
+  for at, energy in found.energies { energies[kept[at]] = energy }
+  most_unstable = Ascent { ..found.most_unstable, level: kept[found.most_unstable.level] }
+  Analysis { surface: found.surface, most_unstable, energies }
 }
 
 // Lifts the air of one level, given by its index in `levels`.

@@ -2,7 +2,7 @@
 
 import parcels { Analysis, Ascent, Level, Refusal, analyze, analyze_with_gaps }
 import ./compare { expect_energy }
-import ./soundings { day }
+import ./soundings { day, from_dewpoints }
 
 const nan = F64.nan()
 
@@ -89,4 +89,72 @@ test "a marker isn't a gap, and nor is a NaN pressure" {
   expect analyze_with_gaps(levels) fails Refusal { level: 6, fault: :bad_humidity }
   levels[6].humidity = marker
   expect analyze_with_gaps(levels) fails Refusal { level: 6, fault: :bad_humidity }
+}
+
+test "a level with no temperature is left out, whatever its humidity" {
+  var levels = day_with(3, 800.0, nan, 2.0)
+  levels[3].humidity = each(levels[3].humidity, 50.0, -999.0, F64.infinity())
+
+  analysis = analyze_with_gaps(levels)
+  expect_free(analysis.surface, 2416.9, 12_536.0)
+  expect analysis.surface.blocking.is_empty() and analysis.surface.warming == :degrees(0.0)
+  expect_energies(analysis, [2416.9, 1039.5, 244.6, 0.0, 0.0])
+  expect analyze(levels) fails Refusal { level: 3, fault: :bad_temperature }
+}
+
+fn night() -> List<Level> {
+  from_dewpoints([(1000.0, 18.0, 15.0), (975.0, nan, nan), (925.0, 22.0, 19.0)]) + day()[2..]
+}
+
+test "the most unstable level and the energies go by the caller's own list" {
+  analysis = analyze_with_gaps(night())
+  expect analysis.surface.top == :never_free
+  expect_energies(analysis, [0.0, 0.0, 1973.6, 244.6, 0.0, 0.0])
+
+  chosen = analysis.most_unstable
+  expect chosen.level == 2 and chosen.start.pressure == 925.0
+  expect chosen.start.height.is_near(674.0, 2.0)
+  expect_free(chosen, 1973.6, 12_356.0)
+  expect_warming(chosen, 5.94)
+}
+
+test "a level that's left out is listed if it's within the depth, and is never chosen" {
+  analysis = analyze_with_gaps(night(), each(25.0, 50.0))
+  expect analysis.energies == [0.0, 0.0] and analysis.most_unstable == analysis.surface
+  expect analyze_with_gaps(night(), each(0.0, 24.9)).energies == [0.0]
+}
+
+test "a sounding whose temperatures give out ends there, so its top is unknown" {
+  var levels = day()
+  for edit level in levels[6..] { level.temperature = nan }
+
+  surface = analyze_with_gaps(levels).surface
+  expect surface.top == :unknown and surface == parcels.lift(day()[..6], 0)
+  expect analyze_with_gaps(levels, F64.infinity()).energies
+    == analyze(day()[..6], F64.infinity()).energies + [0.0, 0.0, 0.0]
+}
+
+test "if only the ground remains, level 1 is missing" {
+  levels = from_dewpoints([(1000.0, 31.0, 20.0), (925.0, nan, nan), (850.0, nan, 12.0)])
+  expect analyze_with_gaps(levels[..each(1..=3)]) fails Refusal { level: 1, fault: :missing }
+  expect analyze_with_gaps([]) fails Refusal { level: 0, fault: :missing }
+}
+
+test "a level that's left out still needs a pressure that's in range and in order" {
+  bad = day_with(4, each(nan, -999.0), nan, nan)
+  expect analyze_with_gaps(bad) fails Refusal { level: 4, fault: :bad_pressure }
+
+  too_low = day_with(4, each(800.0, 810.0), nan, nan)
+  expect analyze_with_gaps(too_low) fails Refusal { level: 4, fault: :out_of_order }
+
+  too_high = day_with(4, each(500.0, 490.0), nan, nan)
+  expect analyze_with_gaps(too_high) fails Refusal { level: 5, fault: :out_of_order }
+}
+
+test "a refusal above a level that's left out goes by the caller's own list" {
+  var levels = night()
+  levels[3] = Level { pressure: 850.0, temperature: 90.0, humidity: 100.0 }
+  expect analyze_with_gaps(levels) fails Refusal { level: 3, fault: :too_much_vapor }
+  levels[5].humidity = nan
+  expect analyze_with_gaps(levels) fails Refusal { level: 5, fault: :bad_humidity }
 }
