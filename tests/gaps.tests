@@ -1,8 +1,9 @@
 // Analyzes soundings that have gaps.
 
 import parcels { Analysis, Ascent, Level, Refusal, analyze, analyze_with_gaps }
-import ./compare { expect_energy }
-import ./soundings { day, from_dewpoints }
+import ./compare { expect_energy, expect_plain, expect_sensible }
+import ./plain
+import ./soundings { Kind, day, from_dewpoints, generate, with_gaps }
 
 const nan = F64.nan()
 
@@ -157,4 +158,70 @@ test "a refusal above a level that's left out goes by the caller's own list" {
   expect analyze_with_gaps(levels) fails Refusal { level: 3, fault: :too_much_vapor }
   levels[5].humidity = nan
   expect analyze_with_gaps(levels) fails Refusal { level: 5, fault: :bad_humidity }
+}
+
+const depths = [0.0, 40.0, 300.0, F64.infinity()]
+
+test "any sounding gets exactly the answer of the levels that remain" (kind: Kind, seed: u32) {
+  for whole in [generate(kind, seed), soundings.flawed(seed, 8)] {
+    for depth in depths { expect_as_if_cleaned(with_gaps(whole, seed), depth) }
+  }
+}
+
+// This tells the levels apart by their pressures, and not by counting gaps.
+fn expect_as_if_cleaned(levels: [Level], depth: F64) {
+  cleaned = plain.cleaned(levels)
+  (found, expected) = (analyze_with_gaps(levels, depth), analyze(cleaned, depth))
+  expect found.surface == expected.surface
+
+  chosen = found.most_unstable
+  expect Ascent { ..chosen, level: expected.most_unstable.level } == expected.most_unstable
+  expect levels[chosen.level].pressure == chosen.start.pressure
+  expect not levels[chosen.level].temperature.is_nan()
+
+  within = levels.filter(level => levels[0].pressure - level.pressure <= depth + 1e-9)
+  expect found.energies == within.map(level => {
+    at = cleaned.find_where(other => other.pressure == level.pressure) else return 0.0
+    expected.energies[at]
+  })
+}
+
+test "and that answer matches the plain version's" (kind: Kind, seed: u32) {
+  levels = with_gaps(generate(kind, seed), seed)
+  (cleaned, analysis) = (plain.cleaned(levels), analyze_with_gaps(levels))
+  gaps_below = levels[..analysis.most_unstable.level].count(level => level.temperature.is_nan())
+  chosen = Ascent { ..analysis.most_unstable, level: analysis.most_unstable.level - gaps_below }
+  expect_energy(chosen.energy, plain.energies(cleaned, 300.0).max() else panic("nothing was tried"))
+  for ascent in [analysis.surface, chosen] {
+    expect_sensible(cleaned, ascent)
+    expect_plain(cleaned, ascent)
+  }
+}
+
+test "with no gap, allowing gaps changes no answer and no refusal" (
+  kind: Kind,
+  seed: u32,
+  spoiled: u8,
+) {
+  var levels = generate(kind, seed)
+  for depth in depths {
+    expect analyze_with_gaps(levels, depth) == analyze(levels, depth)
+  }
+
+  at = spoiled % levels.size
+  levels[at] = match seed % 5 {
+    0 => Level { ..levels[at], pressure: nan }
+    1 => Level { ..levels[at], temperature: -999.0 }
+    2 => Level { ..levels[at], humidity: -999.0 }
+    3 => Level { ..levels[at], temperature: 100.0, humidity: 100.0 }
+    else => levels[(at + 1) % levels.size]
+  }
+
+  [:refused(refusal)] = parcels.analyze_all([levels]) else panic("it wasn't spoiled")
+  _ = analyze_with_gaps(levels) catch found {
+    expect found == refusal
+    return
+  }
+
+  panic("it was only refused without gaps")
 }

@@ -192,6 +192,13 @@ pub fn energies(levels: [Level], depth: F64) -> List<F64> {
   })
 }
 
+// Cleans a sounding as the owner did by hand. Its gaps have to be ones that are allowed.
+pub fn cleaned(levels: [Level]) -> List<Level> {
+  levels.filter(level => not level.temperature.is_nan()).map(level => {
+    if level.humidity.is_nan() { Level { ..level, humidity: 0.0 } } else { level }
+  })
+}
+
 pub fn lift(levels: [Level], level: Size) -> Ascent { lift_air(levels, levels[level]) }
 
 // The air starts at its own pressure, which has to be inside the profile.

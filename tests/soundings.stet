@@ -201,6 +201,23 @@ fn thinned(levels: [Level]) -> List<Level> {
   kept
 }
 
+// The same profile with gaps that are allowed, from a few to nearly all. At least one level above
+// the ground keeps its temperature.
+pub fn with_gaps(take levels: List<Level>, seed: Int) -> List<Level> {
+  var rng = random.new(seed)
+  (rate, spared) = ([0.05, 0.3, 0.9][rng.below(3)], rng.below(levels.size - 1))
+  for at, edit level in levels[1..] {
+    if at != spared and rng.chance(rate) {
+      level.temperature = F64.nan()
+      level.humidity = [level.humidity, F64.nan(), -999.0][rng.below(3)]
+    } else if level.pressure <= 400.0 and rng.chance(rate) {
+      level.humidity = F64.nan()
+    }
+  }
+
+  levels
+}
+
 // Airs that could be lifted in this profile. Most are a little warmer or cooler than a level near
 // the ground. They start on levels, a hair from them and between them, and some are absurd.
 pub fn airs(levels: [Level], seed: Int, count: Size) -> List<Level> {
