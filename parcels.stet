@@ -203,18 +203,106 @@ fn count_within(levels: [Level], depth: Depth) -> Size {
 // out, and one with no humidity is perfectly dry at 400 hPa or less. The answer and any refusal go
 // by the indexes in `levels`.
 pub fn analyze_with_gaps(levels: [Level], depth: Depth = usual_depth) -> Analysis fails Refusal {
-  // A level that's left out still needs a pressure that's in range and in order.
+  // Once its gaps are filled, a sounding is judged as any other, but needs two levels that remain.
+  claim if gaps.filled(levels) returns filled {
+    succeeds == (is_acceptable(filled) and not gaps.is_only_ground(levels))
+  }
+
+  claim if fails Refusal { level, fault } and gaps.filled(levels) returns filled {
+    if profile.is_sound(filled) and gaps.is_only_ground(levels) {
+      level == 1 and fault == :missing
+    } else {
+      is_fair_refusal(filled, level, fault)
+    }
+  }
+
+  // No gap hides a pressure that's out of order, and no humidity is guessed where a cap could be.
+  claim if succeeds {
+    every at in 1..levels.size { levels[at].pressure < levels[at - 1].pressure }
+  }
+
+  claim if succeeds {
+    every level in levels {
+      level.pressure <= 400.0 or level.temperature.is_nan() or 0.0 <= level.humidity <= 100.0
+    }
+  }
+
+  // The answer is exactly that of the levels that remain, at their indexes in `levels`.
+  claim if succeeds and gaps.filled(levels) returns filled and gaps.kept(levels) returns kept {
+    if gaps.remaining(filled, kept) returns rest {
+      analyze(rest, depth) returns found and is_renumbered(found, kept, result)
+    }
+  }
+
+  // Every level within the depth is listed. One that's left out has no energy, and is never chosen.
+  claim if succeeds {
+    result.energies.size <= levels.size and every at, level in levels {
+      (at < result.energies.size) == (level.pressure >= levels[0].pressure - depth - 1e-9)
+    }
+  }
+
+  claim if succeeds {
+    every at, energy in result.energies { gaps.remains(levels, at) or energy == 0.0 }
+  }
+
+  claim if succeeds {
+    is_best_chosen(result) and not levels[result.most_unstable.level].temperature.is_nan()
+  }
+
+  // With no gap, it makes no difference that gaps are allowed.
+  claim if gaps.has_no_gap(levels) and analyze(levels, depth) returns usual {
+    succeeds and identical(result, usual)
+  }
+
+  claim if gaps.has_no_gap(levels) and analyze(levels, depth) fails usual {
+    fails Refusal { level, fault } and level == usual.level and fault == usual.fault
+  }
+
+  claim terminates
+
   filled = gaps.filled(levels)
+  kept = gaps.kept(levels)
+  rest = gaps.remaining(filled, kept)
+  proof if gaps.has_no_gap(levels) { gaps.nothing_changes(levels, filled, kept, rest) }
+
+  // A level that's left out still needs a pressure that's in range and in order.
   profile.check(filled)
 
-  kept = gaps.kept(levels)
+  proof gaps.ground_is_kept(levels, kept)
   if kept.size < 2 { fail Refusal { level: 1, fault: :missing } }
-  found = analyze(kept.map(at => filled[at]), depth) catch refusal {
+  proof gaps.remaining_is_sound(levels, filled, kept, rest)
+  found = analyze(rest, depth) catch refusal {
     fail Refusal { ..refusal, level: kept[refusal.level] }
   }
 
-  var energies = List.filled(count_within(filled, depth), 0.0)
-  for at, energy in found.energies { energies[kept[at]] = energy }
+  tried = count_within(filled, depth)
+  prove every at in 0..kept.size { (at < found.energies.size) == (kept[at] < tried) }
+  renumbered(found, kept, tried)
+}
+
+// Moves each level of an analysis to its index in `kept`, in a list of `tried` energies.
+fn renumbered(take found: Analysis, kept: [Size], tried: Size) -> Analysis {
+  proved require is_best_chosen(found), found.energies.size <= kept.size, kept[0] == 0
+  proved require every at in 0..found.energies.size { kept[at] < tried }
+  proved require every upper in 0..kept.size {
+    every lower in 0..upper { kept[lower] < kept[upper] }
+  }
+
+  claim result.energies.size == tried and is_renumbered(found, kept, result)
+  claim every level, energy in result.energies { energy == 0.0 or kept.has(level) }
+  claim is_best_chosen(result)
+
+  var energies = List.filled(tried, 0.0)
+  for at, energy in found.energies {
+    invariant energies.size == tried
+    invariant every done in 0..at { identical(energies[kept[done]], found.energies[done]) }
+    invariant every level in 0..tried {
+      energies[level] == 0.0 or any done in 0..at { kept[done] == level }
+    }
+
+    energies[kept[at]] = energy
+  }
+
   most_unstable = Ascent { ..found.most_unstable, level: kept[found.most_unstable.level] }
   Analysis { surface: found.surface, most_unstable, energies }
 }
@@ -450,6 +538,17 @@ spec fn is_best_chosen(analysis: Analysis) -> Bool {
     and chosen.energy == energies[chosen.level]
     and surface.level == 0
     and surface.energy == energies[0]
+}
+
+// The two are the same, except that each level of `found` is at its index in `kept`.
+spec fn is_renumbered(found: Analysis, kept: [Size], moved: Analysis) -> Bool {
+  chosen = found.most_unstable
+  identical(moved.surface, found.surface)
+    and chosen.level < found.energies.size <= kept.size
+    and identical(moved.most_unstable, Ascent { ..chosen, level: kept[chosen.level] })
+    and every at, energy in found.energies {
+      kept[at] < moved.energies.size and identical(moved.energies[kept[at]], energy)
+    }
 }
 
 // A NaN, an infinity or a negative energy anywhere in the list would make this false.

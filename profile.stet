@@ -162,9 +162,14 @@ pub spec fn vapor_share(level: Level) -> F32 {
   saturated_share(coldness, log_temperature_at(coldness), log_height) * (F32(level.humidity) * 0.01)
 }
 
-// The level is the lowest that has any fault but too much vapor, and it has this one.
+// The level is the lowest that has any fault but too much vapor, and it has this one. If it has
+// several, this is the first of pressure, temperature, humidity and order.
 pub spec fn is_fair_fault(levels: [Level], at: Int, fault: Fault) -> Bool {
-  is_sound_below(levels, at) and has_fault(levels, at, fault)
+  is_sound_below(levels, at)
+    and has_fault(levels, at, fault)
+    and (fault == :bad_pressure or not has_fault(levels, at, :bad_pressure))
+    and (fault is :bad_pressure | :bad_temperature or not has_fault(levels, at, :bad_temperature))
+    and (fault != :out_of_order or not has_fault(levels, at, :bad_humidity))
 }
 
 spec fn has_fault(levels: [Level], at: Int, fault: Fault) -> Bool {
