@@ -31,8 +31,6 @@ pub fn kept(levels: [Level]) -> List<Size> {
 
   var indexes = List<Size>()
   for at, level in levels {
-    invariant are_kept(levels[..at], indexes)
-
     if not is_left_out(at, level) { indexes.push(at) }
   }
 

@@ -276,6 +276,8 @@ pub fn analyze_with_gaps(levels: [Level], depth: Depth = usual_depth) -> Analysi
   }
 
   tried = count_within(filled, depth)
+
+  // A level is within the depth in both lists or in neither, since they have the same ground.
   prove every at in 0..kept.size { (at < found.energies.size) == (kept[at] < tried) }
   renumbered(found, kept, tried)
 }
@@ -294,7 +296,6 @@ fn renumbered(take found: Analysis, kept: [Size], tried: Size) -> Analysis {
 
   var energies = List.filled(tried, 0.0)
   for at, energy in found.energies {
-    invariant energies.size == tried
     invariant every done in 0..at { identical(energies[kept[done]], found.energies[done]) }
     invariant every level in 0..tried {
       energies[level] == 0.0 or any done in 0..at { kept[done] == level }

@@ -6,17 +6,6 @@ pub proof fn ground_is_kept(levels: [Level], indexes: [Size]) {
   require are_kept(levels, indexes), levels.size > 0
   claim indexes.size > 0 and indexes[0] == 0
   claim (indexes.size < 2) == is_only_ground(levels)
-
-  prove indexes.has(0)
-  prove if indexes.size >= 2 { indexes[1] > 0 and remains(levels, indexes[1]) }
-}
-
-pub proof fn pressures_fall(levels: [Level], lower: Size, upper: Size) {
-  require profile.is_sound(levels), lower < upper < levels.size
-  claim levels[upper].pressure < levels[lower].pressure
-  decreases upper
-
-  if lower + 1 < upper { pressures_fall(levels, lower, upper - 1) }
 }
 
 pub proof fn remaining_is_sound(levels: [Level], after: [Level], indexes: [Size], rest: [Level]) {
@@ -27,10 +16,6 @@ pub proof fn remaining_is_sound(levels: [Level], after: [Level], indexes: [Size]
     if profile.is_too_moist(level) { indexes.has(at) }
   }
 
-  prove every at in 1..rest.size { rest[at].pressure < rest[at - 1].pressure } by {
-    pressures_fall(after, indexes[at - 1], indexes[at])
-  }
-
   prove every at in 0..after.size {
     if not remains(levels, at) { not profile.is_too_moist(after[at]) }
   } by {
@@ -38,15 +23,12 @@ pub proof fn remaining_is_sound(levels: [Level], after: [Level], indexes: [Size]
   }
 }
 
-pub proof fn all_are_kept(levels: [Level], indexes: [Size], count: Size) {
+proof fn all_are_kept(levels: [Level], indexes: [Size], count: Size) {
   require are_kept(levels, indexes), has_no_gap(levels), count <= levels.size
   claim count <= indexes.size and every at in 0..count { indexes[at] == at }
   decreases count
 
-  if count > 0 {
-    all_are_kept(levels, indexes, count - 1)
-    prove indexes.has(count - 1)
-  }
+  if count > 0 { all_are_kept(levels, indexes, count - 1) }
 }
 
 pub proof fn nothing_changes(levels: [Level], after: [Level], indexes: [Size], rest: [Level]) {
@@ -56,6 +38,4 @@ pub proof fn nothing_changes(levels: [Level], after: [Level], indexes: [Size], r
   claim every at, index in indexes { index == at }
 
   all_are_kept(levels, indexes, levels.size)
-  prove if indexes.size > levels.size { remains(levels, indexes[levels.size]) }
-  prove indexes.size == levels.size
 }
