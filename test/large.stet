@@ -1,6 +1,6 @@
 // Runs the built package on more data than the other tests can: large batches on real threads,
 // every level of some raw balloon soundings, thousands of airs, and profiles of up to a million
-// levels.
+// levels, with gaps and without.
 
 import parallel
 import parcels { Level }
@@ -18,6 +18,11 @@ fn main() {
   crowded = soundings.weather(5, 1_000_000)
   check_airs(crowded, 16)
   check_mixed_air(crowded)
+  check_gaps(soundings.with_gaps(crowded, 1), 0.01)
+  for seed in 0..6 {
+    check_gaps(soundings.with_gaps(soundings.balloon(seed), seed), F64.infinity())
+  }
+
   for count in [1000, 10_000, 100_000, 1_000_000] { check_known_areas(count) }
 }
 
@@ -112,6 +117,26 @@ fn check_mixed_air(levels: [Level]) {
       and air.humidity.is_near(expected.humidity, 0.05)) {
     panic("{levels.size} levels mix to {air}, not {expected}")
   }
+}
+
+fn check_gaps(levels: [Level], depth: F64) {
+  found = parcels.analyze_with_gaps(levels, depth)
+  expected = parcels.analyze(plain.cleaned(levels), depth)
+  chosen = parcels.Ascent { ..found.most_unstable, level: expected.most_unstable.level }
+  if found.surface != expected.surface or chosen != expected.most_unstable {
+    panic("{levels.size} levels with gaps have other ascents once they're cleaned")
+  }
+
+  var energies = List<F64>()
+  for at, energy in found.energies {
+    if not levels[at].temperature.is_nan() {
+      energies.push(energy)
+    } else if energy != 0.0 or at == found.most_unstable.level {
+      panic("level {at} wasn't left out")
+    }
+  }
+
+  if energies != expected.energies { panic("the levels that remain have other energies") }
 }
 
 // A cloud whose buoyancy is the same all the way up has a known energy, or a known inhibition. The
