@@ -3,7 +3,8 @@
 A Stet package that lifts imaginary parcels of air through profiles of pressure, temperature and
 humidity, one parcel in each SIMD lane. It finds their cloud bases and tops, their storm energy, the
 layers that block them, the warming needed to get past those, and the most unstable starting height.
-It also lifts the mixed layer, and air of your own, such as a forecast.
+It also lifts the mixed layer, and air of your own, such as a forecast, and can analyze a sounding
+that has gaps.
 
 Add it to your program with `stet add PATH/TO/THIS/FOLDER weather/parcels`, and then:
 
@@ -41,6 +42,7 @@ prints every part of each answer. Build it with `stet build demo/main.stet -o tm
 |-|-|
 | `analyze(levels, depth = 300.0)` | Lifts the air of each level within `depth` hPa of the first. Returns the `surface` and `most_unstable` ascents, and the `energies` of all that were tried. |
 | `analyze_all(profiles, depth = 300.0)` | The same for many profiles, on all cores. Each one is `:analyzed(analysis)` or `:refused(refusal)`. |
+| `analyze_with_gaps(levels, depth = 300.0)` | The same as `analyze`, for one sounding in which a NaN marks a missing temperature or humidity. |
 | `lift(levels, level)` | The ascent of one level's air. |
 | `lift_airs(levels, airs)` | Lifts air of your own, each given as a `Level`. Each one, in order, is `:lifted(ascent)` or `:bad_air(fault)`. |
 | `lift_mixed(levels, depth = 100.0)` | Mixes the lowest `depth` hPa, and lifts that. It's `:lifted(air, ascent)`, `:too_shallow` or `:too_hot`. |
@@ -67,6 +69,36 @@ hardly changes.
 A bad profile fails with a `Refusal { level, fault }`, whose level counts from 0. A profile needs at
 least two levels, with strictly falling pressures from 1200 to 0.001 hPa, temperatures from -150 to
 100 °C, humidities from 0 to 100%, and vapor that's at most a tenth of each level's pressure.
+
+### A sounding with gaps
+
+```stet
+nan = F64.nan()
+sounding = [
+  Level.from_dewpoint(1000.0, 18.0, 15.0),
+  Level.from_dewpoint(975.0, nan, nan),  // This level is left out.
+  Level.from_dewpoint(925.0, 22.0, 19.0),
+  Level.from_dewpoint(700.0, 10.0, -6.0),
+  Level.from_dewpoint(300.0, -38.0, nan),  // This one is perfectly dry.
+]
+
+analysis = parcels.analyze_with_gaps(sounding)
+Console.print("Level {analysis.most_unstable.level} is the most unstable.")  // It's level 2.
+```
+
+- A level with no temperature is left out, whatever its humidity, and the analysis is exactly that
+  of the levels that remain. So a cap that only that level showed is lost, and if the last
+  temperatures are missing, the profile ends sooner and the top may be unknown.
+- A level with a temperature but no humidity is perfectly dry at 400 hPa or less. Lower down it's
+  refused, since a guess there could hide a cap.
+- The first level can have no gap. If no other level remains, level 1 is `:missing`.
+- An ascent's `level`, a refusal's `level` and the `energies` go by your own list. A level that's
+  left out, and is within the depth, is listed with an energy of 0, and is never the most unstable.
+- Only a NaN temperature or humidity is a gap, and a NaN dew point gives such a humidity. A marker
+  such as -999 is refused, also as a dew point. Every pressure has to be in range and in order, even
+  that of a level that's left out, so a NaN there is refused.
+
+A sounding with no gap gets exactly the answer that `analyze` gives. No other call allows gaps.
 
 ### Air of your own
 
@@ -138,6 +170,8 @@ Its peak is 346 MB, nearly all of which is its own profiles and the answers. An 
 bytes, with 8 more for each level tried and 40 for each blocking layer. bench/main.stet times other
 sizes, and compares their energies with the plain version's.
 
+`analyze_with_gaps` first copies the sounding, so on those 200 it takes about 1.2 times as long.
+
 bench/forecasts.stet times the other calls on the same machine. `lift_airs` uses one core. It reads
 the profile once, and its airs share their rows and their solver.
 
@@ -178,6 +212,12 @@ matches the physics is only tested.
   hPa. Its air is the same for any two profiles that are the same up to a level at or over the top,
   and starts at the first level's pressure. A depth of 0 gives exactly the first level's air and
   ascent. That the means are right, and when they're too hot, are only tested.
+- **With gaps allowed,** a sounding is answered just when a level above the ground has a
+  temperature, and all that isn't a gap or left out is within the limits, as is every pressure.
+  Otherwise the lowest faulty level of your own list is named, as above, or level 1 as missing. The
+  answer is exactly what `analyze` gives the levels that remain, at their places in your list. A
+  level that's left out is listed with 0 if it's within the depth, and is never chosen. With no gap,
+  the answer or the refusal is exactly `analyze`'s. Which dew points give a gap is only tested.
 - **A batch** gives each profile, in order, exactly the answer or the refusal that it gets alone, so
   all of this holds for `analyze_all` and `lift_mixed_all` too.
 - **No call panics,** short of running out of memory, and every call that takes a profile ends.
@@ -221,3 +261,5 @@ but not against another program or real soundings. On generated profiles, both o
   one more place where they may be too close to neutral.
 - The mixed air matches the plain version's within 0.01 °C and 0.05 points of humidity. Given to
   `lift_airs`, it's accepted, and gets exactly the same ascent.
+- A sounding with gaps matches the plain version of the same one cleaned by hand, as closely as any.
+- A NaN dew point gives a NaN humidity, and at a temperature within the limits, no other does.
