@@ -185,42 +185,44 @@ the profile once, and its airs share their rows and their solver.
 
 ## What's proved
 
-These hold for every input. The proofs are about the package's own F32 arithmetic, and that it
-matches the physics is only tested.
+The rules below hold for every input, but none of them says that a parcel's numbers are right. The
+amount of its energy, where its cloud base and top are, its blocking layers and its warming are only
+tested. So is the accuracy of the vapor and the buoyancy that these rules go by, and of the shortcut
+that skips stable air.
 
-- **Refusals.** `analyze`, `lift`, `lift_airs` and `lift_mixed` answer just when the profile is within
-  the limits above, and `lift`'s level is in it. Otherwise they name the lowest faulty level, and a
-  fault that it really has. Too much vapor is only named if there's no other fault, at the lowest
-  level that has it, and never for a level with no humidity. A level's vapor is worked out by the
-  package's own approximations, whose accuracy is only tested.
+- **Refusals.** `analyze`, `lift`, `lift_airs` and `lift_mixed` refuse every profile that's outside
+  the limits above, and no other. They name the lowest faulty level, and a fault that it really has.
+  Too much vapor is only named if the profile has no other fault. `lift` also refuses a level that
+  isn't in the profile.
 - **The levels that are tried** are just those within the depth, to a billionth of a hPa. Each one's
-  listed energy comes from lifting its own air, or is 0 if a screen for stable air ruled it out.
-  That the amount is right, and that the screen is, are only tested.
-- **The chosen start** is the lowest with the greatest of the `energies`. It has the energy that's
-  listed for it, and so does the surface parcel.
-- **No parcel's `energy` is a NaN, an infinity or negative.** This rests on the sum counting a
-  buoyancy as at most 1000 K, and a NaN as none. That neither ever arises is only tested, by the
-  comparisons below. It doesn't cover a blocking layer's energy.
-- **The unknown top.** A top is only unknown if the parcel is buoyant at the last level, as the
-  package works that out. If it is buoyant there, the top is unknown, unless the same screen had
-  ruled out its cloud in the last layer. This is proved for `analyze` and `lift`. The other calls
-  find their tops by the same proved code, but their own answers are only tested for it.
-- **Air of your own** gets one outcome each, in order. It's told its first fault if it has one, and
-  is otherwise lifted, with its own pressure as the start and the highest level at or under that. If
-  it's a level's air, it gets exactly the ascent that `lift` gives that level.
+  listed energy comes from lifting its own air, or is 0 if it was skipped as stable.
+- **The chosen start** has the greatest of the `energies`, and is the lowest of any that tie. It has
+  the energy that's listed for it, and so does the surface parcel.
+- **No parcel's `energy` is a NaN, an infinity or negative.** The sum would count a NaN buoyancy as
+  none and a huge one as 1000 K, and that neither ever arises is only tested. So is this rule for a
+  blocking layer's energy and for `inhibition()`.
+- **The top is unknown** just when the parcel is buoyant at the last level, unless the last layer
+  was skipped as stable. For air of your own and the mixed layer, this is only tested.
+- **Air of your own** gets one outcome each, in order. A bad air is told its first fault. Any other
+  starts at its own pressure, and its `level` is the highest at or under that. If it's a level's air,
+  it gets exactly the ascent that `lift` gives that level. That the other airs in the call never
+  change an ascent is only tested.
 - **The mixed layer** is too shallow just when the profile ends under its top, to a billionth of a
-  hPa. Its air is the same for any two profiles that are the same up to a level at or over the top,
-  and starts at the first level's pressure. A depth of 0 gives exactly the first level's air and
-  ascent. That the means are right, and when they're too hot, are only tested.
-- **With gaps allowed,** a sounding is answered just when a level above the ground has a
-  temperature, and all that isn't a gap or left out is within the limits, as is every pressure.
-  Otherwise the lowest faulty level of your own list is named, as above, or level 1 as missing. The
-  answer is exactly what `analyze` gives the levels that remain, at their places in your list. A
-  level that's left out is listed with 0 if it's within the depth, and is never chosen. With no gap,
-  the answer or the refusal is exactly `analyze`'s. Which dew points give a gap is only tested.
-- **A batch** gives each profile, in order, exactly the answer or the refusal that it gets alone, so
-  all of this holds for `analyze_all` and `lift_mixed_all` too.
-- **No call panics,** short of running out of memory, and every call that takes a profile ends.
+  hPa. Its air starts at the first level's pressure, and doesn't depend on any level above the first
+  one at or over the top. A depth of 0 gives exactly the first level's air and ascent. That the means
+  are right, and when they're too hot, are only tested.
+- **A batch** gives each profile, in order, exactly the answer or the refusal that it gets alone. So
+  the rules above hold for `analyze_all` and `lift_mixed_all` too.
+- **`analyze_with_gaps`** allows two gaps and no others, both only above the first level: a missing
+  temperature, and a missing humidity at 400 hPa or less. Any other fault is refused as above, even
+  in the pressure of a level that's left out. So is a sounding in which only the first level remains.
+  Which dew points give a gap is only tested.
+- **The answer with gaps** is exactly what `analyze` gives the levels that remain, with a missing
+  humidity taken as 0. Its levels, and a refusal's, go by your own list. A level that's left out is
+  never chosen, and is listed with 0 if it's within the depth. With no gap, the answer or the refusal
+  is exactly `analyze`'s.
+- **No call panics,** short of running out of memory or being given a depth or a level that the next
+  section rules out. Every call that takes a profile ends.
 
 A program that uses the package proves again the conditions that its parts ask of each other, which
 adds about 15 seconds to its first `stet prove` or release.
