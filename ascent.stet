@@ -29,6 +29,13 @@ pub type Warming =
   // The parcel would have to start hotter than a level may be, which is 100 °C.
   | out_of_reach
 
+// The ways in which a profile may hide a storm. They go by the whole profile, wherever the parcel
+// starts, and their absence is no guarantee.
+pub data Warnings {
+  // The last pressure is over 300 hPa.
+  ends_low: Bool,
+}
+
 pub data Ascent {
   // The index of the highest level at or under the parcel's start, and where it starts.
   level: Size,
@@ -41,6 +48,7 @@ pub data Ascent {
   // The layers between the start and the top, lowest first. A parcel that's never free has none.
   blocking: List<Layer>,
   warming: Warming,
+  warnings: Warnings,
 }
 
 // The work that it takes to push the parcel through all its blocking layers (CIN), in J/kg.

@@ -30,6 +30,7 @@ pub type Ascent = ascent.Ascent
 pub type Layer = ascent.Layer
 pub type Top = ascent.Top
 pub type Warming = ascent.Warming
+pub type Warnings = ascent.Warnings
 
 // How far up from the first level a layer reaches, in hPa. For `analyze`, infinity tries every
 // level.

@@ -1,7 +1,7 @@
 // Finds one parcel's cloud top and blocking layers, with its buoyancy at a level in each lane.
 
 import cpu/simd512
-import ./ascent { Altitude, Ascent, Layer, Top }
+import ./ascent { Altitude, Ascent, Layer, Top, Warnings }
 import ./column { Column, levels_are_in_order }
 import ./condensation { Band, Solver, cloud_buoyancy }
 import ./moist_air { gas_constant, neutral_buoyancy }
@@ -89,6 +89,7 @@ pub simd fn describe(
     energy,
     blocking: take barriers.layers,
     warming,
+    warnings: Warnings { ends_low: false },
   }
 }
 

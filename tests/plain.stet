@@ -2,7 +2,7 @@
 // and solves every equation by bisection. It shares the package's types, but none of its code or
 // constants. Temperatures are in kelvins here.
 
-import ../ascent { Altitude, Ascent, Layer, Top, Warming }
+import ../ascent { Altitude, Ascent, Layer, Top, Warming, Warnings }
 import ../profile { Level }
 
 const gas_constant = 287.04
@@ -229,7 +229,12 @@ pub fn lift_air(levels: [Level], air: Level) -> Ascent {
     } else {
       warming(levels, parcel, blocking)
     },
+    warnings: warnings(levels),
   }
+}
+
+pub fn warnings(levels: [Level]) -> Warnings {
+  Warnings { ends_low: levels.all(level => level.pressure > 300.0) }
 }
 
 // The mean air of the layer that reaches `depth` up from the first level, however hot it is. The
