@@ -18,7 +18,7 @@ import ./gaps
 import ./mixing
 import ./parcel { Parcels, parcel_from }
 import ./path
-import ./profile { depth_slack, is_acceptable, is_fair_refusal }
+import ./profile { are_fair_warnings, depth_slack, is_acceptable, is_fair_refusal }
 import ./rows { Lane, Mask, Row, lanes }
 
 pub type Level = profile.Level
@@ -72,6 +72,11 @@ pub fn analyze(levels: [Level], depth: Depth = usual_depth) -> Analysis fails Re
   // - This goes by the package's own buoyancy and entropy floors, which are only tested.
   claim if succeeds and Column.new(levels) returns air {
     has_honest_top(air, result.surface) and has_honest_top(air, result.most_unstable)
+  }
+
+  claim if succeeds {
+    are_fair_warnings(levels, result.surface.warnings)
+      and are_fair_warnings(levels, result.most_unstable.warnings)
   }
 
   claim terminates
@@ -250,6 +255,12 @@ pub fn analyze_with_gaps(levels: [Level], depth: Depth = usual_depth) -> Analysi
     is_best_chosen(result) and not levels[result.most_unstable.level].temperature.is_nan()
   }
 
+  // It's warned of just when no temperature was measured at 300 hPa or less.
+  claim if succeeds {
+    result.surface.warnings.ends_low
+      == every level in levels { level.pressure > 300.0 or level.temperature.is_nan() }
+  }
+
   // With no gap, it makes no difference that gaps are allowed.
   claim if gaps.has_no_gap(levels) and analyze(levels, depth) returns usual {
     succeeds and identical(result, usual)
@@ -326,6 +337,7 @@ pub fn lift(levels: [Level], level: Size) -> Ascent fails Refusal {
 
   claim if succeeds and Column.new(levels) returns air { identical(result, lift_alone(air, level)) }
   claim if succeeds { 0.0 <= result.energy < F64.infinity() }
+  claim if succeeds { are_fair_warnings(levels, result.warnings) }
   claim terminates
 
   column = Column.new(levels)
@@ -527,11 +539,13 @@ spec fn is_fair_outcome(levels: [Level], air: Level, outcome: AirOutcome) -> Boo
   }
 }
 
-// The ascent starts at the air's own pressure, and its energy is a number that isn't negative.
+// The ascent starts at the air's own pressure, its energy is a number that isn't negative, and it
+// has the profile's warnings.
 spec fn starts_at(levels: [Level], air: Level, found: Ascent) -> Bool {
   found.start.pressure == air.pressure
     and is_level_under(levels, found.level, air.pressure)
     and 0.0 <= found.energy < F64.infinity()
+    and are_fair_warnings(levels, found.warnings)
 }
 
 spec fn is_best_chosen(analysis: Analysis) -> Bool {

@@ -1,5 +1,6 @@
 // The measurements that callers pass in, and the reasons for refusing them.
 
+import ./ascent { Warnings }
 import ./lane_math { ln }
 import ./moist_air { freezing, log_temperature_at, saturated_share, saturation_ratio }
 
@@ -134,6 +135,11 @@ pub spec fn is_fair_refusal(levels: [Level], at: Int, fault: Fault) -> Bool {
     and 0 <= at < levels.size
     and is_too_moist(levels[at])
     and every below in 0..at { not is_too_moist(levels[below]) }
+}
+
+// A profile is warned of just what it has.
+pub spec fn are_fair_warnings(levels: [Level], warnings: Warnings) -> Bool {
+  levels.size > 0 and warnings.ends_low == (levels[levels.size - 1].pressure > 300.0)
 }
 
 pub spec fn first_air_fault(levels: [Level], air: Level) -> AirFault? {

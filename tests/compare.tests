@@ -88,6 +88,7 @@ fn is_at_or_under(lower: Altitude, upper: Altitude) -> Bool {
 // Each comparison here fails for a NaN.
 pub fn expect_sensible(levels: [Level], ascent: Ascent) {
   expect 0.0 <= ascent.energy < F64.infinity()
+  expect ascent.warnings == plain.warnings(levels)
 
   expect_inside(levels, ascent.start)
   if ascent.cloud_base is some(base) { expect_inside(levels, base) }
