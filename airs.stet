@@ -102,7 +102,7 @@ pub inline fn Flown.describe(
   proved require @is_in(column) and solver.is_for(column)
   claim solver.is_for(column)
   claim result.level == @levels[lane] and identical(result.start.pressure, air.pressure)
-  claim 0.0 <= result.energy < F64.infinity()
+  claim 0.0 <= result.energy < F64.infinity() and result.warnings == column.warnings
 
   level = @levels[lane]
   parcel = @parcels.in_lane(@block, lane, level, column.surroundings(level, air.pressure))

@@ -3,11 +3,12 @@
 part proofs/column
 
 import cpu/simd512
-import ./ascent { Altitude }
+import ./ascent { Altitude, Warnings }
 import ./lane_math { exp, ln }
 import ./moist_air { dry_lapse, freezing, gas_constant, gravity, lightness, max_share }
 import ./profile {
-  Level, Refusal, is_acceptable, is_fair_fault, is_fair_refusal, is_sound, vapor_share,
+  Level, Refusal, are_fair_warnings, is_acceptable, is_fair_fault, is_fair_refusal, is_sound,
+  vapor_share,
 }
 import ./readings { Readings, level_in }
 import ./rows { Row, lanes, larger, last_lane, mask_of, row_of, shifted_up, smaller, zeros }
@@ -30,7 +31,11 @@ pub data Block {
 pub inline fn Block.share(self, lane: rows.Lane) -> F32 { @saturated_share[lane] * @humidity[lane] }
 
 // Spare lanes of the last block repeat the last level.
-pub type Column { pub readonly levels: [Level], pub readonly blocks: List<Block> }
+pub type Column {
+  pub readonly levels: [Level],
+  pub readonly blocks: List<Block>,
+  pub readonly warnings: Warnings,
+}
   claim @levels.size >= 2 and @blocks.size == @levels.size.ceil_div(lanes)
   claim is_rising(@blocks, @blocks.size)
 
@@ -62,7 +67,10 @@ const thickness_scale = F32(gas_constant / gravity / 2.0)
 
 pub simd fn Column.new(levels: [Level]) -> Column fails Refusal {
   claim succeeds == is_acceptable(levels)
-  claim if succeeds { identical(result.levels, levels) }
+  claim if succeeds {
+    identical(result.levels, levels) and are_fair_warnings(levels, result.warnings)
+  }
+
   claim if fails Refusal { level, fault } { is_fair_refusal(levels, level, fault) }
 
   simd512.enable()
@@ -83,7 +91,7 @@ pub simd fn Column.new(levels: [Level]) -> Column fails Refusal {
 
   add_vapor(edit blocks)
   add_layers(edit blocks)
-  Column { levels, blocks }
+  Column { levels, blocks, warnings: profile.warnings_for(levels) }
 }
 
 // Checks the levels, and returns their blocks as if the air were dry.

@@ -111,6 +111,7 @@ simd fn survey(column: Column, tried: Size) -> Analysis {
   claim result.energies.size == tried and is_best_chosen(result)
   claim every level, energy in result.energies { was_lifted(column, level, energy) }
   claim has_honest_top(column, result.surface) and has_honest_top(column, result.most_unstable)
+  claim result.surface.warnings == column.warnings == result.most_unstable.warnings
 
   simd512.enable()
   var parcels = Parcels(column.blocks[0])
@@ -255,7 +256,7 @@ pub fn analyze_with_gaps(levels: [Level], depth: Depth = usual_depth) -> Analysi
     is_best_chosen(result) and not levels[result.most_unstable.level].temperature.is_nan()
   }
 
-  // It's warned of just when no temperature was measured at 300 hPa or less.
+  // It ends low just when no temperature was measured at 300 hPa or less.
   claim if succeeds {
     result.surface.warnings.ends_low
       == every level in levels { level.pressure > 300.0 or level.temperature.is_nan() }
@@ -283,6 +284,7 @@ pub fn analyze_with_gaps(levels: [Level], depth: Depth = usual_depth) -> Analysi
   proof gaps.ground_is_kept(levels, kept)
   if kept.size < 2 { fail Refusal { level: 1, fault: :missing } }
   proof gaps.remaining_is_sound(levels, filled, kept, rest)
+  proof gaps.last_is_highest(levels, filled, kept, rest)
   found = analyze(rest, depth) catch refusal {
     fail Refusal { ..refusal, level: kept[refusal.level] }
   }
@@ -347,7 +349,7 @@ pub fn lift(levels: [Level], level: Size) -> Ascent fails Refusal {
 
 simd fn lift_alone(column: Column, level: Size) -> Ascent {
   proved require level < column.levels.size
-  claim 0.0 <= result.energy < F64.infinity()
+  claim 0.0 <= result.energy < F64.infinity() and result.warnings == column.warnings
   claim result.level == level and has_honest_top(column, result)
   claim identical(result.start.pressure, column.levels[level].pressure)
 
@@ -399,7 +401,7 @@ pub fn lift_airs(levels: [Level], airs: [Level]) -> List<AirOutcome> fails Refus
 }
 
 simd fn lift_in_rows(column: Column, airs: [Level]) -> List<AirOutcome> {
-  proved require profile.is_sound(column.levels)
+  proved require profile.is_sound(column.levels), are_fair_warnings(column.levels, column.warnings)
   claim result.size == airs.size
   claim every at, air in airs { is_fair_outcome(column.levels, air, result[at]) }
   claim every at, air in airs {
@@ -442,6 +444,7 @@ inline fn ascent_of(
 ) -> Ascent {
   proved require flown.is_in(column) and solver.is_for(column)
   claim solver.is_for(column) and result.level == flown.levels[lane]
+  claim result.warnings == column.warnings
   claim if not air.pressure.is_nan() { result.start.pressure == air.pressure }
   claim 0.0 <= result.energy < F64.infinity() and is_as_its_level(column, air, result)
 
@@ -495,7 +498,7 @@ pub fn lift_mixed(levels: [Level], depth: Depth = usual_mixed_depth) -> MixedLay
 }
 
 simd fn lift_one(column: Column, air: Level) -> Ascent {
-  proved require profile.is_sound(column.levels)
+  proved require profile.is_sound(column.levels), are_fair_warnings(column.levels, column.warnings)
   claim if air.pressure <= column.levels[0].pressure { starts_at(column.levels, air, result) }
   claim is_as_its_level(column, air, result)
 

@@ -1,7 +1,7 @@
 // Finds one parcel's cloud top and blocking layers, with its buoyancy at a level in each lane.
 
 import cpu/simd512
-import ./ascent { Altitude, Ascent, Layer, Top, Warnings }
+import ./ascent { Altitude, Ascent, Layer, Top }
 import ./column { Column, levels_are_in_order }
 import ./condensation { Band, Solver, cloud_buoyancy }
 import ./moist_air { gas_constant, neutral_buoyancy }
@@ -42,7 +42,7 @@ pub simd fn describe(
   proved require parcel.is_in(column) and solver.is_for(column)
   claim solver.is_for(column)
   claim result.level == parcel.level and identical(result.energy, energy)
-  claim identical(result.start.pressure, air.pressure)
+  claim identical(result.start.pressure, air.pressure) and result.warnings == column.warnings
   claim is_honest_top(column, parcel, result.top)
 
   simd512.enable()
@@ -89,7 +89,7 @@ pub simd fn describe(
     energy,
     blocking: take barriers.layers,
     warming,
-    warnings: Warnings { ends_low: false },
+    warnings: column.warnings,
   }
 }
 

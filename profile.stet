@@ -116,6 +116,16 @@ fn Level.fault(self) -> Fault? {
   none
 }
 
+// In hPa. A storm may lie above a profile that ends lower down than this.
+const max_end_pressure = 300.0
+
+pub inline fn warnings_for(levels: [Level]) -> Warnings {
+  proved require levels.size > 0
+  claim are_fair_warnings(levels, result)
+
+  Warnings { ends_low: levels[levels.size - 1].pressure > max_end_pressure }
+}
+
 // The claims are written in these terms, which repeat the ranges so that a slip in one shows.
 
 pub spec fn is_sound(levels: [Level]) -> Bool {

@@ -23,6 +23,19 @@ pub proof fn remaining_is_sound(levels: [Level], after: [Level], indexes: [Size]
   }
 }
 
+pub proof fn last_is_highest(levels: [Level], after: [Level], indexes: [Size], rest: [Level]) {
+  require is_filled(levels, after), are_kept(levels, indexes), is_picked(after, indexes, rest)
+  require profile.is_sound(rest)
+  claim (rest[rest.size - 1].pressure > 300.0)
+    == every level in levels { level.pressure > 300.0 or level.temperature.is_nan() }
+
+  last = rest.size - 1
+  prove every back in 0..rest.size { rest[last - back].pressure >= rest[last].pressure }
+  prove every at in 0..rest.size { levels[indexes[at]].pressure >= rest[last].pressure }
+  prove identical(levels[indexes[last]].pressure, rest[last].pressure)
+  prove not levels[indexes[last]].temperature.is_nan()
+}
+
 proof fn all_are_kept(levels: [Level], indexes: [Size], count: Size) {
   require are_kept(levels, indexes), has_no_gap(levels), count <= levels.size
   claim count <= indexes.size and every at in 0..count { indexes[at] == at }
