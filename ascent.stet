@@ -34,6 +34,8 @@ pub type Warming =
 pub data Warnings {
   // The last pressure is over 300 hPa.
   ends_low: Bool,
+  // Two neighboring levels are more than 200 hPa apart.
+  wide_gap: Bool,
 }
 
 pub data Ascent {

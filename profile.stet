@@ -123,7 +123,7 @@ pub inline fn warnings_for(levels: [Level]) -> Warnings {
   proved require levels.size > 0
   claim are_fair_warnings(levels, result)
 
-  Warnings { ends_low: levels[levels.size - 1].pressure > max_end_pressure }
+  Warnings { ends_low: levels[levels.size - 1].pressure > max_end_pressure, wide_gap: false }
 }
 
 // The claims are written in these terms, which repeat the ranges so that a slip in one shows.

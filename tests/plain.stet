@@ -234,7 +234,7 @@ pub fn lift_air(levels: [Level], air: Level) -> Ascent {
 }
 
 pub fn warnings(levels: [Level]) -> Warnings {
-  Warnings { ends_low: levels.all(level => level.pressure > 300.0) }
+  Warnings { ends_low: levels.all(level => level.pressure > 300.0), wide_gap: false }
 }
 
 // The mean air of the layer that reaches `depth` up from the first level, however hot it is. The

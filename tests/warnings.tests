@@ -1,8 +1,12 @@
 // Warns of a profile that may hide a storm.
 
-import parcels { Level, analyze, analyze_with_gaps }
-import ./compare { expect_energy }
-import ./soundings { day }
+import parcels { Level, Warnings, analyze, analyze_with_gaps }
+import ./compare { expect_energy, lift_air }
+import ./soundings { day, from_dewpoints }
+
+const neither = Warnings { ends_low: false, wide_gap: false }
+const only_low = Warnings { ends_low: true, wide_gap: false }
+const only_gap = Warnings { ends_low: false, wide_gap: true }
 
 fn cool_day() -> List<Level> { [Level.from_dewpoint(1000.0, 27.0, 20.0)] + day()[1..] }
 
@@ -17,23 +21,61 @@ test "a balloon that bursts inside the cap isn't taken for stable air" {
 
   burst = analyze(cool_day()[..5]).surface
   expect burst.top == :never_free and burst.warming == :nothing_to_release
-  expect burst.warnings.ends_low
+  expect burst.warnings == only_low
 }
 
 test "a profile ends low just when its last pressure is over 300 hPa" {
-  expect not analyze(day()).surface.warnings.ends_low
+  expect analyze(day()).surface.warnings == neither
 
   var levels = copy cool_day()[..7]
   surface = analyze(levels).surface
   expect_energy(surface.energy, 1126.0)
-  expect surface.top == :unknown and not surface.warnings.ends_low
+  expect surface.top == :unknown and surface.warnings == neither
 
   levels[6].pressure = each(300.1, 300.0.nextafter(301.0))
-  expect analyze(levels).surface.warnings.ends_low
+  expect analyze(levels).surface.warnings == only_low
 }
 
 test "a sounding whose temperatures give out early ends low" {
   surface = analyze_with_gaps(day_without_temperatures([4, 5, 6, 7, 8])).surface
   expect_energy(surface.energy, 5.0)
-  expect surface.warnings.ends_low
+  expect surface.warnings == only_low
+}
+
+test "missing temperatures that hide a storm are a wide gap" {
+  surface = analyze_with_gaps(day_without_temperatures([5, 6, 7])).surface
+  expect_energy(surface.energy, 38.4)
+  expect surface.top is :at(top) and top.height.is_near(3825.0, 2.0)
+  expect surface.warnings == only_gap
+}
+
+test "so is one thick layer, in every call and wherever the parcel starts" {
+  levels = from_dewpoints([
+    (1000.0, 30.0, 22.0),
+    (900.0, 21.0, 19.0),
+    (130.0, -75.0, -85.0),
+    (100.0, -75.0, -85.0),
+  ])
+
+  analysis = analyze(levels)
+  expect analysis.surface.warnings == only_gap and analysis.most_unstable.warnings == only_gap
+  expect parcels.analyze_all([day(), levels]) == [:analyzed(analyze(day())), :analyzed(analysis)]
+  expect parcels.lift(levels, 3).warnings == only_gap
+  expect parcels.lift_mixed(levels) is :lifted(_, ascent) and ascent.warnings == only_gap
+  expect parcels.lift_mixed_all([levels]) == [:answered(parcels.lift_mixed(levels))]
+  expect lift_air(levels, Level.from_dewpoint(110.0, -70.0, -85.0)).warnings == only_gap
+}
+
+test "a profile can have both warnings" {
+  levels = from_dewpoints([(1000.0, 30.0, 22.0), (700.0, 10.0, -6.0)])
+  expect analyze(levels).surface.warnings == Warnings { ends_low: true, wide_gap: true }
+}
+
+test "a gap is wide just when it's over 200 hPa, whatever the rounding of decimals" {
+  var levels = day()
+  levels[5].pressure = each(499.9, 499.999_999_998)
+  expect analyze(levels).surface.warnings == only_gap
+
+  (levels[5].pressure, levels[6].pressure) = (512.2, 312.2)
+  expect analyze(levels).surface.warnings == neither
 }
