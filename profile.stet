@@ -149,7 +149,10 @@ pub spec fn is_fair_refusal(levels: [Level], at: Int, fault: Fault) -> Bool {
 
 // A profile is warned of just what it has.
 pub spec fn are_fair_warnings(levels: [Level], warnings: Warnings) -> Bool {
-  levels.size > 0 and warnings.ends_low == (levels[levels.size - 1].pressure > 300.0)
+  levels.size > 0
+    and warnings.ends_low == (levels[levels.size - 1].pressure > 300.0)
+    and warnings.wide_gap
+      == any at in 1..levels.size { levels[at - 1].pressure - levels[at].pressure > 200.0 + 1e-9 }
 }
 
 pub spec fn first_air_fault(levels: [Level], air: Level) -> AirFault? {

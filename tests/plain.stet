@@ -234,7 +234,15 @@ pub fn lift_air(levels: [Level], air: Level) -> Ascent {
 }
 
 pub fn warnings(levels: [Level]) -> Warnings {
-  Warnings { ends_low: levels.all(level => level.pressure > 300.0), wide_gap: false }
+  var widest = 0.0
+  for at in 1..levels.size {
+    widest = max(widest, levels[at - 1].pressure - levels[at].pressure)
+  }
+
+  Warnings {
+    ends_low: levels.all(level => level.pressure > 300.0),
+    wide_gap: widest > 200.0 + 1e-9,
+  }
 }
 
 // The mean air of the layer that reaches `depth` up from the first level, however hot it is. The

@@ -79,3 +79,16 @@ test "a gap is wide just when it's over 200 hPa, whatever the rounding of decima
   (levels[5].pressure, levels[6].pressure) = (512.2, 312.2)
   expect analyze(levels).surface.warnings == neither
 }
+
+// The right answer comes from whole numbers, which have no rounding.
+test "so it is in any number of decimals, between any two levels" (ground: u32, count: u8, at: u8) {
+  (per_hpa, extra) = (each(10, 100, 1000, 1_000_000), each(0, 1))
+  bottom = 500 * per_hpa + Int(ground) % (700 * per_hpa)
+  size = 2 + Int(count)
+  levels = List.filled_by(size, level => {
+    gap = if level > at % (size - 1) { 200 * per_hpa - 1 + extra } else { 0 }
+    Level { pressure: F64(bottom - level - gap) / F64(per_hpa), temperature: 0.0, humidity: 10.0 }
+  })
+
+  expect parcels.lift(levels, size - 1).warnings.wide_gap == (extra > 0)
+}
