@@ -20,7 +20,7 @@
    layer's top never changes it.
 10. A sounding with no gap gets exactly the same answer, whether I allow gaps or not.
 11. A level that's left out is never the most unstable start.
-12. I'm always warned of a profile that ends low, and of no other.
+12. I'm always warned of a profile that ends low or has a wide gap, and of no other.
 
 Rules 1, 2, 4 to 7 and 12 hold for the mixed layer and for air of my own too. Rules 1 to 7 and 12
 hold when I allow gaps, and the last level is then the last that remains.

@@ -31,7 +31,7 @@ pub const min_temperature = -150.0
 pub const max_temperature = 100.0
 
 // In hPa. An F64 can't hold a pressure such as 755.7 exactly, so without this, a level that's right
-// at a depth could be missed.
+// at a depth could be missed, and a gap that's right at the limit could count as wide.
 pub const depth_slack = 1e-9
 
 // A level is `missing` if the profile has fewer than two, or fewer than the caller asked for.
@@ -116,14 +116,20 @@ fn Level.fault(self) -> Fault? {
   none
 }
 
-// In hPa. A storm may lie above a profile that ends lower down than this.
+// In hPa. A storm may be hidden above a profile that ends lower down, or inside a wider gap.
 const max_end_pressure = 300.0
+const max_gap = 200.0
 
 pub inline fn warnings_for(levels: [Level]) -> Warnings {
   proved require levels.size > 0
   claim are_fair_warnings(levels, result)
 
-  Warnings { ends_low: levels[levels.size - 1].pressure > max_end_pressure, wide_gap: false }
+  var wide_gap = false
+  for at in 1..levels.size {
+    wide_gap |= levels[at - 1].pressure - levels[at].pressure > max_gap + depth_slack
+  }
+
+  Warnings { ends_low: levels[levels.size - 1].pressure > max_end_pressure, wide_gap }
 }
 
 // The claims are written in these terms, which repeat the ranges so that a slip in one shows.
