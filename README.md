@@ -29,12 +29,15 @@ fn main() {
     :unknown => Console.print("It's still rising at the last level.")
     :never_free => Console.print("It never rises by itself.")
   }
+
+  if parcel.warnings.ends_low { Console.print("The profile ends low, so it may hide a storm.") }
+  if parcel.warnings.wide_gap { Console.print("It has a wide gap, which may hide a storm.") }
 }
 ```
 
 demo/main.stet follows one place through a summer day, lifts a mixed layer and some forecasts, and
-prints every part of each answer. Build it with `stet build demo/main.stet -o tmp/demo`, and run
-`tmp/demo`.
+prints every part of each answer, including both warnings. Build it with
+`stet build demo/main.stet -o tmp/demo`, and run `tmp/demo`.
 
 ## Calls
 
@@ -60,6 +63,13 @@ first level.
 | `energy` | The work that buoyancy does above the cloud base (CAPE), in J/kg. If the top is unknown, it's only counted up to the last level. |
 | `blocking`, `inhibition()` | Each layer below the top where the parcel is heavier than its surroundings, with the energy that it takes to cross, and their total (CIN). A parcel that's never free has none. |
 | `warming` | `:degrees(d)`, the least warming of the starting air that clears those layers, plus 0.004 °C for error, rounded up to 0.01 °C. Otherwise it's `:nothing_to_release`, or `:out_of_reach` if that would pass 100 °C. |
+| `warnings` | `ends_low` if the profile's last pressure is over 300 hPa, and `wide_gap` if two neighboring levels are more than 200 hPa apart, to a billionth of a hPa. A profile can have both. |
+
+**A storm may be hidden when either warning is given,** even if the parcel is never free or its top
+looks sure. A balloon that bursts inside a cap reads as stable air, and one straight line across a
+gap can miss all the buoyancy in it. The warnings go by the whole profile, wherever the parcel starts,
+and they refuse nothing and change no number. Their absence is no guarantee, since a storm can also
+be hidden in a narrower gap, or above 300 hPa.
 
 **The top can jump.** It's the top of the highest layer where the cloud is buoyant at all, even by
 0.001 K. If that layer is barely buoyant, a tiny change in the input, or just rounding, can move the
@@ -88,7 +98,8 @@ Console.print("Level {analysis.most_unstable.level} is the most unstable.")  // 
 
 - A level with no temperature is left out, whatever its humidity, and the analysis is exactly that
   of the levels that remain. So a cap that only that level showed is lost, and if the last
-  temperatures are missing, the profile ends sooner and the top may be unknown.
+  temperatures are missing, the profile ends sooner and the top may be unknown. The
+  `warnings` go by the levels that remain.
 - A level with a temperature but no humidity is perfectly dry at 400 hPa or less. Lower down it's
   refused, since a guess there could hide a cap.
 - The first level can have no gap. If no other level remains, level 1 is `:missing`.
@@ -203,6 +214,8 @@ that skips stable air.
   blocking layer's energy and for `inhibition()`.
 - **The top is unknown** just when the parcel is buoyant at the last level, unless the last layer
   was skipped as stable. For air of your own and the mixed layer, this is only tested.
+- **The warnings.** Every ascent, from every call, is warned that the profile ends low or has a wide
+  gap just when it does. If gaps are allowed, that goes by the levels that remain.
 - **Air of your own** gets one outcome each, in order. A bad air is told its first fault. Any other
   starts at its own pressure, and its `level` is the highest at or under that. If it's a level's air,
   it gets exactly the ascent that `lift` gives that level. That the other airs in the call never

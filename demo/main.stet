@@ -28,6 +28,11 @@ fn sounding(ground_temperature: F64) -> List<Level> {
   levels
 }
 
+// Noon, with no levels between 700 and 100 hPa.
+fn patchy_sounding() -> List<Level> {
+  sounding(31.0).filter(level => not (100.0 < level.pressure < 700.0))
+}
+
 fn main() {
   show_the_day()
   show_mixed_layer()
@@ -42,6 +47,7 @@ fn show_the_day() {
     ("Noon, 31 °C", sounding(31.0)),
     ("Afternoon, 36 °C", sounding(36.0)),
     ("The balloon burst at 400 hPa", copy sounding(31.0)[..8]),
+    ("The signal was lost from 700 to 100 hPa", patchy_sounding()),
     ("Two lines were swapped", scrambled),
   ]
 
@@ -124,6 +130,10 @@ fn print_ascent(ascent: Ascent, start: Str = "start") {
   }
 
   Console.print("  warming needed     {warming}")
+  if ascent.warnings.ends_low { Console.print("  may hide a storm   the profile ends low") }
+  if ascent.warnings.wide_gap {
+    Console.print("  may hide a storm   the profile has a wide gap")
+  }
 }
 
 fn place(altitude: Altitude) -> Text {

@@ -16,3 +16,14 @@ test "the damp reading adds a lot to the surface's energy, and little to the mix
     and parcels.lift_mixed(damp) is :lifted(_, after)
     and after.energy.is_near(before.energy, 0.05 * before.energy)
 }
+
+test "the early burst and the lost signal each hide much of the storm, and each is warned of" {
+  whole = parcels.analyze(sounding(31.0)).most_unstable
+  expect whole.energy > 2000.0 and not whole.warnings.ends_low and not whole.warnings.wide_gap
+
+  burst = parcels.analyze(sounding(31.0)[..8]).most_unstable
+  expect burst.energy < 0.5 * whole.energy and burst.warnings.ends_low
+
+  patchy = parcels.analyze(patchy_sounding()).most_unstable
+  expect patchy.energy < 100.0 and patchy.warnings.wide_gap
+}
