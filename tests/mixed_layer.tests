@@ -38,6 +38,63 @@ test "one damp reading nearly doubles the surface parcel's energy, but not the m
   _ = expect_mixed(parcels.lift_mixed(levels), 29.63, 52.38, 1493.6)
 }
 
+fn mixed(levels: [Level], depth: F64 = 100.0) -> (Level, Ascent) {
+  :lifted(air, ascent) = parcels.lift_mixed(levels, depth) else panic("there's no air")
+  (air, ascent)
+}
+
+fn hot_ground() -> List<Level> { from_dewpoints([(1000.0, 38.0, 20.0), (999.0, 30.9, 20.0)]) }
+
+test "hot ground doesn't cap the mixed air, though it caps the same air as the caller's own" {
+  afternoon = hot_ground()
+    + from_dewpoints([(900.0, 22.0, 18.0), (850.0, 17.5, 14.0), (700.0, 7.0, -6.0)])
+    + day()[5..]
+
+  (air, ascent) = mixed(afternoon)
+  expect_energy(ascent.energy, 2550.4)
+  expect ascent.top is :at(top) and top.height.is_near(12_491.0, 2.0)
+  expect ascent.blocking.is_empty() and ascent.warming == :degrees(0.0)
+  expect parcels.lift_mixed_all([afternoon]) == [:answered(:lifted(air, ascent))]
+  expect_blocked(lift_air(afternoon, air), [(0.0, 9.0, 1.0)], 7.0)
+}
+
+test "a cap above the mixed layer still counts, and sets the warming alone" {
+  (_, ascent) = mixed(hot_ground() + day()[1..])
+  expect_energy(ascent.energy, 1476.3)
+  expect_blocked(ascent, [(1190.0, 3113.0, 88.2)], 6.58)
+}
+
+fn morning() -> List<Level> {
+  from_dewpoints([
+    (1000.0, 20.0, 18.0),
+    (950.0, 24.0, 19.0),
+    (925.0, 23.0, 18.0),
+    (850.0, 18.0, 12.0),
+  ]) + day()[3..]
+}
+
+test "a blocking layer that crosses the mixed layer's highest level begins there" {
+  (_, usual) = mixed(morning())
+  expect_energy(usual.energy, 1013.4)
+  expect_blocked(usual, [(680.0, 3607.0, 226.2)], 9.25)
+  expect usual.blocking[0].bottom.pressure == 925.0
+
+  (_, shallower) = mixed(morning(), 75.0)
+  expect_blocked(shallower, [(680.0, 3772.0, 261.1)], 10.21)
+  expect shallower.blocking[0].bottom.pressure == 925.0
+}
+
+test "a level within a billionth of a hPa of the layer's top is at it" {
+  expect mixed(morning(), 75.0 - 5e-10).1.blocking[0].bottom.pressure == 925.0
+  expect mixed(morning(), 75.0 - 2e-9).1.blocking[0].bottom.pressure == 950.0
+}
+
+test "if the layer holds only the first level, its air has the ascent of the caller's own" {
+  (air, ascent) = mixed(morning(), 40.0)
+  expect ascent == lift_air(morning(), air)
+  expect_blocked(ascent, [(179.0, 4594.0, 488.0)], 12.92)
+}
+
 test "a layer that's too shallow or too hot isn't a refusal" {
   expect parcels.lift_mixed(day()[..2]) == :too_shallow
   expect parcels.lift_mixed(day(), F64.infinity()) == :too_shallow
