@@ -482,6 +482,15 @@ pub fn lift_mixed(levels: [Level], depth: Depth = usual_mixed_depth) -> MixedLay
     }
   }
 
+  // It's never blocked under any higher level that's in the layer, to a billionth of a hPa.
+  claim if succeeds and result is :lifted(_, found) {
+    every at in 1..levels.size {
+      if levels[at].pressure >= levels[0].pressure - depth - 1e-9 {
+        every layer in found.blocking { layer.bottom.pressure <= levels[at].pressure }
+      }
+    }
+  }
+
   // A depth of 0 gives exactly the first level's air and ascent.
   claim if succeeds and depth == 0.0 and lift(levels, 0) returns found {
     identical(result, :lifted(levels[0], found))

@@ -1,6 +1,6 @@
 // How closely an ascent has to match the plain version's, and what has to be true of any.
 
-import parcels { Altitude, Ascent, Level }
+import parcels { Altitude, Ascent, Layer, Level }
 import ./plain
 
 pub fn expect_energy(found: F64, expected: F64) {
@@ -41,7 +41,12 @@ pub fn expect_plain(levels: [Level], found: Ascent) {
 }
 
 pub fn expect_plain_air(levels: [Level], air: Level, found: Ascent) {
-  expected = plain.lift_air(levels, air)
+  expect_plain_counting(levels, air, air.pressure, found)
+}
+
+// Blocking is only counted from the pressure `from`.
+pub fn expect_plain_counting(levels: [Level], air: Level, from: F64, found: Ascent) {
+  expected = plain.lift_counting(levels, air, from)
   expect found.level == expected.level and found.start.pressure == air.pressure
   expect_altitude(found.start, expected.start)
   expect_energy(found.energy, expected.energy)
@@ -57,7 +62,7 @@ pub fn expect_plain_air(levels: [Level], air: Level, found: Ascent) {
   }
 
   expect found.blocking.size == expected.blocking.size
-  if points[0].buoyancy < 0.0 and found.top != :never_free {
+  if from == air.pressure and points[0].buoyancy < 0.0 and found.top != :never_free {
     expect found.blocking[0].bottom == found.start
   }
 
@@ -122,34 +127,39 @@ pub fn expect_sensible(levels: [Level], ascent: Ascent) {
 pub fn expect_least_warming(levels: [Level], ascent: Ascent) {
   :degrees(degrees) = ascent.warming else return
   if not ascent.blocking.is_empty() {
-    expect_cleared(ascent, parcels.lift(warmed(levels, ascent.level, degrees), 0))
+    expect_cleared(ascent, parcels.lift(warmed(levels, ascent.level, degrees), 0).blocking)
   }
 
-  expect_only_just_enough(levels, levels[ascent.level], degrees)
+  expect_only_just_enough(levels, levels[ascent.level], ascent.start.pressure, degrees)
 }
 
 pub fn expect_least_warming_of_air(levels: [Level], air: Level, ascent: Ascent) {
-  :degrees(degrees) = ascent.warming else return
-  if not ascent.blocking.is_empty() {
-    expect_cleared(ascent, lift_air(levels, warmed_air(air, degrees)))
-  }
-
-  expect_only_just_enough(levels, air, degrees)
+  expect_least_warming_counting(levels, air, air.pressure, ascent)
 }
 
-fn expect_only_just_enough(levels: [Level], air: Level, degrees: F64) {
-  highest = plain.lift_air(levels, air).blocking.last() else return
+pub fn expect_least_warming_counting(levels: [Level], air: Level, from: F64, ascent: Ascent) {
+  :degrees(degrees) = ascent.warming else return
+  if not ascent.blocking.is_empty() {
+    again = lift_air(levels, warmed_air(air, degrees)).blocking
+    expect_cleared(ascent, again.filter(layer => from == air.pressure or layer.top.pressure < from))
+  }
+
+  expect_only_just_enough(levels, air, from, degrees)
+}
+
+fn expect_only_just_enough(levels: [Level], air: Level, from: F64, degrees: F64) {
+  highest = plain.lift_counting(levels, air, from).blocking.last() else return
   parcel = plain.parcel_at(air)
   if is_marginal(levels, air, plain.path(levels, parcel)) { return }
-  expect plain.worst_buoyancy(levels, parcel, degrees, highest) >= 0.0
-  expect plain.worst_buoyancy(levels, parcel, degrees - 0.02, highest) < 0.0
+  expect plain.worst_buoyancy(levels, parcel, degrees, from, highest) >= 0.0
+  expect plain.worst_buoyancy(levels, parcel, degrees - 0.02, from, highest) < 0.0
 }
 
 // Once it's warmed, the package itself finds none of the ascent's layers, even if it's marginal. It
 // may now get far enough to meet new ones above them.
-fn expect_cleared(ascent: Ascent, again: Ascent) {
+fn expect_cleared(ascent: Ascent, again: [Layer]) {
   highest = ascent.blocking[ascent.blocking.size - 1]
-  expect again.blocking.all(layer => layer.bottom.pressure <= highest.top.pressure)
+  expect again.all(layer => layer.bottom.pressure <= highest.top.pressure)
 }
 
 // The same moisture at a higher temperature.

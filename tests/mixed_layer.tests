@@ -2,9 +2,10 @@
 
 import parcels { Ascent, Level, Refusal }
 import ./compare {
-  expect_blocked, expect_energy, expect_least_warming_of_air, expect_plain_air, expect_sensible,
-  expect_storm, lift_air,
+  expect_blocked, expect_energy, expect_least_warming_counting, expect_plain_counting,
+  expect_sensible, expect_storm, lift_air,
 }
+import ./plain
 import ./soundings { Kind, day, from_dewpoints, generate }
 
 fn expect_mixed(found: parcels.MixedLayer, temperature: F64, humidity: F64, energy: F64) -> Ascent {
@@ -123,20 +124,52 @@ test "a batch gives each profile what it would get alone" {
 test "any mixed air's ascent matches the plain version's" (kind: Kind, seed: u32, depth: u8) {
   levels = generate(kind, seed)
   :lifted(air, ascent) = parcels.lift_mixed(levels, F64(depth)) else return
-  expect_plain_air(levels, air, ascent)
-  expect_least_warming_of_air(levels, air, ascent)
+  from = plain.highest_mixed(levels, F64(depth))
+  expect_plain_counting(levels, air, from, ascent)
+  expect_least_warming_counting(levels, air, from, ascent)
 }
 
-test "it's exactly the ascent that the same air gets as the caller's own" (
+// The level may be under the cloud base, in the cloud, above the top or the last of all.
+test "so it does wherever the layer ends" (kind: Kind, seed: u32, last: u8) {
+  levels = generate(kind, seed)
+  depth = levels[0].pressure - levels[last % levels.size].pressure
+  :lifted(air, ascent) = parcels.lift_mixed(levels, depth) else return
+  from = plain.highest_mixed(levels, depth)
+  expect_plain_counting(levels, air, from, ascent)
+  expect_least_warming_counting(levels, air, from, ascent)
+}
+
+test "it's the ascent of the caller's own air, less the blocking under the layer's highest level" (
   kind: Kind,
   seed: u32,
   depth: u8,
 ) {
   for levels in [generate(kind, seed), soundings.flawed(seed, 8)] {
-    expect parcels.lift_mixed(levels, 0.0) == :lifted(levels[0], parcels.lift(levels, 0))
+    (ground, surface) = mixed(levels, 0.0)
+    expect ground == levels[0]
+    expect_only_less_blocked(parcels.lift(levels, 0), plain.highest_mixed(levels, 0.0), surface)
 
     :lifted(air, ascent) = parcels.lift_mixed(levels, F64(depth)) else continue
     expect_sensible(levels, ascent)
-    expect lift_air(levels, air) == ascent
+    expect_only_less_blocked(lift_air(levels, air), plain.highest_mixed(levels, F64(depth)), ascent)
+  }
+}
+
+// This compares the package with itself, so it holds however close to neutral the air is.
+fn expect_only_less_blocked(own: Ascent, from: F64, found: Ascent) {
+  if from == own.start.pressure { expect found == own }
+  expect Ascent { ..found, blocking: own.blocking, warming: own.warming } == own
+
+  // Rounding can give a layer above that level no thickness, so one that ends there may be listed.
+  expect own.blocking.count(layer => layer.top.pressure < from) <= found.blocking.size
+  expect found.blocking.size <= own.blocking.count(layer => layer.top.pressure <= from)
+  for at, whole in own.blocking.last_items(found.blocking.size) {
+    layer = found.blocking[at]
+    expect layer.top == whole.top and layer.bottom.pressure == min(whole.bottom.pressure, from)
+    if whole.bottom.pressure < from { expect_energy(layer.energy, whole.energy) }
+  }
+
+  if own.warming is :degrees(most) {
+    expect found.warming is :degrees(degrees) and degrees <= most
   }
 }

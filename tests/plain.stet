@@ -202,7 +202,16 @@ pub fn cleaned(levels: [Level]) -> List<Level> {
 pub fn lift(levels: [Level], level: Size) -> Ascent { lift_air(levels, levels[level]) }
 
 // The air starts at its own pressure, which has to be inside the profile.
-pub fn lift_air(levels: [Level], air: Level) -> Ascent {
+pub fn lift_air(levels: [Level], air: Level) -> Ascent { lift_counting(levels, air, air.pressure) }
+
+// The pressure of the highest level at or under a mixed layer's top, allowing for rounding.
+pub fn highest_mixed(levels: [Level], depth: F64) -> F64 {
+  within = levels.filter(level => level.pressure >= levels[0].pressure - depth - 1e-9)
+  within[within.size - 1].pressure
+}
+
+// Blocking is only counted from the pressure `from`, which is the air's own or a level's above it.
+pub fn lift_counting(levels: [Level], air: Level, from: F64) -> Ascent {
   parcel = parcel_at(air)
   base = parcel.cloud_base(levels[levels.size - 1].pressure)
   points = path(levels, parcel)
@@ -216,7 +225,8 @@ pub fn lift_air(levels: [Level], air: Level) -> Ascent {
     (top, ceiling) = (:at(altitude(levels, highest.top)), highest.top)
   }
 
-  blocking = blocking_layers(levels, all.filter(each => each.top >= ceiling))
+  blocking =
+    blocking_layers(levels, all.filter(each => each.bottom <= from and each.top >= ceiling))
   Ascent {
     level: levels.count(level => level.pressure >= air.pressure) - 1,
     start: altitude(levels, parcel.pressure),
@@ -227,7 +237,7 @@ pub fn lift_air(levels: [Level], air: Level) -> Ascent {
     warming: if top == :never_free {
       :nothing_to_release
     } else {
-      warming(levels, parcel, blocking)
+      warming(levels, parcel, from, blocking)
     },
     warnings: warnings(levels),
   }
@@ -273,22 +283,30 @@ fn layer_mean(levels: [Level], depth: F64, value: fn(Parcel) -> F64) -> F64 {
   area / depth
 }
 
-fn warming(levels: [Level], parcel: Parcel, blocking: [Layer]) -> Warming {
+fn warming(levels: [Level], parcel: Parcel, from: F64, blocking: [Layer]) -> Warming {
   highest = blocking.last() else return :degrees(0.0)
   most = 373.15 - parcel.temperature
-  if worst_buoyancy(levels, parcel, most, highest) < 0.0 { return :out_of_reach }
-  :degrees(bisect(0.0, most, degrees => worst_buoyancy(levels, parcel, degrees, highest) >= 0.0))
+  if worst_buoyancy(levels, parcel, most, from, highest) < 0.0 { return :out_of_reach }
+  :degrees(
+    bisect(0.0, most, degrees => worst_buoyancy(levels, parcel, degrees, from, highest) >= 0.0)
+  )
 }
 
-// The lowest buoyancy of a warmed parcel, from its start to the top of a layer.
-pub fn worst_buoyancy(levels: [Level], parcel: Parcel, degrees: F64, layer: Layer) -> F64 {
+// The lowest buoyancy of a warmed parcel, from the pressure `from` to the top of a layer.
+pub fn worst_buoyancy(
+  levels: [Level],
+  parcel: Parcel,
+  degrees: F64,
+  from: F64,
+  layer: Layer,
+) -> F64 {
   warmed = Parcel { ..parcel, temperature: parcel.temperature + degrees }
   end = levels.count(level => level.pressure >= layer.top.pressure) + 1
   climb = path(levels.first_items(end), warmed).filter(point => {
-    point.pressure > layer.top.pressure or point.pressure == parcel.pressure
+    from > point.pressure > layer.top.pressure or point.pressure == from
   })
 
-  climb.map(point => point.buoyancy).min() else panic("a path includes its start")
+  climb.map(point => point.buoyancy).min() else panic("a path includes its start and its levels")
 }
 
 fn blocking_layers(levels: [Level], below_top: [Piece]) -> List<Layer> {
