@@ -16,11 +16,15 @@
 6. I never get a NaN, an infinity or a negative energy, whatever the profile.
 7. A parcel's answer doesn't depend on which other parcels or profiles were lifted with it.
 8. The same air gets exactly the same ascent, whether it's a level's, the mixed layer's or my own.
+   Only the mixed air's blocking layers, inhibition and warming may differ, and only if the level in
+   rule 13 isn't the first.
 9. The mixed air comes from its layer alone. Changing a level above the first one at or over the
    layer's top never changes it.
 10. A sounding with no gap gets exactly the same answer, whether I allow gaps or not.
 11. A level that's left out is never the most unstable start.
 12. I'm always warned of a profile that ends low or has a wide gap, and of no other.
+13. The mixed air is never blocked under the highest level at or under its layer's top, and its
+    warming clears every layer that's listed.
 
 Rules 1, 2, 4 to 7 and 12 hold for the mixed layer and for air of my own too. Rules 1 to 7 and 12
 hold when I allow gaps, and the last level is then the last that remains.
@@ -28,8 +32,8 @@ hold when I allow gaps, and the last level is then the last that remains.
 ## Other rules
 - The warming is the least warming of the starting air, with its moisture and its surroundings
   unchanged, at which it's nowhere heavier than the air around it, up to the top of its highest
-  blocking layer. Air with no energy has nothing to release, even if enough warming would give it
-  some.
+  blocking layer. For the mixed air, that only counts from the level in rule 13. Air with no energy
+  has nothing to release, even if enough warming would give it some.
 - If a parcel is buoyant in several layers, the highest top counts. So a cap above a shallow buoyant
   layer is still listed as blocking, and the inhibition can be larger than in tools that stop
   counting at the first buoyant level.
@@ -72,6 +76,8 @@ hold when I allow gaps, and the last level is then the last that remains.
   and if it would be supersaturated there, it keeps its temperature and has a humidity of 100%.
 - A level within a billionth of a hPa under the layer's top counts as at the top, and the layer ends
   there. So a depth that small gives the first level's air, as 0 does.
+- If several levels are within a billionth of a hPa of the top, on either side, blocking is counted
+  from the highest of them, even at a depth of 0.
 - A profile that ends under the top is too shallow, and mixed air over 100 °C is too hot. Neither is
   a refusal, and a bad profile is refused before either is looked at.
 - The mixed air's vapor is kept 0.01% under the limit, so that it's never refused as air of my own.

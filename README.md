@@ -61,7 +61,7 @@ first level.
 | `cloud_base` | Where cloud forms (LCL), or none if it hasn't by the last level. |
 | `top` | `:at(place)`, the highest place where the cloud stops being buoyant (EL). It's `:unknown` if the parcel is still buoyant at the last level, and otherwise `:never_free` if the cloud is buoyant nowhere in the profile. |
 | `energy` | The work that buoyancy does above the cloud base (CAPE), in J/kg. If the top is unknown, it's only counted up to the last level. |
-| `blocking`, `inhibition()` | Each layer below the top where the parcel is heavier than its surroundings, with the energy that it takes to cross, and their total (CIN). A parcel that's never free has none. |
+| `blocking`, `inhibition()` | Each layer below the top where the parcel is heavier than its surroundings, with the energy that it takes to cross, and their total (CIN). A parcel that's never free has none, and mixed air has none under its layer's highest level. |
 | `warming` | `:degrees(d)`, the least warming of the starting air that clears those layers, plus 0.004 °C for error, rounded up to 0.01 °C. Otherwise it's `:nothing_to_release`, or `:out_of_reach` if that would pass 100 °C. |
 | `warnings` | `ends_low` if the profile's last pressure is over 300 hPa, and `wide_gap` if two neighboring levels are more than 200 hPa apart, to a billionth of a hPa. A profile can have both. |
 
@@ -150,6 +150,14 @@ pressure, so crowded levels don't count for more. It starts at the first level's
 humidity of at most 100%, and rises through the air as it was measured. A depth of 0 gives the first
 level's air.
 
+Its blocking only counts from the highest level at or under the layer's top, to a billionth of a hPa,
+since the air under that is part of what was mixed. A blocking layer that's wholly under that level
+isn't listed, and one that crosses it begins there, with only the energy above. The warming is the
+least at which the air is nowhere heavier than its surroundings, from that level to the top of its
+highest blocking layer, and is 0 if none is left. All else is exactly what the same air gets as your
+own. If that level is the first, all of it is, so hot ground can still cap the mixed air of a
+profile that has no other level in the layer.
+
 Neither of these kinds of parcel competes for `most_unstable`.
 
 ## The physics
@@ -222,8 +230,12 @@ that skips stable air.
   change an ascent is only tested.
 - **The mixed layer** is too shallow just when the profile ends under its top, to a billionth of a
   hPa. Its air starts at the first level's pressure, and doesn't depend on any level above the first
-  one at or over the top. A depth of 0 gives exactly the first level's air and ascent. That the means
-  are right, and when they're too hot, are only tested.
+  one at or over the top. A depth of 0 gives exactly the first level's air, and also its ascent,
+  unless the next level is within a billionth of a hPa. That the means are right, and when they're
+  too hot, are only tested.
+- **The mixed air is never blocked under its layer's highest level,** if that's above the first: no
+  blocking layer begins at a greater pressure. That the layers above it are all listed, and that the
+  warming clears them, are only tested.
 - **A batch** gives each profile, in order, exactly the answer or the refusal that it gets alone. So
   the rules above hold for `analyze_all` and `lift_mixed_all` too.
 - **`analyze_with_gaps`** allows two gaps and no others, both only above the first level: a missing
@@ -275,6 +287,7 @@ but not against another program or real soundings. On generated profiles, both o
 - The ascents of mixed air and of your own match as closely as a level's, and their start counts as
   one more place where they may be too close to neutral.
 - The mixed air matches the plain version's within 0.01 °C and 0.05 points of humidity. Given to
-  `lift_airs`, it's accepted, and gets exactly the same ascent.
+  `lift_airs`, it's accepted, and gets exactly the same ascent, but for the blocking under the
+  layer's highest level and a warming that's no less.
 - A sounding with gaps matches the plain version of the same one cleaned by hand, as closely as any.
 - A NaN dew point gives a NaN humidity, and at a temperature within the limits, no other does.

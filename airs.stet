@@ -98,13 +98,15 @@ pub inline fn Flown.describe(
   edit solver: Solver,
   lane: Lane,
   air: Level,
+  counted_from: Size,
 ) -> Ascent {
-  proved require @is_in(column) and solver.is_for(column)
+  proved require @is_in(column) and solver.is_for(column) and counted_from < column.levels.size
   claim solver.is_for(column)
   claim result.level == @levels[lane] and identical(result.start.pressure, air.pressure)
   claim 0.0 <= result.energy < F64.infinity() and result.warnings == column.warnings
+  claim if counted_from > result.level { path.are_above(column, counted_from, result.blocking) }
 
   level = @levels[lane]
   parcel = @parcels.in_lane(@block, lane, level, column.surroundings(level, air.pressure))
-  path.describe(column, edit solver, air, parcel, F64(@energies[lane]))
+  path.describe(column, edit solver, air, parcel, F64(@energies[lane]), counted_from)
 }

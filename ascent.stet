@@ -47,7 +47,8 @@ pub data Ascent {
   top: Top,
   // The work that buoyancy does on the parcel above its cloud base (CAPE), in J/kg.
   energy: F64,
-  // The layers between the start and the top, lowest first. A parcel that's never free has none.
+  // The layers between the start and the top, lowest first. A parcel that's never free has none,
+  // and mixed air has none under its layer's highest level.
   blocking: List<Layer>,
   warming: Warming,
   warnings: Warnings,

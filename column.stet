@@ -286,9 +286,10 @@ pub inline fn Column.surroundings(self, level: Size, pressure: F64) -> F32 {
 pub inline fn Column.altitude(self, level: Size, log_height: F32) -> Altitude {
   proved require level < @levels.size
   proved require level + 1 < @levels.size or log_height == @air(level).log_height
+  claim if is_sound(@levels) { result.pressure <= @levels[level].pressure }
 
   lower = @air(level)
-  if log_height == lower.log_height { return @altitude_of(level) }
+  if log_height <= lower.log_height { return @altitude_of(level) }
 
   upper = @air(level + 1)
   if log_height == upper.log_height { return @altitude_of(level + 1) }
@@ -296,6 +297,8 @@ pub inline fn Column.altitude(self, level: Size, log_height: F32) -> Altitude {
   rise = log_height - lower.log_height
   ends = lower.slope_to(upper).mul_add(rise, 2.0 * lower.virtual_temperature)
   height = (thickness_scale * rise).mul_add(ends, @height(level))
+
+  proof lane_math.exp_is_between_0_and_1(-rise)
 
   // Rounding mustn't carry it past the upper level, which may be the last.
   Altitude {

@@ -3,6 +3,8 @@
 //
 // The polynomials in this package have the least greatest error over the range that each names.
 
+part proofs/lane_math
+
 import ./rows { larger }
 
 const ln_2: F32 = 0.6931472

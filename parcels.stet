@@ -347,11 +347,12 @@ pub fn lift(levels: [Level], level: Size) -> Ascent fails Refusal {
   lift_alone(column, level)
 }
 
-simd fn lift_alone(column: Column, level: Size) -> Ascent {
-  proved require level < column.levels.size
+simd fn lift_alone(column: Column, level: Size, counted_from: Size = 0) -> Ascent {
+  proved require level < column.levels.size and counted_from < column.levels.size
   claim 0.0 <= result.energy < F64.infinity() and result.warnings == column.warnings
   claim result.level == level and has_honest_top(column, result)
   claim identical(result.start.pressure, column.levels[level].pressure)
+  claim if counted_from > result.level { path.are_above(column, counted_from, result.blocking) }
 
   simd512.enable()
   var solver = Solver(column.blocks[0], Parcels(column.blocks[0]).entropy)
@@ -360,7 +361,8 @@ simd fn lift_alone(column: Column, level: Size) -> Ascent {
   wanted = flight.hopeful(column, at, parcels) & rows.lanes_of(at, level, level + 1)
   row = flight.fly(column, edit solver, at * lanes, column.blocks[at], parcels, wanted)
   parcel = parcels.at(column.blocks[at], level)
-  path.describe(column, edit solver, column.levels[level], parcel, F64(row[level % lanes]))
+  energy = F64(row[level % lanes])
+  path.describe(column, edit solver, column.levels[level], parcel, energy, counted_from)
 }
 
 pub type AirOutcome = lifted(Ascent) | bad_air(AirFault)
@@ -441,16 +443,19 @@ inline fn ascent_of(
   flown: Flown,
   lane: Lane,
   air: Level,
+  counted_from: Size = 0,
 ) -> Ascent {
-  proved require flown.is_in(column) and solver.is_for(column)
+  proved require flown.is_in(column) and solver.is_for(column) and counted_from < column.levels.size
   claim solver.is_for(column) and result.level == flown.levels[lane]
   claim result.warnings == column.warnings
   claim if not air.pressure.is_nan() { result.start.pressure == air.pressure }
-  claim 0.0 <= result.energy < F64.infinity() and is_as_its_level(column, air, result)
+  claim 0.0 <= result.energy < F64.infinity()
+  claim if counted_from == 0 { is_as_its_level(column, air, result) }
+  claim if counted_from > result.level { path.are_above(column, counted_from, result.blocking) }
 
   level = flown.levels[lane]
-  if air == column.levels[level] { return lift_alone(column, level) }
-  flown.describe(column, edit solver, lane, air)
+  if air == column.levels[level] { return lift_alone(column, level, counted_from) }
+  flown.describe(column, edit solver, lane, air, counted_from)
 }
 
 pub type MixedLayer =
@@ -461,7 +466,8 @@ pub type MixedLayer =
   // The mixed air would be over 100 °C.
   | too_hot
 
-// Mixes the air within `depth` of the first level, and lifts it from there.
+// Mixes the air within `depth` of the first level, and lifts it from there. Its blocking and its
+// warming only count from the layer's highest level, since the air under that is what was mixed.
 pub fn lift_mixed(levels: [Level], depth: Depth = usual_mixed_depth) -> MixedLayer fails Refusal {
   claim succeeds == is_acceptable(levels)
   claim if fails Refusal { level, fault } { is_fair_refusal(levels, level, fault) }
@@ -491,30 +497,38 @@ pub fn lift_mixed(levels: [Level], depth: Depth = usual_mixed_depth) -> MixedLay
     }
   }
 
-  // A depth of 0 gives exactly the first level's air and ascent.
-  claim if succeeds and depth == 0.0 and lift(levels, 0) returns found {
-    identical(result, :lifted(levels[0], found))
+  // A depth of 0 gives exactly the first level's air, and its ascent if no other level is that
+  // close.
+  claim if succeeds and depth == 0.0 and lift(levels, 0) returns surface {
+    result is :lifted(air, found)
+      and identical(air, levels[0])
+      and (levels[1].pressure >= levels[0].pressure - 1e-9 or identical(found, surface))
   }
 
   claim terminates
 
   column = Column.new(levels)
+  highest = count_within(levels, depth) - 1
+  prove if depth == 0.0 { levels[0].pressure - depth == levels[0].pressure }
+  prove if depth == 0.0 and levels[1].pressure < levels[0].pressure - 1e-9 { highest == 0 }
   match mixing.mix(levels, depth) {
-    :air(air) => :lifted(air, lift_one(column, air))
+    :air(air) => :lifted(air, lift_one(column, air, highest))
     :too_shallow => :too_shallow
     :too_hot => :too_hot
   }
 }
 
-simd fn lift_one(column: Column, air: Level) -> Ascent {
+simd fn lift_one(column: Column, air: Level, counted_from: Size) -> Ascent {
+  proved require counted_from < column.levels.size
   proved require profile.is_sound(column.levels), are_fair_warnings(column.levels, column.warnings)
   claim if air.pressure <= column.levels[0].pressure { starts_at(column.levels, air, result) }
-  claim is_as_its_level(column, air, result)
+  claim if counted_from == 0 { is_as_its_level(column, air, result) }
+  claim if counted_from > result.level { path.are_above(column, counted_from, result.blocking) }
 
   simd512.enable()
   var solver = Solver(column.blocks[0], Parcels(column.blocks[0]).entropy)
   flown = Flown(column, edit solver, [air], 1)
-  ascent_of(column, edit solver, flown, 0, air)
+  ascent_of(column, edit solver, flown, 0, air, counted_from)
 }
 
 pub type MixedOutcome = answered(MixedLayer) | refused(Refusal)

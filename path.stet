@@ -6,7 +6,7 @@ import ./column { Column, levels_are_in_order }
 import ./condensation { Band, Solver, cloud_buoyancy }
 import ./moist_air { gas_constant, neutral_buoyancy }
 import ./parcel { Parcel }
-import ./profile { Level }
+import ./profile { Level, is_sound }
 import ./rows {
   Lane, Mask, Row, first_lane, lanes, lanes_of, larger, mask_of, row_of, shifted_up, smaller,
 }
@@ -31,23 +31,34 @@ pub spec fn is_honest_top(column: Column, parcel: Parcel, top: Top) -> Bool {
   }
 }
 
-// `air` is what the parcel was made from.
+// No layer begins under this level.
+pub spec fn are_above(column: Column, level: Size, layers: [Layer]) -> Bool {
+  level < column.levels.size
+    and if is_sound(column.levels) {
+      every layer in layers { layer.bottom.pressure <= column.levels[level].pressure }
+    }
+}
+
+// `air` is what the parcel was made from. Nothing under level `counted_from` counts as blocking it.
 pub simd fn describe(
   column: Column,
   edit solver: Solver,
   air: Level,
   parcel: Parcel,
   energy: F64,
+  counted_from: Size = 0,
 ) -> Ascent {
   proved require parcel.is_in(column) and solver.is_for(column)
+  proved require counted_from < column.levels.size
   claim solver.is_for(column)
   claim result.level == parcel.level and identical(result.energy, energy)
   claim identical(result.start.pressure, air.pressure) and result.warnings == column.warnings
   claim is_honest_top(column, parcel, result.top)
+  claim if counted_from > parcel.level { are_above(column, counted_from, result.blocking) }
 
   simd512.enable()
   path = ParcelPath(column, parcel, air.pressure)
-  var top = Top.never_free, barriers = Barriers {}
+  var top = Top.never_free, barriers = Barriers(column, parcel, counted_from)
 
   spec last = column.levels.size - 1
   proof if path.under_base < last { levels_are_in_order(column, path.under_base + 1, last) }
@@ -70,7 +81,7 @@ pub simd fn describe(
 
   if top is :never_free { top = follow_without_cloud(column, path, edit barriers) }
   warming = if barriers.highest is some(highest) {
-    least_warming(column, parcel, air.temperature, highest.level, highest.log_height)
+    least_warming(column, parcel, air.temperature, counted_from, highest.level, highest.log_height)
   } else if top is :never_free {
     :nothing_to_release
   } else {
@@ -293,35 +304,46 @@ data Place { level: Size, log_height: F32 }
 
 // The blocking layers along a path, as far as it's been followed.
 data Barriers {
+  // Nothing under this level counts.
+  lowest: Size,
   layers: List<Layer> = [],
   // The top of the last of those.
   highest: Place? = none,
   // If the parcel is inside one now, these are its bottom and its energy so far.
-  bottom: Place = Place { level: 0, log_height: 0.0 },
+  bottom: Place,
   energy: F64 = 0.0,
 }
 
-// Any place that it has noted since it was `before` is in a layer between these two levels.
-spec fn Barriers.has_kept_between(self, before: Barriers, first: Int, last: Int) -> Bool {
-  (@bottom.level == before.bottom.level or first <= @bottom.level < last)
-    and (identical(@highest, before.highest) or @highest is some(top) and first <= top.level < last)
+// If the parcel is already heavy where the counting begins, that's its first barrier's bottom.
+inline fn Barriers.new(column: Column, parcel: Parcel, counted_from: Size) -> Barriers {
+  proved require counted_from < column.levels.size
+
+  bottom = if counted_from > parcel.level {
+    Place { level: counted_from, log_height: column.air(counted_from).log_height }
+  } else {
+    Place { level: parcel.level, log_height: parcel.log_height }
+  }
+
+  Barriers { lowest: bottom.level, bottom }
 }
 
-// Its highest barrier is in one of the layers above level `start`.
+// Its places are in the column, and nothing that it has noted is under its lowest level.
 spec fn Barriers.is_in(self, column: Column, start: Int) -> Bool {
-  @bottom.level + 1 < column.levels.size
-    and if @highest is some(top) { start <= top.level < column.levels.size - 1 }
+  start <= @lowest <= @bottom.level < column.levels.size
+    and (@bottom.level + 1 < column.levels.size
+      or @bottom.log_height == column.air(@bottom.level).log_height)
+    and (if @highest is some(top) { start <= top.level < column.levels.size - 1 })
+    and if @lowest > start { are_above(column, @lowest, @layers) }
 }
 
 // Follows the dry part of a path up to level `last`.
 inline fn Barriers.follow_from_start(edit self, column: Column, path: ParcelPath, last: Size) {
-  proved require last < column.levels.size and @bottom.level + 1 < column.levels.size
-  claim @has_kept_between(old self, path.parcel.level, last)
+  proved require last < column.levels.size and @is_in(column, path.parcel.level)
+  claim @is_in(column, path.parcel.level)
 
   (first, log_height) = (path.parcel.level, path.parcel.log_height)
   if first >= last { return }
   buoyancy = buoyancy_of(path.parcel.virtual_temperature - path.parcel.surroundings)
-  if buoyancy < 0.0 { @bottom = Place { level: first, log_height } }
   start = Point { log_height, buoyancy }
   @follow(column, path, start, first, last, at => path.dry_points(column, at))
 }
@@ -336,12 +358,12 @@ inline fn Barriers.follow(
   last: Size,
   points_at: fn(Size) -> Points,
 ) {
-  proved require last < column.levels.size and @bottom.level + 1 < column.levels.size
-  claim @has_kept_between(old self, first, last)
+  proved require last < column.levels.size and @is_in(column, path.parcel.level)
+  claim @is_in(column, path.parcel.level)
 
   var previous = Points { log_height: [start.log_height; lanes], buoyancy: [start.buoyancy; lanes] }
   for at in (first + 1) / lanes..=last / lanes {
-    invariant @has_kept_between(old self, first, last)
+    invariant @is_in(column, path.parcel.level)
 
     upper = points_at(at)
     lower = Points {
@@ -365,10 +387,10 @@ inline fn Barriers.cross(
   lower: Points,
   upper: Points,
 ) {
-  proved require last < column.levels.size and @bottom.level + 1 < column.levels.size
-  claim @has_kept_between(old self, first, last)
+  proved require last < column.levels.size and @is_in(column, path.parcel.level)
+  claim @is_in(column, path.parcel.level)
 
-  layers = lanes_of(at, first + 1, last + 1)
+  layers = lanes_of(at, max(first, @lowest) + 1, last + 1)
   heavy_below = layers & mask_of(lane => lower.buoyancy[lane] < 0.0)
   heavy_above = layers & mask_of(lane => upper.buoyancy[lane] < 0.0)
   if heavy_below | heavy_above == 0 { return }
@@ -386,7 +408,7 @@ inline fn Barriers.cross(
   if @layers.size < 4 { @layers.reserve_exact(tops.count_ones()) }
   while tops != 0 {
     invariant tops & ~layers == 0 and bottoms & ~layers == 0
-    invariant @has_kept_between(old self, first, last)
+    invariant @is_in(column, path.parcel.level)
 
     lane = first_lane(tops)
     prove has_bit(layers, lane)
@@ -397,6 +419,10 @@ inline fn Barriers.cross(
     }
 
     top = crossing(at, lane, lower, upper)
+    proof if is_sound(column.levels) {
+      profile.pressures_fall(column.levels, @lowest, @bottom.level)
+    }
+
     @layers.push(Layer {
       bottom: path.altitude(column, @bottom.level, @bottom.log_height),
       top: path.altitude(column, top.level, top.log_height),

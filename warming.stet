@@ -22,11 +22,12 @@ const steps_per_degree = 100.0
 const spare_degrees = 0.004
 
 // The parcel starts at `celsius`. It has to get to the log_height `top`, which is in the layer
-// above level `last`.
+// above level `last`, and may be heavy anywhere under level `counted_from`.
 pub simd fn least_warming(
   column: Column,
   parcel: Parcel,
   celsius: F64,
+  counted_from: Size,
   last: Size,
   top: F32,
 ) -> Warming {
@@ -35,14 +36,19 @@ pub simd fn least_warming(
   simd512.enable()
   line = DewLine(parcel)
 
+  var dry_needs: Row = [1.0; lanes], entropy_needs: Row = [parcel.entropy; lanes]
+  var highest_dry: Size? = none
+
   // The start takes the place of the parcel's level, which may be under it.
-  start_need = (parcel.surroundings - neutral_buoyancy) * (1.0 / parcel.virtual_temperature)
-  var dry_needs: Row = [larger(start_need, 1.0); lanes]
-  var entropy_needs: Row = [parcel.entropy; lanes]
-  var highest_dry = parcel.level
+  if counted_from <= parcel.level {
+    start_need = (parcel.surroundings - neutral_buoyancy) * (1.0 / parcel.virtual_temperature)
+    dry_needs = [larger(start_need, 1.0); lanes]
+    highest_dry = parcel.level
+  }
+
   for at in parcel.level / lanes..=last / lanes {
     block = column.blocks[at]
-    climbed = rows.lanes_of(at, parcel.level + 1, last + 1)
+    climbed = rows.lanes_of(at, max(parcel.level + 1, counted_from), last + 1)
     cloudy = climbed & mask_of(lane => {
       (block.log_height[lane] > parcel.base)
         & (line.gap(block.log_height[lane], block.virtual_temperature[lane]) < 0.0)
@@ -67,7 +73,15 @@ pub simd fn least_warming(
   }
 
   for_cloud = line.log_warming_to_gain(greatest(entropy_needs) - parcel.entropy)
-  for_base = line.log_warming_to_reach(lowest_free_base(column, line, highest_dry, top))
+
+  // If the parcel may be a cloud at every level that counts, its base needn't rise.
+  base = if highest_dry is some(level) {
+    lowest_free_base(column, line, level, top)
+  } else {
+    line.base
+  }
+
+  for_base = line.log_warming_to_reach(base)
   ratio = larger(greatest(dry_needs), exp(larger(for_cloud, for_base)))
 
   // No need is negative, so this is at least one step.

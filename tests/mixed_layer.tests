@@ -25,7 +25,7 @@ fn swapped_day() -> List<Level> {
 test "the mixed layer is 100 hPa deep, and is lifted through the air as it was measured" {
   ascent = expect_mixed(parcels.lift_mixed(day()), 29.61, 52.21, 1460.6)
   expect_storm(ascent, 1378.0, 12_068.0, 1460.6)
-  expect_blocked(ascent, [(0.0, 420.0, 10.8), (1170.0, 3128.0, 90.1)], 6.64)
+  expect_blocked(ascent, [(1170.0, 3128.0, 90.1)], 6.64)
 }
 
 test "the caller may choose the depth" {
