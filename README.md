@@ -76,6 +76,20 @@ be hidden in a narrower gap, or above 300 hPa.
 top by kilometers. The blocking layers, the inhibition and the warming jump with it, while the energy
 hardly changes.
 
+**The warming only clears the listed layers.** Warmed air may be buoyant higher up than before, and
+so be blocked by a further cap. To check, give the warmed air to `lift_airs` with the same moisture,
+and repeat until its warming is 0:
+
+```stet
+// The same dew point at a higher temperature is a lower humidity.
+temperature = air.temperature + degrees
+drying = Level.from_dewpoint(air.pressure, temperature, air.temperature).humidity / 100.0
+again = parcels.lift_airs(levels, [Level { ..air, temperature, humidity: air.humidity * drying }])
+```
+
+`lift_airs` counts blocking from the start. So for mixed air, go by the layers that it lists above
+the mixed layer's highest level, and not by its warming.
+
 A bad profile fails with a `Refusal { level, fault }`, whose level counts from 0. A profile needs at
 least two levels, with strictly falling pressures from 1200 to 0.001 hPa, temperatures from -150 to
 100 °C, humidities from 0 to 100%, and vapor that's at most a tenth of each level's pressure.

@@ -75,6 +75,30 @@ test "air that's still buoyant at the last level has an unknown top" {
   expect_energy(ascent.energy, 586.0)
 }
 
+// This is README.md's way to check for a further cap.
+test "air that's given its warming can meet a higher cap, which lifting it again shows" {
+  levels = from_dewpoints([
+    (1000.0, 30.0, 18.5),
+    (900.0, 22.0, 14.0),
+    (800.0, 13.0, 8.0),
+    (700.0, 12.0, -6.0),
+    (500.0, -4.5, -25.0),
+    (300.0, -30.0, -50.0),
+    (200.0, -50.0, -67.0),
+  ])
+
+  expect parcels.analyze(levels).surface.warming == :degrees(0.84)
+  expect lift_air(levels, Level.from_dewpoint(1000.0, 30.84, 18.5)).warming == :degrees(5.08)
+
+  var air = levels[0]
+  for degrees in [0.84, 5.08, 0.0] {
+    expect lift_air(levels, air).warming == :degrees(degrees)
+    temperature = air.temperature + degrees
+    drying = Level.from_dewpoint(air.pressure, temperature, air.temperature).humidity / 100.0
+    air = Level { ..air, temperature, humidity: air.humidity * drying }
+  }
+}
+
 test "a bad air spoils only its own answer" {
   airs = from_dewpoints([
     (1010.0, 30.0, 20.0),
