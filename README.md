@@ -94,6 +94,10 @@ A bad profile fails with a `Refusal { level, fault }`, whose level counts from 0
 least two levels, with strictly falling pressures from 1200 to 0.001 hPa, temperatures from -150 to
 100 °C, humidities from 0 to 100%, and vapor that's at most a tenth of each level's pressure.
 
+**Any value within those limits is believed,** even humidities that were given from 0 to 1, which
+read as very dry air. A marker for a missing reading, such as -99.9, could be a true one, and can make
+up a storm or hide one. So such markers must first become NaNs, which `analyze_with_gaps` can take.
+
 ### A sounding with gaps
 
 ```stet
@@ -120,8 +124,9 @@ Console.print("Level {analysis.most_unstable.level} is the most unstable.")  // 
 - An ascent's `level`, a refusal's `level` and the `energies` go by your own list. A level that's
   left out, and is within the depth, is listed with an energy of 0, and is never the most unstable.
 - Only a NaN temperature or humidity is a gap, and a NaN dew point gives such a humidity. A marker
-  such as -999 is refused, also as a dew point. Every pressure has to be in range and in order, even
-  that of a level that's left out, so a NaN there is refused.
+  that's outside the limits, such as -999, is refused, also as a dew point, but -99.9 is believed.
+  Every pressure has to be in range and in order, even that of a level that's left out, so a NaN there
+  is refused.
 
 A sounding with no gap gets exactly the answer that `analyze` gives. No other call allows gaps.
 

@@ -24,7 +24,7 @@ pub fn Level.from_dewpoint(pressure: F64, temperature: F64, dewpoint: F64) -> Le
 }
 
 // The ranges are wider than any weather, and narrow enough to catch pascals, kelvins and markers
-// for missing data, such as -999.
+// for missing data, such as -999. One that's inside them, such as -99.9, is believed.
 pub const min_pressure = 0.001
 pub const max_pressure = 1200.0
 pub const min_temperature = -150.0

@@ -92,6 +92,13 @@ test "a marker isn't a gap, and nor is a NaN pressure" {
   expect analyze_with_gaps(levels) fails Refusal { level: 6, fault: :bad_humidity }
 }
 
+test "a value within the limits is believed, even if it's a marker or in the wrong unit" {
+  expect_energy(analyze_with_gaps(day_with(6, 300.0, -99.9, nan)).surface.energy, 10_506.0)
+
+  fractions = day().map(level => Level { ..level, humidity: level.humidity / 100.0 })
+  expect analyze(fractions).most_unstable.top == :never_free
+}
+
 test "a level with no temperature is left out, whatever its humidity" {
   var levels = day_with(3, 800.0, nan, 2.0)
   levels[3].humidity = each(levels[3].humidity, 50.0, -999.0, F64.infinity())
