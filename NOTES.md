@@ -1,9 +1,7 @@
 # Notes
 
 ## Open questions about the spec
-- **Should a level with no temperature be refused if its pressure is out of order?** It's to be left
-  out as if it weren't there, but rule 1 says that such a profile is refused. Rule 1 is kept, since
-  the mistake could just as well be in the pressure next to it, whose level would be used.
+None.
 
 ## Rules that must always hold
 1. A profile whose pressures are out of order is refused, and I'm told the exact level. A sound
