@@ -18,6 +18,8 @@ fn main() {
   crowded = soundings.weather(5, 1_000_000)
   check_airs(crowded, 16)
   check_mixed_air(crowded)
+  check_mixed_blocking(crowded)
+  check_warnings(crowded)
   check_gaps(soundings.with_gaps(crowded, 1), 0.01)
   for seed in 0..6 {
     check_gaps(soundings.with_gaps(soundings.balloon(seed), seed), F64.infinity())
@@ -116,6 +118,32 @@ fn check_mixed_air(levels: [Level]) {
   if not (air.temperature.is_near(expected.temperature, 0.01)
       and air.humidity.is_near(expected.humidity, 0.05)) {
     panic("{levels.size} levels mix to {air}, not {expected}")
+  }
+}
+
+fn check_mixed_blocking(levels: [Level]) {
+  :lifted(air, found) = parcels.lift_mixed(levels) else panic("the layer wasn't mixed")
+  [:lifted(own)] = parcels.lift_airs(levels, [air]) else panic("the mixed air wasn't lifted")
+  from = plain.highest_mixed(levels, 100.0)
+  above = own.blocking.filter(layer => layer.top.pressure < from)
+  if not (0 < above.size < own.blocking.size) { panic("there should be layers on both sides") }
+  if found.blocking.map(layer => layer.top) != above.map(layer => layer.top)
+      or found.blocking.any(layer => layer.bottom.pressure > from) {
+    panic("the mixed air's blocking isn't counted from {from} hPa")
+  }
+}
+
+// The levels between each two pressures are cut out.
+fn check_warnings(levels: [Level]) {
+  for (bottom, top, ends_low, wide_gap) in [
+    (500.0, 301.0, false, false),
+    (501.0, 300.0, false, true),
+    (301.0, 0.0, true, false),
+  ] {
+    cut = levels.filter(level => not (top < level.pressure < bottom))
+    if parcels.lift(cut, 0).warnings != parcels.Warnings { ends_low, wide_gap } {
+      panic("with no levels from {bottom} to {top} hPa, the warnings are wrong")
+    }
   }
 }
 
