@@ -408,6 +408,8 @@ inline fn Barriers.cross(
   if @layers.size < 4 { @layers.reserve_exact(tops.count_ones()) }
   while tops != 0 {
     invariant tops & ~layers == 0 and bottoms & ~layers == 0
+
+    // Each crossing is in one of `layers`, so none is under the lowest level.
     invariant @is_in(column, path.parcel.level)
 
     lane = first_lane(tops)

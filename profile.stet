@@ -230,6 +230,4 @@ pub proof fn dry_air_is_never_too_moist(level: Level) {
 pub proof fn pressures_fall(levels: [Level], lower: Size, upper: Size) {
   require is_sound(levels), lower <= upper < levels.size
   claim levels[upper].pressure <= levels[lower].pressure
-
-  prove every at in lower..upper + 1 { levels[at].pressure <= levels[lower].pressure }
 }

@@ -28,12 +28,6 @@ pub proof fn last_is_highest(levels: [Level], after: [Level], indexes: [Size], r
   require profile.is_sound(rest)
   claim (rest[rest.size - 1].pressure > 300.0)
     == every level in levels { level.pressure > 300.0 or level.temperature.is_nan() }
-
-  last = rest.size - 1
-  prove every back in 0..rest.size { rest[last - back].pressure >= rest[last].pressure }
-  prove every at in 0..rest.size { levels[indexes[at]].pressure >= rest[last].pressure }
-  prove identical(levels[indexes[last]].pressure, rest[last].pressure)
-  prove not levels[indexes[last]].temperature.is_nan()
 }
 
 proof fn all_are_kept(levels: [Level], indexes: [Size], count: Size) {
