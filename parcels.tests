@@ -1,6 +1,8 @@
 // Profiles whose answers a forecaster could tell at a glance. tests/generated.tests has the rest.
 
+import ./tests/compare { expect_energy }
 import ./tests/plain { saturation_pressure }
+import ./tests/soundings { day }
 
 fn levels_of(rows: [(F64, F64, F64)]) -> List<Level> {
   rows.map(((pressure, temperature, humidity)) => Level { pressure, temperature, humidity })
@@ -146,6 +148,16 @@ test "an analysis checks the whole profile, even above the depth" {
   levels.swap(9, 10)
   expect analyze(levels) fails Refusal { level: 10, fault: :out_of_order }
   expect analyze([]) fails Refusal { level: 0, fault: :missing }
+}
+
+test "a little humidity in the high stratosphere is too much vapor" {
+  var levels = day() + [Level { pressure: 1.0, temperature: -3.0, humidity: 2.0 }]
+  surface = analyze(levels).surface
+  expect_energy(surface.energy, 2363.4)
+  expect surface.top is :at(top) and top.height.is_near(12_543.0, 2.0)
+
+  levels[9].humidity = 3.0
+  expect analyze(levels) fails Refusal { level: 9, fault: :too_much_vapor }
 }
 
 test "heating the ground by the warming breaks the cap, and heating it less doesn't" {

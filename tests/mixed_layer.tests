@@ -96,6 +96,36 @@ test "if the layer holds only the first level, its air has the ascent of the cal
   expect_blocked(ascent, [(179.0, 4594.0, 488.0)], 12.92)
 }
 
+test "hot ground still caps the mixed air if the layer holds no other level" {
+  levels = [Level.from_dewpoint(1000.0, 38.0, 20.0)] + day()[2..]
+  (air, ascent) = mixed(levels)
+  expect air.temperature.is_near(35.59, 0.02) and ascent == lift_air(levels, air)
+  expect_energy(ascent.energy, 2538.6)
+  expect_blocked(ascent, [(0.0, 508.0, 21.7), (1949.0, 2414.0, 5.2)], 2.69)
+}
+
+test "blocking counts from the layer's highest level, even if that's inside the cloud" {
+  (air, ascent) = mixed(day(), 300.0)
+  expect air.temperature.is_near(33.46, 0.02)
+  expect_storm(ascent, 2589.0, 9911.0, 218.6)
+  expect_blocked(ascent, [(3063.0, 4915.0, 104.8)], 6.55)
+  expect ascent.blocking[0].bottom.pressure == 700.0
+
+  [whole] = lift_air(day(), air).blocking else panic("there should be one layer")
+  expect whole.bottom.height.is_near(1656.0, 2.0) and whole.top == ascent.blocking[0].top
+  expect_energy(whole.energy, 257.1)
+}
+
+test "mixed air that's never free has nothing to release" {
+  levels = from_dewpoints([(1000.0, 5.0, 0.0), (900.0, 5.0, -5.0), (700.0, -5.0, -15.0)])
+  (air, ascent) = mixed(levels)
+  expect air.temperature.is_near(9.25, 0.02)
+  expect ascent.cloud_base is some(base) and base.height.is_near(1365.0, 2.0)
+  expect ascent.top == :never_free and ascent.blocking.is_empty()
+  expect ascent.warming == :nothing_to_release
+  expect ascent.warnings.ends_low and not ascent.warnings.wide_gap
+}
+
 test "a layer that's too shallow or too hot isn't a refusal" {
   expect parcels.lift_mixed(day()[..2]) == :too_shallow
   expect parcels.lift_mixed(day(), F64.infinity()) == :too_shallow

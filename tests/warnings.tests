@@ -1,7 +1,7 @@
 // Warns of a profile that may hide a storm.
 
 import parcels { Level, Warnings, analyze, analyze_with_gaps }
-import ./compare { expect_energy, lift_air }
+import ./compare { expect_blocked, expect_energy, lift_air }
 import ./soundings { day, from_dewpoints }
 
 const neither = Warnings { ends_low: false, wide_gap: false }
@@ -22,6 +22,14 @@ test "a balloon that bursts inside the cap isn't taken for stable air" {
   burst = analyze(cool_day()[..5]).surface
   expect burst.top == :never_free and burst.warming == :nothing_to_release
   expect burst.warnings == only_low
+}
+
+test "air with no energy still has a warming, if it's buoyant where the profile ends" {
+  levels = from_dewpoints([(1000.0, 30.0, -5.0), (950.0, 27.0, -5.0), (850.0, 14.0, -10.0)])
+  surface = analyze(levels).surface
+  expect surface.cloud_base is none and surface.energy == 0.0 and surface.top == :unknown
+  expect_blocked(surface, [(0.0, 821.0, 19.2)], 1.46)
+  expect surface.warnings == only_low
 }
 
 test "a profile ends low just when its last pressure is over 300 hPa" {
@@ -47,6 +55,21 @@ test "missing temperatures that hide a storm are a wide gap" {
   expect_energy(surface.energy, 38.4)
   expect surface.top is :at(top) and top.height.is_near(3825.0, 2.0)
   expect surface.warnings == only_gap
+}
+
+test "a missing temperature is only warned of if the levels that remain call for it" {
+  middle = analyze_with_gaps(day_without_temperatures([4])).surface
+  expect_energy(middle.energy, 2336.3)
+  expect middle.warnings == only_gap
+
+  high = analyze_with_gaps(day_without_temperatures([7])).surface
+  expect_energy(high.energy, 1989.4)
+  expect high.top is :at(top) and top.height.is_near(11_250.0, 2.0)
+  expect high.warnings == neither
+
+  cut_short = analyze_with_gaps(day_without_temperatures([7, 8])).surface
+  expect_energy(cut_short.energy, 1649.4)
+  expect cut_short.top == :unknown and cut_short.warnings == neither
 }
 
 test "so is one thick layer, in every call and wherever the parcel starts" {
