@@ -50,7 +50,7 @@ pub spec fn Solver.is_for(self, column: Column) -> Bool {
 }
 
 spec fn fresh_solver(column: Column) -> Solver {
-  Solver(column.blocks[0], Parcels(column.blocks[0]).entropy)
+  Solver.placed_by(column, Parcels(column.blocks[0]))
 }
 
 // The buoyancy at one level of a cloud with this entropy, if that level were solved by itself.
@@ -66,10 +66,15 @@ pub spec fn cloud_buoyancy(column: Column, level: Size, entropy: F32) -> F32 {
 const near_ground: F32 = 0.15
 const headroom: F32 = 0.015
 
-// Takes the first block of a column, and the entropies of its parcels.
-pub inline fn Solver.new(lowest: Block, entropy: Row) -> Solver {
-  is_near = mask_of(lane => lowest.log_height[lane] <= lowest.log_height[0] + near_ground)
-  most = rows.greatest(rows.masked(is_near, entropy, F32.min_value()))
+pub inline fn Solver.new(column: Column) -> Solver {
+  Solver.placed_by(column, Parcels(column.blocks[0]))
+}
+
+// The same, for a caller that already has the `parcels` of the column's first block.
+pub inline fn Solver.placed_by(column: Column, parcels: Parcels) -> Solver {
+  log_height = column.blocks[0].log_height
+  is_near = mask_of(lane => log_height[lane] <= log_height[0] + near_ground)
+  most = rows.greatest(rows.masked(is_near, parcels.entropy, F32.min_value()))
   Solver { usual_middle: most + (headroom - band_width / 2.0) }
 }
 

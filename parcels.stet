@@ -61,8 +61,8 @@ pub fn analyze(levels: [Level], depth: Depth = usual_depth) -> Analysis fails Re
     }
   }
 
-  claim if succeeds and Column.new(levels) returns air {
-    every level, energy in result.energies { was_lifted(air, level, energy) }
+  claim if succeeds and Column.new(levels) returns column {
+    every level, energy in result.energies { was_lifted(column, level, energy) }
   }
 
   // The chosen start is the first with the greatest energy, and has the energy that's listed.
@@ -70,8 +70,8 @@ pub fn analyze(levels: [Level], depth: Depth = usual_depth) -> Analysis fails Re
 
   // A parcel that's still buoyant at the last level has an unknown top, and no other does.
   // - This goes by the package's own buoyancy and entropy floors, which are only tested.
-  claim if succeeds and Column.new(levels) returns air {
-    has_honest_top(air, result.surface) and has_honest_top(air, result.most_unstable)
+  claim if succeeds and Column.new(levels) returns column {
+    has_honest_top(column, result.surface) and has_honest_top(column, result.most_unstable)
   }
 
   claim if succeeds {
@@ -115,7 +115,7 @@ simd fn survey(column: Column, tried: Size) -> Analysis {
 
   simd512.enable()
   var parcels = Parcels(column.blocks[0])
-  var solver = Solver(column.blocks[0], parcels.entropy)
+  var solver = Solver.placed_by(column, parcels)
   ground = parcels.at(column.blocks[0], 0)
 
   var energies = List.filled(tried, 0.0), best = ground, most: F32 = 0.0
@@ -333,21 +333,24 @@ pub fn lift(levels: [Level], level: Size) -> Ascent fails Refusal {
     }
   }
 
-  claim if succeeds and Column.new(levels) returns air {
-    result.level == level and has_honest_top(air, result)
+  claim if succeeds and Column.new(levels) returns column {
+    result.level == level and has_honest_top(column, result)
   }
 
-  claim if succeeds and Column.new(levels) returns air { identical(result, lift_alone(air, level)) }
+  claim if succeeds and Column.new(levels) returns column {
+    identical(result, lift_level(column, level))
+  }
+
   claim if succeeds { 0.0 <= result.energy < F64.infinity() }
   claim if succeeds { are_fair_warnings(levels, result.warnings) }
   claim terminates
 
   column = Column.new(levels)
   if level >= levels.size { fail Refusal { level, fault: :missing } }
-  lift_alone(column, level)
+  lift_level(column, level)
 }
 
-simd fn lift_alone(column: Column, level: Size, counted_from: Size = 0) -> Ascent {
+simd fn lift_level(column: Column, level: Size, counted_from: Size = 0) -> Ascent {
   proved require level < column.levels.size and counted_from < column.levels.size
   claim 0.0 <= result.energy < F64.infinity() and result.warnings == column.warnings
   claim result.level == level and has_honest_top(column, result)
@@ -355,7 +358,7 @@ simd fn lift_alone(column: Column, level: Size, counted_from: Size = 0) -> Ascen
   claim if counted_from > result.level { path.are_above(column, counted_from, result.blocking) }
 
   simd512.enable()
-  var solver = Solver(column.blocks[0], Parcels(column.blocks[0]).entropy)
+  var solver = Solver(column)
   at = level / lanes
   parcels = Parcels(column.blocks[at])
   wanted = flight.hopeful(column, at, parcels) & rows.lanes_of(at, level, level + 1)
@@ -411,7 +414,7 @@ simd fn lift_in_rows(column: Column, airs: [Level]) -> List<AirOutcome> {
   }
 
   simd512.enable()
-  var solver = Solver(column.blocks[0], Parcels(column.blocks[0]).entropy)
+  var solver = Solver(column)
   var outcomes = List<AirOutcome>()
   outcomes.reserve_exact(airs.size)
   for at in 0..airs.size.ceil_div(lanes) {
@@ -454,7 +457,7 @@ inline fn ascent_of(
   claim if counted_from > result.level { path.are_above(column, counted_from, result.blocking) }
 
   level = flown.levels[lane]
-  if air == column.levels[level] { return lift_alone(column, level, counted_from) }
+  if air == column.levels[level] { return lift_level(column, level, counted_from) }
   flown.describe(column, edit solver, lane, air, counted_from)
 }
 
@@ -512,13 +515,13 @@ pub fn lift_mixed(levels: [Level], depth: Depth = usual_mixed_depth) -> MixedLay
   prove if depth == 0.0 { levels[0].pressure - depth == levels[0].pressure }
   prove if depth == 0.0 and levels[1].pressure < levels[0].pressure - 1e-9 { highest == 0 }
   match mixing.mix(levels, depth) {
-    :air(air) => :lifted(air, lift_one(column, air, highest))
+    :air(air) => :lifted(air, lift_mixed_air(column, air, highest))
     :too_shallow => :too_shallow
     :too_hot => :too_hot
   }
 }
 
-simd fn lift_one(column: Column, air: Level, counted_from: Size) -> Ascent {
+simd fn lift_mixed_air(column: Column, air: Level, counted_from: Size) -> Ascent {
   proved require counted_from < column.levels.size
   proved require profile.is_sound(column.levels), are_fair_warnings(column.levels, column.warnings)
   claim if air.pressure <= column.levels[0].pressure { starts_at(column.levels, air, result) }
@@ -526,7 +529,7 @@ simd fn lift_one(column: Column, air: Level, counted_from: Size) -> Ascent {
   claim if counted_from > result.level { path.are_above(column, counted_from, result.blocking) }
 
   simd512.enable()
-  var solver = Solver(column.blocks[0], Parcels(column.blocks[0]).entropy)
+  var solver = Solver(column)
   flown = Flown(column, edit solver, [air], 1)
   ascent_of(column, edit solver, flown, 0, air, counted_from)
 }

@@ -6,7 +6,7 @@ import ./tests/soundings
 // Compares some parcels with the plain version at each level.
 fn expect_plain_buoyancy(levels: [Level]) {
   column = Column.new(levels)
-  var solver = Solver(column.blocks[0], Parcels(column.blocks[0]).entropy)
+  var solver = Solver(column)
   for start in 0..min(levels.size, 32) by 5 {
     block = column.blocks[start / lanes]
     path = ParcelPath(column, Parcels(block).at(block, start), levels[start].pressure)

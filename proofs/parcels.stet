@@ -49,7 +49,7 @@ proof fn widening_keeps_order(less: F32, more: F32) {
 spec fn is_as_its_level(column: Column, air: Level, found: Ascent) -> Bool {
   found.level < column.levels.size
     and if air == column.levels[found.level] {
-      if lift_alone(column, found.level) returns alone { identical(found, alone) }
+      if lift_level(column, found.level) returns alone { identical(found, alone) }
     }
 }
 
