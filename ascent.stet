@@ -1,4 +1,4 @@
-// What happens to one parcel on its way up.
+// What happens to one parcel on its way up, and which of a profile's parcels is the most unstable.
 
 pub data Altitude {
   // In hPa.
@@ -59,4 +59,13 @@ pub fn Ascent.inhibition(self) -> F64 {
   var total = 0.0
   for layer in @blocking { total += layer.energy }
   total
+}
+
+pub data Analysis {
+  // The parcel from the first level.
+  surface: Ascent,
+  // The parcel with the most energy. Of several that tie, it's the lowest.
+  most_unstable: Ascent,
+  // The energy of each parcel that was tried, in J/kg, by the level that it starts from.
+  energies: List<F64>,
 }

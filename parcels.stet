@@ -18,14 +18,17 @@ import ./gaps
 import ./mixing
 import ./parcel { Parcels, parcel_from }
 import ./path
+import ./prefetch
 import ./profile { are_fair_warnings, depth_slack, is_acceptable, is_fair_refusal }
 import ./rows { Lane, Mask, Row, lanes }
+import ./survey { has_honest_top, is_best_chosen, lift_level, survey, was_lifted }
 
 pub type Level = profile.Level
 pub type Refusal = profile.Refusal
 pub type Fault = profile.Fault
 pub type AirFault = profile.AirFault
 pub type Altitude = ascent.Altitude
+pub type Analysis = ascent.Analysis
 pub type Ascent = ascent.Ascent
 pub type Layer = ascent.Layer
 pub type Top = ascent.Top
@@ -38,15 +41,6 @@ pub type Depth = F64 where it >= 0.0
 
 pub const usual_depth: Depth = 300.0
 pub const usual_mixed_depth: Depth = 100.0
-
-pub data Analysis {
-  // The parcel from the first level.
-  surface: Ascent,
-  // The parcel with the most energy. Of several that tie, it's the lowest.
-  most_unstable: Ascent,
-  // The energy of each parcel that was tried, in J/kg, by the level that it starts from.
-  energies: List<F64>,
-}
 
 // Lifts the air of every level within `depth` of the first, to find the most unstable.
 pub fn analyze(levels: [Level], depth: Depth = usual_depth) -> Analysis fails Refusal {
@@ -85,87 +79,6 @@ pub fn analyze(levels: [Level], depth: Depth = usual_depth) -> Analysis fails Re
   survey(column, count_within(levels, depth))
 }
 
-// Analyzes a profile, and meanwhile fetches the start of the next one into the cache. That's done
-// in two halves, since asking for all of it at once would stall the processor.
-fn analyze_before(levels: [Level], depth: Depth, upcoming: [Level]) -> Analysis fails Refusal {
-  claim same as analyze
-
-  half = min(upcoming.size, most_to_fetch) / 2
-  fetch(upcoming[..half])
-  column = Column.new(levels)
-  fetch(upcoming[half..2 * half])
-  survey(column, count_within(levels, depth))
-}
-
-// The processor fetches the rest of a longer profile by itself.
-const most_to_fetch = 256
-
-// Every third level is enough to touch each line of the cache.
-fn fetch(levels: [Level]) {
-  for at in 0..levels.size by 3 { levels.prefetch(at) }
-}
-
-// Lifts the air of the first `tried` levels, a block at a time.
-simd fn survey(column: Column, tried: Size) -> Analysis {
-  proved require 1 <= tried <= column.levels.size
-  claim result.energies.size == tried and is_best_chosen(result)
-  claim every level, energy in result.energies { was_lifted(column, level, energy) }
-  claim has_honest_top(column, result.surface) and has_honest_top(column, result.most_unstable)
-  claim result.surface.warnings == column.warnings == result.most_unstable.warnings
-
-  simd512.enable()
-  var parcels = Parcels(column.blocks[0])
-  var solver = Solver.placed_by(column, parcels)
-  ground = parcels.at(column.blocks[0], 0)
-
-  var energies = List.filled(tried, 0.0), best = ground, most: F32 = 0.0
-  for at in 0..tried.ceil_div(lanes) {
-    invariant best.is_in(column) and flight.is_energy(most) and solver.is_for(column)
-    invariant energies.size == tried and is_first_greatest(energies, best.level)
-    invariant every level in 0..min(at * lanes, tried) {
-      was_lifted(column, level, energies[level])
-    }
-
-    invariant energies[best.level] == F64(most)
-    invariant most == 0.0 and best.level == 0 or best.level < at * lanes
-    invariant every level in at * lanes..tried { energies[level] == 0.0 }
-    invariant identical(best, parcel_from(column, best.level))
-    invariant at > 0 or identical(parcels, Parcels(column.blocks[0]))
-
-    if at > 0 { parcels = Parcels(column.blocks[at]) }
-    wanted = flight.hopeful(column, at, parcels) & rows.lanes_of(at, 0, tried)
-    if wanted == 0 { continue }
-
-    row = flight.fly(column, edit solver, at * lanes, column.blocks[at], parcels, wanted)
-    spec before = energies
-    record(edit energies, at, row)
-    lane = rows.first_greatest(row)
-    proof keeps_the_best(before, energies, best.level, most, at, row, lane)
-    if row[lane] > most {
-      prove has_bit(wanted, lane)
-      (best, most) = (parcels.at(column.blocks[at], at * lanes + lane), row[lane])
-    }
-  }
-
-  surface = path.describe(column, edit solver, column.levels[0], ground, energies[0])
-  most_unstable = if best.level == 0 {
-    surface
-  } else {
-    path.describe(column, edit solver, column.levels[best.level], best, F64(most))
-  }
-
-  Analysis { surface, most_unstable, energies }
-}
-
-inline fn record(edit energies: [F64], at: Size, row: Row) {
-  proved require at * lanes <= energies.size
-  claim is_recorded(old energies, energies, at, row)
-
-  for lane, edit energy in energies[at * lanes..min(at * lanes + lanes, energies.size)] {
-    energy = F64(row[lane])
-  }
-}
-
 pub type Outcome = analyzed(Analysis) | refused(Refusal)
 
 // Analyzes many profiles on all cores, and returns an outcome for each, in order. A profile that's
@@ -186,9 +99,8 @@ pub fn analyze_all(profiles: [List<Level>], depth: Depth = usual_depth) -> List<
 
   parallel.filled_by(profiles.size, at => {
     upcoming = profiles[min(at + 1, profiles.size - 1)]
-    :analyzed(analyze_before(profiles[at], depth, upcoming) catch refusal {
-      return :refused(refusal)
-    })
+    column = prefetch.column_of(profiles[at], upcoming) catch refusal { return :refused(refusal) }
+    :analyzed(survey(column, count_within(profiles[at], depth)))
   })
 }
 
@@ -348,24 +260,6 @@ pub fn lift(levels: [Level], level: Size) -> Ascent fails Refusal {
   column = Column.new(levels)
   if level >= levels.size { fail Refusal { level, fault: :missing } }
   lift_level(column, level)
-}
-
-simd fn lift_level(column: Column, level: Size, counted_from: Size = 0) -> Ascent {
-  proved require level < column.levels.size and counted_from < column.levels.size
-  claim 0.0 <= result.energy < F64.infinity() and result.warnings == column.warnings
-  claim result.level == level and has_honest_top(column, result)
-  claim identical(result.start.pressure, column.levels[level].pressure)
-  claim if counted_from > result.level { path.are_above(column, counted_from, result.blocking) }
-
-  simd512.enable()
-  var solver = Solver(column)
-  at = level / lanes
-  parcels = Parcels(column.blocks[at])
-  wanted = flight.hopeful(column, at, parcels) & rows.lanes_of(at, level, level + 1)
-  row = flight.fly(column, edit solver, at * lanes, column.blocks[at], parcels, wanted)
-  parcel = parcels.at(column.blocks[at], level)
-  energy = F64(row[level % lanes])
-  path.describe(column, edit solver, column.levels[level], parcel, energy, counted_from)
 }
 
 pub type AirOutcome = lifted(Ascent) | bad_air(AirFault)
@@ -577,14 +471,6 @@ spec fn starts_at(levels: [Level], air: Level, found: Ascent) -> Bool {
     and are_fair_warnings(levels, found.warnings)
 }
 
-spec fn is_best_chosen(analysis: Analysis) -> Bool {
-  (surface, chosen, energies) = (analysis.surface, analysis.most_unstable, analysis.energies)
-  is_first_greatest(energies, chosen.level)
-    and chosen.energy == energies[chosen.level]
-    and surface.level == 0
-    and surface.energy == energies[0]
-}
-
 // The two are the same, except that each level of `found` is at its index in `kept`.
 spec fn is_renumbered(found: Analysis, kept: [Size], moved: Analysis) -> Bool {
   chosen = found.most_unstable
@@ -593,35 +479,5 @@ spec fn is_renumbered(found: Analysis, kept: [Size], moved: Analysis) -> Bool {
     and identical(moved.most_unstable, Ascent { ..chosen, level: kept[chosen.level] })
     and every at, energy in found.energies {
       kept[at] < moved.energies.size and identical(moved.energies[kept[at]], energy)
-    }
-}
-
-// A NaN, an infinity or a negative energy anywhere in the list would make this false.
-spec fn is_first_greatest(energies: [F64], chosen: Int) -> Bool {
-  0 <= chosen < energies.size
-    and energies[chosen] < F64.infinity()
-    and every level, energy in energies {
-      0.0 <= energy <= energies[chosen] and (level >= chosen or energy < energies[chosen])
-    }
-}
-
-spec fn has_honest_top(column: Column, found: Ascent) -> Bool {
-  found.level < column.levels.size
-    and path.is_honest_top(column, parcel_from(column, found.level), found.top)
-}
-
-// The energy is from that level's own lane of a flight, or is 0 if `hopeful` ruled the parcel out.
-spec fn was_lifted(column: Column, level: Size, energy: F64) -> Bool {
-  (at, lane) = (level / lanes, level % lanes)
-  at < column.blocks.size
-    and if has_bit(flight.hopeful(column, at, Parcels(column.blocks[at])), lane) {
-      any flight.fly(_, _, _, block, flown, wanted) returned row {
-        identical(block, column.blocks[at])
-          and identical(flown, Parcels(column.blocks[at]))
-          and has_bit(wanted, lane)
-          and energy == F64(row[lane])
-      }
-    } else {
-      energy == 0.0
     }
 }
