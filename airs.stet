@@ -1,33 +1,107 @@
-// Lifts a row of airs that needn't be levels of the column, nor have anything to do with each
-// other.
+// Lifts airs that needn't be levels of the column, nor have anything to do with each other. They're
+// the caller's own, or the mixed layer's.
 
+import cpu/simd512
 import ./ascent { Ascent }
 import ./column { Block, Column, is_in_range, levels_are_in_order }
 import ./condensation { Solver }
 import ./flight
 import ./parcel { Parcels }
 import ./path
-import ./profile { Level, is_sound }
+import ./profile { AirFault, Level, are_fair_warnings, is_sound }
 import ./readings { Readings }
 import ./rows { Lane, Mask, Row, lanes, larger, smaller }
+import ./survey { lift_level }
+
+pub type AirOutcome = lifted(Ascent) | bad_air(AirFault)
+
+// Lifts the caller's own airs, a row at a time.
+pub simd fn lift_in_rows(column: Column, airs: [Level]) -> List<AirOutcome> {
+  proved require is_sound(column.levels), are_fair_warnings(column.levels, column.warnings)
+  claim result.size == airs.size
+  claim every at, air in airs { is_fair_outcome(column.levels, air, result[at]) }
+  claim every at, air in airs {
+    if result[at] is :lifted(found) { is_as_its_level(column, air, found) }
+  }
+
+  simd512.enable()
+  var solver = Solver(column)
+  var outcomes = List<AirOutcome>()
+  outcomes.reserve_exact(airs.size)
+  for at in 0..airs.size.ceil_div(lanes) {
+    invariant solver.is_for(column) and outcomes.size == min(at * lanes, airs.size)
+    invariant are_answers(column, airs, outcomes)
+
+    run = airs[at * lanes..min(at * lanes + lanes, airs.size)]
+    var faults: [AirFault?; lanes] = [none; lanes]
+    for lane, air in run { faults[lane] = profile.air_fault(column.levels, air) }
+
+    wanted = rows.mask_of(lane => lane < run.size and faults[lane] is none)
+    flown = Flown(column, edit solver, run, wanted)
+    for lane, air in run {
+      outcomes.push(match faults[lane] {
+        some(fault) => :bad_air(fault)
+        none => :lifted(ascent_of(column, edit solver, flown, lane, air))
+      })
+    }
+  }
+
+  outcomes
+}
+
+pub simd fn lift_mixed_air(column: Column, air: Level, counted_from: Size) -> Ascent {
+  proved require counted_from < column.levels.size
+  proved require is_sound(column.levels), are_fair_warnings(column.levels, column.warnings)
+  claim if air.pressure <= column.levels[0].pressure { starts_at(column.levels, air, result) }
+  claim if counted_from == 0 { is_as_its_level(column, air, result) }
+  claim if counted_from > result.level { path.are_above(column, counted_from, result.blocking) }
+
+  simd512.enable()
+  var solver = Solver(column)
+  flown = Flown(column, edit solver, [air], 1)
+  ascent_of(column, edit solver, flown, 0, air, counted_from)
+}
+
+// The last bits of a level's ascent depend on the levels in its block, as Parcels.new explains. So
+// air that's the same as a level is lifted as that level.
+inline fn ascent_of(
+  column: Column,
+  edit solver: Solver,
+  flown: Flown,
+  lane: Lane,
+  air: Level,
+  counted_from: Size = 0,
+) -> Ascent {
+  proved require flown.is_in(column) and solver.is_for(column) and counted_from < column.levels.size
+  claim solver.is_for(column) and result.level == flown.levels[lane]
+  claim result.warnings == column.warnings
+  claim if not air.pressure.is_nan() { result.start.pressure == air.pressure }
+  claim 0.0 <= result.energy < F64.infinity()
+  claim if counted_from == 0 { is_as_its_level(column, air, result) }
+  claim if counted_from > result.level { path.are_above(column, counted_from, result.blocking) }
+
+  level = flown.levels[lane]
+  if air == column.levels[level] { return lift_level(column, level, counted_from) }
+  flown.describe(column, edit solver, lane, air, counted_from)
+}
 
 // A row of airs whose energies have been found.
-pub type Flown {
+type Flown {
   // The highest level at or under each start.
-  pub readonly levels: [Size; lanes],
+  levels: [Size; lanes],
   block: Block,
   parcels: Parcels,
   energies: Row,
 }
 
-pub spec fn Flown.is_in(self, column: Column) -> Bool {
+spec fn Flown.is_in(self, column: Column) -> Bool {
   @parcels.start_from(@block) and every lane in 0..lanes {
     column.has_place(@levels[lane], @block.log_height[lane]) and flight.is_energy(@energies[lane])
   }
 }
 
 // Only the `wanted` airs are flown, and the others may hold any numbers.
-pub inline fn Flown.new(column: Column, edit solver: Solver, airs: [Level], wanted: Mask) -> Flown {
+inline fn Flown.new(column: Column, edit solver: Solver, airs: [Level], wanted: Mask) -> Flown {
   proved require 1 <= airs.size <= lanes and is_sound(column.levels) and solver.is_for(column)
   claim solver.is_for(column) and result.is_in(column)
   claim every lane, air in airs {
@@ -42,15 +116,6 @@ pub inline fn Flown.new(column: Column, edit solver: Solver, airs: [Level], want
   parcels = Parcels(block, unrelated: true)
   energies = flight.fly(column, edit solver, 0, block, parcels, wanted)
   Flown { levels, block, parcels, energies }
-}
-
-// Unless the pressure is under the profile, the levels up to `chosen` are just those at or under
-// it.
-pub spec fn is_level_under(levels: [Level], chosen: Int, pressure: F64) -> Bool {
-  0 <= chosen < levels.size
-    and if pressure <= levels[0].pressure {
-      every at, level in levels { (at <= chosen) == (level.pressure >= pressure) }
-    }
 }
 
 fn level_under(levels: [Level], pressure: F64) -> Size {
@@ -92,7 +157,7 @@ inline fn in_layer(column: Column, level: Size, log_height: F32) -> F32 {
 }
 
 // `air` has to be the one in this lane.
-pub inline fn Flown.describe(
+inline fn Flown.describe(
   self,
   column: Column,
   edit solver: Solver,
@@ -109,4 +174,47 @@ pub inline fn Flown.describe(
   level = @levels[lane]
   parcel = @parcels.in_lane(@block, lane, level, column.surroundings(level, air.pressure))
   path.describe(column, edit solver, air, parcel, F64(@energies[lane]), counted_from)
+}
+
+// The claims are written in these terms.
+
+// A bad air is told its first fault, and any other is lifted.
+pub spec fn is_fair_outcome(levels: [Level], air: Level, outcome: AirOutcome) -> Bool {
+  levels.size > 0 and match outcome {
+    :bad_air(fault) => profile.first_air_fault(levels, air) == fault
+    :lifted(found) => profile.first_air_fault(levels, air) is none and starts_at(levels, air, found)
+  }
+}
+
+// The ascent starts at the air's own pressure, its energy is a number that isn't negative, and it
+// has the profile's warnings.
+pub spec fn starts_at(levels: [Level], air: Level, found: Ascent) -> Bool {
+  found.start.pressure == air.pressure
+    and is_level_under(levels, found.level, air.pressure)
+    and 0.0 <= found.energy < F64.infinity()
+    and are_fair_warnings(levels, found.warnings)
+}
+
+// Unless the pressure is under the profile, the levels up to `chosen` are just those at or under
+// it.
+spec fn is_level_under(levels: [Level], chosen: Int, pressure: F64) -> Bool {
+  0 <= chosen < levels.size
+    and if pressure <= levels[0].pressure {
+      every at, level in levels { (at <= chosen) == (level.pressure >= pressure) }
+    }
+}
+
+// If the air is the same as the ascent's level, this is that level's ascent.
+spec fn is_as_its_level(column: Column, air: Level, found: Ascent) -> Bool {
+  found.level < column.levels.size
+    and if air == column.levels[found.level] {
+      if lift_level(column, found.level) returns alone { identical(found, alone) }
+    }
+}
+
+spec fn are_answers(column: Column, airs: [Level], outcomes: [AirOutcome]) -> Bool {
+  outcomes.size <= airs.size and every at, outcome in outcomes {
+    is_fair_outcome(column.levels, airs[at], outcome)
+      and if outcome is :lifted(found) { is_as_its_level(column, airs[at], found) }
+  }
 }

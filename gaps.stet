@@ -3,7 +3,9 @@
 
 part proofs/gaps
 
+import ./ascent { Analysis, Ascent }
 import ./profile { Level }
+import ./survey { is_best_chosen }
 
 // In hPa. Lower down, a guess at a missing humidity could hide a cap.
 const max_dry_pressure = 400.0
@@ -45,6 +47,32 @@ pub fn remaining(levels: [Level], indexes: [Size]) -> List<Level> {
   claim is_picked(levels, indexes, result)
 
   indexes.map(at => levels[at])
+}
+
+// Moves each level of an analysis to its index in `kept`, in a list of `tried` energies.
+pub fn renumbered(take found: Analysis, kept: [Size], tried: Size) -> Analysis {
+  proved require is_best_chosen(found), found.energies.size <= kept.size, kept[0] == 0
+  proved require every at in 0..found.energies.size { kept[at] < tried }
+  proved require every upper in 0..kept.size {
+    every lower in 0..upper { kept[lower] < kept[upper] }
+  }
+
+  claim result.energies.size == tried and is_renumbered(found, kept, result)
+  claim every level, energy in result.energies { energy == 0.0 or kept.has(level) }
+  claim is_best_chosen(result)
+
+  var energies = List.filled(tried, 0.0)
+  for at, energy in found.energies {
+    invariant every done in 0..at { identical(energies[kept[done]], found.energies[done]) }
+    invariant every level in 0..tried {
+      energies[level] == 0.0 or any done in 0..at { kept[done] == level }
+    }
+
+    energies[kept[at]] = energy
+  }
+
+  most_unstable = Ascent { ..found.most_unstable, level: kept[found.most_unstable.level] }
+  Analysis { surface: found.surface, most_unstable, energies }
 }
 
 // The claims are written in these terms, which repeat the rules so that a slip in one shows.
@@ -91,4 +119,15 @@ pub spec fn are_kept(levels: [Level], indexes: [Size]) -> Bool {
 pub spec fn is_picked(levels: [Level], indexes: [Size], picked: [Level]) -> Bool {
   picked.size == indexes.size
     and every at, index in indexes { index < levels.size and identical(picked[at], levels[index]) }
+}
+
+// The two are the same, except that each level of `found` is at its index in `kept`.
+pub spec fn is_renumbered(found: Analysis, kept: [Size], moved: Analysis) -> Bool {
+  chosen = found.most_unstable
+  identical(moved.surface, found.surface)
+    and chosen.level < found.energies.size <= kept.size
+    and identical(moved.most_unstable, Ascent { ..chosen, level: kept[chosen.level] })
+    and every at, energy in found.energies {
+      kept[at] < moved.energies.size and identical(moved.energies[kept[at]], energy)
+    }
 }

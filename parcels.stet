@@ -5,28 +5,21 @@ pub module
 // One profile that met a panic would lose its whole batch.
 must not panic
 
-part proofs/parcels
-
 import parallel
-import cpu/simd512
-import ./airs { Flown, is_level_under }
+import ./airs { is_fair_outcome, lift_in_rows, lift_mixed_air, starts_at }
 import ./ascent
 import ./column { Column }
-import ./condensation { Solver }
-import ./flight
 import ./gaps
 import ./mixing
-import ./parcel { Parcels, parcel_from }
-import ./path
 import ./prefetch
 import ./profile { are_fair_warnings, depth_slack, is_acceptable, is_fair_refusal }
-import ./rows { Lane, Mask, Row, lanes }
 import ./survey { has_honest_top, is_best_chosen, lift_level, survey, was_lifted }
 
 pub type Level = profile.Level
 pub type Refusal = profile.Refusal
 pub type Fault = profile.Fault
 pub type AirFault = profile.AirFault
+pub type AirOutcome = airs.AirOutcome
 pub type Altitude = ascent.Altitude
 pub type Analysis = ascent.Analysis
 pub type Ascent = ascent.Ascent
@@ -149,7 +142,7 @@ pub fn analyze_with_gaps(levels: [Level], depth: Depth = usual_depth) -> Analysi
   // The answer is exactly that of the levels that remain, at their indexes in `levels`.
   claim if succeeds and gaps.filled(levels) returns filled and gaps.kept(levels) returns kept {
     if gaps.remaining(filled, kept) returns rest {
-      analyze(rest, depth) returns found and is_renumbered(found, kept, result)
+      analyze(rest, depth) returns found and gaps.is_renumbered(found, kept, result)
     }
   }
 
@@ -205,33 +198,7 @@ pub fn analyze_with_gaps(levels: [Level], depth: Depth = usual_depth) -> Analysi
 
   // A level is within the depth in both lists or in neither, since they have the same ground.
   prove every at in 0..kept.size { (at < found.energies.size) == (kept[at] < tried) }
-  renumbered(found, kept, tried)
-}
-
-// Moves each level of an analysis to its index in `kept`, in a list of `tried` energies.
-fn renumbered(take found: Analysis, kept: [Size], tried: Size) -> Analysis {
-  proved require is_best_chosen(found), found.energies.size <= kept.size, kept[0] == 0
-  proved require every at in 0..found.energies.size { kept[at] < tried }
-  proved require every upper in 0..kept.size {
-    every lower in 0..upper { kept[lower] < kept[upper] }
-  }
-
-  claim result.energies.size == tried and is_renumbered(found, kept, result)
-  claim every level, energy in result.energies { energy == 0.0 or kept.has(level) }
-  claim is_best_chosen(result)
-
-  var energies = List.filled(tried, 0.0)
-  for at, energy in found.energies {
-    invariant every done in 0..at { identical(energies[kept[done]], found.energies[done]) }
-    invariant every level in 0..tried {
-      energies[level] == 0.0 or any done in 0..at { kept[done] == level }
-    }
-
-    energies[kept[at]] = energy
-  }
-
-  most_unstable = Ascent { ..found.most_unstable, level: kept[found.most_unstable.level] }
-  Analysis { surface: found.surface, most_unstable, energies }
+  gaps.renumbered(found, kept, tried)
 }
 
 // Lifts the air of one level, given by its index in `levels`.
@@ -261,8 +228,6 @@ pub fn lift(levels: [Level], level: Size) -> Ascent fails Refusal {
   if level >= levels.size { fail Refusal { level, fault: :missing } }
   lift_level(column, level)
 }
-
-pub type AirOutcome = lifted(Ascent) | bad_air(AirFault)
 
 // Lifts each of the caller's own `airs` from its own pressure, and returns an outcome for each, in
 // order. A bad air doesn't affect the others.
@@ -297,62 +262,6 @@ pub fn lift_airs(levels: [Level], airs: [Level]) -> List<AirOutcome> fails Refus
   }
 
   outcomes
-}
-
-simd fn lift_in_rows(column: Column, airs: [Level]) -> List<AirOutcome> {
-  proved require profile.is_sound(column.levels), are_fair_warnings(column.levels, column.warnings)
-  claim result.size == airs.size
-  claim every at, air in airs { is_fair_outcome(column.levels, air, result[at]) }
-  claim every at, air in airs {
-    if result[at] is :lifted(found) { is_as_its_level(column, air, found) }
-  }
-
-  simd512.enable()
-  var solver = Solver(column)
-  var outcomes = List<AirOutcome>()
-  outcomes.reserve_exact(airs.size)
-  for at in 0..airs.size.ceil_div(lanes) {
-    invariant solver.is_for(column) and outcomes.size == min(at * lanes, airs.size)
-    invariant are_answers(column, airs, outcomes)
-
-    run = airs[at * lanes..min(at * lanes + lanes, airs.size)]
-    var faults: [AirFault?; lanes] = [none; lanes]
-    for lane, air in run { faults[lane] = profile.air_fault(column.levels, air) }
-
-    wanted = rows.mask_of(lane => lane < run.size and faults[lane] is none)
-    flown = Flown(column, edit solver, run, wanted)
-    for lane, air in run {
-      outcomes.push(match faults[lane] {
-        some(fault) => :bad_air(fault)
-        none => :lifted(ascent_of(column, edit solver, flown, lane, air))
-      })
-    }
-  }
-
-  outcomes
-}
-
-// The last bits of a level's ascent depend on the levels in its block, as Parcels.new explains. So
-// air that's the same as a level is lifted as that level.
-inline fn ascent_of(
-  column: Column,
-  edit solver: Solver,
-  flown: Flown,
-  lane: Lane,
-  air: Level,
-  counted_from: Size = 0,
-) -> Ascent {
-  proved require flown.is_in(column) and solver.is_for(column) and counted_from < column.levels.size
-  claim solver.is_for(column) and result.level == flown.levels[lane]
-  claim result.warnings == column.warnings
-  claim if not air.pressure.is_nan() { result.start.pressure == air.pressure }
-  claim 0.0 <= result.energy < F64.infinity()
-  claim if counted_from == 0 { is_as_its_level(column, air, result) }
-  claim if counted_from > result.level { path.are_above(column, counted_from, result.blocking) }
-
-  level = flown.levels[lane]
-  if air == column.levels[level] { return lift_level(column, level, counted_from) }
-  flown.describe(column, edit solver, lane, air, counted_from)
 }
 
 pub type MixedLayer =
@@ -415,19 +324,6 @@ pub fn lift_mixed(levels: [Level], depth: Depth = usual_mixed_depth) -> MixedLay
   }
 }
 
-simd fn lift_mixed_air(column: Column, air: Level, counted_from: Size) -> Ascent {
-  proved require counted_from < column.levels.size
-  proved require profile.is_sound(column.levels), are_fair_warnings(column.levels, column.warnings)
-  claim if air.pressure <= column.levels[0].pressure { starts_at(column.levels, air, result) }
-  claim if counted_from == 0 { is_as_its_level(column, air, result) }
-  claim if counted_from > result.level { path.are_above(column, counted_from, result.blocking) }
-
-  simd512.enable()
-  var solver = Solver(column)
-  flown = Flown(column, edit solver, [air], 1)
-  ascent_of(column, edit solver, flown, 0, air, counted_from)
-}
-
 pub type MixedOutcome = answered(MixedLayer) | refused(Refusal)
 
 // Lifts the mixed layers of many profiles on all cores, and returns an outcome for each, in order.
@@ -452,32 +348,4 @@ pub fn lift_mixed_all(
   parallel.filled_by(profiles.size, at => {
     :answered(lift_mixed(profiles[at], depth) catch refusal { return :refused(refusal) })
   })
-}
-
-// A bad air is told its first fault, and any other is lifted.
-spec fn is_fair_outcome(levels: [Level], air: Level, outcome: AirOutcome) -> Bool {
-  levels.size > 0 and match outcome {
-    :bad_air(fault) => profile.first_air_fault(levels, air) == fault
-    :lifted(found) => profile.first_air_fault(levels, air) is none and starts_at(levels, air, found)
-  }
-}
-
-// The ascent starts at the air's own pressure, its energy is a number that isn't negative, and it
-// has the profile's warnings.
-spec fn starts_at(levels: [Level], air: Level, found: Ascent) -> Bool {
-  found.start.pressure == air.pressure
-    and is_level_under(levels, found.level, air.pressure)
-    and 0.0 <= found.energy < F64.infinity()
-    and are_fair_warnings(levels, found.warnings)
-}
-
-// The two are the same, except that each level of `found` is at its index in `kept`.
-spec fn is_renumbered(found: Analysis, kept: [Size], moved: Analysis) -> Bool {
-  chosen = found.most_unstable
-  identical(moved.surface, found.surface)
-    and chosen.level < found.energies.size <= kept.size
-    and identical(moved.most_unstable, Ascent { ..chosen, level: kept[chosen.level] })
-    and every at, energy in found.energies {
-      kept[at] < moved.energies.size and identical(moved.energies[kept[at]], energy)
-    }
 }
