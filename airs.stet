@@ -7,11 +7,11 @@ import ./column { Block, Column, is_in_range, levels_are_in_order }
 import ./condensation { Solver }
 import ./flight
 import ./parcel { Parcels }
-import ./path
+import ./path { FlownParcel }
 import ./profile { AirFault, Level, are_fair_warnings, is_sound }
 import ./readings { Readings }
 import ./rows { Lane, Mask, Row, lanes, larger, smaller }
-import ./survey { lift_level }
+import ./survey { fly_level, lift_level }
 
 pub type AirOutcome = lifted(Ascent) | bad_air(AirFault)
 
@@ -37,11 +37,11 @@ pub simd fn lift_in_rows(column: Column, airs: [Level]) -> List<AirOutcome> {
     for lane, air in run { faults[lane] = profile.air_fault(column.levels, air) }
 
     wanted = rows.mask_of(lane => lane < run.size and faults[lane] is none)
-    flown = Flown(column, edit solver, run, wanted)
+    row = FlownRow(column, edit solver, run, wanted)
     for lane, air in run {
       outcomes.push(match faults[lane] {
         some(fault) => :bad_air(fault)
-        none => :lifted(ascent_of(column, edit solver, flown, lane, air))
+        none => :lifted(ascent_of(column, edit solver, row, lane, air))
       })
     }
   }
@@ -49,44 +49,51 @@ pub simd fn lift_in_rows(column: Column, airs: [Level]) -> List<AirOutcome> {
   outcomes
 }
 
-pub simd fn lift_mixed_air(column: Column, air: Level, counted_from: Size) -> Ascent {
-  proved require counted_from < column.levels.size
-  proved require is_sound(column.levels), are_fair_warnings(column.levels, column.warnings)
-  claim if air.pressure <= column.levels[0].pressure { starts_at(column.levels, air, result) }
-  claim if counted_from == 0 { is_as_its_level(column, air, result) }
-  claim if counted_from > result.level { path.are_above(column, counted_from, result.blocking) }
-
-  simd512.enable()
-  var solver = Solver(column)
-  flown = Flown(column, edit solver, [air], 1)
-  ascent_of(column, edit solver, flown, 0, air, counted_from)
-}
-
 // The last bits of a level's ascent depend on the levels in its block, as Parcels.new explains. So
 // air that's the same as a level is lifted as that level.
 inline fn ascent_of(
   column: Column,
   edit solver: Solver,
-  flown: Flown,
+  row: FlownRow,
   lane: Lane,
   air: Level,
-  counted_from: Size = 0,
 ) -> Ascent {
-  proved require flown.is_in(column) and solver.is_for(column) and counted_from < column.levels.size
-  claim solver.is_for(column) and result.level == flown.levels[lane]
+  proved require row.is_in(column) and solver.is_for(column)
+  claim solver.is_for(column) and result.level == row.levels[lane]
   claim result.warnings == column.warnings
   claim if not air.pressure.is_nan() { result.start.pressure == air.pressure }
   claim 0.0 <= result.energy < F64.infinity()
-  claim if counted_from == 0 { is_as_its_level(column, air, result) }
-  claim if counted_from > result.level { path.are_above(column, counted_from, result.blocking) }
+  claim is_as_its_level(column, air, result)
 
-  level = flown.levels[lane]
-  if air == column.levels[level] { return lift_level(column, level, counted_from) }
-  flown.describe(column, edit solver, lane, air, counted_from)
+  level = row.levels[lane]
+  if air == column.levels[level] { return lift_level(column, level) }
+  path.describe(column, edit solver, row.in_lane(column, lane, air))
+}
+
+// Lifts air from the first level, and only counts its blocking from the level `blocking_from`.
+pub simd fn lift_mixed_air(column: Column, air: Level, blocking_from: Size) -> Ascent {
+  proved require air.pressure == column.levels[0].pressure and blocking_from < column.levels.size
+  proved require is_sound(column.levels), are_fair_warnings(column.levels, column.warnings)
+  claim starts_at(column.levels, air, result)
+  claim if blocking_from == 0 { is_as_its_level(column, air, result) }
+  claim if blocking_from > 0 { path.are_above(column, blocking_from, result.blocking) }
+
+  simd512.enable()
+  var solver = Solver(column)
+
+  // As in ascent_of, air that's the same as the level is flown as that level.
+  var flown = if air == column.levels[0] {
+    fly_level(column, edit solver, 0)
+  } else {
+    FlownRow(column, edit solver, [air], 1).in_lane(column, 0, air)
+  }
+
+  flown.parcel.count_blocking_from(column, blocking_from)
+  path.describe(column, edit solver, flown)
 }
 
 // A row of airs whose energies have been found.
-type Flown {
+type FlownRow {
   // The highest level at or under each start.
   levels: [Size; lanes],
   block: Block,
@@ -94,14 +101,19 @@ type Flown {
   energies: Row,
 }
 
-spec fn Flown.is_in(self, column: Column) -> Bool {
+spec fn FlownRow.is_in(self, column: Column) -> Bool {
   @parcels.start_from(@block) and every lane in 0..lanes {
     column.has_place(@levels[lane], @block.log_height[lane]) and flight.is_energy(@energies[lane])
   }
 }
 
 // Only the `wanted` airs are flown, and the others may hold any numbers.
-inline fn Flown.new(column: Column, edit solver: Solver, airs: [Level], wanted: Mask) -> Flown {
+inline fn FlownRow.new(
+  column: Column,
+  edit solver: Solver,
+  airs: [Level],
+  wanted: Mask,
+) -> FlownRow {
   proved require 1 <= airs.size <= lanes and is_sound(column.levels) and solver.is_for(column)
   claim solver.is_for(column) and result.is_in(column)
   claim every lane, air in airs {
@@ -115,7 +127,7 @@ inline fn Flown.new(column: Column, edit solver: Solver, airs: [Level], wanted: 
   block.log_height = in_layers(column, levels, block.log_height)
   parcels = Parcels(block, unrelated: true)
   energies = flight.fly(column, edit solver, 0, block, parcels, wanted)
-  Flown { levels, block, parcels, energies }
+  FlownRow { levels, block, parcels, energies }
 }
 
 fn level_under(levels: [Level], pressure: F64) -> Size {
@@ -157,23 +169,14 @@ inline fn in_layer(column: Column, level: Size, log_height: F32) -> F32 {
 }
 
 // `air` has to be the one in this lane.
-inline fn Flown.describe(
-  self,
-  column: Column,
-  edit solver: Solver,
-  lane: Lane,
-  air: Level,
-  counted_from: Size,
-) -> Ascent {
-  proved require @is_in(column) and solver.is_for(column) and counted_from < column.levels.size
-  claim solver.is_for(column)
-  claim result.level == @levels[lane] and identical(result.start.pressure, air.pressure)
-  claim 0.0 <= result.energy < F64.infinity() and result.warnings == column.warnings
-  claim if counted_from > result.level { path.are_above(column, counted_from, result.blocking) }
+inline fn FlownRow.in_lane(self, column: Column, lane: Lane, air: Level) -> FlownParcel {
+  proved require @is_in(column)
+  claim result.parcel.is_in(column) and result.parcel.level == @levels[lane]
+  claim identical(result.air, air) and 0.0 <= result.energy < F64.infinity()
 
   level = @levels[lane]
   parcel = @parcels.in_lane(@block, lane, level, column.surroundings(level, air.pressure))
-  path.describe(column, edit solver, air, parcel, F64(@energies[lane]), counted_from)
+  FlownParcel { air, parcel, energy: F64(@energies[lane]) }
 }
 
 // The claims are written in these terms.

@@ -258,6 +258,9 @@ pub inline fn Column.altitude_of(self, level: Size) -> Altitude {
   Altitude { pressure: @levels[level].pressure, height: F64(@height(level)) }
 }
 
+// A place that's at `level`, or in the layer above it.
+pub data Place { level: Size, log_height: F32 }
+
 // The place is at `level`, or in the layer above it.
 pub spec fn Column.has_place(self, level: Size, log_height: F32) -> Bool {
   level < @levels.size
@@ -288,6 +291,9 @@ pub inline fn Column.altitude(self, level: Size, log_height: F32) -> Altitude {
   proved require level + 1 < @levels.size or log_height == @air(level).log_height
   claim if is_sound(@levels) { result.pressure <= @levels[level].pressure }
 
+  // No place is under its level, so `==` would do here. But the claim's proof would then have to
+  // show that for every caller, and the prover can't follow a NaN through the mul_add that finds
+  // one.
   lower = @air(level)
   if log_height <= lower.log_height { return @altitude_of(level) }
 

@@ -1,6 +1,6 @@
 // Air as a parcel: where its cloud forms, and what it keeps on the way up.
 
-import ./column { Block, Column, is_in_range }
+import ./column { Block, Column, Place, is_in_range }
 import ./lane_math { exp, ln }
 import ./moist_air { dry_lapse, latent_entropy, saturation_b_over_freezing, saturation_c }
 import ./rows { Lane, Mask, Row, has_lane, lanes, larger, mask_of, row_of }
@@ -99,6 +99,8 @@ pub data Parcel {
   // The virtual temperature at the base.
   base_temperature: F32,
   entropy: F32,
+  // Nothing under this place counts as blocking it. It's the start, or a level above that.
+  blocking_from: Place,
 }
 
 // The air of one level, as a parcel.
@@ -111,6 +113,8 @@ pub spec fn parcel_from(column: Column, level: Size) -> Parcel {
 pub spec fn Parcel.is_in(self, column: Column) -> Bool {
   column.has_place(@level, @log_height)
     and @log_height <= @base
+    and @level <= @blocking_from.level
+    and column.has_place(@blocking_from.level, @blocking_from.log_height)
     and if @level + 1 == column.levels.size {
       identical(@surroundings, column.air(@level).virtual_temperature)
     }
@@ -138,11 +142,21 @@ pub inline fn Parcels.in_lane(
     base_coldness: @base_coldness[lane],
     base_temperature: @base_temperature(block, lane),
     entropy: @entropy[lane],
+    blocking_from: Place { level, log_height: block.log_height[lane] },
   }
 }
 
 pub inline fn Parcels.base_temperature(self, block: Block, lane: Lane) -> F32 {
   block.virtual_temperature[lane] * (block.coldness[lane] / @base_coldness[lane])
+}
+
+// Lets the parcel be heavy anywhere under this level, without counting as blocked.
+pub inline fn Parcel.count_blocking_from(edit self, column: Column, level: Size) {
+  proved require level < column.levels.size
+
+  if level > @level {
+    @blocking_from = Place { level, log_height: column.air(level).log_height }
+  }
 }
 
 // The parcel's virtual temperature at a place that it reaches without cloud.

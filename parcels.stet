@@ -314,11 +314,11 @@ pub fn lift_mixed(levels: [Level], depth: Depth = usual_mixed_depth) -> MixedLay
   claim terminates
 
   column = Column.new(levels)
-  highest = count_within(levels, depth) - 1
+  blocking_from = count_within(levels, depth) - 1
   prove if depth == 0.0 { levels[0].pressure - depth == levels[0].pressure }
-  prove if depth == 0.0 and levels[1].pressure < levels[0].pressure - 1e-9 { highest == 0 }
+  prove if depth == 0.0 and levels[1].pressure < levels[0].pressure - 1e-9 { blocking_from == 0 }
   match mixing.mix(levels, depth) {
-    :air(air) => :lifted(air, lift_mixed_air(column, air, highest))
+    :air(air) => :lifted(air, lift_mixed_air(column, air, blocking_from))
     :too_shallow => :too_shallow
     :too_hot => :too_hot
   }

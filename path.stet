@@ -2,7 +2,7 @@
 
 import cpu/simd512
 import ./ascent { Altitude, Ascent, Layer, Top }
-import ./column { Column, levels_are_in_order }
+import ./column { Column, Place, levels_are_in_order }
 import ./condensation { Band, Solver, cloud_buoyancy }
 import ./moist_air { gas_constant, neutral_buoyancy }
 import ./parcel { Parcel }
@@ -39,26 +39,28 @@ pub spec fn are_above(column: Column, level: Size, layers: [Layer]) -> Bool {
     }
 }
 
-// `air` is what the parcel was made from. Nothing under level `counted_from` counts as blocking it.
-pub simd fn describe(
-  column: Column,
-  edit solver: Solver,
-  air: Level,
-  parcel: Parcel,
-  energy: F64,
-  counted_from: Size = 0,
-) -> Ascent {
-  proved require parcel.is_in(column) and solver.is_for(column)
-  proved require counted_from < column.levels.size
+// If the parcel's blocking counts from a level above its start, no layer begins under that level.
+spec fn are_counted(column: Column, parcel: Parcel, layers: [Layer]) -> Bool {
+  if parcel.blocking_from.level > parcel.level {
+    are_above(column, parcel.blocking_from.level, layers)
+  }
+}
+
+// A parcel whose energy has been found, and the air that it was made from.
+pub data FlownParcel { air: Level, parcel: Parcel, energy: F64 }
+
+pub simd fn describe(column: Column, edit solver: Solver, flown: FlownParcel) -> Ascent {
+  proved require flown.parcel.is_in(column) and solver.is_for(column)
   claim solver.is_for(column)
-  claim result.level == parcel.level and identical(result.energy, energy)
-  claim identical(result.start.pressure, air.pressure) and result.warnings == column.warnings
-  claim is_honest_top(column, parcel, result.top)
-  claim if counted_from > parcel.level { are_above(column, counted_from, result.blocking) }
+  claim result.level == flown.parcel.level and identical(result.energy, flown.energy)
+  claim identical(result.start.pressure, flown.air.pressure) and result.warnings == column.warnings
+  claim is_honest_top(column, flown.parcel, result.top)
+  claim are_counted(column, flown.parcel, result.blocking)
 
   simd512.enable()
+  (air, parcel) = (flown.air, flown.parcel)
   path = ParcelPath(column, parcel, air.pressure)
-  var top = Top.never_free, barriers = Barriers(column, parcel, counted_from)
+  var top = Top.never_free, barriers = Barriers { bottom: parcel.blocking_from }
 
   spec last = column.levels.size - 1
   proof if path.under_base < last { levels_are_in_order(column, path.under_base + 1, last) }
@@ -80,8 +82,8 @@ pub simd fn describe(
   }
 
   if top is :never_free { top = follow_without_cloud(column, path, edit barriers) }
-  warming = if barriers.highest is some(highest) {
-    least_warming(column, parcel, air.temperature, counted_from, highest.level, highest.log_height)
+  warming = if barriers.last_top is some(last_top) {
+    least_warming(column, parcel, air.temperature, last_top)
   } else if top is :never_free {
     :nothing_to_release
   } else {
@@ -97,7 +99,7 @@ pub simd fn describe(
       none
     },
     top,
-    energy,
+    energy: flown.energy,
     blocking: take barriers.layers,
     warming,
     warnings: column.warnings,
@@ -229,11 +231,11 @@ inline fn follow_cloud(
   reach: Size,
   edit barriers: Barriers,
 ) -> Top {
-  proved require path.is_in(column) and barriers.is_in(column, path.parcel.level)
+  proved require path.is_in(column) and barriers.is_in(column, path.parcel)
   proved require path.under_base < reach < column.levels.size
   proved require band.first <= (path.under_base + 1) / lanes
   proved require reach / lanes < band.first + band.blocks.size
-  claim barriers.is_in(column, path.parcel.level)
+  claim barriers.is_in(column, path.parcel)
   claim if reach + 1 < column.levels.size {
     result is not :unknown
   } else if band.blocks[reach / lanes - band.first].log_height[reach % lanes] > path.parcel.base {
@@ -263,8 +265,8 @@ inline fn follow_cloud(
 // A parcel that isn't buoyant above its base may still be at the last level, if it has no cloud by
 // then. Or it may be at a level that an F32 can't tell from its base.
 inline fn follow_without_cloud(column: Column, path: ParcelPath, edit barriers: Barriers) -> Top {
-  proved require path.is_in(column) and barriers.is_in(column, path.parcel.level)
-  claim barriers.is_in(column, path.parcel.level)
+  proved require path.is_in(column) and barriers.is_in(column, path.parcel)
+  claim barriers.is_in(column, path.parcel)
   claim (result is :unknown)
     == (path.under_base + 1 == column.levels.size
       and path.parcel.dry_temperature(column.air(path.under_base).log_height)
@@ -299,47 +301,31 @@ inline fn last_where(levels: (Size, Size), mask_at: fn(Size) -> Mask) -> Size? {
   none
 }
 
-// A place that's at `level`, or in the layer above it.
-data Place { level: Size, log_height: F32 }
-
 // The blocking layers along a path, as far as it's been followed.
 data Barriers {
-  // Nothing under this level counts.
-  lowest: Size,
   layers: List<Layer> = [],
   // The top of the last of those.
-  highest: Place? = none,
-  // If the parcel is inside one now, these are its bottom and its energy so far.
+  last_top: Place? = none,
+  // If the parcel is inside one now, these are its bottom and its energy so far. The bottom starts
+  // as the parcel's `blocking_from`, in case it's already heavy there.
   bottom: Place,
   energy: F64 = 0.0,
 }
 
-// If the parcel is already heavy where the counting begins, that's its first barrier's bottom.
-inline fn Barriers.new(column: Column, parcel: Parcel, counted_from: Size) -> Barriers {
-  proved require counted_from < column.levels.size
-
-  bottom = if counted_from > parcel.level {
-    Place { level: counted_from, log_height: column.air(counted_from).log_height }
-  } else {
-    Place { level: parcel.level, log_height: parcel.log_height }
-  }
-
-  Barriers { lowest: bottom.level, bottom }
-}
-
-// Its places are in the column, and nothing that it has noted is under its lowest level.
-spec fn Barriers.is_in(self, column: Column, start: Int) -> Bool {
-  start <= @lowest <= @bottom.level < column.levels.size
+// Its places are in the column, and nothing that it has noted is under the parcel's
+// `blocking_from`.
+spec fn Barriers.is_in(self, column: Column, parcel: Parcel) -> Bool {
+  parcel.level <= parcel.blocking_from.level <= @bottom.level < column.levels.size
     and (@bottom.level + 1 < column.levels.size
       or @bottom.log_height == column.air(@bottom.level).log_height)
-    and (if @highest is some(top) { start <= top.level < column.levels.size - 1 })
-    and if @lowest > start { are_above(column, @lowest, @layers) }
+    and (if @last_top is some(top) { parcel.level <= top.level < column.levels.size - 1 })
+    and are_counted(column, parcel, @layers)
 }
 
 // Follows the dry part of a path up to level `last`.
 inline fn Barriers.follow_from_start(edit self, column: Column, path: ParcelPath, last: Size) {
-  proved require last < column.levels.size and @is_in(column, path.parcel.level)
-  claim @is_in(column, path.parcel.level)
+  proved require last < column.levels.size and @is_in(column, path.parcel)
+  claim @is_in(column, path.parcel)
 
   (first, log_height) = (path.parcel.level, path.parcel.log_height)
   if first >= last { return }
@@ -358,12 +344,12 @@ inline fn Barriers.follow(
   last: Size,
   points_at: fn(Size) -> Points,
 ) {
-  proved require last < column.levels.size and @is_in(column, path.parcel.level)
-  claim @is_in(column, path.parcel.level)
+  proved require last < column.levels.size and @is_in(column, path.parcel)
+  claim @is_in(column, path.parcel)
 
   var previous = Points { log_height: [start.log_height; lanes], buoyancy: [start.buoyancy; lanes] }
   for at in (first + 1) / lanes..=last / lanes {
-    invariant @is_in(column, path.parcel.level)
+    invariant @is_in(column, path.parcel)
 
     upper = points_at(at)
     lower = Points {
@@ -387,10 +373,10 @@ inline fn Barriers.cross(
   lower: Points,
   upper: Points,
 ) {
-  proved require last < column.levels.size and @is_in(column, path.parcel.level)
-  claim @is_in(column, path.parcel.level)
+  proved require last < column.levels.size and @is_in(column, path.parcel)
+  claim @is_in(column, path.parcel)
 
-  layers = lanes_of(at, max(first, @lowest) + 1, last + 1)
+  layers = lanes_of(at, max(first, path.parcel.blocking_from.level) + 1, last + 1)
   heavy_below = layers & mask_of(lane => lower.buoyancy[lane] < 0.0)
   heavy_above = layers & mask_of(lane => upper.buoyancy[lane] < 0.0)
   if heavy_below | heavy_above == 0 { return }
@@ -409,8 +395,8 @@ inline fn Barriers.cross(
   while tops != 0 {
     invariant tops & ~layers == 0 and bottoms & ~layers == 0
 
-    // Each crossing is in one of `layers`, so none is under the lowest level.
-    invariant @is_in(column, path.parcel.level)
+    // Each crossing is in one of `layers`, so none is under `blocking_from`.
+    invariant @is_in(column, path.parcel)
 
     lane = first_lane(tops)
     prove has_bit(layers, lane)
@@ -422,7 +408,7 @@ inline fn Barriers.cross(
 
     top = crossing(at, lane, lower, upper)
     proof if is_sound(column.levels) {
-      profile.pressures_fall(column.levels, @lowest, @bottom.level)
+      profile.pressures_fall(column.levels, path.parcel.blocking_from.level, @bottom.level)
     }
 
     @layers.push(Layer {
@@ -431,7 +417,7 @@ inline fn Barriers.cross(
       energy: @energy + F64(totals[lane] - counted),
     })
 
-    (@highest, @energy, counted) = (top, 0.0, totals[lane])
+    (@last_top, @energy, counted) = (top, 0.0, totals[lane])
     tops &= tops - 1
   }
 

@@ -9,7 +9,7 @@ import ./column { Column }
 import ./condensation { Solver }
 import ./flight
 import ./parcel { Parcels, parcel_from }
-import ./path
+import ./path { FlownParcel }
 import ./rows { Lane, Row, lanes }
 
 // Lifts the air of the first `tried` levels, a block at a time.
@@ -54,11 +54,20 @@ pub simd fn survey(column: Column, tried: Size) -> Analysis {
     }
   }
 
-  surface = path.describe(column, edit solver, column.levels[0], ground, energies[0])
+  surface = path.describe(column, edit solver, FlownParcel {
+    air: column.levels[0],
+    parcel: ground,
+    energy: energies[0],
+  })
+
   most_unstable = if best.level == 0 {
     surface
   } else {
-    path.describe(column, edit solver, column.levels[best.level], best, F64(most))
+    path.describe(column, edit solver, FlownParcel {
+      air: column.levels[best.level],
+      parcel: best,
+      energy: F64(most),
+    })
   }
 
   Analysis { surface, most_unstable, energies }
@@ -73,22 +82,31 @@ inline fn record(edit energies: [F64], at: Size, row: Row) {
   }
 }
 
-pub simd fn lift_level(column: Column, level: Size, counted_from: Size = 0) -> Ascent {
-  proved require level < column.levels.size and counted_from < column.levels.size
+pub simd fn lift_level(column: Column, level: Size) -> Ascent {
+  proved require level < column.levels.size
   claim 0.0 <= result.energy < F64.infinity() and result.warnings == column.warnings
   claim result.level == level and has_honest_top(column, result)
   claim identical(result.start.pressure, column.levels[level].pressure)
-  claim if counted_from > result.level { path.are_above(column, counted_from, result.blocking) }
 
   simd512.enable()
   var solver = Solver(column)
+  flown = fly_level(column, edit solver, level)
+  path.describe(column, edit solver, flown)
+}
+
+// Flies one level's air alone, in its own lane of its block.
+pub inline fn fly_level(column: Column, edit solver: Solver, level: Size) -> FlownParcel {
+  proved require level < column.levels.size and solver.is_for(column)
+
   at = level / lanes
   parcels = Parcels(column.blocks[at])
   wanted = flight.hopeful(column, at, parcels) & rows.lanes_of(at, level, level + 1)
   row = flight.fly(column, edit solver, at * lanes, column.blocks[at], parcels, wanted)
-  parcel = parcels.at(column.blocks[at], level)
-  energy = F64(row[level % lanes])
-  path.describe(column, edit solver, column.levels[level], parcel, energy, counted_from)
+  FlownParcel {
+    air: column.levels[level],
+    parcel: parcels.at(column.blocks[at], level),
+    energy: F64(row[level % lanes]),
+  }
 }
 
 // The claims are written in these terms.

@@ -7,7 +7,7 @@
 
 import cpu/simd512
 import ./ascent { Warming }
-import ./column { Block, Column }
+import ./column { Block, Column, Place }
 import ./lane_math { exp, polynomial }
 import ./moist_air { Cloudy, dry_lapse, freezing, neutral_buoyancy, saturation_c, vapor_lightness }
 import ./parcel { Parcel }
@@ -21,26 +21,19 @@ const steps_per_degree = 100.0
 // parcel blocked. So this is added before it's rounded up.
 const spare_degrees = 0.004
 
-// The parcel starts at `celsius`. It has to get to the log_height `top`, which is in the layer
-// above level `last`, and may be heavy anywhere under level `counted_from`.
-pub simd fn least_warming(
-  column: Column,
-  parcel: Parcel,
-  celsius: F64,
-  counted_from: Size,
-  last: Size,
-  top: F32,
-) -> Warming {
-  proved require parcel.is_in(column) and parcel.level <= last and last + 1 < column.levels.size
+// The parcel starts at `celsius`, and mustn't be heavy anywhere from its `blocking_from` to `top`.
+pub simd fn least_warming(column: Column, parcel: Parcel, celsius: F64, top: Place) -> Warming {
+  proved require parcel.is_in(column) and parcel.level <= top.level < column.levels.size - 1
 
   simd512.enable()
   line = DewLine(parcel)
+  (first, last) = (parcel.blocking_from.level, top.level)
 
   var dry_needs: Row = [1.0; lanes], entropy_needs: Row = [parcel.entropy; lanes]
   var highest_dry: Size? = none
 
   // The start takes the place of the parcel's level, which may be under it.
-  if counted_from <= parcel.level {
+  if first == parcel.level {
     start_need = (parcel.surroundings - neutral_buoyancy) * (1.0 / parcel.virtual_temperature)
     dry_needs = [larger(start_need, 1.0); lanes]
     highest_dry = parcel.level
@@ -48,7 +41,7 @@ pub simd fn least_warming(
 
   for at in parcel.level / lanes..=last / lanes {
     block = column.blocks[at]
-    climbed = rows.lanes_of(at, max(parcel.level + 1, counted_from), last + 1)
+    climbed = rows.lanes_of(at, max(parcel.level + 1, first), last + 1)
     cloudy = climbed & mask_of(lane => {
       (block.log_height[lane] > parcel.base)
         & (line.gap(block.log_height[lane], block.virtual_temperature[lane]) < 0.0)
@@ -76,7 +69,7 @@ pub simd fn least_warming(
 
   // If the parcel may be a cloud at every level that counts, its base needn't rise.
   base = if highest_dry is some(level) {
-    lowest_free_base(column, line, level, top)
+    lowest_free_base(column, line, level, top.log_height)
   } else {
     line.base
   }
