@@ -8,7 +8,7 @@ import ./condensation { Solver }
 import ./flight
 import ./parcel { Parcels }
 import ./path { FlownParcel }
-import ./profile { AirFault, Level, are_fair_warnings, is_sound }
+import ./profile { AirFault, Level, are_fair_warnings, is_level_under, is_sound }
 import ./readings { Readings }
 import ./rows { Lane, Mask, Row, lanes, larger, smaller }
 import ./survey { fly_level, lift_level }
@@ -121,26 +121,15 @@ inline fn FlownRow.new(
   }
 
   var levels: [Size; lanes] = [0; lanes]
-  for lane, air in airs { levels[lane] = level_under(column.levels, air.pressure) }
+  for lane, air in airs {
+    levels[lane] = profile.level_under_pressure(column.levels, air.pressure)
+  }
 
   var block = Block.of_airs(Readings.of(lane => airs[min(lane, airs.size - 1)]))
   block.log_height = in_layers(column, levels, block.log_height)
   parcels = Parcels(block, unrelated: true)
   energies = flight.fly(column, edit solver, 0, block, parcels, wanted)
   FlownRow { levels, block, parcels, energies }
-}
-
-fn level_under(levels: [Level], pressure: F64) -> Size {
-  proved require is_sound(levels)
-  claim is_level_under(levels, result, pressure)
-
-  found = levels[1..].partition_point(level => level.pressure >= pressure)
-  prove if pressure <= levels[0].pressure {
-    every back in 0..found + 1 { levels[found - back].pressure >= pressure }
-  }
-
-  prove every at in found + 1..levels.size { not (levels[at].pressure >= pressure) }
-  found
 }
 
 // Rounding mustn't carry a start out of the layer above its level.
@@ -196,15 +185,6 @@ pub spec fn starts_at(levels: [Level], air: Level, found: Ascent) -> Bool {
     and is_level_under(levels, found.level, air.pressure)
     and 0.0 <= found.energy < F64.infinity()
     and are_fair_warnings(levels, found.warnings)
-}
-
-// Unless the pressure is under the profile, the levels up to `chosen` are just those at or under
-// it.
-spec fn is_level_under(levels: [Level], chosen: Int, pressure: F64) -> Bool {
-  0 <= chosen < levels.size
-    and if pressure <= levels[0].pressure {
-      every at, level in levels { (at <= chosen) == (level.pressure >= pressure) }
-    }
 }
 
 // If the air is the same as the ascent's level, this is that level's ascent.

@@ -314,7 +314,7 @@ pub inline fn Column.altitude(self, level: Size, log_height: F32) -> Altitude {
 }
 
 // Returns the highest level that's at or below a place, which can't be below level `lowest`.
-pub inline fn Column.level_under(self, log_height: F32, lowest: Size) -> Size {
+pub inline fn Column.level_under_log_height(self, log_height: F32, lowest: Size) -> Size {
   proved require lowest < @levels.size and @air(lowest).log_height <= log_height
   claim lowest <= result < @levels.size and @air(result).log_height <= log_height
   claim result + 1 == @levels.size or log_height < @air(result + 1).log_height

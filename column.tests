@@ -20,7 +20,7 @@ test "a place between levels has the plain version's altitude" (seed: u32) {
   levels = soundings.weather(seed, 8)
   column = Column.new(levels)
   place = ln(1000.0 / 700.0)
-  found = column.altitude(column.level_under(place, 0), place)
+  found = column.altitude(column.level_under_log_height(place, 0), place)
   expect found.pressure.is_near(700.0, 0.001)
   expect found.height.is_near(plain.altitude(levels, 700.0).height, 0.01)
 }
@@ -44,8 +44,8 @@ test "the last level is in the column, and under anything above it" {
   column = Column.new(levels)
   last = levels.size - 1
   place = column.air(last).log_height
-  expect column.altitude(column.level_under(place, 0), place) == column.altitude_of(last)
-  expect column.level_under(place + 0.001, 0) == last
+  expect column.altitude(column.level_under_log_height(place, 0), place) == column.altitude_of(last)
+  expect column.level_under_log_height(place + 0.001, 0) == last
 }
 
 test "air that's more than a tenth vapor is refused at its level" {

@@ -70,7 +70,7 @@ pub simd fn fly(
     highest_base = greatest(rows.masked(flying, parcels.base, F32.min_value()))
     prove every lane in 0..lanes { column.air(lowest).log_height <= parcels.base[lane] }
     prove parcels.base[rows.first_lane(flying)] < ceiling
-    first = column.level_under(lowest_base, lowest) + 1
+    first = column.level_under_log_height(lowest_base, lowest) + 1
     edit band = solver.band_around(middle)
     band.cover(column, middle, first / lanes, last / lanes)
 

@@ -12,7 +12,7 @@ import ./column { Column }
 import ./gaps
 import ./mixing
 import ./prefetch
-import ./profile { are_fair_warnings, depth_slack, is_acceptable, is_fair_refusal }
+import ./profile { are_fair_warnings, count_within, is_acceptable, is_fair_refusal }
 import ./survey { has_honest_top, is_best_chosen, lift_level, survey, was_lifted }
 
 pub type Level = profile.Level
@@ -95,20 +95,6 @@ pub fn analyze_all(profiles: [List<Level>], depth: Depth = usual_depth) -> List<
     column = prefetch.column_of(profiles[at], upcoming) catch refusal { return :refused(refusal) }
     :analyzed(survey(column, count_within(profiles[at], depth)))
   })
-}
-
-fn count_within(levels: [Level], depth: Depth) -> Size {
-  proved require profile.is_sound(levels)
-  claim 1 <= result <= levels.size
-  claim every at, level in levels {
-    (at < result) == (level.pressure >= levels[0].pressure - depth - 1e-9)
-  }
-
-  lowest = levels[0].pressure - depth - depth_slack
-  count = 1 + levels[1..].partition_point(level => level.pressure >= lowest)
-  prove every back in 0..count { levels[count - 1 - back].pressure >= lowest }
-  prove every at in count..levels.size { not (levels[at].pressure >= lowest) }
-  count
 }
 
 // Analyzes a sounding in which a NaN marks a missing reading. A level with no temperature is left

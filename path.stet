@@ -134,7 +134,7 @@ inline fn ParcelPath.new(column: Column, parcel: Parcel, pressure: F64) -> Parce
   claim identical(result.start.pressure, pressure)
 
   start = Altitude { pressure, height: column.altitude(parcel.level, parcel.log_height).height }
-  under_base = column.level_under(parcel.base, parcel.level)
+  under_base = column.level_under_log_height(parcel.base, parcel.level)
   lower = column.air(under_base)
   if under_base == column.levels.size - 1 {
     return ParcelPath {

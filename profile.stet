@@ -116,6 +116,31 @@ fn Level.fault(self) -> Fault? {
   none
 }
 
+// Returns the highest level at or under a pressure, or the first if there's none.
+pub fn level_under_pressure(levels: [Level], pressure: F64) -> Size {
+  proved require is_sound(levels)
+  claim is_level_under(levels, result, pressure)
+
+  found = levels[1..].partition_point(level => level.pressure >= pressure)
+  prove if pressure <= levels[0].pressure {
+    every back in 0..found + 1 { levels[found - back].pressure >= pressure }
+  }
+
+  prove every at in found + 1..levels.size { not (levels[at].pressure >= pressure) }
+  found
+}
+
+// Counts the levels within `depth` hPa of the first.
+pub fn count_within(levels: [Level], depth: F64) -> Size {
+  proved require is_sound(levels) and depth >= 0.0
+  claim 1 <= result <= levels.size
+  claim every at, level in levels {
+    (at < result) == (level.pressure >= levels[0].pressure - depth - 1e-9)
+  }
+
+  level_under_pressure(levels, levels[0].pressure - depth - depth_slack) + 1
+}
+
 // In hPa. A storm may be hidden above a profile that ends lower down, or inside a wider gap.
 const max_end_pressure = 300.0
 const max_gap = 200.0
@@ -151,6 +176,15 @@ pub spec fn is_fair_refusal(levels: [Level], at: Int, fault: Fault) -> Bool {
     and 0 <= at < levels.size
     and is_too_moist(levels[at])
     and every below in 0..at { not is_too_moist(levels[below]) }
+}
+
+// Unless the pressure is under the profile, the levels up to `chosen` are just those at or under
+// it.
+pub spec fn is_level_under(levels: [Level], chosen: Int, pressure: F64) -> Bool {
+  0 <= chosen < levels.size
+    and if pressure <= levels[0].pressure {
+      every at, level in levels { (at <= chosen) == (level.pressure >= pressure) }
+    }
 }
 
 // A profile is warned of just what it has.
