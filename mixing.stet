@@ -2,7 +2,7 @@
 // code.
 
 import ./moist_air { dry_lapse, freezing, max_share, saturation_pressure }
-import ./profile { Level, depth_slack, max_temperature, min_temperature }
+import ./profile { Level, max_temperature, min_temperature, pressure_slack }
 
 pub type Mixture = air(Level) | too_shallow | too_hot
 
@@ -14,8 +14,8 @@ pub fn mix(levels: [Level], depth: F64) -> Mixture {
   claim if depth == 0.0 { identical(result, :air(levels[0])) }
 
   top = levels[0].pressure - depth
-  prove if depth == 0.0 { top == levels[0].pressure and top <= top + depth_slack }
-  last = levels.find_where(level => level.pressure <= top + depth_slack) else return :too_shallow
+  prove if depth == 0.0 { top == levels[0].pressure and top <= top + pressure_slack }
+  last = levels.find_where(level => level.pressure <= top + pressure_slack) else return :too_shallow
   if last == 0 { return :air(levels[0]) }
   mix_layer(levels[..last + 1], max(top, levels[last].pressure))
 }

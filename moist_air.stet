@@ -45,8 +45,8 @@ pub fn saturation_pressure(temperature: F64) -> F64 {
 // The saturation pressure at `dewpoint` over that at `temperature`. It's written in terms of their
 // difference, so that rounding can't take it over 1.
 pub fn saturation_ratio(temperature: F64, dewpoint: F64) -> F64 {
-  gap = (dewpoint - temperature) / temperature
-  (saturation_b * gap / dewpoint - saturation_c * gap.log1p()).exp()
+  change = (dewpoint - temperature) / temperature
+  (saturation_b * change / dewpoint - saturation_c * change.log1p()).exp()
 }
 
 const saturation_offset = F32(saturation_a - saturation_c * freezing.ln() - 1000.0.ln())

@@ -31,8 +31,8 @@ pub const min_temperature = -150.0
 pub const max_temperature = 100.0
 
 // In hPa. An F64 can't hold a pressure such as 755.7 exactly, so without this, a level that's right
-// at a depth could be missed, and a gap that's right at the limit could count as wide.
-pub const depth_slack = 1e-9
+// at a depth could be missed, and two that are exactly `max_spacing` apart could be warned of.
+pub const pressure_slack = 1e-9
 
 // A level is `missing` if the profile has fewer than two, or fewer than the caller asked for.
 pub table Fault   | reason: Str {
@@ -138,23 +138,24 @@ pub fn count_within(levels: [Level], depth: F64) -> Size {
     (at < result) == (level.pressure >= levels[0].pressure - depth - 1e-9)
   }
 
-  level_under_pressure(levels, levels[0].pressure - depth - depth_slack) + 1
+  level_under_pressure(levels, levels[0].pressure - depth - pressure_slack) + 1
 }
 
-// In hPa. A storm may be hidden above a profile that ends lower down, or inside a wider gap.
+// In hPa. A storm may be hidden above a profile that ends lower down, or between two levels that
+// are further apart.
 const max_end_pressure = 300.0
-const max_gap = 200.0
+const max_spacing = 200.0
 
 pub inline fn warnings_for(levels: [Level]) -> Warnings {
   proved require levels.size > 0
   claim are_fair_warnings(levels, result)
 
-  var wide_gap = false
+  var is_sparse = false
   for at in 1..levels.size {
-    wide_gap |= levels[at - 1].pressure - levels[at].pressure > max_gap + depth_slack
+    is_sparse |= levels[at - 1].pressure - levels[at].pressure > max_spacing + pressure_slack
   }
 
-  Warnings { ends_low: levels[levels.size - 1].pressure > max_end_pressure, wide_gap }
+  Warnings { ends_low: levels[levels.size - 1].pressure > max_end_pressure, wide_gap: is_sparse }
 }
 
 // The claims are written in these terms, which repeat the ranges so that a slip in one shows.

@@ -54,10 +54,11 @@ test "a dew point gives the humidity in the tables" {
   expect Level.from_dewpoint(1000.0, 30.0, 25.0).humidity.is_near(74.7, 0.1)
 }
 
-test "a dew point at or just under the temperature is never over 100%" (tenths: u16, gap: u8) {
+test "a dew point at or just under the temperature is never over 100%" (tenths: u16, under: u8) {
   temperature = F64(tenths % 2500) / 10.0 - 150.0
   expect Level.from_dewpoint(1000.0, temperature, temperature).humidity == 100.0
-  expect Level.from_dewpoint(1000.0, temperature, temperature - F64(gap) * 1e-14).humidity <= 100.0
+  expect Level.from_dewpoint(1000.0, temperature, temperature - F64(under) * 1e-14).humidity
+    <= 100.0
 }
 
 test "an impossible dew point is refused" {

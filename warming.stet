@@ -44,7 +44,7 @@ pub simd fn least_warming(column: Column, parcel: Parcel, celsius: F64, top: Pla
     climbed = rows.lanes_of(at, max(parcel.level + 1, first), last + 1)
     cloudy = climbed & mask_of(lane => {
       (block.log_height[lane] > parcel.base)
-        & (line.gap(block.log_height[lane], block.virtual_temperature[lane]) < 0.0)
+        & (line.shortfall(block.log_height[lane], block.virtual_temperature[lane]) < 0.0)
     })
 
     dry = climbed & ~cloudy
@@ -137,15 +137,16 @@ inline fn lowest_free_base(column: Column, line: DewLine, highest_dry: Size, top
 
     step = (high - low) * (1.0 / F32(lanes - 1))
     places = row_of(lane => F32(lane).mul_add(step, low))
-    gaps = row_of(lane => line.gap(places[lane], lower.temperature_at(slope, places[lane])))
-    free = mask_of(lane => gaps[lane] <= 0.0).trailing_zeros()
+    shortfalls =
+      row_of(lane => line.shortfall(places[lane], lower.temperature_at(slope, places[lane])))
+    free = mask_of(lane => shortfalls[lane] <= 0.0).trailing_zeros()
     if free == 0 { return low }
     if free == lanes { return high }
 
     (low, high) = (places[free - 1], places[free])
     rounds_left -= 1
     if step < 0.01 or rounds_left == 0 {
-      return (gaps[free - 1] / (gaps[free - 1] - gaps[free])).mul_add(step, low)
+      return (shortfalls[free - 1] / (shortfalls[free - 1] - shortfalls[free])).mul_add(step, low)
     }
   }
 }
@@ -188,8 +189,9 @@ inline fn DewLine.tightening_at(self, log_height: F32) -> F32 {
   unbend((log_height - @base) * per_rise, F32(saturation_c) * per_rise)
 }
 
-// This is positive if the surroundings would block a parcel that had its base at this place.
-inline fn DewLine.gap(self, log_height: F32, surroundings: F32) -> F32 {
+// Roughly how much colder than its surroundings a parcel would be, if it had its base at this
+// place. It would be blocked there just if this is positive.
+inline fn DewLine.shortfall(self, log_height: F32, surroundings: F32) -> F32 {
   (surroundings - neutral_buoyancy).mul_add(1.0 + @tightening_at(log_height), -@base_temperature)
 }
 

@@ -109,8 +109,8 @@ test "so it is in any number of decimals, between any two levels" (ground: u32, 
   bottom = 500 * per_hpa + Int(ground) % (700 * per_hpa)
   size = 2 + Int(count)
   levels = List.filled_by(size, level => {
-    gap = if level > at % (size - 1) { 200 * per_hpa - 1 + extra } else { 0 }
-    Level { pressure: F64(bottom - level - gap) / F64(per_hpa), temperature: 0.0, humidity: 10.0 }
+    jump = if level > at % (size - 1) { 200 * per_hpa - 1 + extra } else { 0 }
+    Level { pressure: F64(bottom - level - jump) / F64(per_hpa), temperature: 0.0, humidity: 10.0 }
   })
 
   expect parcels.lift(levels, size - 1).warnings.wide_gap == (extra > 0)
