@@ -9,10 +9,12 @@ import parallel
 import ./airs { is_fair_outcome, lift_in_rows, lift_mixed_air, starts_at }
 import ./ascent
 import ./column { Column }
-import ./gaps
+import ./gaps { Cleaned }
 import ./mixing
 import ./prefetch
-import ./profile { are_fair_warnings, count_within, is_acceptable, is_fair_refusal }
+import ./profile {
+  are_fair_warnings, count_within, is_acceptable, is_count_within, is_fair_refusal,
+}
 import ./survey { has_honest_top, is_best_chosen, lift_level, survey, was_lifted }
 
 pub type Level = profile.Level
@@ -42,11 +44,7 @@ pub fn analyze(levels: [Level], depth: Depth = usual_depth) -> Analysis fails Re
   claim if fails Refusal { level, fault } { is_fair_refusal(levels, level, fault) }
 
   // The levels that are tried are just those within the depth, to a billionth of a hPa.
-  claim if succeeds {
-    result.energies.size <= levels.size and every at, level in levels {
-      (at < result.energies.size) == (level.pressure >= levels[0].pressure - depth - 1e-9)
-    }
-  }
+  claim if succeeds { is_count_within(levels, depth, result.energies.size) }
 
   claim if succeeds and Column.new(levels) returns column {
     every level, energy in result.energies { was_lifted(column, level, energy) }
@@ -102,15 +100,12 @@ pub fn analyze_all(profiles: [List<Level>], depth: Depth = usual_depth) -> List<
 // by the indexes in `levels`.
 pub fn analyze_with_gaps(levels: [Level], depth: Depth = usual_depth) -> Analysis fails Refusal {
   // Once its gaps are filled, a sounding is judged as any other, but needs two levels that remain.
-  claim if gaps.filled(levels) returns filled {
-    succeeds == (is_acceptable(filled) and not gaps.is_only_ground(levels))
-  }
-
-  claim if fails Refusal { level, fault } and gaps.filled(levels) returns filled {
-    if profile.is_sound(filled) and gaps.is_only_ground(levels) {
+  claim succeeds == (is_acceptable(gaps.filled(levels)) and not gaps.is_only_ground(levels))
+  claim if fails Refusal { level, fault } {
+    if profile.is_sound(gaps.filled(levels)) and gaps.is_only_ground(levels) {
       level == 1 and fault == :missing
     } else {
-      is_fair_refusal(filled, level, fault)
+      is_fair_refusal(gaps.filled(levels), level, fault)
     }
   }
 
@@ -126,18 +121,14 @@ pub fn analyze_with_gaps(levels: [Level], depth: Depth = usual_depth) -> Analysi
   }
 
   // The answer is exactly that of the levels that remain, at their indexes in `levels`.
-  claim if succeeds and gaps.filled(levels) returns filled and gaps.kept(levels) returns kept {
-    if gaps.remaining(filled, kept) returns rest {
-      analyze(rest, depth) returns found and gaps.is_renumbered(found, kept, result)
-    }
+  claim if succeeds {
+    Cleaned.new(levels) returns cleaned
+      and analyze(cleaned.levels, depth) returns found
+      and gaps.is_renumbered(found, cleaned.indexes, result)
   }
 
   // Every level within the depth is listed. One that's left out has no energy, and is never chosen.
-  claim if succeeds {
-    result.energies.size <= levels.size and every at, level in levels {
-      (at < result.energies.size) == (level.pressure >= levels[0].pressure - depth - 1e-9)
-    }
-  }
+  claim if succeeds { is_count_within(levels, depth, result.energies.size) }
 
   claim if succeeds {
     every at, energy in result.energies { gaps.remains(levels, at) or energy == 0.0 }
@@ -164,27 +155,15 @@ pub fn analyze_with_gaps(levels: [Level], depth: Depth = usual_depth) -> Analysi
 
   claim terminates
 
-  filled = gaps.filled(levels)
-  kept = gaps.kept(levels)
-  rest = gaps.remaining(filled, kept)
-  proof if gaps.has_no_gap(levels) { gaps.nothing_changes(levels, filled, kept, rest) }
-
-  // A level that's left out still needs a pressure that's in range and in order.
-  profile.check(filled)
-
-  proof gaps.ground_is_kept(levels, kept)
-  if kept.size < 2 { fail Refusal { level: 1, fault: :missing } }
-  proof gaps.remaining_is_sound(levels, filled, kept, rest)
-  proof gaps.last_is_highest(levels, filled, kept, rest)
-  found = analyze(rest, depth) catch refusal {
-    fail Refusal { ..refusal, level: kept[refusal.level] }
+  cleaned = Cleaned.new(levels)
+  proof if gaps.has_no_gap(levels) { gaps.nothing_changes(cleaned) }
+  proof gaps.remaining_is_sound(cleaned)
+  proof gaps.last_is_highest(cleaned)
+  found = analyze(cleaned.levels, depth) catch refusal {
+    fail Refusal { ..refusal, level: cleaned.indexes[refusal.level] }
   }
 
-  tried = count_within(filled, depth)
-
-  // A level is within the depth in both lists or in neither, since they have the same ground.
-  prove every at in 0..kept.size { (at < found.energies.size) == (kept[at] < tried) }
-  gaps.renumbered(found, kept, tried)
+  cleaned.renumbered(found, depth)
 }
 
 // Lifts the air of one level, given by its index in `levels`.

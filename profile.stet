@@ -100,17 +100,27 @@ pub fn check(levels: [Level]) fails Refusal {
 
   for at, level in levels {
     if level.fault() is some(fault) { fail Refusal { level: at, fault } }
-    if at > 0 and level.pressure >= levels[at - 1].pressure {
-      fail Refusal { level: at, fault: :out_of_order }
-    }
+    check_order(levels, at)
   }
 
   if levels.size < 2 { fail Refusal { level: levels.size, fault: :missing } }
 }
 
+pub inline fn check_order(levels: [Level], at: Size) fails Refusal {
+  proved require at < levels.size
+
+  if at > 0 and levels[at].pressure >= levels[at - 1].pressure {
+    fail Refusal { level: at, fault: :out_of_order }
+  }
+}
+
+pub inline fn is_allowed_pressure(pressure: F64) -> Bool {
+  min_pressure <= pressure <= max_pressure
+}
+
 // Each test is written so that a NaN fails it.
-fn Level.fault(self) -> Fault? {
-  if not (min_pressure <= @pressure <= max_pressure) { return :bad_pressure }
+internal fn Level.fault(self) -> Fault? {
+  if not is_allowed_pressure(@pressure) { return :bad_pressure }
   if not (min_temperature <= @temperature <= max_temperature) { return :bad_temperature }
   if not (0.0 <= @humidity <= 100.0) { return :bad_humidity }
   none
@@ -118,7 +128,7 @@ fn Level.fault(self) -> Fault? {
 
 // Returns the highest level at or under a pressure, or the first if there's none.
 pub fn level_under_pressure(levels: [Level], pressure: F64) -> Size {
-  proved require is_sound(levels)
+  proved require has_sound_pressures(levels)
   claim is_level_under(levels, result, pressure)
 
   found = levels[1..].partition_point(level => level.pressure >= pressure)
@@ -132,11 +142,8 @@ pub fn level_under_pressure(levels: [Level], pressure: F64) -> Size {
 
 // Counts the levels within `depth` hPa of the first.
 pub fn count_within(levels: [Level], depth: F64) -> Size {
-  proved require is_sound(levels) and depth >= 0.0
-  claim 1 <= result <= levels.size
-  claim every at, level in levels {
-    (at < result) == (level.pressure >= levels[0].pressure - depth - 1e-9)
-  }
+  proved require has_sound_pressures(levels) and depth >= 0.0
+  claim result >= 1 and is_count_within(levels, depth, result)
 
   level_under_pressure(levels, levels[0].pressure - depth - pressure_slack) + 1
 }
@@ -164,6 +171,13 @@ pub spec fn is_sound(levels: [Level]) -> Bool {
   levels.size >= 2 and is_sound_below(levels, levels.size)
 }
 
+// The other readings may be anything.
+pub spec fn has_sound_pressures(levels: [Level]) -> Bool {
+  levels.size > 0 and every at in 0..levels.size {
+    not has_fault(levels, at, :out_of_order) and not has_fault(levels, at, :bad_pressure)
+  }
+}
+
 // These are the profiles that get an answer.
 pub spec fn is_acceptable(levels: [Level]) -> Bool {
   is_sound(levels) and every level in levels { not is_too_moist(level) }
@@ -186,6 +200,13 @@ pub spec fn is_level_under(levels: [Level], chosen: Int, pressure: F64) -> Bool 
     and if pressure <= levels[0].pressure {
       every at, level in levels { (at <= chosen) == (level.pressure >= pressure) }
     }
+}
+
+// The first `count` levels are just those within the depth, to a billionth of a hPa.
+pub spec fn is_count_within(levels: [Level], depth: F64, count: Int) -> Bool {
+  count <= levels.size and every at, level in levels {
+    (at < count) == (level.pressure >= levels[0].pressure - depth - 1e-9)
+  }
 }
 
 // A profile is warned of just what it has.

@@ -2,47 +2,43 @@
 
 part of gaps
 
-pub proof fn ground_is_kept(levels: [Level], indexes: [Size]) {
-  require are_kept(levels, indexes), levels.size > 0
+proof fn ground_is_kept(sounding: [Level], indexes: [Size]) {
+  require are_kept(sounding, indexes), sounding.size > 0
   claim indexes.size > 0 and indexes[0] == 0
-  claim (indexes.size < 2) == is_only_ground(levels)
+  claim (indexes.size < 2) == is_only_ground(sounding)
 }
 
-pub proof fn remaining_is_sound(levels: [Level], after: [Level], indexes: [Size], rest: [Level]) {
-  require is_filled(levels, after), are_kept(levels, indexes), is_picked(after, indexes, rest)
-  require profile.is_sound(after), indexes.size >= 2
-  claim profile.is_sound(rest)
-  claim every at, level in after {
-    if profile.is_too_moist(level) { indexes.has(at) }
+pub proof fn remaining_is_sound(cleaned: Cleaned) {
+  claim is_sound(cleaned.levels)
+  claim every at, level in filled(cleaned.sounding) {
+    if profile.is_too_moist(level) { cleaned.indexes.has(at) }
   }
 
-  prove every at in 0..after.size {
-    if not remains(levels, at) { not profile.is_too_moist(after[at]) }
+  prove every at, level in filled(cleaned.sounding) {
+    if not remains(cleaned.sounding, at) { not profile.is_too_moist(level) }
   } by {
-    profile.dry_air_is_never_too_moist(after[at])
+    profile.dry_air_is_never_too_moist(level)
   }
 }
 
-pub proof fn last_is_highest(levels: [Level], after: [Level], indexes: [Size], rest: [Level]) {
-  require is_filled(levels, after), are_kept(levels, indexes), is_picked(after, indexes, rest)
-  require profile.is_sound(rest)
-  claim (rest[rest.size - 1].pressure > 300.0)
-    == every level in levels { level.pressure > 300.0 or level.temperature.is_nan() }
+pub proof fn last_is_highest(cleaned: Cleaned) {
+  require is_sound(cleaned.levels)
+  claim (cleaned.levels[cleaned.levels.size - 1].pressure > 300.0)
+    == every level in cleaned.sounding { level.pressure > 300.0 or level.temperature.is_nan() }
 }
 
-proof fn all_are_kept(levels: [Level], indexes: [Size], count: Size) {
-  require are_kept(levels, indexes), has_no_gap(levels), count <= levels.size
-  claim count <= indexes.size and every at in 0..count { indexes[at] == at }
+proof fn all_are_kept(cleaned: Cleaned, count: Size) {
+  require has_no_gap(cleaned.sounding), count <= cleaned.sounding.size
+  claim count <= cleaned.indexes.size and every at in 0..count { cleaned.indexes[at] == at }
   decreases count
 
-  if count > 0 { all_are_kept(levels, indexes, count - 1) }
+  if count > 0 { all_are_kept(cleaned, count - 1) }
 }
 
-pub proof fn nothing_changes(levels: [Level], after: [Level], indexes: [Size], rest: [Level]) {
-  require is_filled(levels, after), are_kept(levels, indexes), is_picked(after, indexes, rest)
-  require has_no_gap(levels)
-  claim identical(after, levels) and identical(rest, levels)
-  claim every at, index in indexes { index == at }
+pub proof fn nothing_changes(cleaned: Cleaned) {
+  require has_no_gap(cleaned.sounding)
+  claim identical(cleaned.levels, cleaned.sounding)
+  claim every at, index in cleaned.indexes { index == at }
 
-  all_are_kept(levels, indexes, levels.size)
+  all_are_kept(cleaned, cleaned.sounding.size)
 }
