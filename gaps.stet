@@ -37,6 +37,9 @@ pub fn Cleaned.new(sounding: [Level]) -> Cleaned fails Refusal {
   levels.reserve_exact(sounding.size)
   indexes.reserve_exact(sounding.size)
   for at, given in sounding {
+    invariant profile.is_sound_below(filled(sounding), at)
+    invariant are_kept(sounding[..at], indexes) and is_picked(filled(sounding), indexes, levels)
+
     if at > 0 and given.temperature.is_nan() {
       // It's left out, but still needs a pressure that's in range and in order.
       if not profile.is_allowed_pressure(given.pressure) {

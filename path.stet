@@ -278,10 +278,21 @@ inline fn follow_without_cloud(column: Column, path: ParcelPath, edit barriers: 
     return :never_free
   }
 
+  spec air = column.air(final_level)
+  spec is_light = parcel.dry_temperature(air.log_height) - air.virtual_temperature >= 0.001
+  spec final_points = path.dry_points(column, final_level / lanes)
+  prove if path.under_base == final_level {
+    (final_points.buoyancy[final_level % lanes] > 0.0) == is_light
+  }
+
   last = last_where((parcel.level, path.under_base + 1), at => {
     points = path.dry_points(column, at)
     mask_of(lane => points.buoyancy[lane] > 0.0)
   }) else return :never_free
+
+  prove if path.under_base == final_level and final_points.buoyancy[final_level % lanes] > 0.0 {
+    last == final_level
+  }
 
   if last < final_level and column.air(last).log_height < parcel.base { return :never_free }
   barriers.follow_from_start(column, path, last)
@@ -344,6 +355,7 @@ inline fn Barriers.follow(
   last: Size,
   points_at: fn(Size) -> Points,
 ) {
+  proved require first < column.levels.size
   proved require last < column.levels.size and @is_in(column, path.parcel)
   claim @is_in(column, path.parcel)
 
@@ -373,6 +385,7 @@ inline fn Barriers.cross(
   lower: Points,
   upper: Points,
 ) {
+  proved require first < column.levels.size
   proved require last < column.levels.size and @is_in(column, path.parcel)
   claim @is_in(column, path.parcel)
 

@@ -267,7 +267,7 @@ spec fn has_fault(levels: [Level], at: Int, fault: Fault) -> Bool {
   }
 }
 
-spec fn is_sound_below(levels: [Level], end: Int) -> Bool {
+pub spec fn is_sound_below(levels: [Level], end: Int) -> Bool {
   0 <= end <= levels.size and every at in 0..end {
     not has_fault(levels, at, :out_of_order)
       and not has_fault(levels, at, :bad_pressure)
