@@ -2,8 +2,8 @@
 
 import parcels { AirFault, Level, Refusal }
 import ./compare {
-  expect_blocked, expect_energy, expect_least_warming_of_air, expect_plain_air, expect_sensible,
-  expect_storm, lift_air, warmed_air,
+  expect_blocked, expect_energy, expect_least_warming, expect_plain, expect_sensible, expect_storm,
+  lift_air, warmed_air,
 }
 import ./plain
 import ./soundings { Kind, day, from_dewpoints, generate }
@@ -56,7 +56,7 @@ test "a start inside a very thin layer has the surroundings of just that place" 
 test "so does one in an absurd profile" {
   levels = soundings.nonsense(1_115_348_030)
   for air in soundings.airs(levels, 1_115_348_030, 4) {
-    expect_plain_air(levels, air, lift_air(levels, air))
+    expect_plain(levels, air, lift_air(levels, air))
   }
 }
 
@@ -133,8 +133,8 @@ test "any air matches the plain version, and its warming is only just enough" (
   for air in soundings.airs(levels, seed, 4) {
     ascent = lift_air(levels, air)
     expect_sensible(levels, ascent)
-    expect_plain_air(levels, air, ascent)
-    expect_least_warming_of_air(levels, air, ascent)
+    expect_plain(levels, air, ascent)
+    expect_least_warming(levels, air, ascent)
   }
 }
 
@@ -145,7 +145,7 @@ test "its warming is enough when the need is barely over a hundredth" (kind: Kin
     if need < 0.01 { continue }
     odd_part = need - ((need - 1e-6) * 100.0).floor() / 100.0
     close_call = warmed_air(air, odd_part - 1e-6)
-    expect_least_warming_of_air(levels, close_call, lift_air(levels, close_call))
+    expect_least_warming(levels, close_call, lift_air(levels, close_call))
   }
 }
 

@@ -1,10 +1,7 @@
 // Compares every part of an ascent with the plain version's, on soundings of thousands of levels.
 
 import parcels { Ascent, Level }
-import ./compare {
-  expect_least_warming, expect_least_warming_of_air, expect_plain, expect_plain_air,
-  expect_sensible, lift_air, marginal_points,
-}
+import ./compare { expect_least_warming, expect_plain, expect_sensible, lift_air, marginal_points }
 import ./plain
 import ./soundings
 
@@ -26,8 +23,8 @@ fn compared_ascent(sounding: [Level], start: Size) -> Ascent {
   levels = without_marginal_levels(sounding, sounding[start])
   ascent = parcels.lift(levels, start)
   expect_sensible(levels, ascent)
-  expect_plain(levels, ascent)
-  expect_least_warming(levels, ascent)
+  expect_plain(levels, levels[start], ascent)
+  expect_least_warming(levels, levels[start], ascent)
   ascent
 }
 
@@ -69,6 +66,6 @@ test "so does air that starts between two of its levels, warmer or cooler than t
   ascent = lift_air(levels, air)
   expect ascent.level == 20 and ascent.energy > 100.0 and not ascent.blocking.is_empty()
   expect_sensible(levels, ascent)
-  expect_plain_air(levels, air, ascent)
-  expect_least_warming_of_air(levels, air, ascent)
+  expect_plain(levels, air, ascent)
+  expect_least_warming(levels, air, ascent)
 }

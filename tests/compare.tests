@@ -36,16 +36,10 @@ fn expect_neutral_place(points: [plain.Point], found: Altitude, expected: Altitu
   expect_altitude(found, expected, buoyancy_tolerance / slope.abs())
 }
 
-pub fn expect_plain(levels: [Level], found: Ascent) {
-  expect_plain_air(levels, levels[found.level], found)
-}
-
-pub fn expect_plain_air(levels: [Level], air: Level, found: Ascent) {
-  expect_plain_counting(levels, air, air.pressure, found)
-}
-
-// Blocking is only counted from the pressure `from`.
-pub fn expect_plain_counting(levels: [Level], air: Level, from: F64, found: Ascent) {
+// `found` is the ascent of `air`. If that's mixed air, `blocking_from` is the pressure of its
+// layer's highest level.
+pub fn expect_plain(levels: [Level], air: Level, found: Ascent, blocking_from: F64? = none) {
+  from = blocking_from else air.pressure
   expected = plain.lift_counting(levels, air, from)
   expect found.level == expected.level and found.start.pressure == air.pressure
   expect_altitude(found.start, expected.start)
@@ -123,31 +117,26 @@ pub fn expect_sensible(levels: [Level], ascent: Ascent) {
   }
 }
 
-// The warming is enough for the plain version's parcel, and 0.02 °C less isn't.
-pub fn expect_least_warming(levels: [Level], ascent: Ascent) {
-  :degrees(degrees) = ascent.warming else return
-  if not ascent.blocking.is_empty() {
-    expect_cleared(ascent, parcels.lift(warmed(levels, ascent.level, degrees), 0).blocking)
-  }
-
-  expect_only_just_enough(levels, levels[ascent.level], ascent.start.pressure, degrees)
-}
-
-pub fn expect_least_warming_of_air(levels: [Level], air: Level, ascent: Ascent) {
-  expect_least_warming_counting(levels, air, air.pressure, ascent)
-}
-
-pub fn expect_least_warming_counting(levels: [Level], air: Level, from: F64, ascent: Ascent) {
-  :degrees(degrees) = ascent.warming else return
-  if not ascent.blocking.is_empty() {
+// The warming is enough for the package's parcel and the plain version's, and 0.02 °C less isn't.
+// It takes the same arguments as expect_plain.
+pub fn expect_least_warming(
+  levels: [Level],
+  air: Level,
+  found: Ascent,
+  blocking_from: F64? = none,
+) {
+  :degrees(degrees) = found.warming else return
+  from = blocking_from else air.pressure
+  if not found.blocking.is_empty() {
     again = lift_air(levels, warmed_air(air, degrees)).blocking
-    expect_cleared(ascent, again.filter(layer => from == air.pressure or layer.top.pressure < from))
+    expect_cleared(found, again.filter(layer => from == air.pressure or layer.top.pressure < from))
+
+    // A level's air is also warmed as a level, since `lift` takes other steps than `lift_airs`.
+    if air == levels[found.level] and from == air.pressure {
+      expect_cleared(found, parcels.lift(warmed(levels, found.level, degrees), 0).blocking)
+    }
   }
 
-  expect_only_just_enough(levels, air, from, degrees)
-}
-
-fn expect_only_just_enough(levels: [Level], air: Level, from: F64, degrees: F64) {
   highest = plain.lift_counting(levels, air, from).blocking.last() else return
   parcel = plain.parcel_at(air)
   if is_marginal(levels, air, plain.path(levels, parcel)) { return }

@@ -201,7 +201,7 @@ test "and that answer matches the plain version's" (kind: Kind, seed: u32) {
   expect_energy(chosen.energy, plain.energies(cleaned, 300.0).max() else panic("nothing was tried"))
   for ascent in [analysis.surface, chosen] {
     expect_sensible(cleaned, ascent)
-    expect_plain(cleaned, ascent)
+    expect_plain(cleaned, cleaned[ascent.level], ascent)
   }
 }
 

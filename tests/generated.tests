@@ -11,7 +11,7 @@ test "a lifted parcel matches the plain version" (kind: Kind, seed: u32, start: 
     ascent = parcels.lift(levels, level)
     expect ascent.level == level
     expect_sensible(levels, ascent)
-    expect_plain(levels, ascent)
+    expect_plain(levels, levels[level], ascent)
   }
 }
 
@@ -45,7 +45,7 @@ test "the chosen start has the greatest energy, here and in the plain version" (
   expect analysis.energies.max() == chosen.energy
   expect analysis.energies.find(chosen.energy) == chosen.level
   expect_energy(expected[chosen.level], expected.max() else panic("nothing was tried"))
-  expect_plain(levels, chosen)
+  expect_plain(levels, levels[chosen.level], chosen)
 }
 
 // The right answer comes from whole numbers, which have no rounding.
@@ -109,13 +109,16 @@ test "a neutral level parts two blocking layers, here and in the plain version" 
 // The buoyancy changes by only 0.2 K across a layer that's 18 km thick.
 test "a very gentle change of sign is placed as well as the tolerance allows" {
   levels = soundings.nonsense(967_214_741)
-  expect_plain(levels, parcels.analyze(levels).most_unstable)
+  chosen = parcels.analyze(levels).most_unstable
+  expect_plain(levels, levels[chosen.level], chosen)
 }
 
 test "the warming is enough, and 0.02 °C less isn't" (kind: Kind, seed: u32) {
   levels = generate(kind, seed)
   analysis = parcels.analyze(levels)
-  for ascent in [analysis.surface, analysis.most_unstable] { expect_least_warming(levels, ascent) }
+  for ascent in [analysis.surface, analysis.most_unstable] {
+    expect_least_warming(levels, levels[ascent.level], ascent)
+  }
 }
 
 // Rounding up to a hundredth hides a small error, unless the true need is just over one. So this
@@ -127,7 +130,7 @@ test "so it is when the need is barely over a hundredth" (kind: Kind, seed: u32)
     if need < 0.01 { continue }
     odd_part = need - ((need - 1e-6) * 100.0).floor() / 100.0
     close_call = warmed(levels, level, odd_part - 1e-6)
-    expect_least_warming(close_call, parcels.lift(close_call, 0))
+    expect_least_warming(close_call, close_call[0], parcels.lift(close_call, 0))
   }
 }
 
@@ -135,7 +138,7 @@ test "a warming that's rounded up past 100 °C is out of reach" {
   levels = soundings.nonsense(4_026_205_831)
   ascent = parcels.lift(levels, 198 % levels.size)
   expect ascent.warming == :out_of_reach
-  expect_plain(levels, ascent)
+  expect_plain(levels, levels[ascent.level], ascent)
 }
 
 test "a batch gives each profile its own answer, whichever others are refused" (

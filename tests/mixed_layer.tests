@@ -2,8 +2,8 @@
 
 import parcels { Ascent, Level, Refusal }
 import ./compare {
-  expect_blocked, expect_energy, expect_least_warming_counting, expect_plain_counting,
-  expect_sensible, expect_storm, lift_air,
+  expect_blocked, expect_energy, expect_least_warming, expect_plain, expect_sensible, expect_storm,
+  lift_air,
 }
 import ./plain
 import ./soundings { Kind, day, from_dewpoints, generate }
@@ -155,8 +155,8 @@ test "any mixed air's ascent matches the plain version's" (kind: Kind, seed: u32
   levels = generate(kind, seed)
   :lifted(air, ascent) = parcels.lift_mixed(levels, F64(depth)) else return
   from = plain.highest_mixed(levels, F64(depth))
-  expect_plain_counting(levels, air, from, ascent)
-  expect_least_warming_counting(levels, air, from, ascent)
+  expect_plain(levels, air, ascent, from)
+  expect_least_warming(levels, air, ascent, from)
 }
 
 // The level may be under the cloud base, in the cloud, above the top or the last of all.
@@ -165,8 +165,8 @@ test "so it does wherever the layer ends" (kind: Kind, seed: u32, last: u8) {
   depth = levels[0].pressure - levels[last % levels.size].pressure
   :lifted(air, ascent) = parcels.lift_mixed(levels, depth) else return
   from = plain.highest_mixed(levels, depth)
-  expect_plain_counting(levels, air, from, ascent)
-  expect_least_warming_counting(levels, air, from, ascent)
+  expect_plain(levels, air, ascent, from)
+  expect_least_warming(levels, air, ascent, from)
 }
 
 test "it's the ascent of the caller's own air, less the blocking under the layer's highest level" (
