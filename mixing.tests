@@ -22,20 +22,12 @@ test "a profile that ends under the layer's top is too shallow" {
   expect mix(from_dewpoints([(1024.1, 20.0, 10.0), (924.1, 12.0, 5.0)]), 100.0) is :air(_)
 }
 
-// The right answer comes from whole numbers, which have no rounding.
 test "a level that's right at the top ends the layer, in any number of decimals" (
   ground: u32,
   depth: u32,
 ) {
   per_hpa = each(10, 100, 1000, 1_000_000)
-  bottom = 500 * per_hpa + Int(ground) % (700 * per_hpa)
-  span = 1 + Int(depth) % (400 * per_hpa)
-  var levels = [bottom, bottom - span, bottom - span - 1].map(units => Level {
-    pressure: F64(units) / F64(per_hpa),
-    temperature: -50.0,
-    humidity: 10.0,
-  })
-
+  var (levels, span) = soundings.in_decimals(ground, depth, per_hpa, -50.0)
   levels[2].temperature = 100.0
   found = mix(levels[..2], F64(span) / F64(per_hpa))
   expect found is :air(_) and mix(levels, F64(span) / F64(per_hpa)) == found

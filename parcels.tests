@@ -1,7 +1,6 @@
 // Profiles whose answers a forecaster could tell at a glance. tests/generated.tests has the rest.
 
-import ./tests/compare { expect_energy }
-import ./tests/plain { saturation_pressure }
+import ./tests/compare { expect_storm, warmed_air }
 import ./tests/soundings { day }
 
 fn levels_of(rows: [(F64, F64, F64)]) -> List<Level> {
@@ -152,21 +151,20 @@ test "an analysis checks the whole profile, even above the depth" {
 
 test "a little humidity in the high stratosphere is too much vapor" {
   var levels = day() + [Level { pressure: 1.0, temperature: -3.0, humidity: 2.0 }]
-  surface = analyze(levels).surface
-  expect_energy(surface.energy, 2363.4)
-  expect surface.top is :at(top) and top.height.is_near(12_543.0, 2.0)
+  expect_storm(analyze(levels).surface, 2363.4, 12_543.0)
 
   levels[9].humidity = 3.0
   expect analyze(levels) fails Refusal { level: 9, fault: :too_much_vapor }
 }
 
 test "heating the ground by the warming breaks the cap, and heating it less doesn't" {
+  (ground, aloft) = (capped()[0], copy capped()[1..])
   :degrees(needed) = lift(capped(), 0).warming else panic("no warming")
 
   // By hand, it takes 8.3 °C to reach the cap, and the cloud base is then a little above that.
   expect 8.3 < needed < 8.5
-  expect lift(heated(capped(), needed), 0).warming == :degrees(0.0)
-  expect lift(heated(capped(), needed - 0.015), 0).blocking.size == 1
+  expect lift([warmed_air(ground, needed)] + aloft, 0).warming == :degrees(0.0)
+  expect lift([warmed_air(ground, needed - 0.015)] + aloft, 0).blocking.size == 1
 }
 
 // By the plain version, this cap takes 1.68003 °C.
@@ -182,16 +180,8 @@ test "a warming that's barely over a hundredth is still enough" {
   ])
 
   :degrees(needed) = lift(levels, 0).warming else panic("no warming")
-  expect lift(heated(levels, needed), 0).blocking.is_empty()
+  expect lift([warmed_air(levels[0], needed)] + levels[1..], 0).blocking.is_empty()
   expect needed == 1.69
-}
-
-// Warms the first level, and keeps its moisture.
-fn heated(take levels: List<Level>, degrees: F64) -> List<Level> {
-  kelvins = levels[0].temperature + 273.15
-  levels[0].temperature += degrees
-  levels[0].humidity *= saturation_pressure(kelvins) / saturation_pressure(kelvins + degrees)
-  levels
 }
 
 // The parcel stays dry, and so cools by a known ratio on its way to a cap at 900 hPa.

@@ -2,8 +2,8 @@
 
 import parcels { AirFault, Level, Refusal }
 import ./compare {
-  expect_blocked, expect_energy, expect_least_warming, expect_plain, expect_sensible, expect_storm,
-  lift_air, warmed_air,
+  expect_blocked, expect_cloud_base, expect_energy, expect_least_warming, expect_plain,
+  expect_sensible, expect_storm, lift_air, warmed_air, warming_for_close_call,
 }
 import ./plain
 import ./soundings { Kind, day, from_dewpoints, generate }
@@ -27,7 +27,8 @@ test "air may start between two levels" {
   ascent = lift_air(day(), Level.from_dewpoint(900.0, 22.0, 18.0))
   expect ascent.level == 1 and ascent.start.pressure == 900.0
   expect ascent.start.height.is_near(927.0, 2.0)
-  expect_storm(ascent, 1435.0, 12_472.0, 2199.5)
+  expect_cloud_base(ascent, 1435.0)
+  expect_storm(ascent, 2199.5, 12_472.0)
   expect_blocked(ascent, [(1591.0, 2607.0, 29.7)], 4.49)
 }
 
@@ -141,10 +142,8 @@ test "any air matches the plain version, and its warming is only just enough" (
 test "its warming is enough when the need is barely over a hundredth" (kind: Kind, seed: u32) {
   levels = generate(kind, seed)
   for air in soundings.airs(levels, seed, 2) {
-    :degrees(need) = plain.lift_air(levels, air).warming else continue
-    if need < 0.01 { continue }
-    odd_part = need - ((need - 1e-6) * 100.0).floor() / 100.0
-    close_call = warmed_air(air, odd_part - 1e-6)
+    degrees = warming_for_close_call(levels, air) else continue
+    close_call = warmed_air(air, degrees)
     expect_least_warming(levels, close_call, lift_air(levels, close_call))
   }
 }

@@ -170,19 +170,38 @@ pub fn warmed(levels: [Level], level: Size, degrees: F64) -> List<Level> {
   profile
 }
 
+// Rounding up to a hundredth hides a small error, unless the true need is just over one. This is
+// the warming that leaves the air with such a need, or none if it needs less than a hundredth.
+pub fn warming_for_close_call(levels: [Level], air: Level) -> F64? {
+  :degrees(need) = plain.lift_air(levels, air).warming else return none
+  if need < 0.01 { return none }
+  odd_part = need - ((need - 1e-6) * 100.0).floor() / 100.0
+  odd_part - 1e-6
+}
+
 // Lifts one air that has no fault.
 pub fn lift_air(levels: [Level], air: Level) -> Ascent {
   [:lifted(ascent)] = parcels.lift_airs(levels, [air]) else panic("the air wasn't lifted")
   ascent
 }
 
-// These two have the tolerances of the owner's cases. A layer is its bottom, top and energy.
-pub fn expect_storm(ascent: Ascent, base: F64, top: F64, energy: F64) {
-  expect ascent.cloud_base is some(place) and place.height.is_near(base, 2.0)
-  expect ascent.top is :at(place) and place.height.is_near(top, 2.0)
-  expect_energy(ascent.energy, energy)
+// The rest compare an ascent with numbers that are written out in a test. Those are good to 2 m for
+// a height and 0.02 °C for a warming, and an energy has its usual tolerance.
+
+pub fn expect_cloud_base(ascent: Ascent, height: F64) {
+  expect ascent.cloud_base is some(place) and place.height.is_near(height, 2.0)
 }
 
+pub fn expect_storm(ascent: Ascent, energy: F64, top: F64) {
+  expect_energy(ascent.energy, energy)
+  expect ascent.top is :at(place) and place.height.is_near(top, 2.0)
+}
+
+pub fn expect_warming(ascent: Ascent, warming: F64) {
+  expect ascent.warming is :degrees(degrees) and degrees.is_near(warming, 0.02)
+}
+
+// A layer is its bottom, top and energy.
 pub fn expect_blocked(ascent: Ascent, layers: [(F64, F64, F64)], warming: F64) {
   expect ascent.blocking.size == layers.size
   for at, (bottom, top, energy) in layers {
@@ -191,5 +210,5 @@ pub fn expect_blocked(ascent: Ascent, layers: [(F64, F64, F64)], warming: F64) {
     expect_energy(found.energy, energy)
   }
 
-  expect ascent.warming is :degrees(degrees) and degrees.is_near(warming, 0.02)
+  expect_warming(ascent, warming)
 }

@@ -1,7 +1,7 @@
 // Analyzes soundings that have gaps.
 
 import parcels { Analysis, Ascent, Level, Refusal, analyze, analyze_with_gaps }
-import ./compare { expect_energy, expect_plain, expect_sensible }
+import ./compare { expect_energy, expect_plain, expect_sensible, expect_storm, expect_warming }
 import ./plain
 import ./soundings { Kind, day, from_dewpoints, generate, with_gaps }
 
@@ -11,16 +11,6 @@ fn day_with(at: Size, pressure: F64, temperature: F64, dewpoint: F64) -> List<Le
   var levels = day()
   levels[at] = Level.from_dewpoint(pressure, temperature, dewpoint)
   levels
-}
-
-// These three have the tolerances of the owner's cases.
-fn expect_free(ascent: Ascent, energy: F64, top: F64) {
-  expect_energy(ascent.energy, energy)
-  expect ascent.top is :at(place) and place.height.is_near(top, 2.0)
-}
-
-fn expect_warming(ascent: Ascent, expected: F64) {
-  expect ascent.warming is :degrees(degrees) and degrees.is_near(expected, 0.02)
 }
 
 fn expect_energies(analysis: Analysis, expected: [F64]) {
@@ -42,7 +32,7 @@ test "air aloft with no humidity is dry, but only if gaps are allowed" {
   }
 
   analysis = analyze_with_gaps(levels)
-  expect_free(analysis.surface, 2366.1, 12_543.0)
+  expect_storm(analysis.surface, 2366.1, 12_543.0)
   expect_warming(analysis.surface, 4.33)
   expect_energies(analysis, [2366.1, 1042.0, 246.4, 0.0, 0.0])
   expect analyze(levels) fails Refusal { level: 6, fault: :bad_humidity }
@@ -51,7 +41,7 @@ test "air aloft with no humidity is dry, but only if gaps are allowed" {
 test "a humidity may be missing at 400 hPa, and no lower down" {
   var levels = day()
   levels.insert(6, Level.from_dewpoint(400.0, -26.0, nan))
-  expect_free(analyze_with_gaps(levels).surface, 2703.1, 12_514.0)
+  expect_storm(analyze_with_gaps(levels).surface, 2703.1, 12_514.0)
 
   levels[6].pressure = each(401.0, 400.0.nextafter(401.0))
   expect analyze_with_gaps(levels) fails Refusal { level: 6, fault: :bad_humidity }
@@ -104,7 +94,7 @@ test "a level with no temperature is left out, whatever its humidity" {
   levels[3].humidity = each(levels[3].humidity, 50.0, -999.0, F64.infinity())
 
   analysis = analyze_with_gaps(levels)
-  expect_free(analysis.surface, 2416.9, 12_536.0)
+  expect_storm(analysis.surface, 2416.9, 12_536.0)
   expect analysis.surface.blocking.is_empty() and analysis.surface.warming == :degrees(0.0)
   expect_energies(analysis, [2416.9, 1039.5, 244.6, 0.0, 0.0])
   expect analyze(levels) fails Refusal { level: 3, fault: :bad_temperature }
@@ -122,7 +112,7 @@ test "the most unstable level and the energies go by the caller's own list" {
   chosen = analysis.most_unstable
   expect chosen.level == 2 and chosen.start.pressure == 925.0
   expect chosen.start.height.is_near(674.0, 2.0)
-  expect_free(chosen, 1973.6, 12_356.0)
+  expect_storm(chosen, 1973.6, 12_356.0)
   expect_warming(chosen, 5.94)
 }
 

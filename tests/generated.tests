@@ -1,7 +1,10 @@
 // Tries the package's rules on generated profiles.
 
 import parcels { Level, Refusal }
-import ./compare { expect_energy, expect_least_warming, expect_plain, expect_sensible, warmed }
+import ./compare {
+  expect_energy, expect_least_warming, expect_plain, expect_sensible, warmed,
+  warming_for_close_call,
+}
 import ./plain
 import ./soundings { Kind, generate }
 
@@ -48,20 +51,12 @@ test "the chosen start has the greatest energy, here and in the plain version" (
   expect_plain(levels, levels[chosen.level], chosen)
 }
 
-// The right answer comes from whole numbers, which have no rounding.
 test "the depth includes its own end and no more, in any number of decimals" (
   ground: u32,
   depth: u32,
 ) {
   per_hpa = each(10, 100, 1000, 1_000_000)
-  bottom = 500 * per_hpa + Int(ground) % (700 * per_hpa)
-  span = 1 + Int(depth) % (400 * per_hpa)
-  levels = [bottom, bottom - span, bottom - span - 1].map(units => Level {
-    pressure: F64(units) / F64(per_hpa),
-    temperature: 0.0,
-    humidity: 10.0,
-  })
-
+  (levels, span) = soundings.in_decimals(ground, depth, per_hpa, 0.0)
   expect parcels.analyze(levels, F64(span) / F64(per_hpa)).energies.size == 2
   expect parcels.analyze(levels, levels[0].pressure - levels[1].pressure).energies.size == 2
 }
@@ -121,15 +116,11 @@ test "the warming is enough, and 0.02 °C less isn't" (kind: Kind, seed: u32) {
   }
 }
 
-// Rounding up to a hundredth hides a small error, unless the true need is just over one. So this
-// first warms each parcel by the odd part of its need.
 test "so it is when the need is barely over a hundredth" (kind: Kind, seed: u32) {
   levels = generate(kind, seed)
   for level in 0..min(levels.size, 4) {
-    :degrees(need) = plain.lift(levels, level).warming else continue
-    if need < 0.01 { continue }
-    odd_part = need - ((need - 1e-6) * 100.0).floor() / 100.0
-    close_call = warmed(levels, level, odd_part - 1e-6)
+    degrees = warming_for_close_call(levels, levels[level]) else continue
+    close_call = warmed(levels, level, degrees)
     expect_least_warming(close_call, close_call[0], parcels.lift(close_call, 0))
   }
 }

@@ -2,8 +2,8 @@
 
 import parcels { Ascent, Level, Refusal }
 import ./compare {
-  expect_blocked, expect_energy, expect_least_warming, expect_plain, expect_sensible, expect_storm,
-  lift_air,
+  expect_blocked, expect_cloud_base, expect_energy, expect_least_warming, expect_plain,
+  expect_sensible, expect_storm, lift_air,
 }
 import ./plain
 import ./soundings { Kind, day, from_dewpoints, generate }
@@ -24,7 +24,8 @@ fn swapped_day() -> List<Level> {
 
 test "the mixed layer is 100 hPa deep, and is lifted through the air as it was measured" {
   ascent = expect_mixed(parcels.lift_mixed(day()), 29.61, 52.21, 1460.6)
-  expect_storm(ascent, 1378.0, 12_068.0, 1460.6)
+  expect_cloud_base(ascent, 1378.0)
+  expect_storm(ascent, 1460.6, 12_068.0)
   expect_blocked(ascent, [(1170.0, 3128.0, 90.1)], 6.64)
 }
 
@@ -52,8 +53,7 @@ test "hot ground doesn't cap the mixed air, though it caps the same air as the c
     + day()[5..]
 
   (air, ascent) = mixed(afternoon)
-  expect_energy(ascent.energy, 2550.4)
-  expect ascent.top is :at(top) and top.height.is_near(12_491.0, 2.0)
+  expect_storm(ascent, 2550.4, 12_491.0)
   expect ascent.blocking.is_empty() and ascent.warming == :degrees(0.0)
   expect parcels.lift_mixed_all([afternoon]) == [:answered(:lifted(air, ascent))]
   expect_blocked(lift_air(afternoon, air), [(0.0, 9.0, 1.0)], 7.0)
@@ -107,7 +107,8 @@ test "hot ground still caps the mixed air if the layer holds no other level" {
 test "blocking counts from the layer's highest level, even if that's inside the cloud" {
   (air, ascent) = mixed(day(), 300.0)
   expect air.temperature.is_near(33.46, 0.02)
-  expect_storm(ascent, 2589.0, 9911.0, 218.6)
+  expect_cloud_base(ascent, 2589.0)
+  expect_storm(ascent, 218.6, 9911.0)
   expect_blocked(ascent, [(3063.0, 4915.0, 104.8)], 6.55)
   expect ascent.blocking[0].bottom.pressure == 700.0
 
@@ -120,7 +121,7 @@ test "mixed air that's never free has nothing to release" {
   levels = from_dewpoints([(1000.0, 5.0, 0.0), (900.0, 5.0, -5.0), (700.0, -5.0, -15.0)])
   (air, ascent) = mixed(levels)
   expect air.temperature.is_near(9.25, 0.02)
-  expect ascent.cloud_base is some(base) and base.height.is_near(1365.0, 2.0)
+  expect_cloud_base(ascent, 1365.0)
   expect ascent.top == :never_free and ascent.blocking.is_empty()
   expect ascent.warming == :nothing_to_release
   expect ascent.warnings.ends_low and not ascent.warnings.wide_gap

@@ -182,6 +182,21 @@ pub fn flawed(seed: Int, count: Size) -> List<Level> {
   levels
 }
 
+// Three levels whose pressures are whole numbers of units, with `per_hpa` units in a hPa. The
+// second is `span` units above the first, and the third is one more. Returns the levels and that
+// span, from which a test can get the right answer with no rounding.
+pub fn in_decimals(ground: u32, depth: u32, per_hpa: Int, temperature: F64) -> (List<Level>, Int) {
+  bottom = 500 * per_hpa + Int(ground) % (700 * per_hpa)
+  span = 1 + Int(depth) % (400 * per_hpa)
+  levels = [bottom, bottom - span, bottom - span - 1].map(units => Level {
+    pressure: F64(units) / F64(per_hpa),
+    temperature,
+    humidity: 10.0,
+  })
+
+  (levels, span)
+}
+
 pub type Kind = weather(u8) | model(u8) | balloon | nonsense
 
 pub fn generate(kind: Kind, seed: Int) -> List<Level> {

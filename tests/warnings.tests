@@ -1,7 +1,7 @@
 // Warns of a profile that may hide a storm.
 
 import parcels { Level, Warnings, analyze, analyze_with_gaps }
-import ./compare { expect_blocked, expect_energy, lift_air }
+import ./compare { expect_blocked, expect_energy, expect_storm, lift_air }
 import ./soundings { day, from_dewpoints }
 
 const neither = Warnings { ends_low: false, wide_gap: false }
@@ -52,8 +52,7 @@ test "a sounding whose temperatures give out early ends low" {
 
 test "missing temperatures that hide a storm are a wide gap" {
   surface = analyze_with_gaps(day_without_temperatures([5, 6, 7])).surface
-  expect_energy(surface.energy, 38.4)
-  expect surface.top is :at(top) and top.height.is_near(3825.0, 2.0)
+  expect_storm(surface, 38.4, 3825.0)
   expect surface.warnings == only_gap
 }
 
@@ -63,8 +62,7 @@ test "a missing temperature is only warned of if the levels that remain call for
   expect middle.warnings == only_gap
 
   high = analyze_with_gaps(day_without_temperatures([7])).surface
-  expect_energy(high.energy, 1989.4)
-  expect high.top is :at(top) and top.height.is_near(11_250.0, 2.0)
+  expect_storm(high, 1989.4, 11_250.0)
   expect high.warnings == neither
 
   cut_short = analyze_with_gaps(day_without_temperatures([7, 8])).surface
