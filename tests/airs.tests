@@ -54,7 +54,7 @@ test "a start inside a very thin layer has the surroundings of just that place" 
   expect lift_air(levels, Level { ..air, temperature: 27.51 }).blocking.is_empty()
 }
 
-test "so does one in an absurd profile" {
+test "air that starts inside an absurd profile's thin layers matches the plain version" {
   levels = soundings.nonsense(1_115_348_030)
   for air in soundings.airs(levels, 1_115_348_030, 4) {
     expect_plain(levels, air, lift_air(levels, air))
@@ -139,7 +139,7 @@ test "any air matches the plain version, and its warming is only just enough" (
   }
 }
 
-test "its warming is enough when the need is barely over a hundredth" (kind: Kind, seed: u32) {
+test "an air's warming is enough when its need is barely over a hundredth" (kind: Kind, seed: u32) {
   levels = generate(kind, seed)
   for air in soundings.airs(levels, seed, 2) {
     degrees = warming_for_close_call(levels, air) else continue
@@ -152,7 +152,10 @@ test "an air's answer doesn't depend on the others in the call" (kind: Kind, see
   expect_independent(generate(kind, seed), seed)
 }
 
-test "nor does it among levels that are barely apart" (seed: u32, count: u8) {
+test "an air's answer doesn't depend on the others, among levels that are barely apart" (
+  seed: u32,
+  count: u8,
+) {
   expect_independent(soundings.flawed(seed, 2 + count % 20), seed)
 }
 

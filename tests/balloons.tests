@@ -34,7 +34,7 @@ test "a whole balloon sounding has the plain version's top, layers and warming" 
   _ = compared_ascent(levels, parcels.analyze(levels).most_unstable.level)
 }
 
-test "so does a storm under dozens of blocking layers, from the ground or above it" {
+test "a storm under dozens of blocking layers matches the plain version, from the ground or above" {
   set_time_limit(120s)
   (seed, start) = each((4, 0), (5, 6), (9, 1))
   ascent = compared_ascent(soundings.balloon(seed), start)
@@ -42,18 +42,18 @@ test "so does a storm under dozens of blocking layers, from the ground or above 
   expect ascent.warming is :degrees(degrees) and degrees > 0.5
 }
 
-test "so does a balloon that bursts inside the storm" {
+test "a balloon that bursts inside the storm matches the plain version" {
   ascent = compared_ascent(soundings.balloon(5)[..each(2000, 2001)], 0)
   expect ascent.top == :unknown and ascent.blocking.size > 12
 }
 
-test "so does a storm that starts over a thousand levels up" {
+test "a storm that starts over a thousand levels up matches the plain version" {
   set_time_limit(120s)
   ascent = compared_ascent(soundings.weather(5, 6000), each(1100, 1375))
   expect ascent.top is :at(_) and ascent.energy > 100.0
 }
 
-test "so does air that starts between two of its levels, warmer or cooler than they are" {
+test "warmer or cooler air between two of a balloon's levels matches the plain version" {
   set_time_limit(120s)
   sounding = soundings.balloon(each(5, 9))
   air = Level {

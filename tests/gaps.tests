@@ -183,7 +183,10 @@ fn expect_as_if_cleaned(levels: [Level], depth: F64) {
   })
 }
 
-test "and that answer matches the plain version's" (kind: Kind, seed: u32) {
+test "a sounding with gaps matches the plain version of the levels that remain" (
+  kind: Kind,
+  seed: u32,
+) {
   levels = with_gaps(generate(kind, seed), seed)
   (cleaned, analysis) = (plain.cleaned(levels), analyze_with_gaps(levels))
   gaps_below = levels[..analysis.most_unstable.level].count(level => level.temperature.is_nan())

@@ -22,7 +22,7 @@ test "wherever a profile ends, the top is unknown just if the parcel is buoyant 
   expect_unknown_if_buoyant(soundings.weather(seed, 30))
 }
 
-test "so it is in an absurd profile" (seed: u32) {
+test "in an absurd profile, the top is unknown just if the parcel ends buoyant" (seed: u32) {
   expect_unknown_if_buoyant(soundings.nonsense(seed))
 }
 
@@ -65,7 +65,7 @@ test "a parcel's answer doesn't depend on the others in its row" (kind: Kind, se
   expect_sensible_and_independent(generate(kind, seed))
 }
 
-test "nor does it among levels that are barely apart, and it's still sensible" (
+test "among levels that are barely apart, a parcel is sensible and independent of its row" (
   seed: u32,
   count: u8,
 ) {
@@ -116,7 +116,10 @@ test "the warming is enough, and 0.02 °C less isn't" (kind: Kind, seed: u32) {
   }
 }
 
-test "so it is when the need is barely over a hundredth" (kind: Kind, seed: u32) {
+test "a level's warming is enough when its need is barely over a hundredth" (
+  kind: Kind,
+  seed: u32,
+) {
   levels = generate(kind, seed)
   for level in 0..min(levels.size, 4) {
     degrees = warming_for_close_call(levels, levels[level]) else continue

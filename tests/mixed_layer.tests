@@ -161,7 +161,11 @@ test "any mixed air's ascent matches the plain version's" (kind: Kind, seed: u32
 }
 
 // The level may be under the cloud base, in the cloud, above the top or the last of all.
-test "so it does wherever the layer ends" (kind: Kind, seed: u32, last: u8) {
+test "mixed air matches the plain version wherever its layer ends" (
+  kind: Kind,
+  seed: u32,
+  last: u8,
+) {
   levels = generate(kind, seed)
   depth = levels[0].pressure - levels[last % levels.size].pressure
   :lifted(air, ascent) = parcels.lift_mixed(levels, depth) else return
@@ -170,7 +174,7 @@ test "so it does wherever the layer ends" (kind: Kind, seed: u32, last: u8) {
   expect_least_warming(levels, air, ascent, from)
 }
 
-test "it's the ascent of the caller's own air, less the blocking under the layer's highest level" (
+test "mixed air rises as the caller's own does, less the blocking under its layer's highest level" (
   kind: Kind,
   seed: u32,
   depth: u8,

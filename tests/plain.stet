@@ -192,7 +192,8 @@ pub fn energies(levels: [Level], depth: F64) -> List<F64> {
   })
 }
 
-// Cleans a sounding as the owner did by hand. Its gaps have to be ones that are allowed.
+// Drops each level that has no temperature, and takes a missing humidity as 0. The gaps have to be
+// ones that are allowed.
 pub fn cleaned(levels: [Level]) -> List<Level> {
   levels.filter(level => not level.temperature.is_nan()).map(level => {
     if level.humidity.is_nan() { Level { ..level, humidity: 0.0 } } else { level }

@@ -68,14 +68,14 @@ test "a parcel that's 2 K lighter than the air has the energy of that area" {
   expect ascent.top == :unknown and ascent.inhibition() == 0.0
 }
 
-test "air that starts between two levels has the owner's answer" {
+test "air that starts between two of the day's levels has its known energy and warming" {
   ascent = lift_air(soundings.day(), Level.from_dewpoint(900.0, 22.0, 18.0))
   expect ascent.level == 1 and ascent.start.height.is_near(927.0, 0.5)
   expect ascent.energy.is_near(2199.5, 0.05) and ascent.inhibition().is_near(29.7, 0.05)
   expect ascent.warming is :degrees(degrees) and degrees.is_near(4.49, 0.02)
 }
 
-test "so does air that starts heavier than its surroundings" {
+test "air that starts heavier than its surroundings has its known energy and warming" {
   ascent = lift_air(soundings.day(), Level.from_dewpoint(1000.0, 25.0, 20.0))
   expect ascent.blocking is [layer] and layer.bottom == ascent.start
   expect ascent.energy.is_near(1091.7, 0.05) and ascent.inhibition().is_near(288.9, 0.05)

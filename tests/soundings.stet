@@ -11,7 +11,8 @@ pub fn from_dewpoints(rows: [(F64, F64, F64)]) -> List<Level> {
   })
 }
 
-// A summer day with a cap at 800 hPa, for which the owner gave the answers.
+// A summer day with a cap at 800 hPa. It's README.md's first example, and many tests write out its
+// answers.
 pub fn day() -> List<Level> {
   from_dewpoints([
     (1000.0, 31.0, 20.0),

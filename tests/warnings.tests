@@ -70,7 +70,7 @@ test "a missing temperature is only warned of if the levels that remain call for
   expect cut_short.top == :unknown and cut_short.warnings == neither
 }
 
-test "so is one thick layer, in every call and wherever the parcel starts" {
+test "one thick layer is a wide gap, in every call and wherever the parcel starts" {
   levels = from_dewpoints([
     (1000.0, 30.0, 22.0),
     (900.0, 21.0, 19.0),
@@ -102,7 +102,11 @@ test "a gap is wide just when it's over 200 hPa, whatever the rounding of decima
 }
 
 // The right answer comes from whole numbers, which have no rounding.
-test "so it is in any number of decimals, between any two levels" (ground: u32, count: u8, at: u8) {
+test "a wide gap is told from 200 hPa in any number of decimals, between any two levels" (
+  ground: u32,
+  count: u8,
+  at: u8,
+) {
   (per_hpa, extra) = (each(10, 100, 1000, 1_000_000), each(0, 1))
   bottom = 500 * per_hpa + Int(ground) % (700 * per_hpa)
   size = 2 + Int(count)
