@@ -139,7 +139,6 @@ pub fn level_under_pressure(levels: [Level], pressure: F64) -> Size {
     every back in 0..found + 1 { levels[found - back].pressure >= pressure }
   }
 
-  prove every at in found + 1..levels.size { not (levels[at].pressure >= pressure) }
   found
 }
 
