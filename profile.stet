@@ -1,6 +1,5 @@
 // The measurements that callers pass in, and the reasons for refusing them.
 
-import hint
 import ./ascent { Warnings }
 import ./lane_math { ln }
 import ./moist_air { freezing, log_temperature_at, saturated_share, saturation_ratio }
@@ -99,8 +98,6 @@ pub fn check(levels: [Level]) fails Refusal {
     every at in 1..levels.size { levels[at].pressure < levels[at - 1].pressure }
   }
 
-  // If it's inlined into Column.new, the loops there get slower.
-  hint.no_inline()
   for at, level in levels {
     if level.fault() is some(fault) { fail Refusal { level: at, fault } }
     check_order(levels, at)
